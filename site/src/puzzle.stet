@@ -1,0 +1,120 @@
+// A puzzle as its author describes it: the insights that it needs, and the hints for each.
+import json { Json }
+
+pub const usual_wait = 5
+
+pub type Id = Int
+pub type Minutes = Int where 1 <= it <= 999, "Give a whole number of minutes, from 1 to 999."
+
+// The first hint's wait starts when its insight comes within reach, and each later one's starts
+// when the hint before it is given.
+pub data Hint is Json { key id: Id, text: Text = "", wait: Minutes = usual_wait }
+
+// `needs` has the insights that this one builds on. The hints go from gentle to direct.
+pub data Insight is Json {
+  key id: Id,
+  name: Text = "",
+  needs: List<Id> = [],
+  hints: List<Hint> = [],
+}
+
+pub type Puzzle {
+  pub readonly id: Id,
+  pub title: Text = "",
+  pub answer: Text = "",
+  pub readonly insights: List<Insight> = [],
+}
+  claim is_in_order(@insights)
+
+pub Puzzle is Json
+
+// Each insight has an id of its own and builds only on those above it, so there's never a circle.
+pub fn is_in_order(insights: [Insight]) -> Bool {
+  ids = insights.map(it => it.id)
+  every i in 0..insights.size {
+    not ids[..i].has(ids[i]) and insights[i].needs.all(need => ids[..i].has(need))
+  }
+}
+
+pub fn unused_id(used: [Id]) -> Id {
+  claim not used.has(result)
+
+  (used.max() else 0) + 1
+}
+
+pub fn Puzzle.new(id: Id) -> Puzzle { Puzzle { id } }
+
+pub fn Puzzle.label(self) -> Text {
+  if @title.is_blank() { "Untitled puzzle {@id}" } else { @title.trim() }
+}
+
+pub fn Insight.label(self) -> Text {
+  if @name.is_blank() { "Unnamed insight {@id}" } else { @name.trim() }
+}
+
+// The names of these insights, in the puzzle's order.
+pub fn Puzzle.labels_of(self, ids: [Id]) -> List<Text> {
+  @insights.filter(it => ids.has(it.id)).map(it => it.label())
+}
+
+fn Puzzle.position_of(self, id: Id) -> Size? { @insights.find_where(it => it.id == id) }
+
+pub fn Puzzle.insights_above(self, id: Id) -> [Insight] { @insights[..(@position_of(id) else 0)] }
+
+pub fn Puzzle.add_insight(edit self, name: Str) -> Id {
+  id = unused_id(@insights.map(it => it.id))
+  @insights.push(Insight { id, name })
+  id
+}
+
+pub fn Puzzle.rename_insight(edit self, id: Id, name: Str) {
+  at = @position_of(id) else return
+  @insights[at].name = name
+}
+
+// Anything in `needs` that isn't above the insight is left out.
+pub fn Puzzle.set_needs(edit self, id: Id, needs: [Id]) {
+  at = @position_of(id) else return
+  @insights[at].needs = @insights[..at].map(it => it.id).filter(it => needs.has(it))
+}
+
+pub fn Puzzle.hints_of(self, id: Id) -> List<Hint> {
+  at = @position_of(id) else return []
+  @insights[at].hints
+}
+
+pub fn Puzzle.set_hints(edit self, id: Id, take hints: List<Hint>) {
+  at = @position_of(id) else return
+  @insights[at].hints = hints
+}
+
+// Whatever built on the insight now builds on what that did, so its hints don't start sooner than
+// the rest of the chain allows.
+pub fn Puzzle.remove_insight(edit self, id: Id) {
+  at = @position_of(id) else return
+  var others = copy @insights, kept = List<Insight>()
+  removed = others.remove(at)
+  for i, insight in others {
+    invariant is_in_order(kept) and kept.size == i
+    invariant every j in 0..i { kept[j].id == others[j].id }
+
+    var wanted = copy insight.needs
+    if wanted.has(id) { wanted.extend(removed.needs) }
+    kept.push(Insight { ..insight, needs: kept.map(it => it.id).filter(it => wanted.has(it)) })
+  }
+
+  @insights = kept
+}
+
+// Returns false if that would put an insight above one that it builds on.
+pub fn Puzzle.move_insight(edit self, id: Id, to: Size) -> Bool {
+  claim result or identical(self, old self)
+
+  from = @position_of(id) else return false
+  var moved = copy @insights
+  insight = moved.remove(from)
+  moved.insert(min(to, moved.size), insight)
+  if not is_in_order(moved) { return false }
+  @insights = moved
+  true
+}
