@@ -1,0 +1,168 @@
+// One team's attempt at one puzzle, and the rules for when it's offered a hint. Every time here is
+// read from the puzzle's own clock, so nothing that happens elsewhere brings a hint nearer.
+import json { Json }
+import ./progress { Reached, Seconds, still_needed, within_reach_since }
+import ./puzzle { Id, Insight, Puzzle }
+
+pub const minute = 60
+
+// After any hint, the team gets this long to think before it's offered another.
+pub const breather = minute
+
+// How long hints are held when the moderator can hear that the team is close.
+pub const hold_length = 2 * minute
+
+// `step` is the hint's position among its insight's hints.
+pub data GivenHint is Json { insight: Id, step: Size, at: Seconds }
+
+pub data Countdown { insight: Insight, step: Size, from: Seconds, due: Seconds }
+
+pub type Attempt {
+  pub readonly puzzle: Puzzle,
+  pub readonly elapsed: Seconds = 0,
+  pub readonly reached: Reached = Map(),
+  pub readonly given: List<GivenHint> = [],
+  pub readonly holds: List<Seconds> = [],
+  pub is_solved: Bool = false,
+}
+  claim @elapsed >= 0
+  claim every _, at in @reached { at <= @elapsed }
+  claim every hint in @given { hint.at <= @elapsed }
+  claim is_in_sequence(@given)
+
+pub Attempt is Json
+
+// Each insight's hints are given in order, and each of them once.
+fn is_in_sequence(given: [GivenHint]) -> Bool {
+  every i in 0..given.size {
+    given[i].step == given[..i].count(it => it.insight == given[i].insight)
+  }
+}
+
+pub fn Attempt.new(take puzzle: Puzzle) -> Attempt { Attempt { puzzle } }
+
+pub fn Attempt.work_for(edit self, time: Seconds) {
+  require time >= 0
+
+  @elapsed += time
+}
+
+// Ticking an insight again keeps its first time.
+pub fn Attempt.tick(edit self, id: Id) {
+  if not @reached.has(id) { @reached[id] = @elapsed }
+}
+
+// Hints that were given stay given, since the team has heard them.
+pub fn Attempt.untick(edit self, id: Id) { @reached.retain((other, _) => other != id) }
+
+pub fn Attempt.hints_given(self, id: Id) -> Size { @given.count(it => it.insight == id) }
+
+// The time at which the wait for this insight's next hint began.
+fn Attempt.waiting_since(self, insight: Insight) -> Seconds? {
+  claim (result is none) == (within_reach_since(insight, @reached) is none)
+  claim if result is some(from) and within_reach_since(insight, @reached) is some(since) {
+    from >= since and @given.all(it => it.insight != insight.id or from >= it.at)
+  }
+
+  var latest = try within_reach_since(insight, @reached)
+  for hint in @given {
+    if hint.insight == insight.id { latest = max(latest, hint.at) }
+  }
+
+  latest
+}
+
+// The end of the latest breather or hold.
+fn Attempt.quiet_until(self) -> Seconds {
+  claim every hint in @given { result >= hint.at + breather }
+  claim every start in @holds { result >= start + hold_length }
+
+  var until = 0
+  for hint in @given { until = max(until, hint.at + breather) }
+  for start in @holds { until = max(until, start + hold_length) }
+  until
+}
+
+fn Attempt.countdown_for(self, insight: Insight) -> Countdown? {
+  claim if result is some(next) { is_patient(self, next) }
+
+  step = @hints_given(insight.id)
+  hint = try insight.hints.get(step)
+  from = try @waiting_since(insight)
+  Countdown { insight, step, from, due: from + hint.wait * minute }
+}
+
+// The brief's rule: the team lacks the insight, and has all that it builds on.
+spec fn is_fitting(attempt: Attempt, insight: Insight) -> Bool {
+  not attempt.reached.has(insight.id) and insight.needs.all(need => attempt.reached.has(need))
+}
+
+// The author's whole wait comes after each prerequisite, and after each earlier hint.
+spec fn is_patient(attempt: Attempt, next: Countdown) -> Bool {
+  next.insight.hints.get(next.step) is some(hint)
+    and next.due >= hint.wait * 60
+    and next.insight.needs.all(need => {
+      attempt.reached.get(need) is some(at) and next.due >= at + hint.wait * 60
+    })
+    and attempt.given.all(it => it.insight != next.insight.id or next.due >= it.at + hint.wait * 60)
+}
+
+// The hint whose wait ends first. In a tie, it's the one that the author listed first.
+pub fn Attempt.next_hint(self) -> Countdown? {
+  claim if result is some(next) {
+    not @is_solved and is_fitting(self, next.insight) and @puzzle.insights.has(next.insight)
+  }
+
+  claim if result is some(next) {
+    next.step == @given.count(it => it.insight == next.insight.id) and is_patient(self, next)
+  }
+
+  // Hints never come in a heap.
+  claim if result is some(next) { @given.all(it => next.due >= it.at + 60) }
+
+  // And the team is never left without a countdown while there's a hint that it could use.
+  claim if result is none and not @is_solved {
+    every insight in @puzzle.insights {
+      if is_fitting(self, insight) and still_needed(@puzzle, @reached).has(insight.id) {
+        @given.count(it => it.insight == insight.id) >= insight.hints.size
+      }
+    }
+  }
+
+  first = try @countdowns().min_by(it => it.due)
+  Countdown { ..first, due: max(first.due, @quiet_until()) }
+}
+
+// Each insight's own countdown, before any breather or hold.
+pub fn Attempt.countdowns(self) -> List<Countdown> {
+  if @is_solved { return [] }
+  needed = still_needed(@puzzle, @reached)
+  @puzzle.insights.filter(it => needed.has(it.id)).filter_map(it => @countdown_for(it))
+}
+
+pub fn Attempt.offer(self) -> Countdown? {
+  claim result
+    == if @next_hint() is some(next) and next.due <= @elapsed { some(next) } else { none }
+
+  next = try @next_hint()
+  if next.due > @elapsed { return none }
+  next
+}
+
+// The caller names the hint that was read out, and nothing happens unless that one is on offer.
+pub fn Attempt.give(edit self, insight: Id, step: Size) {
+  claim if (old self).offer() is some(it) and it.insight.id == insight and it.step == step {
+    @given == old @given + [GivenHint { insight, step, at: @elapsed }]
+  } else {
+    identical(self, old self)
+  }
+
+  offered = @offer() else return
+  if offered.insight.id != insight or offered.step != step { return }
+  @given.push(GivenHint { insight, step, at: @elapsed })
+}
+
+// Puts off the hint that's on offer, and any other.
+pub fn Attempt.hold(edit self) {
+  if @offer() is not none { @holds.push(@elapsed) }
+}

@@ -1,0 +1,79 @@
+import ./fixtures { aviary, birds, index, order }
+
+// The next hint's insight, its step and when it's due.
+fn next(attempt: Attempt) -> (Id, Int, Seconds)? {
+  attempt.next_hint().map(it => (it.insight.id, Int(it.step), it.due))
+}
+
+test "a hint is offered when its wait is over, and not a second sooner" {
+  var attempt = Attempt(aviary())
+  attempt.work_for(179)
+  attempt.give(birds, 0)
+  expect attempt.offer() is none and attempt.given.is_empty()
+  attempt.work_for(1)
+  expect attempt.offer()?.insight.name == "Birds"
+}
+
+test "a later hint is timed from when the one before it was given, not offered" {
+  var attempt = Attempt(aviary())
+  attempt.work_for(200)
+  attempt.give(birds, 0)
+  expect next(attempt) == (birds, 1, 320)
+}
+
+test "a first hint is timed from the last prerequisite" {
+  var attempt = Attempt(aviary())
+  attempt.work_for(50)
+  attempt.tick(birds)
+  expect next(attempt) == (order, 0, 360)
+  attempt.work_for(950)
+  attempt.tick(order)
+  expect next(attempt) == (index, 0, 1240)
+}
+
+test "of two hints that are due, the second waits for a breather" {
+  var attempt = Attempt(aviary())
+  attempt.work_for(400)
+  attempt.give(order, 0)
+  attempt.give(birds, 0)
+  attempt.give(birds, 0)
+  expect attempt.given == [GivenHint { insight: birds, step: 0, at: 400 }]
+  expect next(attempt) == (order, 0, 460)
+}
+
+test "a hold puts off a hint that's due by two minutes" {
+  var attempt = Attempt(aviary())
+  attempt.work_for(170)
+  attempt.hold()
+  expect next(attempt) == (birds, 0, 180)
+  attempt.work_for(20)
+  attempt.hold()
+  expect next(attempt) == (birds, 0, 310)
+}
+
+test "unticking an insight doesn't bring back a hint that was given" {
+  var attempt = Attempt(aviary())
+  attempt.work_for(180)
+  attempt.give(birds, 0)
+  attempt.tick(birds)
+  attempt.untick(birds)
+  expect next(attempt) == (birds, 1, 300)
+}
+
+test "a team that skips ahead is helped from where it is" {
+  var attempt = Attempt(aviary())
+  attempt.tick(index)
+  expect next(attempt) is none
+}
+
+test "a saved attempt is refused if it has a hint twice" {
+  var attempt = Attempt(aviary())
+  for step in 0..2 {
+    attempt.work_for(180)
+    attempt.give(birds, step)
+  }
+
+  saved = json.encode(attempt)
+  expect json.try_decode<Attempt>(saved) == attempt
+  expect json.try_decode<Attempt>(saved.replace(`"step":1`, `"step":0`)) is none
+}
