@@ -1,0 +1,130 @@
+// What an attempt shows about its puzzle: when the team was stuck, and where it skipped ahead.
+// All of it is worked out afresh from the ticks, so correcting a tick corrects the report.
+import ./attempt { Attempt, hold_length, minute }
+import ./progress { Seconds, skipped_for, still_needed, within_reach_since }
+import ./puzzle { Insight, usual_wait }
+
+pub data Stretch { key from: Seconds, to: Seconds, is_stuck: Bool }
+
+// `insight` is none if the team skipped to the answer.
+pub data Skip { at: Seconds, insight: Text?, over: List<Text> }
+
+pub table Standing | label: Str {
+  unaided          | "Reached unaided"
+  hinted           | "Reached with help"
+  ahead            | "Reached early"
+  skipped          | "Skipped"
+  open             | "Within reach"
+  locked           | "Out of reach"
+}
+
+pub fn standing_of(attempt: Attempt, insight: Insight) -> Standing {
+  if attempt.reached.has(insight.id) {
+    if not skipped_for(insight, attempt.reached).is_empty() { return :ahead }
+    return if attempt.hints_given(insight.id) == 0 { :unaided } else { :hinted }
+  }
+
+  if attempt.is_solved { return :skipped }
+  if not still_needed(attempt.puzzle, attempt.reached).has(insight.id) { return :skipped }
+  if within_reach_since(insight, attempt.reached) is none { :locked } else { :open }
+}
+
+// The insights that the team needed at that moment, and could have had.
+fn open_at(attempt: Attempt, moment: Seconds) -> List<Insight> {
+  var reached = copy attempt.reached
+  reached.retain((_, at) => at <= moment)
+  needed = still_needed(attempt.puzzle, reached)
+  attempt.puzzle.insights.filter(
+    it => needed.has(it.id) and it.needs.all(need => reached.has(need))
+  )
+}
+
+// When an insight came within reach, and when the team reached it, went past it or stopped. It's
+// none if the team was never looking for it.
+pub fn search_for(attempt: Attempt, insight: Insight) -> (Seconds, Seconds)? {
+  from = try within_reach_since(insight, attempt.reached)
+  if attempt.reached.get(insight.id) is some(at) {
+    return if at < from { none } else { (from, at) }
+  }
+
+  if not open_at(attempt, from).has(insight) { return none }
+  ticks = attempt.reached.values().sorted()
+  passed = ticks.first_where(at => at > from and not open_at(attempt, at).has(insight))
+  (from, passed else attempt.elapsed)
+}
+
+// The wait before an insight's first hint is how long its author thinks it fair to look for it.
+fn overdue_at(attempt: Attempt, insight: Insight) -> Seconds? {
+  since = try within_reach_since(insight, attempt.reached)
+  since + (insight.hints.first()?.wait else usual_wait) * minute
+}
+
+// A team is stuck when everything that it could be working on is overdue, unless the moderator has
+// just said that it's close.
+pub fn is_stuck_at(attempt: Attempt, moment: Seconds) -> Bool {
+  if attempt.holds.any(start => start <= moment < start + hold_length) { return false }
+  open = open_at(attempt, moment)
+  not open.is_empty() and open.all(it => overdue_at(attempt, it) is some(due) and due <= moment)
+}
+
+// Every moment at which the team may have got stuck or unstuck, in order.
+fn turning_points(attempt: Attempt) -> List<Seconds> {
+  var points = attempt.reached.values()
+  points.append(attempt.puzzle.insights.filter_map(it => overdue_at(attempt, it)))
+  for start in attempt.holds { points.extend([start, start + hold_length]) }
+  points.sorted()
+}
+
+pub fn Stretch.length(self) -> Seconds { @to - @from }
+
+pub fn stretches(attempt: Attempt) -> List<Stretch> {
+  claim result.sum(it => it.length()) == attempt.elapsed
+  claim every stretch in result { 0 <= stretch.from < stretch.to <= attempt.elapsed }
+
+  var found = List<Stretch>(), from = 0, is_stuck = false
+  for point in turning_points(attempt) {
+    invariant found.sum(it => it.length()) == from and 0 <= from <= attempt.elapsed
+
+    if from < point < attempt.elapsed and is_stuck_at(attempt, point) != is_stuck {
+      found.push(Stretch { from, to: point, is_stuck })
+      (from, is_stuck) = (point, not is_stuck)
+    }
+  }
+
+  if from < attempt.elapsed { found.push(Stretch { from, to: attempt.elapsed, is_stuck }) }
+  found
+}
+
+pub data Split { working: Seconds = 0, stuck: Seconds = 0 }
+
+pub fn split(attempt: Attempt) -> Split {
+  claim result.working >= 0 and result.stuck >= 0
+  claim result.working + result.stuck == attempt.elapsed
+
+  all = stretches(attempt)
+  var working = 0, stuck = 0
+  for i, stretch in all {
+    invariant working + stuck == all[..i].sum(it => it.length())
+
+    if stretch.is_stuck { stuck += stretch.length() } else { working += stretch.length() }
+  }
+
+  Split { working, stuck }
+}
+
+pub fn skips(attempt: Attempt) -> List<Skip> {
+  var found = List<Skip>()
+  for insight in attempt.puzzle.insights {
+    at = attempt.reached.get(insight.id) else continue
+    over = attempt.puzzle.labels_of(skipped_for(insight, attempt.reached))
+    if not over.is_empty() { found.push(Skip { at, insight: insight.label(), over }) }
+  }
+
+  needed = still_needed(attempt.puzzle, attempt.reached)
+  if attempt.is_solved and not needed.is_empty() {
+    over = attempt.puzzle.insights.filter(it => needed.has(it.id)).map(it => it.label())
+    found.push(Skip { at: attempt.elapsed, insight: none, over })
+  }
+
+  found.sorted_by(it => it.at)
+}
