@@ -59,6 +59,9 @@ pub fn Puzzle.labels_of(self, ids: [Id]) -> List<Text> {
 
 fn Puzzle.position_of(self, id: Id) -> Size? { @insights.find_where(it => it.id == id) }
 
+// An insight's place in the list, as people count.
+pub fn Puzzle.number_of(self, id: Id) -> Int? { @position_of(id).map(at => at + 1) }
+
 pub fn Puzzle.insights_above(self, id: Id) -> [Insight] { @insights[..(@position_of(id) else 0)] }
 
 pub fn Puzzle.add_insight(edit self, name: Str) -> Id {
