@@ -11,9 +11,11 @@ pub type WallTime = Int where 0 <= it <= 100_000_000_000
 // What the moderator can record about the puzzle that the team is on.
 pub type Act = tick(Id) | untick(Id) | give(insight: Id, step: Size) | hold | solve | unsolve
 
+pub data Booking { id: Id, team: Text, hunt: Text }
+
 // Each attempt has its own copy of its puzzle, so editing the hunt never changes a report.
 pub type Playtest {
-  pub team: Text,
+  pub readonly booking: Booking,
   pub readonly started: WallTime,
   pub readonly attempts: List<Attempt>,
   pub readonly current: Size = 0,
@@ -25,9 +27,9 @@ pub type Playtest {
 
 pub Playtest is Json
 
-pub fn Playtest.begin(team: Str, puzzles: [Puzzle], now: WallTime) -> Playtest? {
+pub fn Playtest.begin(booking: Booking, puzzles: [Puzzle], now: WallTime) -> Playtest? {
   if puzzles.is_empty() { return none }
-  Playtest { team, started: now, attempts: puzzles.map(it => Attempt(it)), counted_to: now }
+  Playtest { booking, started: now, attempts: puzzles.map(it => Attempt(it)), counted_to: now }
 }
 
 pub fn Playtest.attempt(self) -> read Attempt { @attempts[@current] }
@@ -97,4 +99,12 @@ pub fn Playtest.next_unsolved(self) -> Size? {
   }
 
   none
+}
+
+pub fn Playtest.as_of(self, now: WallTime) -> Playtest {
+  claim counts_only_work(self, result, now)
+
+  var later = self
+  later.catch_up(now)
+  later
 }

@@ -1,12 +1,14 @@
 import ./fixtures { aviary, birds }
 
+const owls = Booking { id: 1, team: "Owls", hunt: "Spring Hunt" }
+
 fn three_puzzles() -> Playtest {
-  Playtest.begin("Owls", [aviary(), aviary(), aviary()], 1000) else panic("there are puzzles")
+  Playtest.begin(owls, [aviary(), aviary(), aviary()], 1000) else panic("there are puzzles")
 }
 
 fn clocks(playtest: Playtest) -> List<Seconds> { playtest.attempts.map(it => it.elapsed) }
 
-expect Playtest.begin("Owls", [], 0) is none
+expect Playtest.begin(owls, [], 0) is none
 
 test "breaks and other puzzles don't move a puzzle's clock" {
   var playtest = three_puzzles()

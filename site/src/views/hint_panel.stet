@@ -1,0 +1,153 @@
+// The countdown, and the hint that it unseals.
+import icons { Icon }
+import ../attempt { Attempt, Countdown, hold_length, minute }
+import ../desk
+import ../playtest { Playtest }
+import ../review
+import ../wording { clock }
+
+table Mood  | label: Str {
+  unstarted | "Not started"
+  working   | "Working"
+  stuck     | "Stuck"
+  paused    | "Clock stopped"
+  solved    | "Solved"
+}
+
+fn mood_of(playtest: Playtest) -> Mood {
+  attempt = playtest.attempt()
+  if attempt.is_solved { return :solved }
+  if not playtest.is_running {
+    return if attempt.elapsed == 0 { :unstarted } else { :paused }
+  }
+
+  if review.is_stuck_at(attempt, attempt.elapsed) { :stuck } else { :working }
+}
+
+// The browser's tab shows the countdown, for a moderator who is on a call in another one.
+fn headline(playtest: Playtest) -> Text {
+  attempt = playtest.attempt()
+  if not playtest.is_running { return mood_of(playtest).label }
+  if attempt.offer() is not none { return "Hint due" }
+  next = attempt.next_hint() else return "No hint to give"
+  "{clock(next.due - attempt.elapsed)} to the next hint"
+}
+
+pub view HintPanel(playtest: Playtest) {
+  live attempt = playtest.attempt()
+  live mood = mood_of(playtest)
+  live offer = @attempt.offer()
+
+  <title>"{headline(playtest)} · Hint Clock"</title>
+  <section
+    class="panel dark"
+    class.is-stopped={not playtest.is_running}
+    aria-label="Next hint"
+    tabindex="-1"
+  >
+    <div class="top">
+      <span class="mood {@mood.name}">{@mood.label}</span>
+      if not @attempt.is_solved { <ClockButton playtest={playtest}/> }
+    </div>
+    <div class="face">
+      if @attempt.is_solved {
+        <Solved playtest={playtest}/>
+      } else if @offer is some(offer) {
+        <Offer offer={offer}/>
+      } else if @attempt.next_hint() is some(next) {
+        <Waiting attempt={@attempt} next={next}/>
+      } else {
+        <div class="message">
+          <h2>"No hint to give"</h2>
+          <p class="muted">"Nothing that’s within their reach has a hint left."</p>
+        </div>
+      }
+    </div>
+    <Answer attempt={@attempt}/>
+  </section>
+}
+
+view ClockButton(playtest: Playtest) {
+  <button
+    class.lamp={not playtest.is_running}
+    on.click={desk.turn_to(playtest.current, not playtest.is_running)}
+  >
+    if playtest.is_running {
+      <Icon name={icons.pause}/>"Stop the clock"
+    } else {
+      <Icon name={icons.play}/>"Start the clock"
+    }
+  </button>
+}
+
+view Subject(next: Countdown) {
+  <p class="eyebrow hint-number">"Hint {next.step + 1} of {next.insight.hints.size}"</p>
+  <h2 class="subject">{next.insight.label()}</h2>
+}
+
+view Waiting(attempt: Attempt, next: Countdown) {
+  live left = next.due - attempt.elapsed
+  live percent_left = 100.0 * F64(@left) / F64(next.due - next.from)
+
+  <div class="dial">
+    <svg viewBox="0 0 100 100" aria-hidden="true">
+      <circle class="ticks" cx="50" cy="50" r="40" pathLength="60"/>
+      <circle class="track" cx="50" cy="50" r="47"/>
+      <circle
+        class="arc"
+        cx="50"
+        cy="50"
+        r="47"
+        pathLength="100"
+        stroke-dasharray="{@percent_left.to_fixed(1)} 100"
+      />
+    </svg>
+    <div>
+      <span class="countdown" role="timer">{clock(@left)}</span><small>"to the next hint"</small>
+    </div>
+  </div>
+  <div class="caption"><Subject next={next}/></div>
+}
+
+view Offer(offer: Countdown) {
+  <div class="message">
+    <div><Subject next={offer}/></div>
+    <blockquote role="alert">{offer.insight.hints[offer.step].text}</blockquote>
+    <button class="lamp" on.click={desk.record(:give(offer.insight.id, offer.step))}>
+      "I’ve given this hint"
+    </button>
+    <button on.click={desk.record(:hold)}>
+      "They’re close: wait {hold_length / minute} minutes"
+    </button>
+  </div>
+}
+
+view Solved(playtest: Playtest) {
+  <div class="message">
+    <span class="cheer"><Icon name={icons.party_popper}/></span>
+    <h2>"Solved in {clock(playtest.attempt().elapsed)}"</h2>
+    if playtest.next_unsolved() is some(next) {
+      <button class="lamp" on.click={desk.turn_to(next, true)}>
+        "Start {playtest.attempts[next].puzzle.label()}"
+      </button>
+    } else {
+      <p class="muted">"That was the last puzzle."</p>
+    }
+  </div>
+}
+
+view Answer(attempt: Attempt) {
+  <div class="bottom">
+    <div>
+      if not attempt.puzzle.answer.is_blank() {
+        <p class="eyebrow">"Answer"</p>
+        <p class="answer">{attempt.puzzle.answer}</p>
+      }
+    </div>
+    if attempt.is_solved {
+      <button on.click={desk.record(:unsolve)}>"Not solved after all"</button>
+    } else {
+      <button on.click={desk.record(:solve)}><Icon name={icons.flag}/>"They solved it"</button>
+    }
+  </div>
+}
