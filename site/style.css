@@ -21,6 +21,8 @@ h1, h2, .brand { font-family: var(--font-heading); letter-spacing: -0.01em }
 h1 { font-size: 2.1rem; line-height: 1.1 }
 h2 { font-size: 1.45rem }
 main { overflow-wrap: anywhere }
+main :is(h1, h2, h3, p, ol, ul, figure) { margin: 0 }
+small { color: var(--muted-foreground) }
 
 .eyebrow {
   color: var(--muted-foreground);
@@ -41,3 +43,13 @@ button.lamp {
   font-weight: 600;
 }
 button.lamp:hover:enabled { background: #ffd782 }
+
+.leaf {
+  display: grid;
+  grid-template-columns: minmax(0, 1fr);
+  gap: 1rem;
+  padding: clamp(1rem, 2vw, 1.5rem);
+  border: 1px solid var(--border);
+  border-radius: 1.4rem;
+  background: var(--card);
+}

@@ -1,4 +1,4 @@
-.picker { display: flex; gap: 0.5rem; margin: -0.5rem -3px; padding: 3px; overflow-x: auto }
+.picker { display: flex; gap: 0.5rem; margin: -0.5rem -3px 0.9rem; padding: 3px; overflow-x: auto }
 .picker button { flex: none; min-height: 2.5rem; padding-inline: 1rem; border-radius: 2rem }
 .picker button[aria-pressed="true"] { border-color: var(--working); background: var(--selected); color: var(--primary-text) }
 .puzzle-time { color: var(--muted-foreground); font-variant-numeric: tabular-nums; font-weight: 400 }

@@ -4,6 +4,7 @@ import ../desk
 import ../playtest { Playtest }
 import ../wording { clock }
 import ./hint_panel { HintPanel }
+import ./insight_list { InsightList }
 
 pub view Testing(playtest: Playtest) {
   live attempt = playtest.attempt()
@@ -17,6 +18,7 @@ pub view Testing(playtest: Playtest) {
   <PuzzlePicker playtest={playtest}/>
   <div class="board">
     <HintPanel playtest={playtest}/>
+    <InsightList attempt={@attempt} key={playtest.current}/>
   </div>
 }
 
