@@ -15,6 +15,8 @@ pub const hold_length = 2 * minute
 // `step` is the hint's position among its insight's hints.
 pub data GivenHint is Json { insight: Id, step: Size, at: Seconds }
 
+pub data Note { at: Seconds, text: Text }
+
 pub data Countdown { insight: Insight, step: Size, from: Seconds, due: Seconds }
 
 pub type Attempt {
@@ -23,6 +25,7 @@ pub type Attempt {
   pub readonly reached: Reached = Map(),
   pub readonly given: List<GivenHint> = [],
   pub readonly holds: List<Seconds> = [],
+  pub readonly notes: List<Note> = [],
   pub is_solved: Bool = false,
 }
   claim @elapsed >= 0
@@ -54,6 +57,8 @@ pub fn Attempt.tick(edit self, id: Id) {
 
 // Hints that were given stay given, since the team has heard them.
 pub fn Attempt.untick(edit self, id: Id) { @reached.retain((other, _) => other != id) }
+
+pub fn Attempt.add_note(edit self, text: Str) { @notes.push(Note { at: @elapsed, text }) }
 
 pub fn Attempt.hints_given(self, id: Id) -> Size { @given.count(it => it.insight == id) }
 

@@ -9,7 +9,14 @@ import ./puzzle { Id, Puzzle }
 pub type WallTime = Int where 0 <= it <= 100_000_000_000
 
 // What the moderator can record about the puzzle that the team is on.
-pub type Act = tick(Id) | untick(Id) | give(insight: Id, step: Size) | hold | solve | unsolve
+pub type Act =
+  | tick(Id)
+  | untick(Id)
+  | give(insight: Id, step: Size)
+  | hold
+  | note(Text)
+  | solve
+  | unsolve
 
 pub data Booking { id: Id, team: Text, hunt: Text }
 
@@ -84,6 +91,7 @@ pub fn Playtest.record(edit self, act: Act, now: WallTime) {
     :untick(id) => attempt.untick(id)
     :give(insight, step) => attempt.give(insight, step)
     :hold => attempt.hold()
+    :note(text) => attempt.add_note(text)
     :solve => attempt.is_solved = true
     :unsolve => attempt.is_solved = false
   }

@@ -5,6 +5,7 @@ import ../playtest { Playtest }
 import ../wording { clock }
 import ./hint_panel { HintPanel }
 import ./insight_list { InsightList }
+import ./notebook { Notebook }
 
 pub view Testing(playtest: Playtest) {
   live attempt = playtest.attempt()
@@ -18,7 +19,10 @@ pub view Testing(playtest: Playtest) {
   <PuzzlePicker playtest={playtest}/>
   <div class="board">
     <HintPanel playtest={playtest}/>
-    <InsightList attempt={@attempt} key={playtest.current}/>
+    <div class="stack">
+      <InsightList attempt={@attempt} key={playtest.current}/>
+      <Notebook attempt={@attempt}/>
+    </div>
   </div>
 }
 

@@ -1,0 +1,40 @@
+// What has happened on a puzzle, and a field for the moderator's notes.
+import ../attempt { Attempt }
+import ../desk
+import ../diary
+import ../wording { clock }
+
+pub view Notebook(attempt: Attempt) {
+  var draft = ""
+
+  fn add_note() {
+    if @draft.is_blank() { return }
+    desk.record(:note(@draft.trim()))
+    @draft = ""
+  }
+
+  <section class="leaf" aria-label="Notes">
+    <form on.submit={add_note()}>
+      <input
+        id="note"
+        aria-label="Note for the author"
+        placeholder="A red herring, a groan, a good guess…"
+        autocomplete="off"
+        value={edit @draft}
+      />
+      <button disabled={@draft.is_blank()}>"Add note"</button>
+    </form>
+    <Diary entries={diary.entries(attempt).reversed()}/>
+  </section>
+}
+
+pub view Diary(entries: [diary.Entry]) {
+  if entries.is_empty() { return }
+  <ol class="diary">
+    for i, entry in entries key i {
+      <li class="is-{entry.kind.name}">
+        <span class="when">"{clock(entry.at)} "</span><span>{entry.text}</span>
+      </li>
+    }
+  </ol>
+}

@@ -1,0 +1,24 @@
+import test_tabs { css, wait }
+import ../pages { begin_test }
+
+test "the diary has hints, holds, ticks and notes, newest first" with test_tabs {
+  tab = begin_test()
+  wait(3m)
+  tab.click("I’ve given this hint")
+  wait(5s)
+  tab.type("Note for the author", " They tried Morse ")
+  tab.press("enter")
+  tab.press("enter")
+  wait(2m)
+  tab.click("They’re close: wait 2 minutes")
+  wait(10s)
+  tab.click("Birds")
+  tab.click("They solved it")
+  expect tab.texts(css(".diary li")) == [
+    "5:15 Solved",
+    "5:15 Reached: Birds",
+    "5:05 Held a hint, since they were close",
+    "3:05 Note: They tried Morse",
+    "3:00 Hint: “Birds hint 1”",
+  ]
+}
