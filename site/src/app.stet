@@ -1,5 +1,6 @@
 import icons { Icon }
 import site
+import widgets/tooltips
 import ./desk
 import ./views/start { Start }
 import ./views/testing { Testing }
@@ -14,5 +15,6 @@ view Page() {
     <main class="flow">
       if desk.under_way is some(playtest) { <Testing playtest={playtest}/> } else { <Start/> }
     </main>
+    <tooltips.Tooltips/>
   </div>
 }

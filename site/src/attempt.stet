@@ -2,7 +2,7 @@
 // read from the puzzle's own clock, so nothing that happens elsewhere brings a hint nearer.
 import json { Json }
 import ./progress { Reached, Seconds, still_needed, within_reach_since }
-import ./puzzle { Id, Insight, Puzzle }
+import ./puzzle { Id, Insight, Minutes, Puzzle }
 
 pub const minute = 60
 
@@ -11,6 +11,8 @@ pub const breather = minute
 
 // How long hints are held when the moderator can hear that the team is close.
 pub const hold_length = 2 * minute
+
+pub const backdate_step = 30
 
 // `step` is the hint's position among its insight's hints.
 pub data GivenHint is Json { insight: Id, step: Size, at: Seconds }
@@ -75,6 +77,42 @@ fn Attempt.waiting_since(self, insight: Insight) -> Seconds? {
   }
 
   latest
+}
+
+// A tick can be moved back as far as its insight's last hint or last prerequisite. Any further
+// would turn a helped insight into an unaided one, or invent a skip.
+pub fn Attempt.room_to_backdate(self, insight: Insight) -> Seconds {
+  at = @reached.get(insight.id) else return 0
+  var limits = insight.needs.filter_map(need => @reached.get(need))
+  limits.append(@given.filter(it => it.insight == insight.id).map(it => it.at))
+  max(at - (limits.filter(limit => limit <= at).max() else 0), 0)
+}
+
+pub fn Attempt.backdate(edit self, id: Id) {
+  insight = @puzzle.insights.first_where(it => it.id == id) else return
+  at = @reached.get(id) else return
+  @reached[id] = at - min(backdate_step, @room_to_backdate(insight))
+}
+
+// The time since anything was recorded.
+pub fn Attempt.room_to_wind_back(self) -> Seconds {
+  claim 0 <= result <= @elapsed
+  claim every _, at in @reached { at <= @elapsed - result }
+  claim every hint in @given { hint.at <= @elapsed - result }
+
+  var latest = 0
+  for _, at in @reached { latest = max(latest, at) }
+  for hint in @given { latest = max(latest, hint.at) }
+  for start in @holds { latest = max(latest, start) }
+  for note in @notes { latest = max(latest, note.at) }
+  max(@elapsed - latest, 0)
+}
+
+// Takes off time in which the clock was left running while the team was away.
+pub fn Attempt.wind_back(edit self, minutes: Minutes) {
+  claim old @elapsed - minutes * 60 <= @elapsed <= old @elapsed
+
+  @elapsed -= min(minutes * minute, @room_to_wind_back())
 }
 
 // The end of the latest breather or hold.

@@ -2,12 +2,25 @@
 // running clock carries on through a reload or a locked phone.
 import json { Json }
 import storage
+import extra/undo
 import ./hunt { Hunt }
 import ./playtest { Act, Booking, Playtest, WallTime }
+import ./puzzle { Minutes }
 
 data Playtests is Json { under_way: Playtest? = none, begun: Int = 0 }
 
-live saved = storage.slot("playtests", Playtests {}, area: :unsent)
+// An earlier version still knows when its clock was last read. So going back to it loses no time,
+// and leaves things as if the mistake had never been made.
+data Version { playtest: Playtest, made_by: Text }
+
+live saved =
+  storage.slot("playtests", Playtests {}, area: :unsent, on.outside_change: @history.clear())
+
+var history = undo.History<Version>.new(max_steps: 100)
+
+pub var last_change = ""
+pub live can_undo = @history.can_undo()
+pub live can_redo = @history.can_redo()
 
 var now = wall_time()
 
@@ -36,15 +49,58 @@ pub fn begin(hunt: Hunt, team: Str) {
   })
 }
 
-fn change(make_change: fn(edit Playtest, WallTime)) {
-  var changed = copy (@saved.value.under_way else return)
-  @now = wall_time()
-  make_change(edit changed, @now)
-  @saved.change(it => it.under_way = copy changed)
+fn current_version() -> Version? {
+  Version { playtest: try @saved.value.under_way, made_by: @last_change }
 }
 
-pub fn record(act: Act) { change((it, time) => it.record(act, time)) }
+fn save(version: Version) {
+  @now = wall_time()
+  @last_change = version.made_by
+  @saved.change(it => it.under_way = copy version.playtest)
+}
+
+fn change(name: Str, make_change: fn(edit Playtest, WallTime)) {
+  before = current_version() else return
+  var playtest = copy before.playtest
+  make_change(edit playtest, wall_time())
+  @history.record(before)
+  save(Version { playtest, made_by: name })
+}
+
+pub fn undo_change() {
+  var version = current_version() else return
+  if @history.undo(edit version) { save(version) }
+}
+
+pub fn redo_change() {
+  var version = current_version() else return
+  if @history.redo(edit version) { save(version) }
+}
+
+fn name_of(act: Act) -> Text {
+  match act {
+    :tick(_) => "tick"
+    :untick(_) => "untick"
+    :backdate(_) => "earlier tick"
+    :give(_, _) => "hint"
+    :hold => "wait"
+    :note(_) => "note"
+    :solve => "solve"
+    :unsolve => "unsolve"
+  }
+}
+
+pub fn record(act: Act) { change(name_of(act), (it, time) => it.record(act, time)) }
 
 pub fn turn_to(puzzle: Size, is_working: Bool) {
-  change((it, time) => it.turn_to(puzzle, is_working, time))
+  change("move", (it, time) => it.turn_to(puzzle, is_working, time))
+}
+
+pub fn set_running(is_running: Bool) {
+  name = if is_running { "start" } else { "stop" }
+  change(name, (it, time) => it.turn_to(it.current, is_running, time))
+}
+
+pub fn wind_back(minutes: Minutes) {
+  change("wind back", (it, time) => it.wind_back(minutes, time))
 }

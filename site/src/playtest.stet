@@ -3,7 +3,7 @@
 import json { Json }
 import ./attempt { Attempt }
 import ./progress { Seconds }
-import ./puzzle { Id, Puzzle }
+import ./puzzle { Id, Minutes, Puzzle }
 
 // Whole seconds since 1970.
 pub type WallTime = Int where 0 <= it <= 100_000_000_000
@@ -12,6 +12,7 @@ pub type WallTime = Int where 0 <= it <= 100_000_000_000
 pub type Act =
   | tick(Id)
   | untick(Id)
+  | backdate(Id)
   | give(insight: Id, step: Size)
   | hold
   | note(Text)
@@ -89,12 +90,18 @@ pub fn Playtest.record(edit self, act: Act, now: WallTime) {
   match act {
     :tick(id) => attempt.tick(id)
     :untick(id) => attempt.untick(id)
+    :backdate(id) => attempt.backdate(id)
     :give(insight, step) => attempt.give(insight, step)
     :hold => attempt.hold()
     :note(text) => attempt.add_note(text)
     :solve => attempt.is_solved = true
     :unsolve => attempt.is_solved = false
   }
+}
+
+pub fn Playtest.wind_back(edit self, minutes: Minutes, now: WallTime) {
+  @catch_up(now)
+  @attempts[@current].wind_back(minutes)
 }
 
 pub fn Playtest.elapsed(self) -> Seconds { @attempts.sum(it => it.elapsed) }

@@ -68,10 +68,7 @@ pub view HintPanel(playtest: Playtest) {
 }
 
 view ClockButton(playtest: Playtest) {
-  <button
-    class.lamp={not playtest.is_running}
-    on.click={desk.turn_to(playtest.current, not playtest.is_running)}
-  >
+  <button class.lamp={not playtest.is_running} on.click={desk.set_running(not playtest.is_running)}>
     if playtest.is_running {
       <Icon name={icons.pause}/>"Stop the clock"
     } else {

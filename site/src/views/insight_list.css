@@ -30,6 +30,7 @@ ol { display: grid; grid-auto-rows: 1fr; margin: 0; padding: 0 }
 /* The checkbox covers its whole row, since the moderator's attention is on the room. */
 label { display: flex; flex: 1; align-items: center; gap: 0.9rem; min-width: 0 }
 input { position: absolute; inset: 0; width: 100%; height: 100%; margin: 0; opacity: 0; cursor: pointer }
+button { position: relative; flex: none; color: var(--muted-foreground) }
 
 .node {
   display: grid;

@@ -1,6 +1,6 @@
 // The checklist of a puzzle's insights, with an arc from each to those that build on it.
 import icons { Icon }
-import ../attempt { Attempt }
+import ../attempt { Attempt, backdate_step }
 import ../desk
 import ../progress { skipped_for, within_reach_since }
 import ../puzzle { Id, Insight }
@@ -68,6 +68,16 @@ view Row(attempt: Attempt, insight: Insight, number: Int) {
         <small class="standing">{describe(attempt, insight)}</small>
       </span>
     </label>
+    if attempt.room_to_backdate(insight) > 0 {
+      <button
+        class="ghost small"
+        aria-label="Earlier: {insight.label()}"
+        data-tip="They had it up to {backdate_step} seconds earlier"
+        on.click={desk.record(:backdate(insight.id))}
+      >
+        <Icon name={icons.history}/><span class="wide-only">"Earlier"</span>
+      </button>
+    }
     <span class="bulbs" role="img" aria-label="{@given} of {insight.hints.size} hints given">
       for step in 0..insight.hints.size {
         <span class.is-given={step < @given}><Icon name={icons.lightbulb}/></span>

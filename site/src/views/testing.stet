@@ -6,6 +6,7 @@ import ../wording { clock }
 import ./hint_panel { HintPanel }
 import ./insight_list { InsightList }
 import ./notebook { Notebook }
+import ./toolbar { Toolbar }
 
 pub view Testing(playtest: Playtest) {
   live attempt = playtest.attempt()
@@ -15,6 +16,7 @@ pub view Testing(playtest: Playtest) {
       <p class="eyebrow">"{playtest.booking.team} · {playtest.booking.hunt}"</p>
       <h1>{@attempt.puzzle.label()}</h1>
     </hgroup>
+    <Toolbar playtest={playtest}/>
   </header>
   <PuzzlePicker playtest={playtest}/>
   <div class="board">

@@ -1,0 +1,62 @@
+// The controls for the test as a whole, and for putting mistakes right.
+import icons { Icon }
+import widgets/dialog
+import widgets/menus
+import ../attempt { Attempt }
+import ../desk
+import ../playtest { Playtest }
+import ../puzzle { Minutes }
+import ../wording { clock }
+
+pub view Toolbar(playtest: Playtest) {
+  var is_winding_back = false
+
+  <div class="row">
+    <button class="ghost" disabled={not desk.can_undo} on.click={desk.undo_change()}>
+      <Icon name={icons.undo_2}/>
+      if desk.can_undo { "Undo {desk.last_change}" } else { "Undo" }
+    </button>
+    <button
+      class="ghost icon"
+      aria-label="Redo"
+      data-tip="Redo"
+      disabled={not desk.can_redo}
+      on.click={desk.redo_change()}
+    >
+      <Icon name={icons.redo_2}/>
+    </button>
+    <menus.Menu class="ghost icon" aria-label="More">
+      view label() { <Icon name={icons.ellipsis}/> }
+      <menus.MenuItem on.click={@is_winding_back = true}>"Wind the clock back…"</menus.MenuItem>
+    </menus.Menu>
+    if @is_winding_back {
+      <WindBack attempt={playtest.attempt()} on.close={@is_winding_back = false}/>
+    }
+  </div>
+}
+
+view WindBack(attempt: Attempt, on.close) {
+  var minutes: Minutes? = none
+
+  fn submit() {
+    desk.wind_back(@minutes else return)
+    on.close()
+  }
+
+  <dialog.Dialog aria-label="Wind the clock back" on.close={on.close()}>
+    <form on.submit={submit()}>
+      <h2>"Left the clock running?"</h2>
+      <label>
+        "Minutes to take off"
+        <input inputmode="numeric" autofocus value={edit @minutes}/>
+      </label>
+      <p class="muted">
+        "The clock goes back no further than the last thing you recorded, which is {clock(attempt.room_to_wind_back())} ago."
+      </p>
+      <footer>
+        <button type="button" on.click={on.close()}>"Cancel"</button>
+        <button class="primary" disabled={@minutes is none}>"Wind back"</button>
+      </footer>
+    </form>
+  </dialog.Dialog>
+}

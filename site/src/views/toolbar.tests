@@ -1,0 +1,89 @@
+import test_tabs { BrowserTab, css, open_tab, wait }
+import ../pages { begin_test, next_hint, shown }
+
+with test_tabs
+
+fn wind_back(tab: BrowserTab, minutes: Str) {
+  tab.click("More")
+  tab.click("Wind the clock back…")
+  tab.type("Minutes to take off", minutes)
+  tab.click("Wind back")
+}
+
+test "undoing an untick brings back the tick's time, and loses none from the clock" {
+  tab = begin_test()
+  wait(20s)
+  tab.click("Birds")
+  wait(20s)
+  tab.click("Birds")
+  wait(20s)
+  tab.click("Undo untick")
+  expect shown(tab, ".puzzle-time, .is-reached .standing") == "1:00 | 0:00 | Reached at 0:20"
+}
+
+test "undoing a move gives its time back to the puzzle that the team was on" {
+  tab = begin_test()
+  wait(10s)
+  tab.click("Move the team to Bells")
+  wait(30s)
+  tab.click("Undo move")
+  expect shown(tab, ".puzzle-time") == "0:40 | 0:00"
+  tab.click("Redo")
+  expect shown(tab, ".puzzle-time") == "0:10 | 0:30"
+}
+
+test "undo can't erase what was recorded in another tab" {
+  tab = begin_test()
+  tab.click("Birds")
+  open_tab("/").click("Order")
+  expect tab.is_checked("Order") and tab.is_disabled("Undo")
+}
+
+test "a late tick is moved back with the clock that it started, but not past its hint" {
+  tab = begin_test()
+  tab.click("Order")
+  wait(3m)
+  tab.click("I’ve given this hint")
+  wait(50s)
+  tab.click("Birds")
+  tab.click("Earlier: Birds")
+  expect next_hint(tab) == "3:30 | Hint 1 of 2 | Index"
+  tab.click("Earlier: Birds")
+  expect tab.is_visible("Reached at 3:00") and not tab.is_visible("Earlier: Birds")
+}
+
+test "moving back a tick that was made out of order mends the false skip" {
+  tab = begin_test()
+  tab.click("Order")
+  wait(1m)
+  tab.click("Index")
+  wait(2s)
+  tab.click("Birds")
+  expect tab.is_visible("Reached at 1:00, ahead of insight 1")
+  tab.click("Earlier: Birds")
+  expect tab.is_visible("Reached at 1:00")
+}
+
+test "a forgotten break is taken off, as far back as the last thing recorded" {
+  tab = begin_test()
+  wait(30s)
+  tab.click("Order")
+  wait(10m)
+  wind_back(tab, "9")
+  expect shown(tab, ".puzzle-time, .countdown") == "1:30 | 0:00 | 1:30"
+  wind_back(tab, "9")
+  expect shown(tab, ".puzzle-time") == "0:30 | 0:00"
+}
+
+test "the clock can't be wound forward, and a dialog that's left changes nothing" {
+  tab = begin_test()
+  wait(2m)
+  tab.click("More")
+  tab.click("Wind the clock back…")
+  expect tab.has_text(css("dialog"), "which is 2:00 ago")
+  tab.type("Minutes to take off", "-5")
+  expect tab.is_disabled("Wind back")
+  tab.type("Minutes to take off", "1")
+  tab.press("escape")
+  expect shown(tab, ".puzzle-time") == "2:00 | 0:00"
+}
