@@ -1,20 +1,56 @@
+// The page's frame. The screen is named in the query, so that any static host can serve it.
 import icons { Icon }
+import router
 import site
+import widgets/dialog
 import widgets/tooltips
 import ./desk
+import ./views/report_list { ReportList }
+import ./views/report_page { ReportPage }
 import ./views/start { Start }
 import ./views/testing { Testing }
 
 const config = site.Config { base: "./" }
 
+type Screen = moderate | reports
+
+live screen = Screen.from_name(router.query("screen") else "") else :moderate
+
 view Page() {
   <div class="shell">
     <header>
       <a class="brand" href="?screen=moderate"><Icon name={icons.timer}/>"Hint Clock"</a>
+      <nav>
+        <NavLink to={:moderate}><Icon name={icons.ear}/>"Moderate"</NavLink>
+        <NavLink to={:reports}><Icon name={icons.chart_gantt}/>"Reports"</NavLink>
+      </nav>
+      <div class="row"></div>
     </header>
     <main class="flow">
-      if desk.under_way is some(playtest) { <Testing playtest={playtest}/> } else { <Start/> }
+      match @screen {
+        :moderate => if desk.under_way is some(playtest) {
+          <Testing playtest={playtest}/>
+        } else {
+          <Start/>
+        }
+        :reports => <Reports/>
+      }
     </main>
+    <dialog.ConfirmDialog/>
     <tooltips.Tooltips/>
   </div>
+}
+
+view NavLink(to: Screen, children: view()) {
+  <a href="?screen={to.name}" aria-current={if @screen == to { "page" }}>
+    children()
+  </a>
+}
+
+view Reports() {
+  if router.query("test")?.to_int() is some(id) and desk.find(id) is some(playtest) {
+    <ReportPage playtest={playtest} key={id}/>
+  } else {
+    <ReportList/>
+  }
 }

@@ -5,9 +5,13 @@ import storage
 import extra/undo
 import ./hunt { Hunt }
 import ./playtest { Act, Booking, Playtest, WallTime }
-import ./puzzle { Minutes }
+import ./puzzle { Id, Minutes }
 
-data Playtests is Json { under_way: Playtest? = none, begun: Int = 0 }
+data Playtests is Json {
+  under_way: Playtest? = none,
+  finished: List<Playtest> = [],
+  begun: Int = 0,
+}
 
 // An earlier version still knows when its clock was last read. So going back to it loses no time,
 // and leaves things as if the mistake had never been made.
@@ -25,6 +29,12 @@ pub live can_redo = @history.can_redo()
 var now = wall_time()
 
 pub live under_way = @saved.value.under_way.map(it => it.as_of(@now))
+pub live finished = @saved.value.finished
+
+pub fn find(id: Id) -> Playtest? {
+  if @finished.first_where(it => it.booking.id == id) is some(found) { return found }
+  if @under_way?.booking.id == id { @under_way } else { none }
+}
 
 fn wall_time() -> WallTime { WallTime(Clock.now().seconds()) }
 
@@ -46,6 +56,17 @@ pub fn begin(hunt: Hunt, team: Str) {
     name: Text = if team.is_blank() { "Team {it.begun}" } else { team.trim() }
     booking = Booking { id: it.begun, team: name, hunt: hunt.label() }
     it.under_way = Playtest.begin(booking, hunt.puzzles_to_test(), started)
+  })
+}
+
+pub fn finish(id: Id) {
+  time = wall_time()
+  @history.clear()
+  @saved.change(it => {
+    if it.under_way?.booking.id != id { return }
+    var playtest = it.under_way.take() else return
+    playtest.turn_to(playtest.current, false, time)
+    it.finished.push(playtest)
   })
 }
 

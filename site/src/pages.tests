@@ -1,6 +1,6 @@
 // What the page tests share.
 import json
-import test_tabs { BrowserTab, css, open_tab }
+import test_tabs { BrowserTab, css, open_tab, wait }
 import ./fixtures { add, aviary }
 import ./hunt { Hunt }
 import ./puzzle { Puzzle }
@@ -27,4 +27,34 @@ pub fn shown(tab: BrowserTab, selector: Str) -> Text { tab.texts(css(selector)).
 
 pub fn next_hint(tab: BrowserTab) -> Text {
   shown(tab, ".countdown, .hint-number, .subject, blockquote")
+}
+
+pub fn finish_test(tab: BrowserTab) {
+  tab.click("Finish")
+  tab.click("Finish and see the report")
+}
+
+// The Aviary takes 1,000 seconds. The team is stuck from 360, when Order is overdue too, until it
+// skips to Index at 500, and again from 800, when Phrase has had the usual five minutes.
+pub fn run_whole_test() -> BrowserTab {
+  tab = begin_test()
+  wait(200s)
+  tab.click("I’ve given this hint")
+  wait(50s)
+  tab.click("Birds")
+  tab.type("Note for the author", "Loved the owl")
+  tab.click("Add note")
+  tab.click("Move the team to Bells")
+  wait(90s)
+  tab.click("Morse")
+  tab.click("Move the team to Aviary")
+  tab.click("Stop the clock")
+  wait(15m)
+  tab.click("Start the clock")
+  wait(250s)
+  tab.click("Index")
+  wait(500s)
+  tab.click("They solved it")
+  finish_test(tab)
+  tab
 }

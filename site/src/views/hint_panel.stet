@@ -128,7 +128,7 @@ view Solved(playtest: Playtest) {
         "Start {playtest.attempts[next].puzzle.label()}"
       </button>
     } else {
-      <p class="muted">"That was the last puzzle."</p>
+      <p class="muted">"That was the last puzzle. Press Finish for the report."</p>
     }
   </div>
 }

@@ -1,12 +1,27 @@
 // The controls for the test as a whole, and for putting mistakes right.
 import icons { Icon }
+import router
 import widgets/dialog
 import widgets/menus
 import ../attempt { Attempt }
 import ../desk
 import ../playtest { Playtest }
-import ../puzzle { Minutes }
+import ../puzzle { Id, Minutes }
 import ../wording { clock }
+
+action finish(id: Id) {
+  skip if running
+
+  detail = "The clock stops, and the report is kept in this browser."
+  if await dialog.confirm(
+    "Finish this test?",
+    detail: detail,
+    accept: "Finish and see the report",
+  ) {
+    desk.finish(id)
+    router.push("?screen=reports&test={id}")
+  }
+}
 
 pub view Toolbar(playtest: Playtest) {
   var is_winding_back = false
@@ -29,6 +44,7 @@ pub view Toolbar(playtest: Playtest) {
       view label() { <Icon name={icons.ellipsis}/> }
       <menus.MenuItem on.click={@is_winding_back = true}>"Wind the clock back…"</menus.MenuItem>
     </menus.Menu>
+    <button on.click={finish(playtest.booking.id)}>"Finish"</button>
     if @is_winding_back {
       <WindBack attempt={playtest.attempt()} on.close={@is_winding_back = false}/>
     }

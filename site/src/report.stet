@@ -1,0 +1,70 @@
+// The figures and sentences of a report.
+import fields
+import ./attempt { Attempt }
+import ./playtest { Playtest }
+import ./progress { Seconds }
+import ./review { Skip }
+import ./wording { clock, listed }
+
+pub data Totals { solved: Int, working: Seconds, stuck: Seconds, hints: Int, skips: Int }
+
+pub fn totals(playtest: Playtest) -> Totals {
+  splits = playtest.attempts.map(it => review.split(it))
+  Totals {
+    solved: playtest.attempts.count(it => it.is_solved),
+    working: splits.sum(it => it.working),
+    stuck: splits.sum(it => it.stuck),
+    hints: playtest.attempts.sum(it => it.given.size),
+    skips: playtest.attempts.sum(it => review.skips(it).size),
+  }
+}
+
+// The two shares add up to 100 however they're rounded, unless there's no time at all.
+pub fn Totals.percents(self) -> (Int, Int) {
+  whole = @working + @stuck
+  if whole == 0 { return (0, 0) }
+  stuck = (@stuck * 100 + whole / 2) / whole
+  (100 - stuck, stuck)
+}
+
+pub fn was_tried(attempt: Attempt) -> Bool {
+  attempt.elapsed > 0 or attempt.is_solved or attempt.reached.size > 0 or attempt.notes.size > 0
+}
+
+pub fn verdict(attempt: Attempt) -> Text {
+  split = review.split(attempt)
+  outcome = if attempt.is_solved { "Solved in" } else { "Unsolved after" }
+  hints = attempt.given.size.with_noun("hint", "hints")
+  "{outcome} {clock(attempt.elapsed)} · {clock(split.working)} working · {clock(split.stuck)} stuck · {hints}"
+}
+
+pub fn describe_skip(skip: Skip) -> Text {
+  leap: Text = if skip.insight is some(name) { "reached “{name}”" } else { "solved it" }
+  "At {clock(skip.at)} they {leap} without {listed(skip.over.map(name => "“{name}”"))}."
+}
+
+pub data InsightRow {
+  id: Text,
+  insight: Text,
+  puzzle: Text,
+  outcome: Text,
+  searched: Seconds?,
+  hints: Int,
+  hints_written: Int,
+}
+
+pub InsightRow is fields.Fields
+
+pub fn insight_rows(playtest: Playtest) -> List<InsightRow> {
+  playtest.attempts.filter(was_tried).flat_map(attempt => {
+    attempt.puzzle.insights.map(insight => InsightRow {
+      id: "{attempt.puzzle.id}/{insight.id}",
+      insight: insight.label(),
+      puzzle: attempt.puzzle.label(),
+      outcome: review.standing_of(attempt, insight).label,
+      searched: review.search_for(attempt, insight).map(((from, to)) => to - from),
+      hints: attempt.hints_given(insight.id),
+      hints_written: insight.hints.size,
+    })
+  })
+}

@@ -1,0 +1,24 @@
+.stats { margin: 0 }
+.stats dd { font-variant-numeric: tabular-nums }
+.stats small { font-size: 0.9rem; font-weight: 400; letter-spacing: 0 }
+.working dd { color: var(--working) }
+.stuck dd { color: var(--stuck) }
+
+.puzzle-report { break-inside: avoid }
+
+.skip {
+  display: flex;
+  align-items: center;
+  gap: 0.7rem;
+  padding: 0.6rem 0.9rem;
+  border-radius: 0.6rem;
+  background: color-mix(in srgb, var(--skip) 10%, transparent);
+}
+.skip :global(svg) { flex: none; color: var(--skip); font-size: 1.2rem }
+
+details { margin: 0; padding: 0; border: 0 }
+summary { padding-block: 0.25rem; color: var(--muted-foreground) }
+
+@media print {
+  details:not([open]) { display: none }
+}

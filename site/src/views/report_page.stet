@@ -1,0 +1,101 @@
+// The report on one test.
+import icons { Icon }
+import locale
+import extra/data_table { column }
+import ../attempt { Attempt }
+import ../diary
+import ../playtest { Playtest }
+import ../report
+import ../review
+import ../wording { clock, listed }
+import ./notebook { Diary }
+
+pub view ReportPage(playtest: Playtest) {
+  live untried = playtest.attempts.filter(it => not report.was_tried(it))
+
+  <title>"Report on {playtest.booking.team} · Hint Clock"</title>
+  <header>
+    <hgroup>
+      <p class="eyebrow">
+        "{playtest.booking.hunt} · {locale.date_time(Moment.from_seconds(playtest.started))}"
+      </p>
+      <h1>"Report on {playtest.booking.team}"</h1>
+    </hgroup>
+  </header>
+  <div class="stack">
+    <Figures playtest={playtest}/>
+    for i, attempt in playtest.attempts key i {
+      if report.was_tried(attempt) { <PuzzleReport attempt={attempt}/> }
+    }
+    if not @untried.is_empty() {
+      <p class="muted">"Not tried: {listed(@untried.map(it => it.puzzle.label()))}."</p>
+    }
+    <InsightTable rows={report.insight_rows(playtest)}/>
+  </div>
+}
+
+view Figures(playtest: Playtest) {
+  live totals = report.totals(playtest)
+
+  <section class="leaf" aria-label="Totals">
+    <dl class="stats">
+      <div><dt>"Solved"</dt><dd>"{@totals.solved} of {playtest.attempts.size}"</dd></div>
+      <div class="working">
+        <dt>"Working"</dt>
+        <dd>{clock(@totals.working)} <small>" {@totals.percents().0}%"</small></dd>
+      </div>
+      <div class="stuck">
+        <dt>"Stuck"</dt><dd>{clock(@totals.stuck)} <small>" {@totals.percents().1}%"</small></dd>
+      </div>
+      <div><dt>"Hints given"</dt><dd>"{@totals.hints}"</dd></div>
+      <div><dt>"Skips ahead"</dt><dd>"{@totals.skips}"</dd></div>
+    </dl>
+    <small>
+      "A team is stuck while every insight within its reach has taken longer than the wait for its first hint, unless you’ve said that they’re close."
+    </small>
+  </section>
+}
+
+view PuzzleReport(attempt: Attempt) {
+  live entries = diary.entries(attempt)
+
+  <section class="leaf puzzle-report" aria-label={attempt.puzzle.label()}>
+    <div class="row">
+      <h2>{attempt.puzzle.label()}</h2>
+      <p class="end muted verdict">{report.verdict(attempt)}</p>
+    </div>
+    for i, skip in review.skips(attempt) key i {
+      <p class="skip"><Icon name={icons.redo_dot}/><span>{report.describe_skip(skip)}</span></p>
+    }
+    <Diary entries={@entries.filter(it => it.kind == :note)}/>
+    if not @entries.is_empty() {
+      <details><summary>"Everything that happened"</summary><Diary entries={@entries}/></details>
+    }
+  </section>
+}
+
+view InsightTable(rows: List<report.InsightRow>) {
+  live columns = [
+    column("insight", "Insight", cell_class: "wrap"),
+    column("puzzle", "Puzzle"),
+    column("outcome", "Outcome"),
+    column("searched", "Time within reach"),
+    column("hints", "Hints given"),
+  ]
+
+  live table =
+    data_table.table(rows, row => row.id, @columns, default_sort: "-searched", is_paged: false)
+
+  <section class="leaf" aria-label="Every insight">
+    <h2>"Which insights took longest?"</h2>
+    <data_table.Table table={@table} label="Insights" empty="No insights have been tested.">
+      view cell(row, field) {
+        match field {
+          "searched" => if row.searched is some(time) { {clock(time)} } else { "–" }
+          "hints" => "{row.hints} of {row.hints_written}"
+          else => "{@table.cell_text(row, field)}"
+        }
+      }
+    </data_table.Table>
+  </section>
+}

@@ -1,0 +1,61 @@
+import test_tabs { css, wait }
+import ../pages { begin_test, finish_test, open_hunt, run_whole_test, shown }
+
+with test_tabs
+
+test "the report tells working from stuck, and says where the team skipped" {
+  tab = run_whole_test()
+  tab.reload()
+  expect shown(tab, ".stats dd") == "1 of 2 | 12:30 69% | 5:40 31% | 1 | 2"
+  expect tab.texts(css(".verdict")) == [
+    "Solved in 16:40 · 11:00 working · 5:40 stuck · 1 hint",
+    "Unsolved after 1:30 · 1:30 working · 0:00 stuck · 0 hints",
+  ]
+
+  expect tab.texts(css("p.skip")) == [
+    "At 8:20 they reached “Index” without “Order”.",
+    "At 16:40 they solved it without “Phrase”.",
+  ]
+
+  expect tab.texts(css("tbody td")).chunks(5).map(row => row.join(", ")) == [
+    "Order, Aviary, Skipped, 8:20, 0 of 1",
+    "Phrase, Aviary, Skipped, 8:20, 0 of 0",
+    "Birds, Aviary, Reached with help, 4:10, 1 of 2",
+    "Morse, Bells, Reached unaided, 1:30, 0 of 1",
+    "Index, Aviary, Reached early, –, 0 of 2",
+  ]
+
+  tab.click("Reports")
+  expect tab.texts(css("tbody td"))[3..] == ["1 of 2", "12:30", "5:40", "1", "2"]
+}
+
+test "a report can be read during its test, and finishing stops the clock" {
+  tab = begin_test()
+  tab.click("Reports")
+  expect tab.is_visible("Under way")
+  tab.click("Owls")
+  wait(1m)
+  expect shown(tab, ".working dd") == "1:00 100%"
+  tab.click("Moderate")
+  finish_test(tab)
+  wait(1m)
+  expect shown(tab, ".working dd") == "1:00 100%"
+  tab.click("Moderate")
+  expect tab.is_visible("Begin the test")
+}
+
+test "a test in which nothing happened still has a report" {
+  tab = open_hunt()
+  tab.click("Begin the test")
+  finish_test(tab)
+  expect shown(tab, ".stats dd") == "0 of 2 | 0:00 0% | 0:00 0% | 0 | 0"
+  expect tab.is_visible("Not tried: Aviary and Bells.")
+}
+
+test "a new test can't be undone into the one before it" {
+  tab = begin_test()
+  finish_test(tab)
+  tab.click("Moderate")
+  tab.click("Begin the test")
+  expect tab.is_disabled("Undo")
+}
