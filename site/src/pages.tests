@@ -34,26 +34,33 @@ pub fn finish_test(tab: BrowserTab) {
   tab.click("Finish and see the report")
 }
 
+// A long wait is much quicker while the page isn't there to draw each second of it.
+fn look_away(edit tab: BrowserTab, time: Duration) {
+  tab.close()
+  wait(time)
+  tab = open_tab("/")
+}
+
 // The Aviary takes 1,000 seconds. The team is stuck from 360, when Order is overdue too, until it
 // skips to Index at 500, and again from 800, when Phrase has had the usual five minutes.
 pub fn run_whole_test() -> BrowserTab {
-  tab = begin_test()
-  wait(200s)
+  var tab = begin_test()
+  look_away(edit tab, 200s)
   tab.click("I’ve given this hint")
-  wait(50s)
+  look_away(edit tab, 50s)
   tab.click("Birds")
   tab.type("Note for the author", "Loved the owl")
   tab.click("Add note")
   tab.click("Move the team to Bells")
-  wait(90s)
+  look_away(edit tab, 90s)
   tab.click("Morse")
   tab.click("Move the team to Aviary")
   tab.click("Stop the clock")
-  wait(15m)
+  look_away(edit tab, 15m)
   tab.click("Start the clock")
-  wait(250s)
+  look_away(edit tab, 250s)
   tab.click("Index")
-  wait(500s)
+  look_away(edit tab, 500s)
   tab.click("They solved it")
   finish_test(tab)
   tab

@@ -9,6 +9,7 @@ import ../report
 import ../review
 import ../wording { clock, listed }
 import ./notebook { Diary }
+import ./timeline { Legend, Timeline }
 
 pub view ReportPage(playtest: Playtest) {
   live untried = playtest.attempts.filter(it => not report.was_tried(it))
@@ -24,6 +25,7 @@ pub view ReportPage(playtest: Playtest) {
   </header>
   <div class="stack">
     <Figures playtest={playtest}/>
+    if @untried.size < playtest.attempts.size { <Legend/> }
     for i, attempt in playtest.attempts key i {
       if report.was_tried(attempt) { <PuzzleReport attempt={attempt}/> }
     }
@@ -64,6 +66,7 @@ view PuzzleReport(attempt: Attempt) {
       <h2>{attempt.puzzle.label()}</h2>
       <p class="end muted verdict">{report.verdict(attempt)}</p>
     </div>
+    <Timeline attempt={attempt}/>
     for i, skip in review.skips(attempt) key i {
       <p class="skip"><Icon name={icons.redo_dot}/><span>{report.describe_skip(skip)}</span></p>
     }

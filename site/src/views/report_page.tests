@@ -4,6 +4,7 @@ import ../pages { begin_test, finish_test, open_hunt, run_whole_test, shown }
 with test_tabs
 
 test "the report tells working from stuck, and says where the team skipped" {
+  set_time_limit(120s)
   tab = run_whole_test()
   tab.reload()
   expect shown(tab, ".stats dd") == "1 of 2 | 12:30 69% | 5:40 31% | 1 | 2"

@@ -1,0 +1,31 @@
+import test_tabs { BrowserTab, css }
+import ../pages { run_whole_test, shown }
+
+// Where each of these is on the screen, from left to right, in hundredths of the Aviary's timeline.
+fn spans(tab: BrowserTab, selector: Str) -> List<(F64, F64)> {
+  axis = tab.bounding_box(css("[aria-label=Aviary] .axis"))
+  tab.bounding_boxes(css("[aria-label=Aviary] {selector}")).map(box => {
+    (100.0 * (box.x - axis.x) / axis.width, 100.0 * (box.x + box.width - axis.x) / axis.width)
+  })
+}
+
+fn bars(tab: BrowserTab, selector: Str) -> Text {
+  spans(tab, selector).map(((from, to)) => "{from.to_fixed(0)}-{to.to_fixed(0)}").join(" ")
+}
+
+fn centers(tab: BrowserTab, selector: Str) -> Text {
+  spans(tab, selector).map(((from, to)) => ((from + to).abs() / 2.0).to_fixed(0)).join(" ")
+}
+
+test "each bar and mark is drawn at its time" with test_tabs {
+  set_time_limit(120s)
+  tab = run_whole_test()
+  expect bars(tab, ".stretch:not(.is-stuck)") == "0-36 50-80"
+  expect bars(tab, ".stretch.is-stuck") == "36-50 80-100"
+  expect bars(tab, ".search") == "0-25 0-50 50-100"
+  expect centers(tab, ".hint-mark") == "20"
+  expect centers(tab, ".is-hinted .reach-mark") == "25"
+  expect centers(tab, ".is-ahead .reach-mark") == "50"
+  expect centers(tab, ".axis small") == "0 30 60 90"
+  expect shown(tab, "[aria-label=Aviary] .axis small") == "0:00 | 5:00 | 10:00 | 15:00"
+}
