@@ -21,7 +21,7 @@ h1, h2, .brand { font-family: var(--font-heading); letter-spacing: -0.01em }
 h1 { font-size: 2.1rem; line-height: 1.1 }
 h2 { font-size: 1.45rem }
 main { overflow-wrap: anywhere }
-main :is(h1, h2, h3, p, ol, ul, figure) { margin: 0 }
+:where(main :is(h1, h2, h3, p, ol, ul)) { margin: 0 }
 small { color: var(--muted-foreground) }
 
 .eyebrow {
@@ -44,7 +44,9 @@ button.lamp {
 }
 button.lamp:hover:enabled { background: #ffd782 }
 
+/* A white sheet on the paper. */
 .leaf {
+  --background: var(--card);
   display: grid;
   grid-template-columns: minmax(0, 1fr);
   gap: 1rem;

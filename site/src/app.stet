@@ -5,6 +5,7 @@ import site
 import widgets/dialog
 import widgets/tooltips
 import ./desk
+import ./sample { sample_playtest }
 import ./views/report_list { ReportList }
 import ./views/report_page { ReportPage }
 import ./views/start { Start }
@@ -12,7 +13,7 @@ import ./views/testing { Testing }
 
 const config = site.Config { base: "./" }
 
-type Screen = moderate | reports
+type Screen = moderate | reports | sample
 
 live screen = Screen.from_name(router.query("screen") else "") else :moderate
 
@@ -34,6 +35,7 @@ view Page() {
           <Start/>
         }
         :reports => <Reports/>
+        :sample => <ReportPage playtest={sample_playtest()}/>
       }
     </main>
     <dialog.ConfirmDialog/>

@@ -89,3 +89,24 @@ test "the clock carries on while the page is closed, and two tabs don't double i
   expect shown(second, ".puzzle-time") == "3:10 | 0:00"
   expect next_hint(third) == "1:50 | Hint 2 of 2 | Birds"
 }
+
+test "a rehearsal can jump to the next hint" {
+  tab = open_hunt()
+  tab.click("Rehearse")
+  wait(5s)
+  tab.click("Jump to the next hint")
+  expect shown(tab, ".puzzle-time, blockquote") == "3:00 | 0:00 | Birds hint 1"
+  expect tab.is_disabled("Jump to the next hint")
+}
+
+test "a real test can't jump to the next hint" {
+  expect not begin_test().is_visible("Jump to the next hint")
+}
+
+test "the sample report shows hints, stuck time and a skip" {
+  tab = open_tab("/")
+  tab.click("see a sample report")
+
+  // They're stuck from 335 to 620, from 310 to 320, and from 360 to 760 apart from one hold.
+  expect shown(tab, ".stats dd") == "3 of 3 | 23:15 71% | 9:35 29% | 5 | 1"
+}

@@ -47,14 +47,14 @@ task keep_time {
   }
 }
 
-pub fn begin(hunt: Hunt, team: Str) {
+pub fn begin(hunt: Hunt, team: Str, is_rehearsal: Bool = false) {
   @now = wall_time()
   started = @now
   @saved.change(it => {
     if it.under_way is not none { return }
     it.begun += 1
     name: Text = if team.is_blank() { "Team {it.begun}" } else { team.trim() }
-    booking = Booking { id: it.begun, team: name, hunt: hunt.label() }
+    booking = Booking { id: it.begun, team: name, hunt: hunt.label(), is_rehearsal }
     it.under_way = Playtest.begin(booking, hunt.puzzles_to_test(), started)
   })
 }
@@ -121,6 +121,8 @@ pub fn set_running(is_running: Bool) {
   name = if is_running { "start" } else { "stop" }
   change(name, (it, time) => it.turn_to(it.current, is_running, time))
 }
+
+pub fn fast_forward() { change("fast-forward", (it, time) => it.fast_forward(time)) }
 
 pub fn wind_back(minutes: Minutes) {
   change("wind back", (it, time) => it.wind_back(minutes, time))

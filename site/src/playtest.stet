@@ -2,7 +2,6 @@
 // puzzle's clock.
 import json { Json }
 import ./attempt { Attempt }
-import ./progress { Seconds }
 import ./puzzle { Id, Minutes, Puzzle }
 
 // Whole seconds since 1970.
@@ -19,7 +18,7 @@ pub type Act =
   | solve
   | unsolve
 
-pub data Booking { id: Id, team: Text, hunt: Text }
+pub data Booking { id: Id, team: Text, hunt: Text, is_rehearsal: Bool = false }
 
 // Each attempt has its own copy of its puzzle, so editing the hunt never changes a report.
 pub type Playtest {
@@ -104,7 +103,16 @@ pub fn Playtest.wind_back(edit self, minutes: Minutes, now: WallTime) {
   @attempts[@current].wind_back(minutes)
 }
 
-pub fn Playtest.elapsed(self) -> Seconds { @attempts.sum(it => it.elapsed) }
+// In a rehearsal there's no team to wait for, so the clock can jump to the next hint.
+pub fn Playtest.fast_forward(edit self, now: WallTime) {
+  claim old @booking.is_rehearsal or counts_only_work(old self, self, now)
+
+  @catch_up(now)
+  if not @booking.is_rehearsal { return }
+  edit attempt = @attempts[@current]
+  due = attempt.next_hint()?.due else return
+  attempt.work_for(max(due - attempt.elapsed, 0))
+}
 
 // The first unsolved puzzle after this one, going round to the start.
 pub fn Playtest.next_unsolved(self) -> Size? {

@@ -1,4 +1,5 @@
 import ./fixtures { aviary, birds }
+import ./progress { Seconds }
 
 const owls = Booking { id: 1, team: "Owls", hunt: "Spring Hunt" }
 

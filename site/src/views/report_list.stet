@@ -47,7 +47,7 @@ pub view ReportList() {
   )
 
   <title>"Reports · Hint Clock"</title>
-  <header><h1>"Reports"</h1></header>
+  <header><h1>"Reports"</h1><a href="?screen=sample">"See a sample report"</a></header>
   <div class="leaf">
     <data_table.Table
       table={@table}

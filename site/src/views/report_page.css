@@ -1,15 +1,18 @@
 .stats { margin: 0 }
+.stats > div { padding-top: 0; border: 0 }
 .stats dd { font-variant-numeric: tabular-nums }
-.stats small { font-size: 0.9rem; font-weight: 400; letter-spacing: 0 }
+.stats small { display: inline; font: 0.9rem var(--font-sans); letter-spacing: 0 }
 .working dd { color: var(--working) }
 .stuck dd { color: var(--stuck) }
 
 .puzzle-report { break-inside: avoid }
+.puzzle-report .row { justify-content: space-between }
 
 .skip {
   display: flex;
   align-items: center;
   gap: 0.7rem;
+  max-width: none;
   padding: 0.6rem 0.9rem;
   border-radius: 0.6rem;
   background: color-mix(in srgb, var(--skip) 10%, transparent);

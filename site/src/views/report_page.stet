@@ -64,7 +64,7 @@ view PuzzleReport(attempt: Attempt) {
   <section class="leaf puzzle-report" aria-label={attempt.puzzle.label()}>
     <div class="row">
       <h2>{attempt.puzzle.label()}</h2>
-      <p class="end muted verdict">{report.verdict(attempt)}</p>
+      <p class="muted verdict">{report.verdict(attempt)}</p>
     </div>
     <Timeline attempt={attempt}/>
     for i, skip in review.skips(attempt) key i {

@@ -36,6 +36,8 @@ h1 em { display: block; color: var(--primary-text); font-weight: 400 }
 .ticket h2 { font-size: 2rem }
 .ticket button { justify-self: stretch }
 .ticket input { min-height: 2.7rem; background: #0003 }
+.aside { text-align: center }
+.aside :is(a, button) { color: var(--lamp); font-weight: 400; text-decoration: underline }
 
 .lineup { padding: 0; border-top: 1px dashed #fff3 }
 .lineup li {

@@ -55,7 +55,19 @@ view Ticket() {
     </ul>
     <label>"Who’s solving?" <input placeholder="The team’s name" value={edit @team}/></label>
     <button class="lamp" disabled={@puzzles.is_empty()}>"Begin the test"</button>
+    <p class="muted aside">
+      "No team yet? "
+      <button type="button" class="link" disabled={@puzzles.is_empty()} on.click={rehearse()}>"Rehearse"</button>
+      " or "
+      <a href="?screen=sample">"see a sample report"</a>
+      "."
+    </p>
   </form>
+}
+
+fn rehearse() {
+  desk.begin(plan.hunt, "Rehearsal", is_rehearsal: true)
+  desk.set_running(true)
 }
 
 fn contents(puzzle: Puzzle) -> Text {

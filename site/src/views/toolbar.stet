@@ -27,6 +27,12 @@ pub view Toolbar(playtest: Playtest) {
   var is_winding_back = false
 
   <div class="row">
+    if playtest.booking.is_rehearsal {
+      attempt = playtest.attempt()
+      <button class="primary" disabled={attempt.next_hint() is none or attempt.offer() is not none} on.click={desk.fast_forward()}>
+        <Icon name={icons.fast_forward}/>"Jump to the next hint"
+      </button>
+    }
     <button class="ghost" disabled={not desk.can_undo} on.click={desk.undo_change()}>
       <Icon name={icons.undo_2}/>
       if desk.can_undo { "Undo {desk.last_change}" } else { "Undo" }
