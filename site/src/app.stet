@@ -3,6 +3,7 @@ import icons { Icon }
 import router
 import site
 import widgets/dialog
+import widgets/toasts
 import widgets/tooltips
 import ./desk
 import ./sample { sample_playtest }
@@ -39,6 +40,7 @@ view Page() {
       }
     </main>
     <dialog.ConfirmDialog/>
+    <toasts.ToastList/>
     <tooltips.Tooltips/>
   </div>
 }

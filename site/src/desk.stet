@@ -70,6 +70,19 @@ pub fn finish(id: Id) {
   })
 }
 
+// Takes up a finished test again, unless another is under way.
+pub fn reopen(id: Id) {
+  @saved.change(it => {
+    if it.under_way is not none { return }
+    at = it.finished.find_where(playtest => playtest.booking.id == id) else return
+    it.under_way = it.finished.remove(at)
+  })
+}
+
+pub fn delete(id: Id) {
+  @saved.change(it => it.finished.retain(playtest => playtest.booking.id != id))
+}
+
 fn current_version() -> Version? {
   Version { playtest: try @saved.value.under_way, made_by: @last_change }
 }

@@ -1,6 +1,7 @@
 // The figures and sentences of a report.
 import fields
 import ./attempt { Attempt }
+import ./diary
 import ./playtest { Playtest }
 import ./progress { Seconds }
 import ./review { Skip }
@@ -41,6 +42,19 @@ pub fn verdict(attempt: Attempt) -> Text {
 pub fn describe_skip(skip: Skip) -> Text {
   leap: Text = if skip.insight is some(name) { "reached “{name}”" } else { "solved it" }
   "At {clock(skip.at)} they {leap} without {listed(skip.over.map(name => "“{name}”"))}."
+}
+
+// The report as a message that can be pasted to the author.
+pub fn as_text(playtest: Playtest) -> Text {
+  var lines: List<Text> = ["{playtest.booking.hunt}, tested by {playtest.booking.team}"]
+  for attempt in playtest.attempts {
+    lines.push("\n{attempt.puzzle.label()}")
+    lines.push(if was_tried(attempt) { verdict(attempt) } else { "Not tried" })
+    lines.append(review.skips(attempt).map(describe_skip))
+    lines.append(diary.entries(attempt).map(it => "- {clock(it.at)} {it.text}"))
+  }
+
+  lines.join("\n")
 }
 
 pub data InsightRow {

@@ -9,6 +9,7 @@ import ../report
 import ../review
 import ../wording { clock, listed }
 import ./notebook { Diary }
+import ./report_actions { ReportActions }
 import ./timeline { Legend, Timeline }
 
 pub view ReportPage(playtest: Playtest) {
@@ -22,6 +23,7 @@ pub view ReportPage(playtest: Playtest) {
       </p>
       <h1>"Report on {playtest.booking.team}"</h1>
     </hgroup>
+    <ReportActions playtest={playtest}/>
   </header>
   <div class="stack">
     <Figures playtest={playtest}/>

@@ -1,0 +1,3 @@
+@media print {
+  .actions { display: none }
+}
