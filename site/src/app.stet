@@ -7,6 +7,7 @@ import widgets/toasts
 import widgets/tooltips
 import ./desk
 import ./sample { sample_playtest }
+import ./views/hunt_editor { HuntEditor }
 import ./views/report_list { ReportList }
 import ./views/report_page { ReportPage }
 import ./views/start { Start }
@@ -14,7 +15,7 @@ import ./views/testing { Testing }
 
 const config = site.Config { base: "./" }
 
-type Screen = moderate | reports | sample
+type Screen = moderate | hunt | reports | sample
 
 live screen = Screen.from_name(router.query("screen") else "") else :moderate
 
@@ -24,6 +25,7 @@ view Page() {
       <a class="brand" href="?screen=moderate"><Icon name={icons.timer}/>"Hint Clock"</a>
       <nav>
         <NavLink to={:moderate}><Icon name={icons.ear}/>"Moderate"</NavLink>
+        <NavLink to={:hunt}><Icon name={icons.pencil_line}/>"Edit the hunt"</NavLink>
         <NavLink to={:reports}><Icon name={icons.chart_gantt}/>"Reports"</NavLink>
       </nav>
       <div class="row"></div>
@@ -35,6 +37,7 @@ view Page() {
         } else {
           <Start/>
         }
+        :hunt => <HuntEditor/>
         :reports => <Reports/>
         :sample => <ReportPage playtest={sample_playtest()}/>
       }

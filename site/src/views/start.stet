@@ -47,7 +47,9 @@ view Ticket() {
 
   <form class="ticket dark" on.submit={desk.begin(plan.hunt, @team)}>
     <div><p class="eyebrow">"Ready to test"</p><h2>{plan.hunt.label()}</h2></div>
-    if @puzzles.is_empty() { <p>"This hunt has no puzzles yet."</p> }
+    if @puzzles.is_empty() {
+      <p>"This hunt has no puzzles yet. " <a href="?screen=hunt">"Add one"</a>"."</p>
+    }
     <ul class="lineup">
       for puzzle in @puzzles key puzzle.id {
         <li><b>{puzzle.label()}</b> <small>{contents(puzzle)}</small></li>
@@ -57,7 +59,9 @@ view Ticket() {
     <button class="lamp" disabled={@puzzles.is_empty()}>"Begin the test"</button>
     <p class="muted aside">
       "No team yet? "
-      <button type="button" class="link" disabled={@puzzles.is_empty()} on.click={rehearse()}>"Rehearse"</button>
+      <button type="button" class="link" disabled={@puzzles.is_empty()} on.click={rehearse()}>
+        "Rehearse"
+      </button>
       " or "
       <a href="?screen=sample">"see a sample report"</a>
       "."

@@ -29,7 +29,11 @@ pub view Toolbar(playtest: Playtest) {
   <div class="row">
     if playtest.booking.is_rehearsal {
       attempt = playtest.attempt()
-      <button class="primary" disabled={attempt.next_hint() is none or attempt.offer() is not none} on.click={desk.fast_forward()}>
+      <button
+        class="primary"
+        disabled={attempt.next_hint() is none or attempt.offer() is not none}
+        on.click={desk.fast_forward()}
+      >
         <Icon name={icons.fast_forward}/>"Jump to the next hint"
       </button>
     }
