@@ -5,6 +5,7 @@ import widgets/dialog
 import ../desk
 import ../plan
 import ../puzzle { Id, Puzzle }
+import ./hunt_files { HuntFiles }
 import ./insight_editor { InsightEditors }
 
 var chosen: Id? = none
@@ -16,6 +17,7 @@ pub view HuntEditor() {
   <title>"Edit the hunt · Hint Clock"</title>
   <header>
     <hgroup><p class="eyebrow">"For the author"</p><h1>{plan.hunt.label()}</h1></hgroup>
+    <HuntFiles/>
   </header>
   <div class="editor">
     if desk.under_way is some(playtest) {
