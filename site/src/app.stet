@@ -8,6 +8,7 @@ import widgets/tooltips
 import ./desk
 import ./sample { sample_playtest }
 import ./views/hunt_editor { HuntEditor }
+import ./views/keys
 import ./views/report_list { ReportList }
 import ./views/report_page { ReportPage }
 import ./views/start { Start }
@@ -20,7 +21,7 @@ type Screen = moderate | hunt | reports | sample
 live screen = Screen.from_name(router.query("screen") else "") else :moderate
 
 view Page() {
-  <div class="shell">
+  <div class="shell" on.keydown={if @screen == :moderate { keys.press(event) }}>
     <header>
       <a class="brand" href="?screen=moderate"><Icon name={icons.timer}/>"Hint Clock"</a>
       <nav>
@@ -42,6 +43,7 @@ view Page() {
         :sample => <ReportPage playtest={sample_playtest()}/>
       }
     </main>
+    <keys.Help/>
     <dialog.ConfirmDialog/>
     <toasts.ToastList/>
     <tooltips.Tooltips/>

@@ -11,9 +11,12 @@ pub view Notebook(attempt: Attempt) {
     if @draft.is_blank() { return }
     desk.record(:note(@draft.trim()))
     @draft = ""
+
+    // Leaving the field hands the keys back to the shortcuts.
+    Window.focus("notebook")
   }
 
-  <section class="leaf" aria-label="Notes">
+  <section id="notebook" tabindex="-1" class="leaf" aria-label="Notes">
     <form on.submit={add_note()}>
       <input
         id="note"

@@ -8,6 +8,7 @@ import ../desk
 import ../playtest { Playtest }
 import ../puzzle { Id, Minutes }
 import ../wording { clock }
+import ./keys
 
 action finish(id: Id) {
   skip if running
@@ -53,6 +54,7 @@ pub view Toolbar(playtest: Playtest) {
     <menus.Menu class="ghost icon" aria-label="More">
       view label() { <Icon name={icons.ellipsis}/> }
       <menus.MenuItem on.click={@is_winding_back = true}>"Wind the clock back…"</menus.MenuItem>
+      <menus.MenuItem on.click={keys.show_help()}>"Keyboard shortcuts"</menus.MenuItem>
     </menus.Menu>
     <button on.click={finish(playtest.booking.id)}>"Finish"</button>
     if @is_winding_back {

@@ -1,0 +1,61 @@
+// The moderator's keyboard shortcuts.
+import widgets/dialog
+import widgets/shortcuts { Command, Keys }
+import ../desk
+import ../playtest { Act, Playtest }
+
+type Shortcut = record(Act) | set_running(Bool) | write_note | undo | redo | help
+
+var listener = shortcuts.Listener()
+var shows_help = false
+
+live commands = if desk.under_way is some(playtest) { commands_for(playtest) } else { [] }
+
+fn commands_for(playtest: Playtest) -> List<Command<Shortcut>> {
+  attempt = playtest.attempt()
+  var all = List<Command<Shortcut>>()
+  for i, insight in attempt.puzzle.insights {
+    if i >= 9 { break }
+    act: Act = if attempt.reached.has(insight.id) { :untick(insight.id) } else { :tick(insight.id) }
+    all.push(Command { id: :record(act), label: insight.label(), keys: Keys("{i + 1}") })
+  }
+
+  if attempt.offer() is some(offer) {
+    give = Act.give(offer.insight.id, offer.step)
+    all.push(Command { id: :record(give), label: "I’ve given this hint", keys: "h" })
+    all.push(Command { id: :record(:hold), label: "They’re close", keys: "w" })
+  }
+
+  toggle = Shortcut.set_running(not playtest.is_running)
+  all.push(Command { id: toggle, label: "Start or stop the clock", keys: "s" })
+  all.push(Command { id: :write_note, label: "Write a note", keys: "n" })
+  all.push(Command { id: :undo, label: "Undo", keys: "mod+z" })
+  all.push(Command { id: :redo, label: "Redo", keys: "mod+shift+z" })
+  all.push(Command { id: :help, label: "Show these shortcuts", keys: "?" })
+  all
+}
+
+pub fn press(event: KeyEvent) {
+  shortcut = @listener.press(event, @commands) else return
+  if event.repeat { return }
+  match shortcut {
+    :record(act) => desk.record(act)
+    :set_running(is_running) => desk.set_running(is_running)
+    :write_note => Window.focus("note")
+    :undo => desk.undo_change()
+    :redo => desk.redo_change()
+    :help => show_help()
+  }
+}
+
+pub fn show_help() { @shows_help = true }
+
+pub view Help() {
+  if not @shows_help { return }
+  <dialog.Dialog aria-label="Keyboard shortcuts" on.close={@shows_help = false}>
+    <h2>"Keyboard shortcuts"</h2>
+    <shortcuts.Sheet commands={@commands}/>
+    <p class="muted">"When a hint is due, H says that you’ve given it, and W waits."</p>
+    <footer><button on.click={@shows_help = false}>"Close"</button></footer>
+  </dialog.Dialog>
+}
