@@ -7,12 +7,16 @@ import widgets/toasts
 import widgets/tooltips
 import ./desk
 import ./sample { sample_playtest }
+import ./views/chime { BrowserSpeaker, Speaker }
+import ./views/hint_panel { headline }
 import ./views/hunt_editor { HuntEditor }
 import ./views/keys
 import ./views/report_list { ReportList }
 import ./views/report_page { ReportPage }
 import ./views/start { Start }
 import ./views/testing { Testing }
+
+with Speaker = BrowserSpeaker {}
 
 const config = site.Config { base: "./" }
 
@@ -29,7 +33,11 @@ view Page() {
         <NavLink to={:hunt}><Icon name={icons.pencil_line}/>"Edit the hunt"</NavLink>
         <NavLink to={:reports}><Icon name={icons.chart_gantt}/>"Reports"</NavLink>
       </nav>
-      <div class="row"></div>
+      <div class="row">
+        if @screen != :moderate and desk.under_way is some(playtest) and playtest.is_running {
+          <a class="reminder" href="?screen=moderate">{headline(playtest)}</a>
+        }
+      </div>
     </header>
     <main class="flow">
       match @screen {

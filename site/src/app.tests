@@ -110,3 +110,13 @@ test "the sample report shows hints, stuck time and a skip" {
   // They're stuck from 335 to 620, from 310 to 320, and from 360 to 760 apart from one hold.
   expect shown(tab, ".stats dd") == "3 of 3 | 23:15 71% | 9:35 29% | 5 | 1"
 }
+
+test "the countdown shows in the browser's tab, and on the other screens" {
+  tab = begin_test()
+  wait(1m)
+  expect tab.title() == "2:00 to the next hint · Hint Clock"
+  tab.click("Edit the hunt")
+  wait(2m)
+  tab.click("Hint due")
+  expect shown(tab, "blockquote") == "Birds hint 1"
+}

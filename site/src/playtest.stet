@@ -131,3 +131,10 @@ pub fn Playtest.as_of(self, now: WallTime) -> Playtest {
   later.catch_up(now)
   later
 }
+
+// When the next hint is due by the wall clock, if the team keeps working.
+pub fn Playtest.next_hint_falls_due(self) -> Int? {
+  if not @is_running { return none }
+  next = try @attempt().next_hint()
+  @counted_to + next.due - @attempt().elapsed
+}

@@ -25,7 +25,7 @@ fn mood_of(playtest: Playtest) -> Mood {
 }
 
 // The browser's tab shows the countdown, for a moderator who is on a call in another one.
-fn headline(playtest: Playtest) -> Text {
+pub fn headline(playtest: Playtest) -> Text {
   attempt = playtest.attempt()
   if not playtest.is_running { return mood_of(playtest).label }
   if attempt.offer() is not none { return "Hint due" }

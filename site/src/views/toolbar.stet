@@ -8,6 +8,7 @@ import ../desk
 import ../playtest { Playtest }
 import ../puzzle { Id, Minutes }
 import ../wording { clock }
+import ./chime { ChimeButton }
 import ./keys
 
 action finish(id: Id) {
@@ -51,6 +52,7 @@ pub view Toolbar(playtest: Playtest) {
     >
       <Icon name={icons.redo_2}/>
     </button>
+    <ChimeButton/>
     <menus.Menu class="ghost icon" aria-label="More">
       view label() { <Icon name={icons.ellipsis}/> }
       <menus.MenuItem on.click={@is_winding_back = true}>"Wind the clock back…"</menus.MenuItem>
