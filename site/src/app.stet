@@ -24,6 +24,12 @@ type Screen = moderate | hunt | reports | sample
 
 live screen = Screen.from_name(router.query("screen") else "") else :moderate
 
+task open_screens_at_top {
+  restart on router.url, desk.under_way?.booking.id
+
+  Window.scroll("html", 0, 0)
+}
+
 view Page() {
   <div class="shell" on.keydown={if @screen == :moderate { keys.press(event) }}>
     <header>
@@ -34,7 +40,7 @@ view Page() {
         <NavLink to={:reports}><Icon name={icons.chart_gantt}/>"Reports"</NavLink>
       </nav>
       <div class="row">
-        if @screen != :moderate and desk.under_way is some(playtest) and playtest.is_running {
+        if desk.under_way is some(playtest) and playtest.is_running {
           <a class="reminder" href="?screen=moderate">{headline(playtest)}</a>
         }
       </div>

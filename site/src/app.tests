@@ -120,3 +120,15 @@ test "the countdown shows in the browser's tab, and on the other screens" {
   tab.click("Hint due")
   expect shown(tab, "blockquote") == "Birds hint 1"
 }
+
+test "every screen fits a phone, and opens at its top" {
+  set_time_limit(120s)
+  tab = open_tab("/")
+  tab.resize(360, 640)
+  for control in ["Rehearse", "Edit the hunt", "Reports", "See a sample report", "Moderate"] {
+    tab.scroll_by(css("html"), 0, 2000)
+    tab.click(control)
+    expect not tab.overflows_horizontally(css("html"))
+    expect tab.bounding_box(css("h1")).y > 0.0
+  }
+}

@@ -135,7 +135,7 @@ pub fn set_running(is_running: Bool) {
   change(name, (it, time) => it.turn_to(it.current, is_running, time))
 }
 
-pub fn fast_forward() { change("fast-forward", (it, time) => it.fast_forward(time)) }
+pub fn fast_forward() { change("jump", (it, time) => it.fast_forward(time)) }
 
 pub fn wind_back(minutes: Minutes) {
   change("wind back", (it, time) => it.wind_back(minutes, time))

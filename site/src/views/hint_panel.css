@@ -53,6 +53,11 @@ blockquote {
 }
 @keyframes unseal { from { opacity: 0; scale: 0.92 } }
 
+/* The countdown stays in sight beside a long list of insights. */
+@media (width >= 52rem) and (height >= 44rem) {
+  .panel { position: sticky; top: 4.25rem }
+}
+
 /* On a phone the dial shrinks, to leave room for the insights. */
 @media (width < 52rem) {
   .panel { gap: 0.75rem; padding: 1rem }

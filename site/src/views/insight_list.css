@@ -54,6 +54,7 @@ button { position: relative; flex: none; color: var(--muted-foreground) }
 .is-given :global(svg) { fill: var(--lamp) }
 
 @media (width < 52rem) {
+  h2 { font-size: 1.1rem }
   .insight { gap: 0.2rem; padding-inline: 0.6rem }
   label { gap: 0.6rem }
   .words b { font-size: 0.95rem }

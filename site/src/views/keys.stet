@@ -17,7 +17,7 @@ fn commands_for(playtest: Playtest) -> List<Command<Shortcut>> {
   for i, insight in attempt.puzzle.insights {
     if i >= 9 { break }
     act: Act = if attempt.reached.has(insight.id) { :untick(insight.id) } else { :tick(insight.id) }
-    all.push(Command { id: :record(act), label: insight.label(), keys: Keys("{i + 1}") })
+    all.push(Command { id: :record(act), label: "Tick: {insight.label()}", keys: Keys("{i + 1}") })
   }
 
   if attempt.offer() is some(offer) {

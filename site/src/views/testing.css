@@ -14,3 +14,7 @@
 @media (width < 52rem) {
   .board { grid-template-columns: minmax(0, 1fr); gap: 1rem }
 }
+
+@media (width >= 52rem) {
+  .picker { flex-wrap: wrap }
+}

@@ -33,10 +33,11 @@ pub view Toolbar(playtest: Playtest) {
       attempt = playtest.attempt()
       <button
         class="primary"
+        aria-label="Jump to the next hint"
         disabled={attempt.next_hint() is none or attempt.offer() is not none}
         on.click={desk.fast_forward()}
       >
-        <Icon name={icons.fast_forward}/>"Jump to the next hint"
+        <Icon name={icons.fast_forward}/><span class="wide-only">"Jump to the next hint"</span>
       </button>
     }
     <button class="ghost" disabled={not desk.can_undo} on.click={desk.undo_change()}>
