@@ -6,6 +6,7 @@ import widgets/dialog
 import widgets/toasts
 import widgets/tooltips
 import ./desk
+import ./plan
 import ./sample { sample_playtest }
 import ./views/chime { BrowserSpeaker, Speaker }
 import ./views/hint_panel { headline }
@@ -46,6 +47,11 @@ view Page() {
       </div>
     </header>
     <main class="flow">
+      if plan.is_unreadable or desk.is_unreadable {
+        <p class="alert warning" role="alert">
+          "Some of what this browser had saved can’t be read, so it isn’t shown."
+        </p>
+      }
       match @screen {
         :moderate => if desk.under_way is some(playtest) {
           <Testing playtest={playtest}/>

@@ -132,3 +132,20 @@ test "every screen fits a phone, and opens at its top" {
     expect tab.bounding_box(css("h1")).y > 0.0
   }
 }
+
+test "damaged storage is reported, and the page still works" {
+  tab = begin_test()
+  tab.store(:unsent, "playtests", `{"under_way":7}`)
+  tab.reload()
+  expect tab.has_text(css(".alert"), "can’t be read")
+  tab.click("Rehearse")
+  expect next_hint(tab) == "3:00 | Hint 1 of 2 | Birds"
+}
+
+test "random clicking breaks nothing" {
+  set_time_limit(180s)
+  tab = open_hunt()
+  tab.click("Rehearse")
+  tab.click(each("Jump to the next hint", "Edit the hunt"))
+  tab.run_random_steps(60)
+}

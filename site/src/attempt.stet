@@ -177,7 +177,7 @@ pub fn Attempt.next_hint(self) -> Countdown? {
 }
 
 // Each insight's own countdown, before any breather or hold.
-pub fn Attempt.countdowns(self) -> List<Countdown> {
+fn Attempt.countdowns(self) -> List<Countdown> {
   if @is_solved { return [] }
   needed = still_needed(@puzzle, @reached)
   @puzzle.insights.filter(it => needed.has(it.id)).filter_map(it => @countdown_for(it))

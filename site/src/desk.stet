@@ -30,6 +30,7 @@ var now = wall_time()
 
 pub live under_way = @saved.value.under_way.map(it => it.as_of(@now))
 pub live finished = @saved.value.finished
+pub live is_unreadable = @saved.is_unreadable
 
 pub fn find(id: Id) -> Playtest? {
   if @finished.first_where(it => it.booking.id == id) is some(found) { return found }

@@ -7,6 +7,7 @@ import ./sample { sample_hunt }
 live saved = storage.slot("hunt", sample_hunt(), area: :unsent)
 
 pub live hunt = @saved.value
+pub live is_unreadable = @saved.is_unreadable
 
 pub fn change(make_change: pure fn(edit Hunt)) { @saved.change(it => make_change(edit it)) }
 

@@ -82,6 +82,13 @@ pub fn Playtest.turn_to(edit self, puzzle: Size, is_working: Bool, now: WallTime
 
 pub fn Playtest.record(edit self, act: Act, now: WallTime) {
   claim counts_only_work(old self, self, now)
+  claim @current == old @current and @is_running == (old @is_running and act != :solve)
+  claim if act is :tick(id) { @attempts[@current].reached.has(id) }
+
+  // No correction makes the page forget a hint that the team has heard.
+  claim if act is not :give(_, _) {
+    every i in 0..@attempts.size { @attempts[i].given == (old @attempts)[i].given }
+  }
 
   @catch_up(now)
   if act is :solve { @is_running = false }
@@ -99,6 +106,11 @@ pub fn Playtest.record(edit self, act: Act, now: WallTime) {
 }
 
 pub fn Playtest.wind_back(edit self, minutes: Minutes, now: WallTime) {
+  claim every i in 0..(old @attempts).size {
+    @attempts[i].given == (old @attempts)[i].given
+      and @attempts[i].elapsed <= (old @attempts)[i].elapsed + uncounted(old self, i, now)
+  }
+
   @catch_up(now)
   @attempts[@current].wind_back(minutes)
 }

@@ -29,7 +29,7 @@ pub type Puzzle {
 pub Puzzle is Json
 
 // Each insight has an id of its own and builds only on those above it, so there's never a circle.
-pub fn is_in_order(insights: [Insight]) -> Bool {
+fn is_in_order(insights: [Insight]) -> Bool {
   ids = insights.map(it => it.id)
   every i in 0..insights.size {
     not ids[..i].has(ids[i]) and insights[i].needs.all(need => ids[..i].has(need))

@@ -4,9 +4,10 @@ import ../desk
 import ../diary
 import ../wording { clock }
 
-pub view Notebook(attempt: Attempt) {
-  var draft = ""
+// This is outside the view, so that a half-written note outlasts a look at another screen.
+var draft = ""
 
+pub view Notebook(attempt: Attempt) {
   fn add_note() {
     if @draft.is_blank() { return }
     desk.record(:note(@draft.trim()))

@@ -22,3 +22,11 @@ test "the diary has hints, holds, ticks and notes, newest first" with test_tabs 
     "3:00 Hint: “Birds hint 1”",
   ]
 }
+
+test "a half-written note outlasts a look at another screen" with test_tabs {
+  tab = begin_test()
+  tab.type("Note for the author", "They seem")
+  tab.click("Edit the hunt")
+  tab.back()
+  expect tab.value("Note for the author") == "They seem"
+}
