@@ -47,6 +47,7 @@ button.lamp:hover:enabled { background: #ffd782 }
 /* A white sheet on the paper. */
 .leaf {
   --background: var(--card);
+  --row-background: var(--card);
   display: grid;
   grid-template-columns: minmax(0, 1fr);
   gap: 1rem;

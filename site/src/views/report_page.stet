@@ -81,7 +81,7 @@ view PuzzleReport(attempt: Attempt) {
 
 view InsightTable(rows: List<report.InsightRow>) {
   live columns = [
-    column("insight", "Insight", cell_class: "wrap"),
+    column("insight", "Insight", width: 340, cell_class: "wrap"),
     column("puzzle", "Puzzle"),
     column("outcome", "Outcome"),
     column("searched", "Time within reach"),

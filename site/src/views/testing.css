@@ -15,6 +15,7 @@
   .board { grid-template-columns: minmax(0, 1fr); gap: 1rem }
 }
 
+/* Half of a third row shows, as a sign that a long hunt's list scrolls. */
 @media (width >= 52rem) {
-  .picker { flex-wrap: wrap }
+  .picker { flex-wrap: wrap; max-height: 7.5rem }
 }
