@@ -149,3 +149,11 @@ test "random clicking breaks nothing" {
   tab.click(each("Jump to the next hint", "Edit the hunt"))
   tab.run_random_steps(60)
 }
+
+test "looking at another puzzle during a break doesn't start its clock" {
+  tab = begin_test()
+  tab.click("Stop the clock")
+  tab.click("Move the team to Bells")
+  wait(1m)
+  expect shown(tab, ".puzzle-time, .mood") == "0:00 | 0:00 | Not started"
+}

@@ -87,3 +87,24 @@ test "the clock can't be wound forward, and a dialog that's left changes nothing
   tab.press("escape")
   expect shown(tab, ".puzzle-time") == "2:00 | 0:00"
 }
+
+test "a tick can't be moved back past its prerequisite" {
+  tab = begin_test()
+  tab.click("Birds")
+  wait(50s)
+  tab.click("Order")
+  wait(10s)
+  tab.click("Index")
+  tab.click("Earlier: Index")
+  expect tab.texts(css(".standing"))[2] == "Reached at 0:50"
+}
+
+test "winding back stops at a note or a hold too" {
+  tab = begin_test()
+  wait(3m)
+  tab.type("Note for the author", "Lunch")
+  tab.click(each("Add note", "They’re close: wait 2 minutes"))
+  wait(10s)
+  wind_back(tab, "5")
+  expect shown(tab, ".puzzle-time") == "3:00 | 0:00"
+}
