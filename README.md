@@ -36,7 +36,7 @@ The brief leaves these open, so they're decisions that the owner may want to cha
 
 ## What's proved
 
-These hold for every input to the rules in `puzzle`, `progress`, `attempt`, `playtest` and `review`, in site/src.
+These hold for every input to the rules in `puzzle`, `progress`, `attempt`, `playtest` and `review`, in site/src. They say nothing of a call that panics.
 
 - A hint is counted down to or offered only if its puzzle is unsolved, its insight isn't ticked and all of its prerequisites are.
 - It's the next of its insight's hints. Only the hint on offer can be recorded as given, and that record is always in order, with no repeats. Unticking, moving a tick and winding back leave it alone.
@@ -48,7 +48,7 @@ These hold for every input to the rules in `puzzle`, `progress`, `attempt`, `pla
 
 ## What's only tested
 
-- Which hint comes first, that it's no later than it should be, and which seconds count as stuck. These are compared with a second-by-second model on generated puzzles, in site/src/model.tests.
+- Which insights are still needed, which hint comes first, that it's no later than it should be, and which seconds count as stuck. These are compared with a second-by-second model on generated puzzles, in site/src/model.tests.
 - Finding skips, the rest of the report, and hunt files.
 - The page itself: its controls, Undo, saving, two tabs at once, and the figures and timelines that it draws. The chime's timing is tested, but its sound isn't, and nor is printing.
 
