@@ -28,12 +28,13 @@ pub type Attempt {
   pub readonly given: List<GivenHint> = [],
   pub readonly holds: List<Seconds> = [],
   pub readonly notes: List<Note> = [],
-  pub is_solved: Bool = false,
+  pub readonly is_solved: Bool = false,
 }
   claim @elapsed >= 0
   claim every _, at in @reached { at <= @elapsed }
   claim every hint in @given { hint.at <= @elapsed }
   claim is_in_sequence(@given)
+  claim every method { remembers(old self, self) }
 
 pub Attempt is Json
 
@@ -41,6 +42,21 @@ pub Attempt is Json
 fn is_in_sequence(given: [GivenHint]) -> Bool {
   every i in 0..given.size {
     given[i].step == given[..i].count(it => it.insight == given[i].insight)
+  }
+}
+
+// "Each once" also needs the record to last. Hints are only ever added to its end, and the puzzle
+// that they came from stays as it was.
+pub spec fn remembers(before: Attempt, after: Attempt) -> Bool {
+  after.puzzle == before.puzzle
+    and after.given.size >= before.given.size
+    and every i in 0..before.given.size { after.given[i] == before.given[i] }
+}
+
+// Every other insight is ticked or not as it was, at the same time, and nothing else has changed.
+spec fn changes_one_tick(before: Attempt, after: Attempt, id: Id) -> Bool {
+  identical(after, Attempt { ..before, reached: after.reached }) and every other: Id {
+    other == id or after.reached.get(other) == before.reached.get(other)
   }
 }
 
@@ -54,11 +70,21 @@ pub fn Attempt.work_for(edit self, time: Seconds) {
 
 // Ticking an insight again keeps its first time.
 pub fn Attempt.tick(edit self, id: Id) {
+  claim @reached.get(id) == ((old @reached).get(id) else @elapsed)
+  claim changes_one_tick(old self, self, id)
+
   if not @reached.has(id) { @reached[id] = @elapsed }
 }
 
 // Hints that were given stay given, since the team has heard them.
-pub fn Attempt.untick(edit self, id: Id) { @reached.retain((other, _) => other != id) }
+pub fn Attempt.untick(edit self, id: Id) {
+  claim not @reached.has(id)
+  claim changes_one_tick(old self, self, id)
+
+  @reached.retain((other, _) => other != id)
+}
+
+pub fn Attempt.set_solved(edit self, is_solved: Bool) { @is_solved = is_solved }
 
 pub fn Attempt.add_note(edit self, text: Str) { @notes.push(Note { at: @elapsed, text }) }
 

@@ -60,6 +60,17 @@ test "unticking an insight doesn't bring back a hint that was given" {
   expect next(attempt) == (birds, 1, 300)
 }
 
+test "unticking an insight leaves the others ticked, and ticking again keeps the first time" {
+  var attempt = Attempt(aviary())
+  for id in [birds, order, index, birds] {
+    attempt.work_for(10)
+    attempt.tick(id)
+  }
+
+  attempt.untick(order)
+  expect [birds, order, index].map(id => attempt.reached.get(id) else -1) == [10, -1, 30]
+}
+
 test "a team that skips ahead is helped from where it is" {
   var attempt = Attempt(aviary())
   attempt.tick(index)

@@ -100,8 +100,8 @@ pub fn Playtest.record(edit self, act: Act, now: WallTime) {
     :give(insight, step) => attempt.give(insight, step)
     :hold => attempt.hold()
     :note(text) => attempt.add_note(text)
-    :solve => attempt.is_solved = true
-    :unsolve => attempt.is_solved = false
+    :solve => attempt.set_solved(true)
+    :unsolve => attempt.set_solved(false)
   }
 }
 

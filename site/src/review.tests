@@ -31,7 +31,7 @@ test "a hold counts as working" {
 
 test "skips are listed in order, and end with a skip to the answer" {
   var attempt = attempt_with([(birds, 10), (index, 70)], 100)
-  attempt.is_solved = true
+  attempt.set_solved(true)
   expect skips(attempt) == [
     Skip { at: 70, insight: "Index", over: ["Order"] },
     Skip { at: 100, insight: none, over: ["Phrase"] },
