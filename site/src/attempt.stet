@@ -107,14 +107,65 @@ fn Attempt.waiting_since(self, insight: Insight) -> Seconds? {
 
 // A tick can be moved back as far as its insight's last hint or last prerequisite. Any further
 // would turn a helped insight into an unaided one, or invent a skip.
+spec fn can_move_back(attempt: Attempt, insight: Insight, from: Int, to: Int) -> Bool {
+  to >= 0
+    and not attempt.given.any(it => it.insight == insight.id and to < it.at <= from)
+    and not insight.needs.any(need => attempt.reached.get(need) is some(at) and to < at <= from)
+}
+
 pub fn Attempt.room_to_backdate(self, insight: Insight) -> Seconds {
+  claim result >= 0
+  claim if @reached.get(insight.id) is some(at) {
+    (result == 0 or can_move_back(self, insight, at, at - result))
+      and not can_move_back(self, insight, at, at - result - 1)
+  } else {
+    result == 0
+  }
+
   at = @reached.get(insight.id) else return 0
   var limits = insight.needs.filter_map(need => @reached.get(need))
   limits.append(@given.filter(it => it.insight == insight.id).map(it => it.at))
-  max(at - (limits.filter(limit => limit <= at).max() else 0), 0)
+  max(at - (limits.filter(limit => 0 <= limit <= at).max() else 0), 0)
+}
+
+// The tick goes back by 30 seconds, or by as much of that as it can.
+pub spec fn is_backdated(before: Attempt, after: Attempt, id: Id) -> Bool {
+  if before.reached.get(id) is some(from)
+      and before.puzzle.insights.first_where(it => it.id == id) is some(insight) {
+    changes_one_tick(before, after, id)
+      and after.reached.get(id) is some(to)
+      and from - 30 <= to <= from
+      and (to == from or can_move_back(before, insight, from, to))
+      and (to == from - 30 or not can_move_back(before, insight, from, to - 1))
+  } else {
+    identical(after, before)
+  }
+}
+
+// The team had this prerequisite by the time that it reached the insight.
+spec fn came_in_order(attempt: Attempt, need: Id, id: Id) -> Bool {
+  attempt.reached.get(need) is some(first)
+    and attempt.reached.get(id) is some(then)
+    and first <= then
 }
 
 pub fn Attempt.backdate(edit self, id: Id) {
+  claim is_backdated(old self, self, id)
+
+  // The report never gains a skip, for this insight or for any other.
+  claim every insight in @puzzle.insights {
+    every need in insight.needs {
+      if came_in_order(old self, need, insight.id) { came_in_order(self, need, insight.id) }
+    }
+  }
+
+  // Nor does it show a hint for an insight that the team already had.
+  claim every hint in @given {
+    if (old @reached).get(hint.insight) is some(from) and hint.at <= from {
+      @reached.get(hint.insight) is some(to) and hint.at <= to
+    }
+  }
+
   insight = @puzzle.insights.first_where(it => it.id == id) else return
   at = @reached.get(id) else return
   @reached[id] = at - min(backdate_step, @room_to_backdate(insight))

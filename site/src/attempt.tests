@@ -71,6 +71,17 @@ test "unticking an insight leaves the others ticked, and ticking again keeps the
   expect [birds, order, index].map(id => attempt.reached.get(id) else -1) == [10, -1, 30]
 }
 
+test "a tick moves back 30 seconds at a time, and stops where the clock began" {
+  var attempt = Attempt(aviary())
+  attempt.work_for(70)
+  attempt.tick(birds)
+  attempt.backdate(order)
+  for at in [40, 10, 0, 0] {
+    attempt.backdate(birds)
+    expect attempt.reached.get(birds) == at and attempt.reached.size == 1
+  }
+}
+
 test "a team that skips ahead is helped from where it is" {
   var attempt = Attempt(aviary())
   attempt.tick(index)
