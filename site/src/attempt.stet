@@ -53,8 +53,13 @@ pub spec fn remembers(before: Attempt, after: Attempt) -> Bool {
     and every i in 0..before.given.size { after.given[i] == before.given[i] }
 }
 
+// The ticks, hints, holds and notes are as they were, and so is whether it's solved.
+pub spec fn changes_only_clock(before: Attempt, after: Attempt) -> Bool {
+  identical(after, Attempt { ..before, elapsed: after.elapsed })
+}
+
 // Every other insight is ticked or not as it was, at the same time, and nothing else has changed.
-spec fn changes_one_tick(before: Attempt, after: Attempt, id: Id) -> Bool {
+pub spec fn changes_one_tick(before: Attempt, after: Attempt, id: Id) -> Bool {
   identical(after, Attempt { ..before, reached: after.reached }) and every other: Id {
     other == id or after.reached.get(other) == before.reached.get(other)
   }

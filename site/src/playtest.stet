@@ -1,7 +1,9 @@
 // One team's test of a hunt. This is the only place where time on the wall becomes time on a
 // puzzle's clock.
 import json { Json }
-import ./attempt { Attempt }
+import ./attempt {
+  Attempt, GivenHint, Note, changes_one_tick, changes_only_clock, is_backdated, remembers,
+}
 import ./puzzle { Id, Minutes, Puzzle }
 
 // Whole seconds since 1970.
@@ -31,15 +33,45 @@ pub type Playtest {
 }
   claim @current < @attempts.size
   claim not (@is_running and @attempts[@current].is_solved)
+  claim every method { remembers_all(old self, self) }
 
 pub Playtest is Json
 
+// It's the same test of the same puzzles, and none of them has forgotten a hint.
+spec fn remembers_all(before: Playtest, after: Playtest) -> Bool {
+  after.booking == before.booking
+    and after.started == before.started
+    and after.attempts.size == before.attempts.size
+    and every i in 0..before.attempts.size { remembers(before.attempts[i], after.attempts[i]) }
+}
+
 pub fn Playtest.begin(booking: Booking, puzzles: [Puzzle], now: WallTime) -> Playtest? {
+  claim (result is none) == puzzles.is_empty()
+  claim if result is some(it) {
+    it.booking == booking and not it.is_running and it.attempts.size == puzzles.size
+  }
+
+  // Each puzzle starts with a clean sheet.
+  claim if result is some(it) {
+    every i, attempt in it.attempts {
+      attempt.puzzle == puzzles[i]
+        and attempt.elapsed == 0
+        and attempt.reached.size == 0
+        and attempt.given.is_empty()
+        and attempt.holds.is_empty()
+        and not attempt.is_solved
+    }
+  }
+
   if puzzles.is_empty() { return none }
   Playtest { booking, started: now, attempts: puzzles.map(it => Attempt(it)), counted_to: now }
 }
 
-pub fn Playtest.attempt(self) -> read Attempt { @attempts[@current] }
+pub fn Playtest.attempt(self) -> read Attempt {
+  claim identical(result, @attempts[@current])
+
+  @attempts[@current]
+}
 
 // The time that the team has worked on this puzzle since it was last counted. A device's clock that
 // has been set back adds nothing.
@@ -60,8 +92,20 @@ spec fn counts_only_work(before: Playtest, after: Playtest, now: Int) -> Bool {
     }
 }
 
+spec fn changes_only_clocks(before: Playtest, after: Playtest) -> Bool {
+  after.attempts.size == before.attempts.size and every i in 0..before.attempts.size {
+    changes_only_clock(before.attempts[i], after.attempts[i])
+  }
+}
+
+// The team is on the same puzzle, and hasn't started or stopped.
+spec fn stays_put(before: Playtest, after: Playtest) -> Bool {
+  after.current == before.current and after.is_running == before.is_running
+}
+
 pub fn Playtest.catch_up(edit self, now: WallTime) {
   claim counts_only_work(old self, self, now)
+  claim changes_only_clocks(old self, self) and stays_put(old self, self)
 
   if @is_running { @attempts[@current].work_for(max(now - @counted_to, 0)) }
   @counted_to = now
@@ -70,8 +114,11 @@ pub fn Playtest.catch_up(edit self, now: WallTime) {
 // The team turns to a puzzle, or with `is_working` false, stops.
 pub fn Playtest.turn_to(edit self, puzzle: Size, is_working: Bool, now: WallTime) {
   claim counts_only_work(old self, self, now)
+  claim changes_only_clocks(old self, self)
   claim if puzzle < @attempts.size {
     @current == puzzle and @is_running == (is_working and not @attempts[puzzle].is_solved)
+  } else {
+    stays_put(old self, self)
   }
 
   @catch_up(now)
@@ -89,6 +136,43 @@ pub fn Playtest.record(edit self, act: Act, now: WallTime) {
   claim if act is not :give(_, _) {
     every i in 0..@attempts.size { @attempts[i].given == (old @attempts)[i].given }
   }
+
+  claim every i in 0..@attempts.size {
+    i == @current or identical(@attempts[i], (old @attempts)[i])
+  }
+
+  // Each act changes its own part of the attempt that's on the screen, and no other part.
+  spec shown = (old self).as_of(now).attempt()
+  claim match act {
+    :tick(id) => changes_one_tick(shown, @attempt(), id)
+      and @attempt().reached.get(id) == (shown.reached.get(id) else shown.elapsed)
+    :untick(id) => changes_one_tick(shown, @attempt(), id) and not @attempt().reached.has(id)
+    :backdate(id) => is_backdated(shown, @attempt(), id)
+    else => identical(@attempt().reached, shown.reached)
+  }
+
+  claim if act is :give(insight, step)
+      and shown.offer() is some(it)
+      and it.insight.id == insight
+      and it.step == step {
+    @attempt().given == shown.given + [GivenHint { insight, step, at: shown.elapsed }]
+  } else {
+    @attempt().given == shown.given
+  }
+
+  claim if act is :hold and shown.offer() is not none {
+    @attempt().holds == shown.holds + [shown.elapsed]
+  } else {
+    @attempt().holds == shown.holds
+  }
+
+  claim if act is :note(text) {
+    @attempt().notes == shown.notes + [Note { at: shown.elapsed, text }]
+  } else {
+    @attempt().notes == shown.notes
+  }
+
+  claim @attempt().is_solved == (act is :solve or (shown.is_solved and act is not :unsolve))
 
   @catch_up(now)
   if act is :solve { @is_running = false }
@@ -118,6 +202,7 @@ pub fn Playtest.wind_back(edit self, minutes: Minutes, now: WallTime) {
 // In a rehearsal there's no team to wait for, so the clock can jump to the next hint.
 pub fn Playtest.fast_forward(edit self, now: WallTime) {
   claim old @booking.is_rehearsal or counts_only_work(old self, self, now)
+  claim changes_only_clocks(old self, self) and stays_put(old self, self)
 
   @catch_up(now)
   if not @booking.is_rehearsal { return }
@@ -138,6 +223,9 @@ pub fn Playtest.next_unsolved(self) -> Size? {
 
 pub fn Playtest.as_of(self, now: WallTime) -> Playtest {
   claim counts_only_work(self, result, now)
+  claim changes_only_clocks(self, result)
+    and stays_put(self, result)
+    and remembers_all(self, result)
 
   var later = self
   later.catch_up(now)
