@@ -176,23 +176,49 @@ pub fn Attempt.backdate(edit self, id: Id) {
   @reached[id] = at - min(backdate_step, @room_to_backdate(insight))
 }
 
+// Winding the clock back to this time would pass its start, or a tick, a hint, a hold or a note.
+spec fn is_too_far_back(attempt: Attempt, time: Int) -> Bool {
+  time < 0
+    or attempt.reached.any((_, at) => time < at)
+    or attempt.given.any(it => time < it.at)
+    or attempt.holds.any(start => time < start)
+    or attempt.notes.any(it => time < it.at)
+}
+
+// The clock goes back by all of those minutes, or by as much of them as it can.
+pub spec fn is_wound_back(before: Attempt, after: Attempt, minutes: Int) -> Bool {
+  wanted = before.elapsed - minutes * 60
+  changes_only_clock(before, after)
+    and wanted <= after.elapsed <= before.elapsed
+    and (after.elapsed == before.elapsed or not is_too_far_back(before, after.elapsed))
+    and (after.elapsed == wanted or is_too_far_back(before, after.elapsed - 1))
+}
+
 // The time since anything was recorded.
 pub fn Attempt.room_to_wind_back(self) -> Seconds {
   claim 0 <= result <= @elapsed
   claim every _, at in @reached { at <= @elapsed - result }
   claim every hint in @given { hint.at <= @elapsed - result }
+  claim result == 0 or not is_too_far_back(self, @elapsed - result)
+  claim is_too_far_back(self, @elapsed - result - 1)
 
   var latest = 0
   for _, at in @reached { latest = max(latest, at) }
   for hint in @given { latest = max(latest, hint.at) }
   for start in @holds { latest = max(latest, start) }
-  for note in @notes { latest = max(latest, note.at) }
+  for note in @notes {
+    invariant @holds.all(start => start <= latest)
+
+    latest = max(latest, note.at)
+  }
+
   max(@elapsed - latest, 0)
 }
 
 // Takes off time in which the clock was left running while the team was away.
 pub fn Attempt.wind_back(edit self, minutes: Minutes) {
   claim old @elapsed - minutes * 60 <= @elapsed <= old @elapsed
+  claim is_wound_back(old self, self, minutes)
 
   @elapsed -= min(minutes * minute, @room_to_wind_back())
 }

@@ -2,7 +2,8 @@
 // puzzle's clock.
 import json { Json }
 import ./attempt {
-  Attempt, GivenHint, Note, changes_one_tick, changes_only_clock, is_backdated, remembers,
+  Attempt, GivenHint, Note, changes_one_tick, changes_only_clock, is_backdated, is_wound_back,
+  remembers,
 }
 import ./puzzle { Id, Minutes, Puzzle }
 
@@ -98,6 +99,12 @@ spec fn changes_only_clocks(before: Playtest, after: Playtest) -> Bool {
   }
 }
 
+spec fn leaves_other_puzzles(before: Playtest, after: Playtest) -> Bool {
+  after.attempts.size == before.attempts.size and every i in 0..before.attempts.size {
+    i == before.current or identical(after.attempts[i], before.attempts[i])
+  }
+}
+
 // The team is on the same puzzle, and hasn't started or stopped.
 spec fn stays_put(before: Playtest, after: Playtest) -> Bool {
   after.current == before.current and after.is_running == before.is_running
@@ -137,9 +144,7 @@ pub fn Playtest.record(edit self, act: Act, now: WallTime) {
     every i in 0..@attempts.size { @attempts[i].given == (old @attempts)[i].given }
   }
 
-  claim every i in 0..@attempts.size {
-    i == @current or identical(@attempts[i], (old @attempts)[i])
-  }
+  claim leaves_other_puzzles(old self, self)
 
   // Each act changes its own part of the attempt that's on the screen, and no other part.
   spec shown = (old self).as_of(now).attempt()
@@ -195,6 +200,11 @@ pub fn Playtest.wind_back(edit self, minutes: Minutes, now: WallTime) {
       and @attempts[i].elapsed <= (old @attempts)[i].elapsed + uncounted(old self, i, now)
   }
 
+  // The break comes off the puzzle that's on the screen, and no other loses any work.
+  claim is_wound_back((old self).as_of(now).attempt(), @attempt(), minutes)
+  claim leaves_other_puzzles(old self, self)
+  claim stays_put(old self, self) and @counted_to == now
+
   @catch_up(now)
   @attempts[@current].wind_back(minutes)
 }
@@ -203,6 +213,14 @@ pub fn Playtest.wind_back(edit self, minutes: Minutes, now: WallTime) {
 pub fn Playtest.fast_forward(edit self, now: WallTime) {
   claim old @booking.is_rehearsal or counts_only_work(old self, self, now)
   claim changes_only_clocks(old self, self) and stays_put(old self, self)
+  claim leaves_other_puzzles(old self, self) and @counted_to == now
+
+  spec shown = (old self).as_of(now).attempt()
+  claim if @booking.is_rehearsal and shown.next_hint() is some(next) {
+    @attempt().elapsed == max(next.due, shown.elapsed)
+  } else {
+    @attempt().elapsed == shown.elapsed
+  }
 
   @catch_up(now)
   if not @booking.is_rehearsal { return }

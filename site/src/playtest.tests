@@ -40,3 +40,12 @@ test "setting the device's clock back loses no time that was counted" {
   playtest.catch_up(405)
   expect clocks(playtest) == [65, 0, 0]
 }
+
+test "a forgotten break comes off the puzzle that the team is on" {
+  var playtest = three_puzzles()
+  playtest.turn_to(0, true, 1000)
+  playtest.turn_to(1, true, 1400)
+  playtest.wind_back(5, 2000)
+  expect clocks(playtest) == [400, 300, 0]
+  expect clocks(playtest.as_of(2010)) == [400, 310, 0]
+}
