@@ -99,7 +99,9 @@ pub fn Attempt.hints_given(self, id: Id) -> Size { @given.count(it => it.insight
 fn Attempt.waiting_since(self, insight: Insight) -> Seconds? {
   claim (result is none) == (within_reach_since(insight, @reached) is none)
   claim if result is some(from) and within_reach_since(insight, @reached) is some(since) {
-    from >= since and @given.all(it => it.insight != insight.id or from >= it.at)
+    from >= since
+      and @given.all(it => it.insight != insight.id or from >= it.at)
+      and (from == since or @given.any(it => it.insight == insight.id and from == it.at))
   }
 
   var latest = try within_reach_since(insight, @reached)
@@ -227,6 +229,7 @@ pub fn Attempt.wind_back(edit self, minutes: Minutes) {
 fn Attempt.quiet_until(self) -> Seconds {
   claim every hint in @given { result >= hint.at + breather }
   claim every start in @holds { result >= start + hold_length }
+  claim result == 0 or is_left_to_think(self, result - 1)
 
   var until = 0
   for hint in @given { until = max(until, hint.at + breather) }
@@ -236,6 +239,13 @@ fn Attempt.quiet_until(self) -> Seconds {
 
 fn Attempt.countdown_for(self, insight: Insight) -> Countdown? {
   claim if result is some(next) { is_patient(self, next) }
+  claim if result is some(next) {
+    next.insight == insight and next.step == @given.count(it => it.insight == insight.id)
+  }
+
+  claim every time: Seconds {
+    has_waited(self, insight, time) == (result is some(next) and next.due <= time)
+  }
 
   step = @hints_given(insight.id)
   hint = try insight.hints.get(step)
@@ -258,6 +268,21 @@ spec fn is_patient(attempt: Attempt, next: Countdown) -> Bool {
     and attempt.given.all(it => it.insight != next.insight.id or next.due >= it.at + hint.wait * 60)
 }
 
+// The insight has a hint left, and the author's wait for it is over by this time.
+spec fn has_waited(attempt: Attempt, insight: Insight, time: Int) -> Bool {
+  insight.hints.get(attempt.given.count(it => it.insight == insight.id)) is some(hint)
+    and time >= hint.wait * 60
+    and insight.needs.all(
+      need => attempt.reached.get(need) is some(at) and time >= at + hint.wait * 60
+    )
+    and attempt.given.all(it => it.insight != insight.id or time >= it.at + hint.wait * 60)
+}
+
+// The team still has some of its minute after a hint, or of its two after "They're close".
+spec fn is_left_to_think(attempt: Attempt, time: Int) -> Bool {
+  attempt.given.any(it => time < it.at + 60) or attempt.holds.any(start => time < start + 120)
+}
+
 // The hint whose wait ends first. In a tie, it's the one that the author listed first.
 pub fn Attempt.next_hint(self) -> Countdown? {
   claim if result is some(next) {
@@ -271,10 +296,30 @@ pub fn Attempt.next_hint(self) -> Countdown? {
   // Hints never come in a heap.
   claim if result is some(next) { @given.all(it => next.due >= it.at + 60) }
 
+  // A team that's close isn't interrupted, and one that has skipped ahead isn't sent backward.
+  spec needed = still_needed(@puzzle, @reached)
+  claim if result is some(next) { not is_left_to_think(self, next.due) }
+  claim if result is some(next) { needed.has(next.insight.id) }
+
+  // The hint couldn't have come a second sooner, and no other's wait ends before its own.
+  claim if result is some(next) {
+    is_left_to_think(self, next.due - 1) or not has_waited(self, next.insight, next.due - 1)
+  }
+
+  claim if result is some(next) {
+    every other in @puzzle.insights {
+      every time: Seconds {
+        if needed.has(other.id) and has_waited(self, other, time) {
+          has_waited(self, next.insight, time)
+        }
+      }
+    }
+  }
+
   // And the team is never left without a countdown while there's a hint that it could use.
   claim if result is none and not @is_solved {
     every insight in @puzzle.insights {
-      if is_fitting(self, insight) and still_needed(@puzzle, @reached).has(insight.id) {
+      if is_fitting(self, insight) and needed.has(insight.id) {
         @given.count(it => it.insight == insight.id) >= insight.hints.size
       }
     }

@@ -28,6 +28,14 @@ pub fn still_needed(puzzle: Puzzle, reached: Reached) -> Set<Id> {
       == (not reached.has(insight.id) and is_useful(puzzle, insight.id, result))
   }
 
+  // That shares is_useful with the code, so this spells it out. The team has gone past an insight
+  // when others build on it, and it needs none of those.
+  claim every insight in puzzle.insights {
+    is_passed = puzzle.insights.any(other => other.needs.has(insight.id))
+      and puzzle.insights.all(other => not (other.needs.has(insight.id) and result.has(other.id)))
+    result.has(insight.id) == not (reached.has(insight.id) or is_passed)
+  }
+
   var needed = Set<Id>()
   for insight in reverse puzzle.insights {
     if not reached.has(insight.id) and is_useful(puzzle, insight.id, needed) {
