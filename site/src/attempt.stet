@@ -1,7 +1,7 @@
 // One team's attempt at one puzzle, and the rules for when it's offered a hint. Every time here is
 // read from the puzzle's own clock, so nothing that happens elsewhere brings a hint nearer.
 import json { Json }
-import ./progress { Reached, Seconds, still_needed, within_reach_since }
+import ./progress { Reached, Seconds, came_in_order, still_needed, within_reach_since }
 import ./puzzle { Id, Insight, Minutes, Puzzle }
 
 pub const minute = 60
@@ -149,20 +149,13 @@ pub spec fn is_backdated(before: Attempt, after: Attempt, id: Id) -> Bool {
   }
 }
 
-// The team had this prerequisite by the time that it reached the insight.
-spec fn came_in_order(attempt: Attempt, need: Id, id: Id) -> Bool {
-  attempt.reached.get(need) is some(first)
-    and attempt.reached.get(id) is some(then)
-    and first <= then
-}
-
 pub fn Attempt.backdate(edit self, id: Id) {
   claim is_backdated(old self, self, id)
 
   // The report never gains a skip, for this insight or for any other.
   claim every insight in @puzzle.insights {
     every need in insight.needs {
-      if came_in_order(old self, need, insight.id) { came_in_order(self, need, insight.id) }
+      if came_in_order(old @reached, need, insight.id) { came_in_order(@reached, need, insight.id) }
     }
   }
 

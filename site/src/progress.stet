@@ -52,8 +52,20 @@ fn is_useful(puzzle: Puzzle, id: Id, needed: Set<Id>) -> Bool {
     or puzzle.insights.any(other => other.needs.has(id) and needed.has(other.id))
 }
 
+// The team had this prerequisite by the time that it reached the insight.
+pub spec fn came_in_order(reached: Reached, need: Id, id: Id) -> Bool {
+  reached.get(need) is some(first) and reached.get(id) is some(then) and first <= then
+}
+
 // The prerequisites that the team didn't have when it reached this insight.
 pub fn skipped_for(insight: Insight, reached: Reached) -> List<Id> {
+  claim every need: Id {
+    result.has(need)
+      == (reached.has(insight.id)
+        and insight.needs.has(need)
+        and not came_in_order(reached, need, insight.id))
+  }
+
   at = reached.get(insight.id) else return []
   insight.needs.filter(need => not (reached.get(need) is some(need_at) and need_at <= at))
 }

@@ -54,6 +54,8 @@ pub fn Insight.label(self) -> Text {
 
 // The names of these insights, in the puzzle's order.
 pub fn Puzzle.labels_of(self, ids: [Id]) -> List<Text> {
+  claim result.is_empty() == not @insights.any(it => ids.has(it.id))
+
   @insights.filter(it => ids.has(it.id)).map(it => it.label())
 }
 

@@ -1,7 +1,7 @@
 // What an attempt shows about its puzzle: when the team was stuck, and where it skipped ahead.
 // All of it is worked out afresh from the ticks, so correcting a tick corrects the report.
 import ./attempt { Attempt, hold_length, minute }
-import ./progress { Seconds, skipped_for, still_needed, within_reach_since }
+import ./progress { Seconds, came_in_order, skipped_for, still_needed, within_reach_since }
 import ./puzzle { Insight, usual_wait }
 
 pub data Stretch { key from: Seconds, to: Seconds, is_stuck: Bool }
@@ -18,7 +18,19 @@ pub table Standing | label: Str {
   locked           | "Out of reach"
 }
 
+// The team reached this insight before one that it builds on.
+spec fn is_ahead(attempt: Attempt, insight: Insight) -> Bool {
+  attempt.reached.has(insight.id)
+    and insight.needs.any(need => not came_in_order(attempt.reached, need, insight.id))
+}
+
 pub fn standing_of(attempt: Attempt, insight: Insight) -> Standing {
+  claim (result == :ahead) == is_ahead(attempt, insight)
+  claim (result is :unaided | :hinted | :ahead) == attempt.reached.has(insight.id)
+  claim if result is :unaided | :hinted {
+    (result == :hinted) == attempt.given.any(it => it.insight == insight.id)
+  }
+
   if attempt.reached.has(insight.id) {
     if not skipped_for(insight, attempt.reached).is_empty() { return :ahead }
     return if attempt.hints_given(insight.id) == 0 { :unaided } else { :hinted }
@@ -112,11 +124,36 @@ pub fn split(attempt: Attempt) -> Split {
   Split { working, stuck }
 }
 
+spec fn is_listed(attempt: Attempt, insight: Insight, listed: [Skip]) -> Bool {
+  listed.any(it => it.insight == insight.label() and attempt.reached.get(insight.id) == it.at)
+}
+
 pub fn skips(attempt: Attempt) -> List<Skip> {
+  // There's one for each insight that was reached early, with its name and time.
+  claim result.count(it => it.insight is not none)
+    == attempt.puzzle.insights.count(it => is_ahead(attempt, it))
+  claim every insight in attempt.puzzle.insights {
+    if is_ahead(attempt, insight) { is_listed(attempt, insight, result) }
+  }
+
+  // And there's one more if the team solved the puzzle with insights still to find.
+  spec solved_early =
+    attempt.is_solved and not still_needed(attempt.puzzle, attempt.reached).is_empty()
+  claim result.count(it => it.insight is none) == if solved_early { 1 } else { 0 }
+  claim every i in 1..result.size { result[i - 1].at <= result[i].at }
+
   var found = List<Skip>()
-  for insight in attempt.puzzle.insights {
+  for i, insight in attempt.puzzle.insights {
+    invariant found.count(it => it.insight is none) == 0
+    invariant found.count(it => it.insight is not none)
+      == attempt.puzzle.insights[..i].count(it => is_ahead(attempt, it))
+    invariant every earlier in attempt.puzzle.insights[..i] {
+      if is_ahead(attempt, earlier) { is_listed(attempt, earlier, found) }
+    }
+
     at = attempt.reached.get(insight.id) else continue
     over = attempt.puzzle.labels_of(skipped_for(insight, attempt.reached))
+    prove over.is_empty() == not is_ahead(attempt, insight)
     if not over.is_empty() { found.push(Skip { at, insight: insight.label(), over }) }
   }
 
