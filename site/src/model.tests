@@ -5,13 +5,13 @@ import ./fixtures
 import ./puzzle { Minutes, Puzzle }
 import ./review
 
-type Position = Int where 0 <= it <= 4
-type Wait = Int where 1 <= it <= 3
+pub type Position = Int where 0 <= it <= 4
+pub type Wait = Int where 1 <= it <= 3
 type Step = work(u8) | tick(Position) | give | hold
 
-data Sketch { needs: List<Position>, waits: List<Wait> }
+pub data Sketch { needs: List<Position>, waits: List<Wait> }
 
-data Watch {
+pub data Watch {
   needs: List<Position>,
   waits: List<Wait>,
   is_reached: Bool = false,
@@ -20,9 +20,9 @@ data Watch {
   waited: Int = 0,
 }
 
-data Model { watches: List<Watch> = [], quiet_for: Int = 0, held_for: Int = 0, stuck: Int = 0 }
+pub data Model { watches: List<Watch> = [], quiet_for: Int = 0, held_for: Int = 0, stuck: Int = 0 }
 
-fn Model.is_needed(self, i: Int) -> Bool {
+pub fn Model.is_needed(self, i: Int) -> Bool {
   var has_later = false, has_use = false
   for j, later in @watches {
     if later.needs.any(need => need == i) {
@@ -34,13 +34,13 @@ fn Model.is_needed(self, i: Int) -> Bool {
   not @watches[i].is_reached and (has_use or not has_later)
 }
 
-fn Model.open(self) -> List<Int> {
+pub fn Model.open(self) -> List<Int> {
   List.filled_by(@watches.size, i => Int(i)).filter(i => {
     @is_needed(i) and @watches[i].needs.all(need => @watches[need].is_reached)
   })
 }
 
-fn Model.pass_second(edit self) {
+pub fn Model.pass_second(edit self) {
   open = @open()
   is_stuck = open.all(
     i => @watches[i].in_reach_for >= 60 * (@watches[i].waits.first().map(it => Int(it)) else 5)
@@ -58,22 +58,26 @@ fn Model.pass_second(edit self) {
 fn Watch.time_left(self) -> Int { 60 * @waits[@given] - @waited }
 
 // The insight that gets the next hint, and the seconds until then.
-fn Model.next(self) -> (Int, Int)? {
+pub fn Model.next(self) -> (Int, Int)? {
   hintable = @open().filter(i => @watches[i].given < @watches[i].waits.size)
   first = try hintable.min_by(i => @watches[i].time_left())
   (first, max(@watches[first].time_left(), max(@quiet_for, 0)))
 }
 
+pub fn Model.give(edit self, i: Int) {
+  @watches[i].given += 1
+  @watches[i].waited = 0
+  @quiet_for = 60
+}
+
+pub fn Model.hold(edit self) { (@quiet_for, @held_for) = (120, 120) }
+
 fn Model.take_step(edit self, step: Step) {
   match step {
     :work(seconds) => for _ in 0..seconds { @pass_second() }
     :tick(i) => @watches[i].is_reached = true
-    :give => if @next() is some((i, 0)) {
-      @watches[i].given += 1
-      @watches[i].waited = 0
-      @quiet_for = 60
-    }
-    :hold => if @next() is some((_, 0)) { (@quiet_for, @held_for) = (120, 120) }
+    :give => if @next() is some((i, 0)) { @give(i) }
+    :hold => if @next() is some((_, 0)) { @hold() }
   }
 }
 
@@ -86,8 +90,9 @@ fn take_step(edit attempt: Attempt, step: Step) {
   }
 }
 
-test "countdowns and stuck time agree with stopwatches" (sketches: [Sketch; 5], steps: List<Step>) {
-  var puzzle = Puzzle(1), model = Model {}
+// An insight's id is one more than its position.
+pub fn from_sketches(id: Int, sketches: [Sketch]) -> (Puzzle, Model) {
+  var puzzle = Puzzle(id), model = Model {}
   for i, sketch in sketches {
     needs = sketch.needs.filter(need => need < i)
     fixtures.add(
@@ -99,7 +104,12 @@ test "countdowns and stuck time agree with stopwatches" (sketches: [Sketch; 5], 
     model.watches.push(Watch { needs, waits: sketch.waits })
   }
 
-  var attempt = Attempt(puzzle)
+  (puzzle, model)
+}
+
+test "countdowns and stuck time agree with stopwatches" (sketches: [Sketch; 5], steps: List<Step>) {
+  (puzzle, at_start) = from_sketches(1, sketches)
+  var attempt = Attempt(puzzle), model = at_start
 
   // Generated waits are mostly short, so half a minute follows each step to let hints fall due.
   for step in steps.flat_map(it => [it, Step.work(30)]) {

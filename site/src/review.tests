@@ -41,3 +41,9 @@ test "skips are listed in order, and end with a skip to the answer" {
   expect insights.map(it => standing_of(attempt, it)) == [:unaided, :skipped, :ahead, :skipped]
   expect insights.map(it => search_for(attempt, it)) == [(0, 10), (0, 70), none, (70, 100)]
 }
+
+test "a search ends at the earliest tick that passed it, even one that was made later" {
+  var attempt = attempt_with([(phrase, 50), (index, 60)], 100)
+  attempt.backdate(index)
+  expect search_for(attempt, attempt.puzzle.insights[0]) == (0, 30)
+}

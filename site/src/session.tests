@@ -1,0 +1,270 @@
+// A model of a whole test, with several puzzles and every correction. Each puzzle has a paper tape
+// with a square for each second of work. A correction rubs out a mark or tears off blank squares,
+// and the stopwatches of model.tests are then run along the tape again.
+import ./attempt { Attempt }
+import ./model { Model, Position, Sketch, from_sketches }
+import ./playtest { Booking, Playtest, WallTime }
+import ./puzzle { Minutes, Puzzle }
+import ./report { Totals }
+import ./review { Skip, Standing }
+
+pub type Place = Int where 0 <= it <= 2
+pub type Break = Int where 1 <= it <= 4
+
+pub type Step =
+  | wait(u8)
+  | tick(Position)
+  | untick(Position)
+  | backdate(Position)
+  | give
+  | hold
+  | note
+  | solve
+  | unsolve
+  | turn_to(Place)
+  | start
+  | stop
+  | wind_back(Break)
+  | jump
+
+pub type Mark = tick(Int) | hint(Int) | hold | note
+
+// The last square is the second that's just beginning.
+pub data Tape {
+  at_start: Model,
+  model: Model,
+  squares: List<List<Mark>> = [[]],
+  stuck_seconds: List<Int> = [],
+  is_solved: Bool = false,
+}
+
+pub fn Tape.elapsed(self) -> Int { @squares.size - 1 }
+
+pub fn Tape.ticked_at(self, i: Int) -> Int? { Int(try @squares.find_where(it => it.has(:tick(i)))) }
+
+pub fn Tape.next(self) -> (Int, Int)? {
+  if @is_solved { none } else { @model.next() }
+}
+
+fn Tape.pass_second(edit self) {
+  stuck_before = @model.stuck
+  @model.pass_second()
+  if @model.stuck > stuck_before { @stuck_seconds.push(@elapsed()) }
+  @squares.push([])
+}
+
+fn Tape.write(edit self, mark: Mark) {
+  @squares[@elapsed()].push(mark)
+  match mark {
+    :tick(i) => @model.watches[i].is_reached = true
+    :hint(i) => @model.give(i)
+    :hold => @model.hold()
+    :note => {}
+  }
+}
+
+fn Tape.replay(edit self) {
+  squares = replace(edit @squares, [[]])
+  @model = @at_start
+  @stuck_seconds.clear()
+  for second, marks in squares {
+    if second > 0 { @pass_second() }
+    for mark in marks { @write(mark) }
+  }
+}
+
+fn Tape.untick(edit self, i: Int) {
+  at = @ticked_at(i) else return
+  @squares[at].retain(it => it != :tick(i))
+  @replay()
+}
+
+fn Tape.backdate(edit self, i: Int) {
+  var at = @ticked_at(i) else return
+  @squares[at].retain(it => it != :tick(i))
+  stops = @model.watches[i].needs.map(need => Mark.tick(need)) + [Mark.hint(i)]
+  for _ in 0..30 {
+    if at > 0 and not @squares[at].any(it => stops.has(it)) { at -= 1 }
+  }
+
+  @squares[at].push(:tick(i))
+  @replay()
+}
+
+fn Tape.wind_back(edit self, minutes: Int) {
+  for _ in 0..minutes * 60 {
+    if @elapsed() > 0 and @squares[@elapsed()].is_empty() { _ = @squares.pop() }
+  }
+
+  @replay()
+}
+
+fn names(is_wanted: fn(Int) -> Bool) -> List<Text> {
+  [0, 1, 2, 3, 4].filter(i => is_wanted(i)).map(i => "Insight {i}")
+}
+
+fn Tape.skips(self) -> List<Skip> {
+  var found = List<Skip>(), seen = List<Mark>()
+  for at, marks in @squares {
+    seen.extend(marks)
+    for i, watch in @model.watches {
+      if not marks.has(:tick(i)) { continue }
+      over = names(other => watch.needs.any(it => it == other) and not seen.has(:tick(other)))
+      if not over.is_empty() { found.push(Skip { at, insight: "Insight {i}", over }) }
+    }
+  }
+
+  left = names(i => @model.is_needed(i))
+  if @is_solved and not left.is_empty() {
+    found.push(Skip { at: @elapsed(), insight: none, over: left })
+  }
+
+  found
+}
+
+fn Tape.standing(self, i: Int, skips: [Skip]) -> Standing {
+  watch = @model.watches[i]
+  if skips.any(it => it.insight == "Insight {i}") { return :ahead }
+  if watch.is_reached {
+    return if watch.given > 0 { :hinted } else { :unaided }
+  }
+
+  if @is_solved or not @model.is_needed(i) { return :skipped }
+  if @model.open().has(i) { :open } else { :locked }
+}
+
+pub data Session {
+  tapes: List<Tape>,
+  is_rehearsal: Bool,
+  current: Int = 0,
+  is_running: Bool = false,
+}
+
+pub fn begin(hunt: [[Sketch; 5]], is_rehearsal: Bool) -> (List<Puzzle>, Session) {
+  made = List.filled_by(hunt.size, i => from_sketches(i + 1, hunt[i]))
+  tapes = made.map(it => Tape { at_start: it.1, model: it.1 })
+  (made.map(it => it.0), Session { tapes, is_rehearsal })
+}
+
+pub fn Session.take_step(edit self, step: Step) {
+  edit tape = @tapes[@current]
+  match step {
+    :wait(seconds) => if @is_running {
+      for _ in 0..seconds { tape.pass_second() }
+    }
+    :tick(i) => if tape.ticked_at(i) is none { tape.write(:tick(i)) }
+    :untick(i) => tape.untick(i)
+    :backdate(i) => tape.backdate(i)
+    :give => if tape.next() is some((i, 0)) { tape.write(:hint(i)) }
+    :hold => if tape.next() is some((_, 0)) { tape.write(:hold) }
+    :note => tape.write(:note)
+    :solve => tape.is_solved = true
+    :unsolve => tape.is_solved = false
+    :turn_to(place) => @current = place
+    :start => @is_running = true
+    :stop => @is_running = false
+    :wind_back(minutes) => tape.wind_back(minutes)
+    :jump => if @is_rehearsal and tape.next() is some((_, left)) {
+      for _ in 0..left { tape.pass_second() }
+    }
+  }
+
+  if @tapes[@current].is_solved { @is_running = false }
+}
+
+fn take_step(edit playtest: Playtest, edit now: WallTime, step: Step) {
+  match step {
+    :wait(seconds) => now += seconds
+    :tick(i) => playtest.record(:tick(i + 1), now)
+    :untick(i) => playtest.record(:untick(i + 1), now)
+    :backdate(i) => playtest.record(:backdate(i + 1), now)
+    :give => if playtest.attempt().next_hint() is some(next) {
+      playtest.record(:give(next.insight.id, next.step), now)
+    }
+    :hold => playtest.record(:hold, now)
+    :note => playtest.record(:note("Hmm"), now)
+    :solve => playtest.record(:solve, now)
+    :unsolve => playtest.record(:unsolve, now)
+    :turn_to(place) => playtest.turn_to(place, playtest.is_running, now)
+    :start => playtest.turn_to(playtest.current, true, now)
+    :stop => playtest.turn_to(playtest.current, false, now)
+    :wind_back(minutes) => playtest.wind_back(Minutes(minutes), now)
+    :jump => playtest.fast_forward(now)
+  }
+}
+
+fn expect_same_record(attempt: Attempt, tape: Tape) {
+  expect attempt.elapsed == tape.elapsed() and attempt.is_solved == tape.is_solved
+  next = attempt.next_hint().map(it => (it.insight.id - 1, max(it.due - attempt.elapsed, 0)))
+  expect next == tape.next()
+  for i, watch in tape.model.watches {
+    expect attempt.reached.get(i + 1) == tape.ticked_at(i)
+    expect attempt.hints_given(i + 1) == watch.given
+  }
+}
+
+fn expect_same_review(attempt: Attempt, tape: Tape) {
+  stuck = review.stretches(attempt).filter(it => it.is_stuck)
+  expect stuck.flat_map(it => List.filled_by(it.to - it.from, i => it.from + i))
+    == tape.stuck_seconds
+  skips = tape.skips()
+  expect review.skips(attempt) == skips
+  for i, insight in attempt.puzzle.insights {
+    expect review.standing_of(attempt, insight) == tape.standing(i, skips)
+    (from, to) = review.search_for(attempt, insight) else (0, 0)
+    if tape.ticked_at(i) is some(at) {
+      // A search that ends in a tick runs up to it, even if the team had gone past the insight.
+      since = tape.model.watches[i].needs.map(need => tape.ticked_at(need) else at).max() else 0
+      expect to - from == max(at - since, 0)
+    } else {
+      expect to - from == tape.model.watches[i].in_reach_for
+    }
+  }
+}
+
+fn Session.totals(self) -> Totals {
+  Totals {
+    solved: @tapes.count(it => it.is_solved),
+    working: @tapes.sum(it => it.elapsed() - it.model.stuck),
+    stuck: @tapes.sum(it => it.model.stuck),
+    hints: @tapes.sum(tape => tape.model.watches.sum(it => it.given)),
+    skips: @tapes.sum(it => it.skips().size),
+  }
+}
+
+// Left to chance, the clock would mostly be stopped and few hints would be given. So a step may be
+// followed by some work, or by work and a hint.
+pub type Sequel = nothing | work | hint
+
+pub fn with_sequels(moves: [(Step, Sequel)]) -> List<Step> {
+  var steps = List<Step>()
+  for (step, sequel) in moves {
+    steps.push(step)
+    if sequel != :nothing { steps.extend([:start, :wait(35)]) }
+    if sequel == :hint { steps.extend([:unsolve, :give, :wait(10)]) }
+  }
+
+  steps
+}
+
+test "a whole test agrees with paper tapes" (
+  hunt: [[Sketch; 5]; 3],
+  is_rehearsal: Bool,
+  moves: [(Step, Sequel); 40],
+) {
+  set_time_limit(120s)
+  (puzzles, at_start) = begin(hunt, is_rehearsal)
+  booking = Booking { id: 1, team: "Owls", hunt: "Spring Hunt", is_rehearsal }
+  var session = at_start, now: WallTime = 1000
+  var playtest = Playtest.begin(booking, puzzles, now) else panic("there are puzzles")
+  for step in with_sequels(moves) {
+    session.take_step(step)
+    take_step(edit playtest, edit now, step)
+    shown = playtest.as_of(now)
+    expect shown.current == session.current and shown.is_running == session.is_running
+    for place, tape in session.tapes { expect_same_record(shown.attempts[place], tape) }
+    expect_same_review(shown.attempt(), session.tapes[session.current])
+  }
+
+  expect report.totals(playtest.as_of(now)) == session.totals()
+}
