@@ -48,15 +48,17 @@ task keep_time {
   }
 }
 
-pub fn begin(hunt: Hunt, team: Str, is_rehearsal: Bool = false) {
+// Returns false if there are no puzzles, or if another tab has begun a test already.
+pub fn begin(hunt: Hunt, team: Str, is_rehearsal: Bool = false) -> ignorable Bool {
   @now = wall_time()
   started = @now
   @saved.change(it => {
-    if it.under_way is not none { return }
+    if it.under_way is not none { return false }
     it.begun += 1
     name: Text = if team.is_blank() { "Team {it.begun}" } else { team.trim() }
     booking = Booking { id: it.begun, team: name, hunt: hunt.label(), is_rehearsal }
     it.under_way = Playtest.begin(booking, hunt.puzzles_to_test(), started)
+    it.under_way is not none
   })
 }
 
@@ -84,8 +86,14 @@ pub fn delete(id: Id) {
   @saved.change(it => it.finished.retain(playtest => playtest.booking.id != id))
 }
 
+// This tab may not have heard of another's save yet, and mustn't write over it, so it reads again
+// first. It's none if the team has left the puzzle on the screen, which is the one that was meant.
 fn current_version() -> Version? {
-  Version { playtest: try @saved.value.under_way, made_by: @last_change }
+  shown = @saved.value.under_way.map(it => (it.booking.id, it.current))
+  @saved.read_again()
+  playtest = try @saved.value.under_way
+  if shown != (playtest.booking.id, playtest.current) { return none }
+  Version { playtest, made_by: @last_change }
 }
 
 fn save(version: Version) {
@@ -94,12 +102,13 @@ fn save(version: Version) {
   @saved.change(it => it.under_way = copy version.playtest)
 }
 
-fn change(name: Str, make_change: fn(edit Playtest, WallTime)) {
-  before = current_version() else return
+fn change(name: Str, make_change: fn(edit Playtest, WallTime)) -> ignorable Bool {
+  before = current_version() else return false
   var playtest = copy before.playtest
   make_change(edit playtest, wall_time())
   @history.record(before)
   save(Version { playtest, made_by: name })
+  true
 }
 
 pub fn undo_change() {
@@ -125,7 +134,10 @@ fn name_of(act: Act) -> Text {
   }
 }
 
-pub fn record(act: Act) { change(name_of(act), (it, time) => it.record(act, time)) }
+// Returns false if another tab has moved the team on, or finished the test.
+pub fn record(act: Act) -> ignorable Bool {
+  change(name_of(act), (it, time) => it.record(act, time))
+}
 
 pub fn turn_to(puzzle: Size, is_working: Bool) {
   change("move", (it, time) => it.turn_to(puzzle, is_working, time))

@@ -10,7 +10,7 @@ var draft = ""
 pub view Notebook(attempt: Attempt) {
   fn add_note() {
     if @draft.is_blank() { return }
-    desk.record(:note(@draft.trim()))
+    if not desk.record(:note(@draft.trim())) { return }
     @draft = ""
 
     // Leaving the field hands the keys back to the shortcuts.

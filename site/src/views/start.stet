@@ -70,8 +70,7 @@ view Ticket() {
 }
 
 fn rehearse() {
-  desk.begin(plan.hunt, "Rehearsal", is_rehearsal: true)
-  desk.set_running(true)
+  if desk.begin(plan.hunt, "Rehearsal", is_rehearsal: true) { desk.set_running(true) }
 }
 
 fn contents(puzzle: Puzzle) -> Text {
