@@ -140,7 +140,7 @@ pub data Session {
   is_running: Bool = false,
 }
 
-pub fn begin(hunt: [[Sketch; 5]], is_rehearsal: Bool) -> (List<Puzzle>, Session) {
+pub fn begin(hunt: [List<Sketch>], is_rehearsal: Bool) -> (List<Puzzle>, Session) {
   made = List.filled_by(hunt.size, i => from_sketches(i + 1, hunt[i]))
   tapes = made.map(it => Tape { at_start: it.1, model: it.1 })
   (made.map(it => it.0), Session { tapes, is_rehearsal })
@@ -236,15 +236,12 @@ fn Session.totals(self) -> Totals {
 // followed by some work, or by work and a hint.
 pub type Sequel = nothing | work | hint
 
-pub fn with_sequels(moves: [(Step, Sequel)]) -> List<Step> {
-  var steps = List<Step>()
-  for (step, sequel) in moves {
-    steps.push(step)
-    if sequel != :nothing { steps.extend([:start, :wait(35)]) }
-    if sequel == :hint { steps.extend([:unsolve, :give, :wait(10)]) }
+pub fn sequel_steps(sequel: Sequel) -> List<Step> {
+  match sequel {
+    :nothing => []
+    :work => [:start, :wait(35)]
+    :hint => [:unsolve, :start, :wait(35), :give, :wait(10)]
   }
-
-  steps
 }
 
 test "a whole test agrees with paper tapes" (
@@ -253,11 +250,11 @@ test "a whole test agrees with paper tapes" (
   moves: [(Step, Sequel); 40],
 ) {
   set_time_limit(120s)
-  (puzzles, at_start) = begin(hunt, is_rehearsal)
+  (puzzles, at_start) = begin(hunt.map(it => it.list()), is_rehearsal)
   booking = Booking { id: 1, team: "Owls", hunt: "Spring Hunt", is_rehearsal }
   var session = at_start, now: WallTime = 1000
   var playtest = Playtest.begin(booking, puzzles, now) else panic("there are puzzles")
-  for step in with_sequels(moves) {
+  for step in moves.flat_map(it => [it.0] + sequel_steps(it.1)) {
     session.take_step(step)
     take_step(edit playtest, edit now, step)
     shown = playtest.as_of(now)

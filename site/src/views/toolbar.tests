@@ -32,6 +32,18 @@ test "undoing a move gives its time back to the puzzle that the team was on" {
   expect shown(tab, ".puzzle-time") == "0:10 | 0:30"
 }
 
+test "undoing a hint offers it again, but not after a reload" {
+  tab = begin_test()
+  wait(3m)
+  tab.click("I’ve given this hint")
+  wait(10s)
+  tab.click("Undo hint")
+  expect next_hint(tab) == "Hint 1 of 2 | Birds | Birds hint 1"
+  tab.click("I’ve given this hint")
+  tab.reload()
+  expect next_hint(tab) == "2:00 | Hint 2 of 2 | Birds" and tab.is_disabled("Undo")
+}
+
 test "undo can't erase what was recorded in another tab" {
   tab = begin_test()
   tab.click("Birds")

@@ -1,0 +1,188 @@
+// A moderator with two tabs presses generated buttons, and what the page shows has to agree with
+// session.tests. Undo belongs to the page and not to the rules, so it's modeled here.
+import json
+import random
+import test_tabs { BrowserTab, css, open_tab, wait }
+import ./hunt { Hunt }
+import ./model { Position, Sketch, Wait }
+import ./pages { next_hint }
+import ./session { Break, Place, Sequel, Session, Step, Tape, sequel_steps }
+import ./wording { clock }
+
+// What the moderator does next about a step that she has taken.
+type Afterthought = nothing | undo | undo_twice | undo_and_redo | redo | reload | switch_tabs
+
+// Each way that things might have gone. Time passes in all of them, so after Undo it's as if the
+// mistake had never been made. Only the tab that made the last change can go back.
+data Desk {
+  session: Session,
+  past: List<Session> = [],
+  future: List<Session> = [],
+  changed_in: Int = 0,
+  tabs: List<BrowserTab>,
+  in_front: Int = 0,
+}
+
+fn Desk.tab(self) -> BrowserTab { @tabs[@in_front] }
+
+fn Desk.pass(edit self, seconds: u8) {
+  wait(1s * seconds)
+  @session.take_step(:wait(seconds))
+  for edit other in @past { other.take_step(:wait(seconds)) }
+  for edit other in @future { other.take_step(:wait(seconds)) }
+  @expect_same()
+}
+
+// The control for a step, if the page ought to have one now.
+fn control_for(step: Step, session: Session) -> Text? {
+  tape = session.tapes[session.current]
+  is_due = tape.next() is some((_, 0))
+  match step {
+    :tick(i) if tape.ticked_at(i) is none => "Insight {i}"
+    :untick(i) if tape.ticked_at(i) is not none => "Insight {i}"
+    :backdate(i) if can_backdate(session, i) => "Earlier: Insight {i}"
+    :give if is_due => "I’ve given this hint"
+    :hold if is_due => "They’re close: wait 2 minutes"
+    :note => "Add note"
+    :solve if not tape.is_solved => "They solved it"
+    :unsolve if tape.is_solved => "Not solved after all"
+    :turn_to(place) if place != session.current => "Move the team to Untitled puzzle {place + 1}"
+    :start if not session.is_running and not tape.is_solved => "Start the clock"
+    :stop if session.is_running => "Stop the clock"
+    :wind_back(_) => "Wind back"
+    else => none
+  }
+}
+
+fn can_backdate(take session: Session, i: Position) -> Bool {
+  before = session.tapes[session.current].ticked_at(i)
+  session.take_step(:backdate(i))
+  session.tapes[session.current].ticked_at(i) != before
+}
+
+fn Desk.take_step(edit self, step: Step) {
+  if step is :wait(seconds) { return @pass(seconds) }
+  control = control_for(step, @session) else return
+  tab = @tab()
+  if step is :note { tab.type("Note for the author", "Hmm") }
+  if step is :wind_back(minutes) {
+    tab.click("More")
+    tab.click("Wind the clock back…")
+    tab.type("Minutes to take off", "{minutes}")
+  }
+
+  tab.click(control)
+  if @changed_in != @in_front { @past.clear() }
+  @changed_in = @in_front
+  @past.push(@session)
+  @future.clear()
+  @session.take_step(step)
+  @pass(1)
+}
+
+fn Desk.undo(edit self) {
+  if @changed_in != @in_front { return }
+  earlier = @past.pop() else return
+  @future.push(replace(edit @session, earlier))
+  @tab().press("ctrl+z")
+  @pass(3)
+}
+
+fn Desk.redo(edit self) {
+  if @changed_in != @in_front { return }
+  later = @future.pop() else return
+  @past.push(replace(edit @session, later))
+  @tab().click("Redo")
+  @pass(2)
+}
+
+fn Desk.think_again(edit self, afterthought: Afterthought) {
+  match afterthought {
+    :nothing => {}
+    :undo => @undo()
+    :undo_twice => for _ in 0..2 { @undo() }
+    :undo_and_redo => {
+      @undo()
+      @redo()
+    }
+    :redo => @redo()
+    :reload => {
+      @tab().reload()
+      if @changed_in == @in_front { (@past, @future) = ([], []) }
+    }
+    :switch_tabs => @in_front = 1 - @in_front
+  }
+}
+
+fn panel_for(tape: Tape) -> Text {
+  (i, left) = tape.next() else return ""
+  watch = tape.model.watches[i]
+  subject = "Hint {watch.given + 1} of {watch.waits.size} | Insight {i}"
+  if left > 0 {
+    "{clock(left)} | {subject}"
+  } else {
+    "{subject} | Insight {i} hint {watch.given + 1}"
+  }
+}
+
+fn Desk.expect_same(self) {
+  tape = @session.tapes[@session.current]
+  ticks = [0, 1, 2, 3, 4].filter_map(i => tape.ticked_at(i)).map(at => "Reached at {clock(at)}")
+  for number, tab in @tabs {
+    expect tab.texts(css(".puzzle-time")) == @session.tapes.map(it => clock(it.elapsed()))
+    expect next_hint(tab) == panel_for(tape)
+    expect tab.texts(css(".is-reached .standing")).map(it => "{it.cut(',').0}") == ticks
+    expect tab.count(css(".is-given")) == tape.model.watches.sum(it => it.given)
+    expect tab.is_disabled(css("button", showing: "Undo"))
+      == (number != @changed_in or @past.is_empty())
+    expect tab.is_disabled("Redo") == (number != @changed_in or @future.is_empty())
+  }
+}
+
+fn draw_sketch(edit dice: random.Rng) -> Sketch {
+  Sketch {
+    needs: List.filled_by(dice.below(4), _ => Position(dice.below(5))),
+    waits: List.filled_by(dice.below(4), _ => Wait(1 + dice.below(2))),
+  }
+}
+
+// A round has every kind of step once, in any order. An insight is ticked just before each
+// correction, so that there's something to correct.
+fn draw_round(edit dice: random.Rng) -> List<Step> {
+  (slip, late) = (Position(dice.below(5)), Position(dice.below(5)))
+  var groups: List<List<Step>> = [
+    [:tick(slip), :untick(slip)],
+    [:tick(late), :backdate(late)],
+    [:solve, :unsolve],
+    [:stop, :start],
+    [:give],
+    [:hold],
+    [:note],
+    [:turn_to(Place(dice.below(3)))],
+    [:wind_back(Break(1 + dice.below(2)))],
+  ]
+
+  dice.shuffle(edit groups)
+  groups.flat_map(it => it)
+}
+
+// A run takes seconds, which is too long for the 200 that a test with parameters gets. So it has
+// fixed seeds. Raise their number for a longer search.
+test "two tabs agree with paper tapes, through Undo, Redo and reloads" with test_tabs {
+  set_time_limit(5m)
+  var dice = random.new(each(1, 2, 3, 4))
+  hunt = List.filled_by(3, _ => List.filled_by(5, _ => draw_sketch(edit dice)))
+  (puzzles, at_start) = session.begin(hunt, false)
+  first = open_tab("/")
+  first.store(:unsent, "hunt", json.encode(Hunt { puzzles }))
+  first.click("Begin the test")
+  var desk = Desk { session: at_start, tabs: [first, open_tab("/")] }
+  desk.pass(1)
+  for _ in 0..3 {
+    for step in draw_round(edit dice) {
+      desk.take_step(step)
+      desk.think_again(Afterthought.all[dice.below(Afterthought.all.size)])
+      for sequel in sequel_steps(Sequel.all[dice.below(Sequel.all.size)]) { desk.take_step(sequel) }
+    }
+  }
+}
