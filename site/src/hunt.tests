@@ -1,4 +1,5 @@
 import ./fixtures { aviary, birds, order }
+import ./model { Position, Sketch, from_sketches }
 import ./sample { sample_hunt }
 
 expect Hunt.from_file(sample_hunt().to_file()) == sample_hunt()
@@ -30,4 +31,48 @@ test "a blank hint is left out of a test" {
   puzzle.set_hints(birds, [Hint { id: 1, text: " " }, Hint { id: 2, text: "Look up" }])
   tested = Hunt { puzzles: [puzzle] }.puzzles_to_test()[0]
   expect tested.hints_of(birds).map(it => it.text) == ["Look up"]
+}
+
+type Edit = move(Position, to: Position) | remove(Position) | blank(Position, step: Position)
+
+fn edited(sketches: [Sketch], edits: [Edit]) -> Puzzle {
+  var puzzle = from_sketches(1, sketches).0
+  for change in edits {
+    match change {
+      :move(i, to) => _ = puzzle.move_insight(i + 1, to)
+      :remove(i) => puzzle.remove_insight(i + 1)
+      :blank(i, step) => {
+        var hints = puzzle.hints_of(i + 1)
+        if step < hints.size { hints[step].text = " " }
+        puzzle.set_hints(i + 1, hints)
+      }
+    }
+  }
+
+  puzzle
+}
+
+// An insight without its ids, which a file doesn't keep.
+data Outline { name: Text, builds_on: List<Text>, hints: List<(Text, Minutes)> }
+
+fn outline(puzzle: Puzzle) -> List<Outline> {
+  puzzle.insights.map(insight => Outline {
+    name: insight.name,
+    builds_on: puzzle.labels_of(insight.needs),
+    hints: insight.hints.map(it => (it.text, it.wait)),
+  })
+}
+
+test "an edited hunt reaches a test whole, apart from its blank hints" (
+  drafts: [([Sketch; 5], List<Edit>); 2],
+) {
+  hunt = Hunt { puzzles: drafts.map(it => edited(it.0, it.1)) }
+  opened = Hunt.from_file(hunt.to_file())
+  var expected = hunt.puzzles.map(outline)
+  expect opened.puzzles.map(outline) == expected
+  for edit insights in expected {
+    for edit insight in insights { insight.hints.retain(it => it.0 != " ") }
+  }
+
+  expect opened.puzzles_to_test().map(outline) == expected
 }

@@ -36,6 +36,18 @@ fn is_in_order(insights: [Insight]) -> Bool {
   }
 }
 
+// Moving an insight and reading a save both rely on is_in_order, so a slip in it would change the
+// code and the claim together. This says what it's for.
+pub proof fn builds_only_on_earlier(puzzle: Puzzle, i: Size) {
+  require i < puzzle.insights.size
+
+  claim every need in puzzle.insights[i].needs {
+    any j in 0..i { puzzle.insights[j].id == need }
+  }
+
+  claim every j in 0..i { puzzle.insights[j].id != puzzle.insights[i].id }
+}
+
 pub fn unused_id(used: [Id]) -> Id {
   claim not used.has(result)
 
