@@ -29,28 +29,54 @@ The brief leaves these open, so they're decisions that the owner may want to cha
 
 - **Stuck** means that every insight within reach has taken longer than the wait for its first hint, or five minutes if it has none. Anything else is working. That includes the two minutes after "They're close", and any time when no insight is left to find.
 - **A skip** is reaching an insight before one that it builds on, or solving the puzzle with insights still to find. What builds on the new insight comes within reach at once, since only direct prerequisites count. A skipped insight gets no more hints, unless something that the team still needs builds on it.
-- A first hint's wait starts at the last prerequisite, and a later one's when the hint before it was *given*. Hints on one puzzle are at least a minute apart, and none can be given early.
+- A first hint's wait starts at the last prerequisite, and a later one's when the hint before it was *given*, or at a prerequisite that has been ticked again since. Hints on one puzzle are at least a minute apart, and none can be given early.
 - A team works on one puzzle at a time. A running clock follows the device's, and carries on while the page is closed.
-- Unticking an insight doesn't bring its hints back. Undoing "I've given this hint" does, since that says it wasn't given. Undo's history ends at a reload, or at a change from another tab.
+- Unticking an insight doesn't bring its hints back. Undoing "I've given this hint" does, since that says it wasn't given. Undo goes back 100 changes, and its history ends at a reload, or at a change from another tab.
+- A solved puzzle's clock can be wound back too, which makes the solve earlier.
+- If another tab has just moved the team or finished the test, a press that was meant for the old puzzle records nothing, and the screen catches up.
 - A test keeps the hunt as it was when the test began, without any hints that were blank.
 
 ## What's proved
 
-These hold for every input to the rules in `puzzle`, `progress`, `attempt`, `playtest` and `review`, in site/src. They say nothing of a call that panics.
+These hold for every input to the rules in `puzzle`, `progress`, `attempt`, `playtest` and `review`, in site/src. They stop there: `desk` gives those rules the time, saves what they return and does Undo, and it and the views are only tested. They say nothing of a call that panics.
 
-- A hint is counted down to or offered only if its puzzle is unsolved, its insight isn't ticked and all of its prerequisites are.
-- It's the next of its insight's hints. Only the hint on offer can be recorded as given, and that record is always in order, with no repeats. Unticking, moving a tick and winding back leave it alone.
-- A hint isn't offered until the author's whole wait has passed since each prerequisite and each earlier hint for its insight, and a minute since any hint on that puzzle.
+**Hints**
+
+- A hint is counted down to or offered only if its puzzle is unsolved, its insight isn't ticked, all of its prerequisites are, and the team still needs it. An insight is needed until it's ticked, or until others build on it and none of those is needed.
+- It's the next of its insight's hints. Giving the hint on offer adds just that one to the record, and no other can be given. The record is always in order, with no repeats, and no method of an attempt or a playtest can remove or alter a hint in it, including one that's written later.
+- A hint falls due at the first second when the author's whole wait has passed since each prerequisite and each earlier hint for its insight, a minute since any hint on that puzzle, and two since "They're close". No other needed insight's wait ends before its own.
 - An unsolved puzzle always has a countdown while a needed insight within reach has a hint left, and the hint is offered when that ends.
-- Time that passes is added, exactly, to the puzzle whose clock is running and to no other. A solved puzzle's clock never runs. Winding back adds no time, and only a rehearsal can jump ahead.
+
+**Ticks**
+
+- A tick gets the time on its puzzle's clock, and keeps it if it's ticked again. Ticking, unticking or moving one changes no other tick.
+- **Earlier** moves a tick back 30 seconds, and stops short only at a hint for that insight, a prerequisite's tick or the clock's start. It never adds a skip.
+- Whatever the moderator records changes only its own part of the puzzle that the team is on. Passing time, picking a puzzle, winding back and jumping ahead change no tick, hint or note, and solve nothing.
+
+**Clocks**
+
+- A test begins with its clocks stopped at zero, and with no ticks or hints given.
+- Time that passes is added, exactly, to the puzzle whose clock is running and to no other. A solved puzzle's clock never runs.
+- Winding back takes the minutes off the puzzle that the team is on and no other. It stops short only at a tick, a hint, a "They're close", a note or the clock's start.
+- Only a rehearsal can jump ahead, and only as far as its next hint.
+
+**Reports and puzzles**
+
 - Working time and stuck time add up to the time on the puzzle, and neither is negative.
+- A puzzle's skips are in order of time. There's one for each insight that was reached before a prerequisite, with its name and time, one if it was solved with insights still needed, and no others. A ticked insight is called early, helped or unaided just when it was.
 - Insights never build on each other in a circle, or on one that's gone.
+
+## What's checked as it runs
+
+- A save is refused as it's read if it has hints out of order, a tick or a hint later than its clock, a solved puzzle's clock running, or insights in a circle.
+- Each move of an insight in the editor is checked, and refused if it would put one above its prerequisite.
 
 ## What's only tested
 
-- Which insights are still needed, which hint comes first, that it's no later than it should be, and which seconds count as stuck. These are compared with a second-by-second model on generated puzzles, in site/src/model.tests.
-- Finding skips, the rest of the report, and hunt files.
-- The page itself: its controls, Undo, saving, two tabs at once, and the figures and timelines that it draws. The chime's timing is tested, but its sound isn't, and nor is printing.
+- Which seconds count as stuck, which hint wins a tie, which insights a skip says were passed over, how long each was looked for, the outcome of one that wasn't reached, and the totals. site/src/model.tests and session.tests compare these with a second-by-second model, on generated tests with three puzzles and every correction.
+- Undo, Redo, reloads and two tabs at once. site/src/moderator.tests compares the page with that model, on four fixed seeds, and desk.tests has a tab that missed another's save. A browser has no lock on its storage, so one of two saves within a few milliseconds may still be lost.
+- Hunt files, and that a test gets the hunt without its blank hints, on generated hunts.
+- The rest of the page, on examples: the editor, the controls, and the diaries and timelines that it draws. The chime's timing is tested, but its sound isn't, and nor is printing.
 
 ## The code
 
