@@ -93,3 +93,12 @@ test "editing the hunt doesn't disturb a test that's under way" {
   tab.click("Moderate")
   expect next_hint(tab) == "2:50 | Hint 1 of 2 | Birds"
 }
+
+test "a wait is kept even if the author goes back without leaving its field" {
+  tab = open_hunt()
+  tab.click("Edit the hunt")
+  tab.type("Minutes before hint 1.1", "5")
+  tab.back()
+  tab.click("Rehearse")
+  expect next_hint(tab) == "5:00 | Hint 1 of 2 | Birds"
+}

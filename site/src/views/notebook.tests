@@ -1,5 +1,5 @@
 import test_tabs { css, wait }
-import ../pages { begin_test }
+import ../pages { begin_test, finish_test }
 
 test "the diary has hints, holds, ticks and notes, newest first" with test_tabs {
   tab = begin_test()
@@ -29,4 +29,23 @@ test "a half-written note outlasts a look at another screen" with test_tabs {
   tab.click("Edit the hunt")
   tab.back()
   expect tab.value("Note for the author") == "They seem"
+}
+
+test "a half-written note outlasts a reload" with test_tabs {
+  tab = begin_test()
+  tab.type("Note for the author", "They seem")
+  tab.reload()
+  expect tab.value("Note for the author") == "They seem"
+}
+
+test "a half-written note goes in its team's report, and not to the next team" with test_tabs {
+  set_time_limit(120s)
+  tab = begin_test()
+  wait(10s)
+  tab.type("Note for the author", "They loved it ")
+  finish_test(tab)
+  expect tab.texts(css(".is-note")) == ["0:10 Note: They loved it"]
+  tab.click("Moderate")
+  tab.click("Begin the test")
+  expect tab.value("Note for the author") == ""
 }
