@@ -34,6 +34,7 @@ The brief leaves these open, so they're decisions that the owner may want to cha
 - Unticking an insight doesn't bring its hints back. Undoing "I've given this hint" does, since that says it wasn't given. Undo goes back 100 changes, and its history ends at a reload, or at a change from another tab.
 - A solved puzzle's clock can be wound back too, which makes the solve earlier.
 - If another tab has just moved the team or finished the test, a press that was meant for the old puzzle records nothing, and the screen catches up.
+- A half-written note is saved as it's typed. It goes on whichever puzzle the team is on when it's added, and **Finish** adds it.
 - A test keeps the hunt as it was when the test began, without any hints that were blank.
 
 ## What's proved

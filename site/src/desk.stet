@@ -20,6 +20,11 @@ data Version { playtest: Playtest, made_by: Text }
 live saved =
   storage.slot("playtests", Playtests {}, area: :unsent, on.outside_change: @history.clear())
 
+// The note that's being written. It's saved apart from the tests, since it changes at every key.
+live saved_draft = storage.slot<Text>("draft", "", area: :unsent)
+
+pub live draft = @saved_draft.value
+
 var history = undo.History<Version>.new(max_steps: 100)
 
 pub var last_change = ""
@@ -62,15 +67,21 @@ pub fn begin(hunt: Hunt, team: Str, is_rehearsal: Bool = false) -> ignorable Boo
   })
 }
 
+// A note that's still being written goes in the report.
 pub fn finish(id: Id) {
-  time = wall_time()
+  @saved_draft.read_again()
+  (time, note) = (wall_time(), @draft)
   @history.clear()
-  @saved.change(it => {
-    if it.under_way?.booking.id != id { return }
-    var playtest = it.under_way.take() else return
+  is_finished = @saved.change(it => {
+    if it.under_way?.booking.id != id { return false }
+    var playtest = it.under_way.take() else return false
+    if not note.is_blank() { playtest.record(:note(note.trim()), time) }
     playtest.turn_to(playtest.current, false, time)
     it.finished.push(playtest)
+    true
   })
+
+  if is_finished { set_draft("") }
 }
 
 // Takes up a finished test again, unless another is under way.
@@ -138,6 +149,8 @@ fn name_of(act: Act) -> Text {
 pub fn record(act: Act) -> ignorable Bool {
   change(name_of(act), (it, time) => it.record(act, time))
 }
+
+pub fn set_draft(text: Str) { @saved_draft.set(text) }
 
 pub fn turn_to(puzzle: Size, is_working: Bool) {
   change("move", (it, time) => it.turn_to(puzzle, is_working, time))

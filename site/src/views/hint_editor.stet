@@ -3,7 +3,7 @@ import icons { Icon }
 import extra/sortable { Sortable }
 import widgets/dialog
 import ../plan
-import ../puzzle { Hint, Id, Insight, unused_id }
+import ../puzzle { Hint, Id, Insight, Minutes, unused_id }
 
 pub view Hints(puzzle_id: Id, insight: Insight, number: Int) {
   fn add_hint() {
@@ -45,8 +45,19 @@ pub view Hints(puzzle_id: Id, insight: Insight, number: Int) {
 }
 
 view HintRow(puzzle_id: Id, insight: Insight, number: Int, hint: Hint) {
+  var wait = hint.wait
   live step = insight.hints.find_where(it => it.id == hint.id) else 0
   live name = "hint {number}.{@step + 1}"
+
+  // The wait is saved at each key. Its field is tied to a var, which goes back to the old wait if
+  // "1" turns into "1.5".
+  task follow_saved_wait {
+    restart on hint.wait
+
+    @wait = hint.wait
+  }
+
+  fn save_wait(minutes: Minutes) { change(it => it.wait = minutes) }
 
   fn change(make_change: pure fn(edit Hint)) {
     id = hint.id
@@ -68,8 +79,8 @@ view HintRow(puzzle_id: Id, insight: Insight, number: Int, hint: Hint) {
       <input
         inputmode="numeric"
         aria-label="Minutes before {@name}"
-        value={hint.wait}
-        on.change={change(it => it.wait = value)}
+        value={edit @wait}
+        on.input={save_wait(@wait)}
       />
       <small>
         if @step == 0 { "min after it’s within reach" } else { "min after the hint before" }

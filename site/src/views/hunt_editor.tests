@@ -1,4 +1,4 @@
-import test_tabs { BrowserTab, css, role, wait }
+import test_tabs { BrowserTab, css, open_tab, role, wait }
 import ../pages { begin_test, next_hint, open_hunt, shown }
 
 with test_tabs
@@ -101,4 +101,14 @@ test "a wait is kept even if the author goes back without leaving its field" {
   tab.back()
   tab.click("Rehearse")
   expect next_hint(tab) == "5:00 | Hint 1 of 2 | Birds"
+}
+
+test "a wait's field follows another tab, and keeps a slip in sight until it's left" {
+  tab = open_hunt("/?screen=hunt")
+  other = open_tab("/?screen=hunt")
+  tab.type("Minutes before hint 1.1", "12")
+  tab.type("Minutes before hint 1.2", "1000")
+  expect tab.value("Minutes before hint 1.2") == "1000"
+  expect other.value("Minutes before hint 1.1") == "12"
+  expect other.value("Minutes before hint 1.2") == "2"
 }

@@ -4,14 +4,11 @@ import ../desk
 import ../diary
 import ../wording { clock }
 
-// This is outside the view, so that a half-written note outlasts a look at another screen.
-var draft = ""
-
 pub view Notebook(attempt: Attempt) {
   fn add_note() {
-    if @draft.is_blank() { return }
-    if not desk.record(:note(@draft.trim())) { return }
-    @draft = ""
+    if desk.draft.is_blank() { return }
+    if not desk.record(:note(desk.draft.trim())) { return }
+    desk.set_draft("")
 
     // Leaving the field hands the keys back to the shortcuts.
     Window.focus("notebook")
@@ -24,9 +21,10 @@ pub view Notebook(attempt: Attempt) {
         aria-label="Note for the author"
         placeholder="A red herring, a groan, a good guess…"
         autocomplete="off"
-        value={edit @draft}
+        value={desk.draft}
+        on.input={desk.set_draft(value)}
       />
-      <button disabled={@draft.is_blank()}>"Add note"</button>
+      <button disabled={desk.draft.is_blank()}>"Add note"</button>
     </form>
     <Diary entries={diary.entries(attempt).reversed()}/>
   </section>

@@ -14,7 +14,8 @@ import ./keys
 action finish(id: Id) {
   skip if running
 
-  detail = "The clock stops, and the report is kept in this browser."
+  var detail = "The clock stops, and the report is kept in this browser."
+  if not desk.draft.is_blank() { detail += " The note that you’re writing goes in it too." }
   if await dialog.confirm(
     "Finish this test?",
     detail: detail,
