@@ -1,16 +1,7 @@
-import test_tabs { BrowserTab, open_tab, wait }
-import ./pages { begin_test, finish_test, next_hint, open_hunt, shown }
+import test_tabs { open_tab, wait }
+import ./pages { begin_test, finish_test, next_hint, open_hunt, shown, while_frozen }
 
 with test_tabs
-
-// A tab that's frozen, or in the back/forward cache, doesn't hear of what another tab saves. Here
-// the other is in a browser of its own, and its save is slipped into this one's storage.
-fn while_frozen(tab: BrowserTab, work: fn(BrowserTab)) {
-  other = open_tab("/", browser: "other")
-  other.store(:unsent, "playtests", tab.stored(:unsent, "playtests"))
-  work(other)
-  tab.store(:unsent, "playtests", other.stored(:unsent, "playtests"), is_heard: false)
-}
 
 test "a tab that missed a hint doesn't erase it" {
   tab = begin_test()
@@ -60,4 +51,15 @@ test "a tab that missed the start of a test doesn't replace it, or start its clo
   while_frozen(tab, other => other.click("Begin the test"))
   tab.click(each("Begin the test", "Rehearse"))
   expect shown(tab, "h1, .mood") == "Departures | Not started"
+}
+
+test "a break isn't taken off a puzzle that another tab has moved the team to" {
+  tab = begin_test()
+  tab.click("More")
+  tab.click("Wind the clock back…")
+  tab.type("Minutes to take off", "1")
+  open_tab("/").click("Move the team to Bells")
+  wait(10s)
+  tab.press("enter")
+  expect shown(tab, ".puzzle-time") == "0:00 | 0:10"
 }

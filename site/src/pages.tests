@@ -34,6 +34,15 @@ pub fn finish_test(tab: BrowserTab) {
   tab.click("Finish and see the report")
 }
 
+// A tab that's frozen, or in the back/forward cache, doesn't hear of what another tab saves. Here
+// the other is in a browser of its own, and its save is slipped into this one's storage.
+pub fn while_frozen(tab: BrowserTab, work: fn(BrowserTab), slot: Str = "playtests") {
+  other = open_tab("/", browser: "other")
+  other.store(:unsent, slot, tab.stored(:unsent, slot))
+  work(other)
+  tab.store(:unsent, slot, other.stored(:unsent, slot), is_heard: false)
+}
+
 // A long wait is much quicker while the page isn't there to draw each second of it.
 fn look_away(edit tab: BrowserTab, time: Duration) {
   tab.close()
