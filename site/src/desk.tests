@@ -63,3 +63,37 @@ test "a break isn't taken off a puzzle that another tab has moved the team to" {
   tab.press("enter")
   expect shown(tab, ".puzzle-time") == "0:00 | 0:10"
 }
+
+test "no press that was meant for one puzzle changes the test once the team is on another" {
+  set_time_limit(120s)
+  tab = open_hunt()
+  for control in ["Rehearse", "Jump to the next hint", "Order"] { tab.click(control) }
+  tab.type("Note for the author", "Hmm")
+  control = each(
+    "Birds",
+    "Order",
+    "Earlier: Order",
+    "I’ve given this hint",
+    "They’re close: wait 2 minutes",
+    "They solved it",
+    "Stop the clock",
+    "Add note",
+    "Undo tick",
+    "Wind back",
+  )
+
+  if control == "Wind back" {
+    for opener in ["More", "Wind the clock back…"] { tab.click(opener) }
+    tab.type("Minutes to take off", "1")
+  }
+
+  // Behind a dialog, the moderator can miss a move that her tab has heard of.
+  is_heard = tab.is_visible("Cancel") and each(true, false)
+  before = tab.stored(:unsent, "playtests") else panic("a test is under way")
+  moved = before.replace(`"current":0`, `"current":1`)
+  tab.store(:unsent, "playtests", moved, is_heard: is_heard)
+  wait(2s)
+  if tab.is_visible(control) { tab.click(control) }
+  expect tab.stored(:unsent, "playtests") == moved
+  expect shown(tab, "h1") == "Bells" and tab.is_disabled("Undo")
+}
