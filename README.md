@@ -33,7 +33,7 @@ The brief leaves these open, so they're decisions that the owner may want to cha
 - A team works on one puzzle at a time. A running clock follows the device's, and carries on while the page is closed.
 - Unticking an insight doesn't bring its hints back. Undoing "I've given this hint" does, since that says it wasn't given. Undo goes back 100 changes, and its history ends at a reload, or at a change from another tab.
 - A solved puzzle's clock can be wound back too, which makes the solve earlier.
-- If another tab has just moved the team or finished the test, a press that was meant for the old puzzle records nothing, and the screen catches up.
+- If another tab has just moved the team or finished the test, a press that was meant for the old puzzle records nothing, and the screen catches up. So does the editor, which turns down an edit, or a yes to a question, if another tab has changed the hunt meanwhile.
 - A half-written note is saved as it's typed. It goes on whichever puzzle the team is on when it's added, and **Finish** adds it.
 - A test keeps the hunt as it was when the test began, without any hints that were blank.
 

@@ -8,11 +8,7 @@ pub fn Hunt.label(self) -> Text {
   if @title.is_blank() { "Untitled hunt" } else { @title.trim() }
 }
 
-pub fn Hunt.add_puzzle(edit self) -> Id {
-  id = unused_id(@puzzles.map(it => it.id))
-  @puzzles.push(Puzzle(id))
-  id
-}
+pub fn Hunt.add_puzzle(edit self) { @puzzles.push(Puzzle(unused_id(@puzzles.map(it => it.id)))) }
 
 // A hint that the author hasn't written yet is left out of a test, and so is its wait.
 pub fn Hunt.puzzles_to_test(self) -> List<Puzzle> {

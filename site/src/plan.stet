@@ -1,5 +1,7 @@
 // The hunt that the author is writing, which is kept in the browser.
 import storage
+import widgets/dialog
+import widgets/toasts
 import ./hunt { Hunt }
 import ./puzzle { Hint, Id, Puzzle }
 import ./sample { sample_hunt }
@@ -9,9 +11,35 @@ live saved = storage.slot("hunt", sample_hunt(), area: :unsent)
 pub live hunt = @saved.value
 pub live is_unreadable = @saved.is_unreadable
 
-pub fn change(make_change: pure fn(edit Hunt)) { @saved.change(it => make_change(edit it)) }
+// A tab that has been asleep may not have heard of another's save.
+pub fn read_again() { @saved.read_again() }
 
-pub fn add_puzzle() -> Id { @saved.change(it => it.add_puzzle()) }
+fn turn_down() {
+  toasts.show("That wasn’t done, since another tab had changed the hunt.", kind: :warning)
+}
+
+// An edit is meant for the hunt on the screen. In any other, its ids may stand for something else.
+pub fn change(make_change: pure fn(edit Hunt)) {
+  shown = @hunt
+  is_made = @saved.change(it => {
+    if it != shown { return false }
+    make_change(edit it)
+    true
+  })
+
+  if not is_made { turn_down() }
+}
+
+// Asks before work is thrown away. A yes counts only for the hunt that the question was about.
+pub fn confirm(question: Str, detail: Str, accept: Str) -> Bool {
+  asked_about = copy @hunt
+  if not await dialog.confirm(question, detail: detail, accept: accept, is_destructive: true) {
+    return false
+  }
+
+  if @hunt != asked_about { turn_down() }
+  @hunt == asked_about
+}
 
 pub fn change_puzzle(id: Id, make_change: pure fn(edit Puzzle)) {
   change(it => {

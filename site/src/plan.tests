@@ -70,3 +70,10 @@ test "no field edits a hunt that the author hasn't seen" {
 
   expect_turned_down(tab, false, () => tab.press_in(field, "1"))
 }
+
+test "a wait that's turned down doesn't stay in its field" {
+  tab = open_hunt("/?screen=hunt")
+  tab.store(:unsent, "hunt", other_hunt.replace(`"wait":7`, `"wait":3`), is_heard: false)
+  tab.press_in("Minutes before hint 1.1", "1")
+  expect tab.value("Minutes before hint 1.1") == "3"
+}

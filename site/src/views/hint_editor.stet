@@ -1,17 +1,13 @@
 // The author's fields for one insight's hints.
 import icons { Icon }
 import extra/sortable { Sortable }
-import widgets/dialog
 import ../plan
 import ../puzzle { Hint, Id, Insight, Minutes, unused_id }
 
 pub view Hints(puzzle_id: Id, insight: Insight, number: Int) {
   fn add_hint() {
     id = unused_id(insight.hints.map(it => it.id))
-    plan.change_hints(puzzle_id, insight.id, hints => {
-      if not hints.any(it => it.id == id) { hints.push(Hint { id }) }
-    })
-
+    plan.change_hints(puzzle_id, insight.id, hints => hints.push(Hint { id }))
     Window.focus("hint-{insight.id}-{id}")
   }
 
@@ -52,7 +48,7 @@ view HintRow(puzzle_id: Id, insight: Insight, number: Int, hint: Hint) {
   // The wait is saved at each key. Its field is tied to a var, which goes back to the old wait if
   // "1" turns into "1.5".
   task follow_saved_wait {
-    restart on hint.wait
+    restart on hint.wait, plan.hunt
 
     @wait = hint.wait
   }
@@ -99,14 +95,7 @@ view HintRow(puzzle_id: Id, insight: Insight, number: Int, hint: Hint) {
 action delete_hint(puzzle_id: Id, insight_id: Id, hint: Hint) {
   skip if running
 
-  is_sure = hint.text.is_blank()
-    or await dialog.confirm(
-      "Delete this hint?",
-      detail: hint.text,
-      accept: "Delete",
-      is_destructive: true,
-    )
-  if is_sure {
+  if hint.text.is_blank() or await plan.confirm("Delete this hint?", hint.text, "Delete") {
     plan.change_hints(puzzle_id, insight_id, hints => hints.retain(it => it.id != hint.id))
   }
 }

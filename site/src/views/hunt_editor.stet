@@ -1,7 +1,6 @@
 // The author's screen, with the hunt's puzzles down one side.
 import icons { Icon }
 import extra/sortable { Sortable }
-import widgets/dialog
 import ../desk
 import ../plan
 import ../puzzle { Id, Puzzle }
@@ -62,7 +61,8 @@ view PuzzleList() {
 }
 
 fn add_puzzle() {
-  @chosen = plan.add_puzzle()
+  plan.change(it => it.add_puzzle())
+  @chosen = plan.hunt.puzzles.last()?.id
   Window.focus("puzzle-title")
 }
 
@@ -95,13 +95,7 @@ view PuzzleEditor(puzzle: Puzzle) {
 action delete_puzzle(id: Id, title: Text) {
   skip if running
 
-  detail = "Its insights and hints go with it."
-  if await dialog.confirm(
-    "Delete {title}?",
-    detail: detail,
-    accept: "Delete",
-    is_destructive: true,
-  ) {
+  if await plan.confirm("Delete {title}?", "Its insights and hints go with it.", "Delete") {
     plan.change(it => it.puzzles.retain(puzzle => puzzle.id != id))
   }
 }

@@ -2,7 +2,6 @@
 import browser
 import icons { Icon }
 import uploads
-import widgets/dialog
 import widgets/menus
 import widgets/toasts
 import ../hunt { Hunt }
@@ -45,13 +44,12 @@ fn refuse(reason: Str) {
 action switch_to(hunt: Hunt) {
   skip if running
 
+  plan.read_again()
   has_own_work = plan.hunt != sample_hunt() and plan.hunt != Hunt {}
   if has_own_work {
     question = "Replace {plan.hunt.label()}?"
     detail = "This browser holds one hunt at a time, so download this one first if you want to keep it. Your reports stay."
-    if not await dialog.confirm(question, detail: detail, accept: "Replace", is_destructive: true) {
-      return
-    }
+    if not await plan.confirm(question, detail, "Replace") { return }
   }
 
   plan.change(it => it = copy hunt)

@@ -3,7 +3,6 @@ import icons { Icon }
 import text_search
 import extra/sortable { Sortable }
 import widgets/combobox { MultiSelect, Option }
-import widgets/dialog
 import widgets/toasts
 import ../plan
 import ../puzzle { Id, Insight, Puzzle, unused_id }
@@ -82,7 +81,7 @@ action delete_insight(puzzle_id: Id, insight: Insight) {
 
   question = "Delete “{insight.label()}” and its hints?"
   detail = "Anything that builds on it will build on its prerequisites instead."
-  if await dialog.confirm(question, detail: detail, accept: "Delete", is_destructive: true) {
+  if await plan.confirm(question, detail, "Delete") {
     plan.change_puzzle(puzzle_id, it => it.remove_insight(insight.id))
   }
 }

@@ -29,6 +29,13 @@ action finish(id: Id) {
 pub view Toolbar(playtest: Playtest) {
   var is_winding_back = false
 
+  // The break was on the puzzle for which the dialog was opened, and another tab may move the team.
+  task close_after_a_move {
+    restart on playtest.booking.id, playtest.current
+
+    @is_winding_back = false
+  }
+
   <div class="row">
     if playtest.booking.is_rehearsal {
       attempt = playtest.attempt()
