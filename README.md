@@ -35,6 +35,7 @@ The brief leaves these open, so they're decisions that the owner may want to cha
 - A solved puzzle's clock can be wound back too, which makes the solve earlier.
 - If another tab has just moved the team or finished the test, a press that was meant for the old puzzle records nothing, and the screen catches up. So does the editor, which turns down an edit, or a yes to a question, if another tab has changed the hunt meanwhile.
 - A half-written note is saved as it's typed. It goes on whichever puzzle the team is on when it's added, and **Finish** adds it.
+- A browser has about 5 MB for the hunt and the reports, which is some 25 tests of 60 puzzles. If a save fails, the page carries on, says so until it has been saved, and has the browser ask before the tab is closed.
 - A test keeps the hunt as it was when the test began, without any hints that were blank.
 
 ## What's proved

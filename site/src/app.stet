@@ -6,7 +6,6 @@ import widgets/dialog
 import widgets/toasts
 import widgets/tooltips
 import ./desk
-import ./plan
 import ./sample { sample_playtest }
 import ./views/chime { BrowserSpeaker, Speaker }
 import ./views/hint_panel { headline }
@@ -15,6 +14,7 @@ import ./views/keys
 import ./views/report_list { ReportList }
 import ./views/report_page { ReportPage }
 import ./views/start { Start }
+import ./views/storage_warnings { StorageWarnings }
 import ./views/testing { Testing }
 
 with Speaker = BrowserSpeaker {}
@@ -47,11 +47,7 @@ view Page() {
       </div>
     </header>
     <main class="flow">
-      if plan.is_unreadable or desk.is_unreadable {
-        <p class="alert warning" role="alert">
-          "Some of what this browser had saved can’t be read, so it isn’t shown."
-        </p>
-      }
+      <StorageWarnings/>
       match @screen {
         :moderate => if desk.under_way is some(playtest) {
           <Testing playtest={playtest}/>

@@ -36,6 +36,12 @@ var now = wall_time()
 pub live under_way = @saved.value.under_way.map(it => it.as_of(@now))
 pub live finished = @saved.value.finished
 pub live is_unreadable = @saved.is_unreadable
+pub live is_unsaved = @saved.has_failed or @saved_draft.has_failed
+
+pub fn save_again() {
+  if @saved.has_failed { @saved.change(_ => {}) }
+  if @saved_draft.has_failed { @saved_draft.change(_ => {}) }
+}
 
 pub fn find(id: Id) -> Playtest? {
   if @finished.first_where(it => it.booking.id == id) is some(found) { return found }

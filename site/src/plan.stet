@@ -10,6 +10,11 @@ live saved = storage.slot("hunt", sample_hunt(), area: :unsent)
 
 pub live hunt = @saved.value
 pub live is_unreadable = @saved.is_unreadable
+pub live is_unsaved = @saved.has_failed
+
+pub fn save_again() {
+  if @saved.has_failed { @saved.change(_ => {}) }
+}
 
 // A tab that has been asleep may not have heard of another's save.
 pub fn read_again() { @saved.read_again() }
