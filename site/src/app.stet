@@ -6,6 +6,7 @@ import widgets/dialog
 import widgets/toasts
 import widgets/tooltips
 import ./desk
+import ./device { Device, ThisDevice }
 import ./sample { sample_playtest }
 import ./views/chime { BrowserSpeaker, Speaker }
 import ./views/hint_panel { headline }
@@ -17,7 +18,7 @@ import ./views/start { Start }
 import ./views/storage_warnings { StorageWarnings }
 import ./views/testing { Testing }
 
-with Speaker = BrowserSpeaker {}
+with Device = ThisDevice {}, Speaker = BrowserSpeaker {}
 
 const config = site.Config { base: "./" }
 

@@ -3,6 +3,7 @@
 import json { Json }
 import storage
 import extra/undo
+import ./device { Device }
 import ./hunt { Hunt }
 import ./playtest { Act, Booking, Playtest, WallTime }
 import ./puzzle { Id, Minutes }
@@ -48,14 +49,14 @@ pub fn find(id: Id) -> Playtest? {
   if @under_way?.booking.id == id { @under_way } else { none }
 }
 
-fn wall_time() -> WallTime { WallTime(Clock.now().seconds()) }
+fn wall_time() -> WallTime { WallTime(Device.now().seconds()) }
 
 task keep_time {
   run while @saved.value.under_way?.is_running else false
 
   loop {
     @now = wall_time()
-    await sleep(1s - Duration.from_ms(Clock.now().ms() % 1000))
+    await sleep(1s - Duration.from_ms(Device.now().ms() % 1000))
   }
 }
 

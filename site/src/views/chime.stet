@@ -3,6 +3,7 @@
 import browser
 import icons { Icon }
 import ../desk
+import ../device { Device }
 
 pub port Speaker {
   ring()
@@ -26,7 +27,7 @@ task ring_when_due {
   run while @is_on
   restart on @due
 
-  time_left = Moment.from_seconds(@due else return) - Clock.now()
+  time_left = Moment.from_seconds(@due else return) - Device.now()
   if time_left <= 0s { return }
   await sleep(time_left)
   Speaker.ring()
