@@ -1,5 +1,7 @@
-import test_tabs { wait }
+import random
+import test_tabs { open_tab, wait }
 import ./pages { begin_test, shown }
+import ./wording
 
 shared type SettableDevice { time: Moment = Moment.from_seconds(1_800_000_000) }
 
@@ -22,4 +24,47 @@ test "the countdown carries on when the device's clock is set back" {
   Device.time -= 1h
   pass_seconds(31)
   expect shown(tab, ".puzzle-time, .countdown") == "2:30 | 0:00 | 0:30"
+}
+
+test "a clock that was set back while the page was closed carries on from the last press" {
+  first = begin_test()
+  pass_seconds(20)
+  first.click("Order")
+  first.close()
+  Device.time -= 1h
+  tab = open_tab("/")
+  pass_seconds(10)
+  expect shown(tab, ".puzzle-time") == "0:30 | 0:00"
+}
+
+type Event = set_back | stop_or_start | tick | tick_and_undo | reload
+
+// Only the second in which the clock is set goes uncounted.
+test "two tabs show the time that was worked, whenever the clock is set back and however far" {
+  set_time_limit(120s)
+  var dice = random.new(each(1, 2, 3)), worked = 0, is_running = true
+  tabs = [begin_test(), open_tab("/")]
+  for _ in 0..30 {
+    tab = tabs[dice.below(2)]
+    match Event.all[dice.below(Event.all.size)] {
+      :set_back => {
+        Device.time -= [1s, 3s, 1m, 24h][dice.below(4)]
+        if dice.below(2) == 0 { pass_seconds(1) } else { tab.click("Order") }
+      }
+      :stop_or_start => {
+        tab.press("s")
+        is_running = not is_running
+      }
+      :tick => tab.click("Birds")
+      :tick_and_undo => for keys in ["1", "ctrl+z"] { tab.press(keys) }
+      :reload => tab.reload()
+    }
+
+    seconds = 1 + dice.below(8)
+    pass_seconds(seconds)
+    if is_running { worked += seconds }
+    for open in tabs {
+      expect shown(open, ".puzzle-time") == "{wording.clock(worked)} | 0:00"
+    }
+  }
 }
