@@ -30,8 +30,8 @@ The brief leaves these open, so they're decisions that the owner may want to cha
 - **Stuck** means that every insight within reach has taken longer than the wait for its first hint, or five minutes if it has none. Anything else is working. That includes the two minutes after "They're close", and any time when no insight is left to find.
 - **A skip** is reaching an insight before one that it builds on, or solving the puzzle with insights still to find. What builds on the new insight comes within reach at once, since only direct prerequisites count. A skipped insight gets no more hints, unless something that the team still needs builds on it.
 - A first hint's wait starts at the last prerequisite, and a later one's when the hint before it was *given*, or at a prerequisite that has been ticked again since. Hints on one puzzle are at least a minute apart, and none can be given early.
-- A team works on one puzzle at a time. A running clock follows the device's, and carries on while the page is closed.
-- Unticking an insight doesn't bring its hints back. Undoing "I've given this hint" does, since that says it wasn't given. Undo goes back 100 changes, and its history ends at a reload, or at a change from another tab.
+- A team works on one puzzle at a time. A running clock follows the device's, and carries on while the page is closed. If the device's clock is set back, only the time since the page last read it is lost: a second if it's in sight, or all since the last press if it's closed.
+- Unticking an insight doesn't bring its hints back. Undoing "I've given this hint" does, since that says it wasn't given. Undo goes back 100 changes, and its history ends at a reload, at a change from another tab, or if the device's clock is set back.
 - A solved puzzle's clock can be wound back too, which makes the solve earlier.
 - If another tab has just moved the team or finished the test, a press that was meant for the old puzzle records nothing, and the screen catches up. So does the editor, which turns down an edit, or a yes to a question, if another tab has changed the hunt meanwhile.
 - A half-written note is saved as it's typed. It goes on whichever puzzle the team is on when it's added, and **Finish** adds it.

@@ -19,7 +19,7 @@ data Playtests is Json {
 data Version { playtest: Playtest, made_by: Text }
 
 live saved =
-  storage.slot("playtests", Playtests {}, area: :unsent, on.outside_change: @history.clear())
+  storage.slot("playtests", Playtests {}, area: :unsent, on.outside_change: hear_other_tab())
 
 // The note that's being written. It's saved apart from the tests, since it changes at every key.
 live saved_draft = storage.slot<Text>("draft", "", area: :unsent)
@@ -40,8 +40,13 @@ pub live is_unreadable = @saved.is_unreadable
 pub live is_unsaved = @saved.has_failed or @saved_draft.has_failed
 
 pub fn save_again() {
-  if @saved.has_failed { @saved.change(_ => {}) }
-  if @saved_draft.has_failed { @saved_draft.change(_ => {}) }
+  if @saved.has_failed {
+    @saved.change(_ => {})
+  }
+
+  if @saved_draft.has_failed {
+    @saved_draft.change(_ => {})
+  }
 }
 
 pub fn find(id: Id) -> Playtest? {
@@ -51,18 +56,38 @@ pub fn find(id: Id) -> Playtest? {
 
 fn wall_time() -> WallTime { WallTime(Device.now().seconds()) }
 
-task keep_time {
-  run while @saved.value.under_way?.is_running else false
+// The other tab has counted the time up to its save, and Undo mustn't erase what it did.
+fn hear_other_tab() {
+  @now = wall_time()
+  @history.clear()
+}
 
+// If the device's clock has been set back, this saves the time that was counted before that, and
+// counts on from the new reading. Undo's versions go by the old clock, so they're forgotten.
+fn read_clock() {
+  before = @now
+  @now = wall_time()
+  playtest = @saved.value.under_way else return
+  (counted_to, time) = (max(before, playtest.counted_to), @now)
+  if time >= counted_to { return }
+  @history.clear()
+  @saved.change(it => {
+    // Another tab may have got there first.
+    if it.under_way == playtest { it.under_way = playtest.as_of(counted_to).as_of(time) }
+  })
+}
+
+task keep_time {
   loop {
-    @now = wall_time()
+    await until @saved.value.under_way?.is_running else false
+    read_clock()
     await sleep(1s - Duration.from_ms(Device.now().ms() % 1000))
   }
 }
 
 // Returns false if there are no puzzles, or if another tab has begun a test already.
 pub fn begin(hunt: Hunt, team: Str, is_rehearsal: Bool = false) -> ignorable Bool {
-  @now = wall_time()
+  read_clock()
   started = @now
   @saved.change(it => {
     if it.under_way is not none { return false }
@@ -77,7 +102,8 @@ pub fn begin(hunt: Hunt, team: Str, is_rehearsal: Bool = false) -> ignorable Boo
 // A note that's still being written goes in the report.
 pub fn finish(id: Id) {
   @saved_draft.read_again()
-  (time, note) = (wall_time(), @draft)
+  read_clock()
+  (time, note) = (@now, @draft)
   @history.clear()
   is_finished = @saved.change(it => {
     if it.under_way?.booking.id != id { return false }
@@ -109,13 +135,13 @@ pub fn delete(id: Id) {
 fn current_version() -> Version? {
   shown = @saved.value.under_way.map(it => (it.booking.id, it.current))
   @saved.read_again()
+  read_clock()
   playtest = try @saved.value.under_way
   if shown != (playtest.booking.id, playtest.current) { return none }
   Version { playtest, made_by: @last_change }
 }
 
 fn save(version: Version) {
-  @now = wall_time()
   @last_change = version.made_by
   @saved.change(it => it.under_way = copy version.playtest)
 }
@@ -123,7 +149,7 @@ fn save(version: Version) {
 fn change(name: Str, make_change: fn(edit Playtest, WallTime)) -> ignorable Bool {
   before = current_version() else return false
   var playtest = copy before.playtest
-  make_change(edit playtest, wall_time())
+  make_change(edit playtest, @now)
   @history.record(before)
   save(Version { playtest, made_by: name })
   true
