@@ -1,4 +1,4 @@
-import test_tabs { BrowserTab, css }
+import test_tabs { BrowserTab, css, open_tab }
 import ../pages { run_whole_test, shown }
 
 // Where each of these is on the screen, from left to right, in hundredths of the Aviary's timeline.
@@ -28,4 +28,18 @@ test "each bar and mark is drawn at its time" with test_tabs {
   expect centers(tab, ".is-ahead .reach-mark") == "50"
   expect centers(tab, ".axis small") == "0 30 60 90"
   expect shown(tab, "[aria-label=Aviary] .axis small") == "0:00 | 5:00 | 10:00 | 15:00"
+}
+
+// Opens all that's folded away in a puzzle's report, as someone with only a keyboard would.
+fn unfold(tab: BrowserTab, puzzle: Str) {
+  for i in 1..=tab.count(css("[aria-label='{puzzle}'] details")) {
+    tab.press_in(css("[aria-label='{puzzle}'] details:nth-of-type({i}) summary"), "enter")
+  }
+}
+
+test "when the team was stuck can be read without a mouse" with test_tabs {
+  set_time_limit(120s)
+  tab = open_tab("/?screen=sample")
+  unfold(tab, "Departures")
+  expect tab.has_text(css("[aria-label=Departures]"), "Stuck from 5:35 to 10:20")
 }
