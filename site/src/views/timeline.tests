@@ -43,3 +43,22 @@ test "when the team was stuck can be read without a mouse" with test_tabs {
   unfold(tab, "Departures")
   expect tab.has_text(css("[aria-label=Departures]"), "Stuck from 5:35 to 10:20")
 }
+
+test "each of a timeline's tooltips can be read from the keyboard, by its lane's name"
+    with test_tabs {
+  set_time_limit(120s)
+  tab = open_tab("/?screen=sample")
+  for puzzle in tab.texts(css(".puzzle-report h2")) {
+    unfold(tab, puzzle)
+    lines = tab.texts(css("[aria-label='{puzzle}'] li"))
+    for i, name in tab.texts(css("[aria-label='{puzzle}'] .timeline .name")) {
+      lane = "[aria-label='{puzzle}'] .lane:nth-of-type({i + 1})"
+      tips = List.filled_by(Size(tab.count(css("{lane} > *"))), j => {
+        tab.attribute(css("{lane} > :nth-child({j + 1})"), "data-tip") else panic("each has a tip")
+      })
+
+      line = lines.first_where(it => name.starts_with(it.cut(':').0)) else ""
+      expect not tips.is_empty() and tips.filter(tip => not line.contains(tip)) == []
+    }
+  }
+}
