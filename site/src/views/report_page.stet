@@ -10,7 +10,7 @@ import ../review
 import ../wording { clock, listed }
 import ./notebook { Diary }
 import ./report_actions { ReportActions }
-import ./timeline { Legend, Timeline }
+import ./timeline { Legend, Timeline, TimelineInWords }
 
 pub view ReportPage(playtest: Playtest) {
   live untried = playtest.attempts.filter(it => not report.was_tried(it))
@@ -73,6 +73,9 @@ view PuzzleReport(attempt: Attempt) {
       <p class="skip"><Icon name={icons.redo_dot}/><span>{report.describe_skip(skip)}</span></p>
     }
     <Diary entries={@entries.filter(it => it.kind == :note)}/>
+    <details>
+      <summary>"The timeline in words"</summary><TimelineInWords attempt={attempt}/>
+    </details>
     if not @entries.is_empty() {
       <details><summary>"Everything that happened"</summary><Diary entries={@entries}/></details>
     }

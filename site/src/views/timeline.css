@@ -40,6 +40,8 @@
 .axis { position: relative; grid-column: -2; height: 1.2rem }
 .axis small { position: absolute; translate: -50%; white-space: nowrap }
 
+.in-words { display: grid; gap: 0.4rem; padding: 0; list-style: none }
+
 .legend { display: flex; flex-wrap: wrap; gap: 0.4rem 1.3rem; padding: 0 1.5rem; color: var(--muted-foreground) }
 .legend li { display: flex; align-items: center; gap: 0.5rem; margin: 0 }
 .legend :is(.stretch, .search) { width: 1.4rem; max-height: 0.9rem; box-shadow: none }

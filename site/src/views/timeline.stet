@@ -1,8 +1,8 @@
 // An attempt drawn along its puzzle's clock, with a lane for the team and one for each insight.
-import ../attempt { Attempt, minute }
+import ../attempt { Attempt, GivenHint, minute }
 import ../progress { Seconds }
 import ../puzzle { Insight }
-import ../review
+import ../review { Stretch }
 import ../wording { clock }
 
 const most_gaps = 6
@@ -21,22 +21,34 @@ fn marks(length: Seconds) -> List<Seconds> {
 expect marks(0) == [0] and marks(500) == [0, 120, 240, 360, 480]
 expect marks(7 * 3600) == [0, 7200, 14_400, 21_600]
 
+fn stretch_tip(stretch: Stretch) -> Text {
+  mood = if stretch.is_stuck { "Stuck" } else { "Working" }
+  "{mood} from {clock(stretch.from)} to {clock(stretch.to)}"
+}
+
+fn search_tip(from: Seconds, to: Seconds) -> Text {
+  "Within reach from {clock(from)} to {clock(to)}"
+}
+
+fn hint_tip(hint: GivenHint) -> Text { "Hint {hint.step + 1} at {clock(hint.at)}" }
+
+fn reach_tip(at: Seconds) -> Text { "Reached at {clock(at)}" }
+
 pub view Timeline(attempt: Attempt) {
   <div
     class="timeline"
     role="img"
-    aria-label="A timeline of {attempt.puzzle.label()}. The table of insights has its figures."
+    aria-label="A timeline of {attempt.puzzle.label()}. It’s given in words below."
   >
     <b class="name">"The team"</b>
     <div class="lane">
       for stretch in review.stretches(attempt) {
-        mood = if stretch.is_stuck { "Stuck" } else { "Working" }
         <span
           class="stretch"
           class.is-stuck={stretch.is_stuck}
           style.left="{along(attempt, stretch.from)}%"
           style.width="{along(attempt, stretch.length())}%"
-          data-tip="{mood} from {clock(stretch.from)} to {clock(stretch.to)}"
+          data-tip={stretch_tip(stretch)}
         ></span>
       }
     </div>
@@ -59,26 +71,40 @@ view Lane(attempt: Attempt, insight: Insight) {
         class="search"
         style.left="{along(attempt, from)}%"
         style.width="{along(attempt, to - from)}%"
-        data-tip="Within reach from {clock(from)} to {clock(to)}"
+        data-tip={search_tip(from, to)}
       ></span>
     }
     for hint in attempt.given.filter(it => it.insight == insight.id) key hint.step {
-      <span
-        class="hint-mark"
-        style.left="{along(attempt, hint.at)}%"
-        data-tip="Hint {hint.step + 1} at {clock(hint.at)}"
-      >
+      <span class="hint-mark" style.left="{along(attempt, hint.at)}%" data-tip={hint_tip(hint)}>
         "{hint.step + 1}"
       </span>
     }
     if attempt.reached.get(insight.id) is some(at) {
-      <span
-        class="reach-mark"
-        style.left="{along(attempt, at)}%"
-        data-tip="Reached at {clock(at)}"
-      ></span>
+      <span class="reach-mark" style.left="{along(attempt, at)}%" data-tip={reach_tip(at)}></span>
     }
   </div>
+}
+
+// A tooltip needs a pointer, so this has them all as text.
+pub view TimelineInWords(attempt: Attempt) {
+  <ul class="in-words">
+    <LaneInWords name="The team" tips={review.stretches(attempt).map(stretch_tip)}/>
+    for insight in attempt.puzzle.insights {
+      <LaneInWords name={insight.label()} tips={tips_for(attempt, insight)}/>
+    }
+  </ul>
+}
+
+view LaneInWords(name: Str, tips: [Text]) {
+  if not tips.is_empty() { <li><b>"{name}: "</b>{tips.join(" · ")}</li> }
+}
+
+fn tips_for(attempt: Attempt, insight: Insight) -> List<Text> {
+  var tips = List<Text>()
+  if review.search_for(attempt, insight) is some((from, to)) { tips.push(search_tip(from, to)) }
+  tips.append(attempt.given.filter(it => it.insight == insight.id).map(hint_tip))
+  if attempt.reached.get(insight.id) is some(at) { tips.push(reach_tip(at)) }
+  tips
 }
 
 pub view Legend() {
