@@ -1,4 +1,4 @@
-import test_tabs { css, wait }
+import test_tabs { BrowserTab, css, open_tab, wait }
 import ../pages { begin_test, finish_test, open_hunt, run_whole_test, shown }
 
 with test_tabs
@@ -59,4 +59,18 @@ test "a new test can't be undone into the one before it" {
   tab.click("Moderate")
   tab.click("Begin the test")
   expect tab.is_disabled("Undo")
+}
+
+// The table's tallest row, in lines of 20 pixels.
+fn most_lines(tab: BrowserTab) -> F64 {
+  tallest = tab.bounding_boxes(css("tr")).max_by(it => it.height) else panic("there are rows")
+  (tallest.height / 20.0).floor()
+}
+
+test "a printed report's table has room for whole words" {
+  set_time_limit(120s)
+  tab = open_tab("/?screen=sample")
+  tab.resize(718, 1047)  // A4, inside the margins.
+  tab.set_printing(true)
+  expect most_lines(tab) <= 3.0
 }
