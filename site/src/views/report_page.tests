@@ -74,3 +74,26 @@ test "a printed report's table has room for whole words" {
   tab.set_printing(true)
   expect most_lines(tab) <= 3.0
 }
+
+test "every table fits on A4 and on Letter, with each cell as wide as its longest word" {
+  set_time_limit(120s)
+  tab = open_tab("/")
+  for control in ["Rehearse", "Move the team to The Conductor’s Watch", "They solved it"] {
+    tab.click(control)
+  }
+
+  finish_test(tab)
+  tab.set_printing(true)
+  for address in [tab.address(), "/?screen=reports", "/?screen=sample"] {
+    tab.visit(address)
+    for width in [680, 718, 740] {
+      tab.resize(width, 1000)
+      cells = tab.bounding_boxes(css("td"))
+      for i, text in tab.texts(css("td")) {
+        // Letters average at least six pixels.
+        expect text.words().list().all(word => F64(6 * word.char_count()) <= cells[i].width)
+        expect cells[i].x + cells[i].width <= F64(width)
+      }
+    }
+  }
+}
