@@ -24,4 +24,7 @@ summary { padding-block: 0.25rem; color: var(--muted-foreground) }
 
 @media print {
   details:not([open]) { display: none }
+
+  /* Paper can't scroll, so the columns share its width, whatever they have on the screen. */
+  .leaf :global(:is(col, th, td)) { width: auto !important; min-width: 0 !important }
 }
