@@ -1,8 +1,12 @@
 // What an attempt shows about its puzzle: when the team was stuck, and where it skipped ahead.
 // All of it is worked out afresh from the ticks, so correcting a tick corrects the report.
 import ./attempt { Attempt, hold_length, minute }
-import ./progress { Seconds, came_in_order, skipped_for, still_needed, within_reach_since }
-import ./puzzle { Insight, usual_wait }
+import ./progress { Reached, Seconds, came_in_order, skipped_for, still_needed, within_reach_since }
+import ./puzzle { Id, Insight, usual_wait }
+import ./stuck {
+  finds_what_was_needed, had_reached, is_overdue, is_uneventful, stays_as_it_was, was_open,
+  was_stuck,
+}
 
 pub data Stretch { key from: Seconds, to: Seconds, is_stuck: Bool }
 
@@ -41,11 +45,25 @@ pub fn standing_of(attempt: Attempt, insight: Insight) -> Standing {
   if within_reach_since(insight, attempt.reached) is none { :locked } else { :open }
 }
 
-// The insights that the team needed at that moment, and could have had.
-fn open_at(attempt: Attempt, moment: Seconds) -> List<Insight> {
+fn reached_by(attempt: Attempt, moment: Seconds) -> Reached {
+  claim every id: Id { result.has(id) == had_reached(attempt, id, moment) }
+
   var reached = copy attempt.reached
   reached.retain((_, at) => at <= moment)
+  reached
+}
+
+// The insights that the team needed at that moment, and could have had.
+fn open_at(attempt: Attempt, moment: Seconds) -> List<Insight> {
+  claim every i, insight in attempt.puzzle.insights {
+    result.has(insight) == was_open(attempt, i, moment)
+  }
+
+  claim result.all(it => attempt.puzzle.insights.has(it))
+
+  reached = reached_by(attempt, moment)
   needed = still_needed(attempt.puzzle, reached)
+  proof finds_what_was_needed(attempt, moment, needed, 0)
   attempt.puzzle.insights.filter(
     it => needed.has(it.id) and it.needs.all(need => reached.has(need))
   )
@@ -67,6 +85,10 @@ pub fn search_for(attempt: Attempt, insight: Insight) -> (Seconds, Seconds)? {
 
 // The wait before an insight's first hint is how long its author thinks it fair to look for it.
 fn overdue_at(attempt: Attempt, insight: Insight) -> Seconds? {
+  claim every moment: Int {
+    is_overdue(attempt, insight, moment) == (result is some(due) and due <= moment)
+  }
+
   since = try within_reach_since(insight, attempt.reached)
   since + (insight.hints.first()?.wait else usual_wait) * minute
 }
@@ -74,6 +96,8 @@ fn overdue_at(attempt: Attempt, insight: Insight) -> Seconds? {
 // A team is stuck when everything that it could be working on is overdue, unless the moderator has
 // just said that it's close.
 pub fn is_stuck_at(attempt: Attempt, moment: Seconds) -> Bool {
+  claim result == was_stuck(attempt, moment)
+
   if attempt.holds.any(start => start <= moment < start + hold_length) { return false }
   open = open_at(attempt, moment)
   not open.is_empty() and open.all(it => overdue_at(attempt, it) is some(due) and due <= moment)
@@ -81,21 +105,64 @@ pub fn is_stuck_at(attempt: Attempt, moment: Seconds) -> Bool {
 
 // Every moment at which the team may have got stuck or unstuck, in order.
 fn turning_points(attempt: Attempt) -> List<Seconds> {
+  claim every i in 1..result.size { result[i - 1] <= result[i] }
+  claim every from: Seconds {
+    every to: Seconds {
+      if result.all(point => (point <= from) == (point <= to)) { is_uneventful(attempt, from, to) }
+    }
+  }
+
   var points = attempt.reached.values()
   points.append(attempt.puzzle.insights.filter_map(it => overdue_at(attempt, it)))
-  for start in attempt.holds { points.extend([start, start + hold_length]) }
+  points.extend(attempt.holds)
+  points.append(attempt.holds.map(start => start + hold_length))
   points.sorted()
 }
 
 pub fn Stretch.length(self) -> Seconds { @to - @from }
 
+spec fn is_true_to_life(attempt: Attempt, stretch: Stretch) -> Bool {
+  every second: Seconds {
+    if stretch.from <= second < stretch.to { was_stuck(attempt, second) == stretch.is_stuck }
+  }
+}
+
 pub fn stretches(attempt: Attempt) -> List<Stretch> {
   claim result.sum(it => it.length()) == attempt.elapsed
   claim every stretch in result { 0 <= stretch.from < stretch.to <= attempt.elapsed }
+  claim every i in 1..result.size { result[i - 1].to == result[i].from }
+  claim every stretch in result { is_true_to_life(attempt, stretch) }
+
+  points = turning_points(attempt)
+
+  // Nothing changes between one turning point and the next.
+  prove every a: Seconds {
+    every b: Seconds {
+      if points.all(it => (it <= a) == (it <= b)) { was_stuck(attempt, a) == was_stuck(attempt, b) }
+    }
+  } by {
+    stays_as_it_was(attempt, a, b)
+  }
 
   var found = List<Stretch>(), from = 0, is_stuck = false
-  for point in turning_points(attempt) {
+  for i, point in points {
     invariant found.sum(it => it.length()) == from and 0 <= from <= attempt.elapsed
+    invariant found.is_empty() or found[found.size - 1].to == from
+    invariant found.all(it => is_true_to_life(attempt, it))
+    invariant was_stuck(attempt, from) == is_stuck
+    invariant every second: Seconds {
+      if from <= second < attempt.elapsed and (i == points.size or second < points[i]) {
+        was_stuck(attempt, second) == is_stuck
+      }
+    }
+
+    spec start: Seconds = max(from, point)
+    prove every second: Seconds {
+      if start <= second and (i + 1 == points.size or second < points[i + 1]) {
+        points.all(it => (it <= start) == (it <= second))
+          and was_stuck(attempt, second) == was_stuck(attempt, start)
+      }
+    }
 
     if from < point < attempt.elapsed and is_stuck_at(attempt, point) != is_stuck {
       found.push(Stretch { from, to: point, is_stuck })
@@ -112,11 +179,13 @@ pub data Split { working: Seconds = 0, stuck: Seconds = 0 }
 pub fn split(attempt: Attempt) -> Split {
   claim result.working >= 0 and result.stuck >= 0
   claim result.working + result.stuck == attempt.elapsed
+  claim result.stuck == stretches(attempt).sum(it => if it.is_stuck { it.length() } else { 0 })
 
   all = stretches(attempt)
   var working = 0, stuck = 0
   for i, stretch in all {
     invariant working + stuck == all[..i].sum(it => it.length())
+    invariant stuck == all[..i].sum(it => if it.is_stuck { it.length() } else { 0 })
 
     if stretch.is_stuck { stuck += stretch.length() } else { working += stretch.length() }
   }

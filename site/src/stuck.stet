@@ -1,0 +1,104 @@
+// What it means for a team to have been stuck at some moment. None of this runs: the report works it
+// out in its own way, in `review`, and is proved to agree.
+import ./attempt { Attempt }
+import ./puzzle { Id, Insight }
+
+// The wait for the insight's first hint, or five minutes, has passed since each prerequisite.
+pub spec fn is_overdue(attempt: Attempt, insight: Insight, moment: Int) -> Bool {
+  wait = 60 * if insight.hints.is_empty() { 5 } else { insight.hints[0].wait }
+  moment >= wait
+    and insight.needs.all(need => attempt.reached.get(need) is some(at) and moment >= at + wait)
+}
+
+pub spec fn had_reached(attempt: Attempt, id: Id, moment: Int) -> Bool {
+  attempt.reached.get(id) is some(at) and at <= moment
+}
+
+// The team lacked the insight at this position, which was an end in itself or led to a needed one.
+spec fn was_needed(attempt: Attempt, i: Int, moment: Int) -> Bool {
+  decreases attempt.puzzle.insights.size - i
+
+  insights = attempt.puzzle.insights
+  if i < 0 or i >= insights.size { return false }
+  id = insights[i].id
+  not had_reached(attempt, id, moment)
+    and (insights.all(it => not it.needs.has(id)) or any j in i + 1..insights.size {
+      insights[j].needs.has(id) and was_needed(attempt, j, moment)
+    })
+}
+
+pub spec fn was_open(attempt: Attempt, i: Int, moment: Int) -> Bool {
+  was_needed(attempt, i, moment)
+    and attempt.puzzle.insights[i].needs.all(need => had_reached(attempt, need, moment))
+}
+
+// The team had something to find, all of that was overdue, and nobody had just said it was close.
+pub spec fn was_stuck(attempt: Attempt, moment: Int) -> Bool {
+  insights = attempt.puzzle.insights
+  attempt.holds.all(start => moment < start or moment >= start + 120)
+    and (any i in 0..insights.size { was_open(attempt, i, moment) })
+    and every i in 0..insights.size {
+      if was_open(attempt, i, moment) { is_overdue(attempt, insights[i], moment) }
+    }
+}
+
+// still_needed finds the insights that was_needed describes. This works up from the last one.
+pub proof fn finds_what_was_needed(attempt: Attempt, moment: Int, needed: Set<Id>, first: Int) {
+  require 0 <= first <= attempt.puzzle.insights.size
+  require every insight in attempt.puzzle.insights {
+    needed.has(insight.id)
+      == (not had_reached(attempt, insight.id, moment)
+        and (attempt.puzzle.insights.all(it => not it.needs.has(insight.id))
+          or attempt.puzzle.insights.any(it => it.needs.has(insight.id) and needed.has(it.id))))
+  }
+
+  claim every i in first..attempt.puzzle.insights.size {
+    needed.has(attempt.puzzle.insights[i].id) == was_needed(attempt, i, moment)
+  }
+
+  decreases attempt.puzzle.insights.size - first
+
+  if first < attempt.puzzle.insights.size {
+    finds_what_was_needed(attempt, moment, needed, first + 1)
+    prove every j in 0..=first {
+      not attempt.puzzle.insights[j].needs.has(attempt.puzzle.insights[first].id)
+    }
+
+    prove needed.has(attempt.puzzle.insights[first].id) == was_needed(attempt, first, moment)
+  }
+}
+
+// Between these moments there's no tick, nothing falls overdue, and no hold begins or ends.
+pub spec fn is_uneventful(attempt: Attempt, from: Int, to: Int) -> Bool {
+  attempt.reached.all((_, at) => (at <= from) == (at <= to))
+    and attempt.puzzle.insights.all(
+      it => is_overdue(attempt, it, from) == is_overdue(attempt, it, to)
+    )
+    and attempt.holds.all(start => (start <= from < start + 120) == (start <= to < start + 120))
+}
+
+proof fn needs_the_same(attempt: Attempt, from: Int, to: Int, first: Int) {
+  require 0 <= first <= attempt.puzzle.insights.size
+  require attempt.reached.all((_, at) => (at <= from) == (at <= to))
+  claim every i in first..attempt.puzzle.insights.size {
+    was_needed(attempt, i, from) == was_needed(attempt, i, to)
+  }
+
+  decreases attempt.puzzle.insights.size - first
+
+  if first < attempt.puzzle.insights.size {
+    needs_the_same(attempt, from, to, first + 1)
+    prove was_needed(attempt, first, from) == was_needed(attempt, first, to)
+  }
+}
+
+pub proof fn stays_as_it_was(attempt: Attempt, from: Int, to: Int) {
+  require is_uneventful(attempt, from, to)
+
+  claim was_stuck(attempt, from) == was_stuck(attempt, to)
+
+  needs_the_same(attempt, from, to, 0)
+  prove every i in 0..attempt.puzzle.insights.size {
+    was_open(attempt, i, from) == was_open(attempt, i, to)
+  }
+}
