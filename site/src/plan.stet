@@ -13,7 +13,9 @@ pub live is_unreadable = @saved.is_unreadable
 pub live is_unsaved = @saved.has_failed
 
 pub fn save_again() {
-  if @saved.has_failed { @saved.change(_ => {}) }
+  if @saved.has_failed {
+    @saved.change(_ => {})
+  }
 }
 
 // A tab that has been asleep may not have heard of another's save.

@@ -67,6 +67,9 @@ pub fn Insight.label(self) -> Text {
 // The names of these insights, in the puzzle's order.
 pub fn Puzzle.labels_of(self, ids: [Id]) -> List<Text> {
   claim result.is_empty() == not @insights.any(it => ids.has(it.id))
+  claim every name: Text {
+    result.has(name) == @insights.any(it => ids.has(it.id) and it.label() == name)
+  }
 
   @insights.filter(it => ids.has(it.id)).map(it => it.label())
 }
@@ -105,15 +108,28 @@ pub fn Puzzle.set_hints(edit self, id: Id, take hints: List<Hint>) {
   @insights[at].hints = hints
 }
 
+spec fn is_same_writing(a: Insight, b: Insight) -> Bool {
+  a.id == b.id and a.name == b.name and a.hints == b.hints
+}
+
 // Whatever built on the insight now builds on what that did, so its hints don't start sooner than
 // the rest of the chain allows.
 pub fn Puzzle.remove_insight(edit self, id: Id) {
+  // Every other insight stays, in its place and with its name and hints.
+  claim if (old @insights).find_where(it => it.id == id) is some(gone) {
+    @insights.size == (old @insights).size - 1 and every i, insight in @insights {
+      is_same_writing(insight, (old @insights)[if i < gone { i } else { i + 1 }])
+    }
+  } else {
+    identical(self, old self)
+  }
+
   at = @position_of(id) else return
   var others = copy @insights, kept = List<Insight>()
   removed = others.remove(at)
   for i, insight in others {
     invariant is_in_order(kept) and kept.size == i
-    invariant every j in 0..i { kept[j].id == others[j].id }
+    invariant every j in 0..i { is_same_writing(kept[j], others[j]) }
 
     var wanted = copy insight.needs
     if wanted.has(id) { wanted.extend(removed.needs) }
@@ -126,6 +142,7 @@ pub fn Puzzle.remove_insight(edit self, id: Id) {
 // Returns false if that would put an insight above one that it builds on.
 pub fn Puzzle.move_insight(edit self, id: Id, to: Size) -> Bool {
   claim result or identical(self, old self)
+  claim is_permutation(@insights, old @insights)
 
   from = @position_of(id) else return false
   var moved = copy @insights

@@ -194,11 +194,26 @@ pub fn split(attempt: Attempt) -> Split {
 }
 
 spec fn is_listed(attempt: Attempt, insight: Insight, listed: [Skip]) -> Bool {
-  listed.any(it => it.insight == insight.label() and attempt.reached.get(insight.id) == it.at)
+  listed.any(
+    it => it.insight == insight.label()
+      and attempt.reached.get(insight.id) == it.at
+      and names_what_was_passed(attempt, insight, it)
+  )
+}
+
+// The skip names the prerequisites that came after this insight, or never, and no others.
+spec fn names_what_was_passed(attempt: Attempt, insight: Insight, skip: Skip) -> Bool {
+  skip.over
+    == attempt.puzzle.insights
+      .filter(
+        it => insight.needs.has(it.id) and not came_in_order(attempt.reached, it.id, insight.id)
+      )
+      .map(it => it.label())
 }
 
 pub fn skips(attempt: Attempt) -> List<Skip> {
-  // There's one for each insight that was reached early, with its name and time.
+  // There's one for each insight that was reached early, with its name, its time and what it
+  // passed.
   claim result.count(it => it.insight is not none)
     == attempt.puzzle.insights.count(it => is_ahead(attempt, it))
   claim every insight in attempt.puzzle.insights {
@@ -206,9 +221,16 @@ pub fn skips(attempt: Attempt) -> List<Skip> {
   }
 
   // And there's one more if the team solved the puzzle with insights still to find.
-  spec solved_early =
-    attempt.is_solved and not still_needed(attempt.puzzle, attempt.reached).is_empty()
+  spec left = still_needed(attempt.puzzle, attempt.reached)
+  spec solved_early = attempt.is_solved and not left.is_empty()
   claim result.count(it => it.insight is none) == if solved_early { 1 } else { 0 }
+  claim every skip in result {
+    if skip.insight is none {
+      skip.at == attempt.elapsed
+        and skip.over == attempt.puzzle.insights.filter(it => left.has(it.id)).map(it => it.label())
+    }
+  }
+
   claim every i in 1..result.size { result[i - 1].at <= result[i].at }
 
   var found = List<Skip>()

@@ -1,5 +1,5 @@
-// What it means for a team to have been stuck at some moment. None of this runs: the report works it
-// out in its own way, in `review`, and is proved to agree.
+// What it means for a team to have been stuck at some moment. None of this runs: the report works
+// it out in its own way, in `review`, and is proved to agree.
 import ./attempt { Attempt }
 import ./puzzle { Id, Insight }
 
