@@ -148,7 +148,6 @@ pub fn stretches(attempt: Attempt) -> List<Stretch> {
   for i, point in points {
     invariant found.sum(it => it.length()) == from and 0 <= from <= attempt.elapsed
     invariant found.is_empty() or found[found.size - 1].to == from
-    invariant found.all(it => is_true_to_life(attempt, it))
     invariant was_stuck(attempt, from) == is_stuck
     invariant every second: Seconds {
       if from <= second < attempt.elapsed and (i == points.size or second < points[i]) {
@@ -185,7 +184,6 @@ pub fn split(attempt: Attempt) -> Split {
   var working = 0, stuck = 0
   for i, stretch in all {
     invariant working + stuck == all[..i].sum(it => it.length())
-    invariant stuck == all[..i].sum(it => if it.is_stuck { it.length() } else { 0 })
 
     if stretch.is_stuck { stuck += stretch.length() } else { working += stretch.length() }
   }

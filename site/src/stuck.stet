@@ -60,11 +60,6 @@ pub proof fn finds_what_was_needed(attempt: Attempt, moment: Int, needed: Set<Id
 
   if first < attempt.puzzle.insights.size {
     finds_what_was_needed(attempt, moment, needed, first + 1)
-    prove every j in 0..=first {
-      not attempt.puzzle.insights[j].needs.has(attempt.puzzle.insights[first].id)
-    }
-
-    prove needed.has(attempt.puzzle.insights[first].id) == was_needed(attempt, first, moment)
   }
 }
 
@@ -86,10 +81,7 @@ proof fn needs_the_same(attempt: Attempt, from: Int, to: Int, first: Int) {
 
   decreases attempt.puzzle.insights.size - first
 
-  if first < attempt.puzzle.insights.size {
-    needs_the_same(attempt, from, to, first + 1)
-    prove was_needed(attempt, first, from) == was_needed(attempt, first, to)
-  }
+  if first < attempt.puzzle.insights.size { needs_the_same(attempt, from, to, first + 1) }
 }
 
 pub proof fn stays_as_it_was(attempt: Attempt, from: Int, to: Int) {
@@ -98,7 +90,4 @@ pub proof fn stays_as_it_was(attempt: Attempt, from: Int, to: Int) {
   claim was_stuck(attempt, from) == was_stuck(attempt, to)
 
   needs_the_same(attempt, from, to, 0)
-  prove every i in 0..attempt.puzzle.insights.size {
-    was_open(attempt, i, from) == was_open(attempt, i, to)
-  }
 }
