@@ -120,3 +120,10 @@ test "winding back stops at a note or a hold too" {
   wind_back(tab, "5")
   expect shown(tab, ".puzzle-time") == "3:00 | 0:00"
 }
+
+test "the moderator is told that winding back a solved puzzle moves its solve" {
+  tab = begin_test()
+  wait(100s)
+  for control in ["They solved it", "More", "Wind the clock back…"] { tab.click(control) }
+  expect tab.has_text(css("dialog"), "The solve moves back with it.")
+}
