@@ -1,5 +1,5 @@
 import test_tabs { BrowserTab, css, open_tab, wait }
-import ../pages { begin_test, next_hint, shown }
+import ../pages { begin_test, next_hint, open_hunt, shown }
 
 with test_tabs
 
@@ -126,4 +126,25 @@ test "the moderator is told that winding back a solved puzzle moves its solve" {
   wait(100s)
   for control in ["They solved it", "More", "Wind the clock back…"] { tab.click(control) }
   expect tab.has_text(css("dialog"), "The solve moves back with it.")
+}
+
+test "winding back moves nothing in the diary, unless its dialog says so" {
+  tab = open_hunt()
+  for control in ["Rehearse", "Jump to the next hint"] { tab.click(control) }
+  tab.type("Note for the author", "Lunch")
+  tab.click(
+    each(
+      "Order",
+      "I’ve given this hint",
+      "They’re close: wait 2 minutes",
+      "Add note",
+      "They solved it",
+    )
+  )
+  diary = shown(tab, ".diary li")
+  for control in ["More", "Wind the clock back…"] { tab.click(control) }
+  is_warned = tab.has_text(css("dialog"), "moves back")
+  tab.type("Minutes to take off", "9")
+  tab.click("Wind back")
+  expect is_warned == (shown(tab, ".diary li") != diary)
 }
