@@ -90,7 +90,8 @@ view WindBack(attempt: Attempt, on.close) {
         <input inputmode="numeric" autofocus value={edit @minutes}/>
       </label>
       <p class="muted">
-        "The clock goes back no further than the last thing you recorded, which is {clock(attempt.room_to_wind_back())} ago."
+        "The clock goes back no further than the last tick, hint, wait or note, or else its start, which is {clock(attempt.room_to_wind_back())} ago."
+        if attempt.is_solved { " The solve moves back with it." }
       </p>
       <footer>
         <button type="button" on.click={on.close()}>"Cancel"</button>
