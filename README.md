@@ -7,13 +7,24 @@ A moderator's guide for test-solving a puzzle hunt. It times each hint from the 
     stet prove
     stet release        # writes the site to site/dist, for any static host
 
+## Questions for the owner
+
+The claims permit each of these, and each can bring a hint too soon or misstate a time.
+
+1. **Does a prerequisite's own prerequisite count as missing?** Today it doesn't. In the sample, a team with insights 2 and 3 but not 1 is offered the hints for 4, and no more for 1. The alternative is to hold 4's hints, and give 1's, until it's ticked.
+2. **Should Undo go back past a break or a given hint?** It does, so undoing down to an earlier tick counts the break as work and offers the hint again. It could stop or ask there.
+3. **Should a clock run on while the page is closed or the device sleeps?** It does, so that a locked phone loses nothing. A device's clock that's set forward looks the same, and counts as work until it's wound back, which can't be done past a later tick. The page could ask after a long gap.
+4. **Should picking a puzzle start a stopped clock?** It doesn't, even if the clock only stopped for a solve, or a look at a solved puzzle, so work goes uncounted until the moderator notices.
+5. **Should a solved puzzle's clock be wound back?** It can be, to allow for a solve that was recorded late. It could be refused.
+6. **Should ticking a prerequisite again restart a later hint's wait?** It does. It could run on from the hint before, as it does after Undo.
+
 ## Using it
 
 To look around, press **Rehearse**, which lets you jump the clock to each hint of a sample hunt.
 
 1. **Edit the hunt.** The author lists each puzzle's insights, which earlier ones each builds on, and its hints from gentle to direct, each with a wait. **Download** makes a file that the moderator can **Open**. It can be written by hand too, like [the sample](site/src/sample_hunt.json).
 2. **Moderate.** Begin a test, start the clock, and tick insights as you overhear them. A hint is unsealed when its countdown ends. Give it, or wait two minutes if they're close. Pick another puzzle when the team moves, and stop the clock for a break. Press `?` for the keys, or the bell for a chime.
-3. **Reports** have a timeline of each puzzle, the time spent working and stuck, the skips and your notes. Print one, or copy it as text.
+3. **Reports** have a timeline of each puzzle, drawn and in words, the time spent working and stuck, the skips and your notes. Print one, or copy it as text.
 
 For mistakes, there's **Undo**, **Earlier** on a tick that you made late, and **Wind the clock back** for a break that you forgot.
 
@@ -35,17 +46,17 @@ The brief leaves these open, so they're decisions that the owner may want to cha
 - A solved puzzle's clock can be wound back too, which makes the solve earlier.
 - If another tab has just moved the team or finished the test, a press that was meant for the old puzzle records nothing, and the screen catches up. So does the editor, which turns down an edit, or a yes to a question, if another tab has changed the hunt meanwhile.
 - A half-written note is saved as it's typed. It goes on whichever puzzle the team is on when it's added, and **Finish** adds it.
-- A browser has about 5 MB for the hunt and the reports, which is some 25 tests of 60 puzzles. If a save fails, the page carries on, says so until it has been saved, and has the browser ask before the tab is closed.
+- A browser has about 5 MB for the hunt and the reports, which is some 25 tests of 60 puzzles. If a save fails, the page carries on, says so until it has been saved, and has the browser ask before the tab is closed. If another tab saves meanwhile, this one's work can't be saved any more, though its report can still be copied and its hunt downloaded.
 - A test keeps the hunt as it was when the test began, without any hints that were blank.
 
 ## What's proved
 
-These hold for every input to the rules in `puzzle`, `progress`, `attempt`, `playtest` and `review`, in site/src. They stop there: `desk` gives those rules the time, saves what they return and does Undo, and it and the views are only tested. They say nothing of a call that panics.
+These hold for every input to the rules in `puzzle`, `progress`, `attempt`, `playtest`, `review` and `stuck`, in site/src. They stop there: `desk` gives those rules the time, saves what they return and does Undo, and it and the views are only tested. They say nothing of a call that panics.
 
 **Hints**
 
 - A hint is counted down to or offered only if its puzzle is unsolved, its insight isn't ticked, all of its prerequisites are, and the team still needs it. An insight is needed until it's ticked, or until others build on it and none of those is needed.
-- It's the next of its insight's hints. Giving the hint on offer adds just that one to the record, and no other can be given. The record is always in order, with no repeats, and no method of an attempt or a playtest can remove or alter a hint in it, including one that's written later.
+- It's the next of its insight's hints. Giving the hint on offer adds just that one to the record, and no other can be given. The record is always in order, with no repeats, and no method of an attempt or a playtest can remove or alter a hint in it, including one that's written later. A plain function in their files could, and Undo does.
 - A hint falls due at the first second when the author's whole wait has passed since each prerequisite and each earlier hint for its insight, a minute since any hint on that puzzle, and two since "They're close". No other needed insight's wait ends before its own.
 - An unsolved puzzle always has a countdown while a needed insight within reach has a hint left, and the hint is offered when that ends.
 
@@ -64,21 +75,22 @@ These hold for every input to the rules in `puzzle`, `progress`, `attempt`, `pla
 
 **Reports and puzzles**
 
-- Working time and stuck time add up to the time on the puzzle, and neither is negative.
-- A puzzle's skips are in order of time. There's one for each insight that was reached before a prerequisite, with its name and time, one if it was solved with insights still needed, and no others. A ticked insight is called early, helped or unaided just when it was.
-- Insights never build on each other in a circle, or on one that's gone.
+- Working time and stuck time add up to the time on the puzzle, and neither is negative. The seconds that count as stuck are exactly those that the rule above describes.
+- A puzzle's skips are in order of time. There's one for each insight that was reached before a prerequisite, with its name, its time and the direct prerequisites that it passed, one that names the insights still needed if it was solved without them, and no others. A ticked insight is called early, helped or unaided just when it was.
+- Insights never build on each other in a circle, or on one that's gone. Moving or deleting an insight keeps every other, with its name and hints.
 
 ## What's checked as it runs
 
-- A save is refused as it's read if it has hints out of order, a tick or a hint later than its clock, a solved puzzle's clock running, or insights in a circle.
+- A save is refused as it's read if it has hints out of order, a tick or a hint later than its clock, a solved puzzle's clock running, or insights in a circle. The tests are saved together, so one that's refused hides them all. The next save keeps their text under the key playtests.unread, which the page doesn't show.
 - Each move of an insight in the editor is checked, and refused if it would put one above its prerequisite.
 
 ## What's only tested
 
-- Which seconds count as stuck, which hint wins a tie, which insights a skip says were passed over, how long each was looked for, the outcome of one that wasn't reached, and the totals. site/src/model.tests and session.tests compare these with a second-by-second model, on generated tests with three puzzles and every correction.
-- Undo, Redo, reloads and two tabs at once. site/src/moderator.tests compares the page with that model, on four fixed seeds, and desk.tests has a tab that missed another's save. A browser has no lock on its storage, so one of two saves within a few milliseconds may still be lost.
+- Which hint wins a tie, how long each insight was looked for, the outcome of one that wasn't reached, and the totals. site/src/model.tests and session.tests compare these with a second-by-second model, on generated tests with three puzzles and every correction.
+- Undo, Redo, reloads and two tabs at once. site/src/moderator.tests compares the page with that model, on four fixed seeds, and desk.tests and plan.tests have a tab that missed another's save. A browser has no lock on its storage, so if two tabs save at the same moment, one save may still be lost.
+- That typing outlasts leaving the page, that a failed save is flagged, and that the device's clock can be set back: typing.tests, saving.tests and device.tests.
 - Hunt files, and that a test gets the hunt without its blank hints, on generated hunts.
-- The rest of the page, on examples: the editor, the controls, and the diaries and timelines that it draws. The chime's timing is tested, but its sound isn't, and nor is printing.
+- The rest of the page, on examples: the editor, the controls, and the diaries and timelines that it draws. The chime's timing is tested, but its sound isn't. Of printing, only the tables' widths are.
 
 ## The code
 
