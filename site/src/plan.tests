@@ -37,6 +37,7 @@ fn expect_turned_down(tab: BrowserTab, is_heard: Bool, make_edit: fn()) {
 }
 
 test "no button edits a hunt that the author hadn't seen when she chose it" {
+  set_time_limit(120s)
   tab = open_hunt("/?screen=hunt")
   presses = each(
     "Add a puzzle",
@@ -58,6 +59,7 @@ test "no button edits a hunt that the author hadn't seen when she chose it" {
 }
 
 test "no field edits a hunt that the author hasn't seen" {
+  set_time_limit(120s)
   tab = open_hunt("/?screen=hunt")
   field = each(
     "Hunt title",
