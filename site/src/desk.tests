@@ -1,5 +1,5 @@
 import test_tabs { open_tab, wait }
-import ./pages { begin_test, finish_test, next_hint, open_hunt, shown, while_frozen }
+import ./pages { begin_test, clocks, finish_test, next_hint, open_hunt, shown, while_frozen }
 
 with test_tabs
 
@@ -27,6 +27,14 @@ test "a tab that missed a move doesn't tick an insight of the wrong puzzle" {
   while_frozen(tab, other => other.click("Move the team to Bells"))
   tab.click("Birds")
   expect shown(tab, "h1") == "Bells" and not tab.is_checked("Morse")
+}
+
+test "a tab that missed a stop doesn't end the break by picking a puzzle" {
+  tab = begin_test()
+  while_frozen(tab, other => other.click("Stop the clock"))
+  tab.click("Move the team to Bells")
+  wait(10s)
+  expect clocks(tab) == "0:00 | 0:00, stopped"
 }
 
 test "a note that's turned down for a missed move stays in its field" {

@@ -23,6 +23,26 @@ pub fn begin_test() -> BrowserTab {
   tab
 }
 
+// Begins a test of the sample hunt, and starts the clock on Departures.
+pub fn begin_sample(tab: BrowserTab, team: Str = "Owls") {
+  tab.click("Moderate")
+  tab.type("Who’s solving?", team)
+  tab.click("Begin the test")
+  tab.click("Start the clock")
+}
+
+pub fn open_sample() -> BrowserTab {
+  tab = open_tab("/")
+  begin_sample(tab)
+  tab
+}
+
+// Each puzzle's clock, and whether one of them is running.
+pub fn clocks(tab: BrowserTab) -> Text {
+  state = if tab.count(css(".picker .running")) == 0 { "stopped" } else { "running" }
+  "{shown(tab, ".puzzle-time")}, {state}"
+}
+
 pub fn shown(tab: BrowserTab, selector: Str) -> Text { tab.texts(css(selector)).join(" | ") }
 
 pub fn next_hint(tab: BrowserTab) -> Text {
