@@ -47,8 +47,8 @@ fn control_for(step: Step, session: Session) -> Text? {
     :solve if not tape.is_solved => "They solved it"
     :unsolve if tape.is_solved => "Not solved after all"
     :turn_to(place) if place != session.current => "Move the team to Untitled puzzle {place + 1}"
-    :start if not session.is_running and not tape.is_solved => "Start the clock"
-    :stop if session.is_running => "Stop the clock"
+    :start if not session.is_started and not tape.is_solved => "Start the clock"
+    :stop if session.is_running() => "Stop the clock"
     :wind_back(_) => "Wind back"
     else => none
   }
@@ -130,6 +130,7 @@ fn Desk.expect_same(self) {
   ticks = [0, 1, 2, 3, 4].filter_map(i => tape.ticked_at(i)).map(at => "Reached at {clock(at)}")
   for number, tab in @tabs {
     expect tab.texts(css(".puzzle-time")) == @session.tapes.map(it => clock(it.elapsed()))
+    expect tab.is_visible("Stop the clock") == @session.is_running()
     expect next_hint(tab) == panel_for(tape)
     expect tab.texts(css(".is-reached .standing")).map(it => "{it.cut(',').0}") == ticks
     expect tab.count(css(".is-given")) == tape.model.watches.sum(it => it.given)
@@ -154,6 +155,7 @@ fn draw_round(edit dice: random.Rng) -> List<Step> {
     [:tick(slip), :untick(slip)],
     [:tick(late), :backdate(late)],
     [:solve, :unsolve],
+    [:solve, :turn_to(Place(dice.below(3)))],
     [:stop, :start],
     [:give],
     [:hold],

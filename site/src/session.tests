@@ -137,8 +137,11 @@ pub data Session {
   tapes: List<Tape>,
   is_rehearsal: Bool,
   current: Int = 0,
-  is_running: Bool = false,
+  // Only the moderator's start and stop change this.
+  is_started: Bool = false,
 }
+
+pub fn Session.is_running(self) -> Bool { @is_started and not @tapes[@current].is_solved }
 
 pub fn begin(hunt: [List<Sketch>], is_rehearsal: Bool) -> (List<Puzzle>, Session) {
   made = List.filled_by(hunt.size, i => from_sketches(i + 1, hunt[i]))
@@ -149,7 +152,7 @@ pub fn begin(hunt: [List<Sketch>], is_rehearsal: Bool) -> (List<Puzzle>, Session
 pub fn Session.take_step(edit self, step: Step) {
   edit tape = @tapes[@current]
   match step {
-    :wait(seconds) => if @is_running {
+    :wait(seconds) => if @is_started and not tape.is_solved {
       for _ in 0..seconds { tape.pass_second() }
     }
     :tick(i) => if tape.ticked_at(i) is none { tape.write(:tick(i)) }
@@ -161,15 +164,13 @@ pub fn Session.take_step(edit self, step: Step) {
     :solve => tape.is_solved = true
     :unsolve => tape.is_solved = false
     :turn_to(place) => @current = place
-    :start => @is_running = true
-    :stop => @is_running = false
+    :start => @is_started = true
+    :stop => @is_started = false
     :wind_back(minutes) => tape.wind_back(minutes)
     :jump => if @is_rehearsal and tape.next() is some((_, left)) {
       for _ in 0..left { tape.pass_second() }
     }
   }
-
-  if @tapes[@current].is_solved { @is_running = false }
 }
 
 fn take_step(edit playtest: Playtest, edit now: WallTime, step: Step) {
@@ -258,7 +259,7 @@ test "a whole test agrees with paper tapes" (
     session.take_step(step)
     take_step(edit playtest, edit now, step)
     shown = playtest.as_of(now)
-    expect shown.current == session.current and shown.is_running == session.is_running
+    expect shown.current == session.current and shown.is_running == session.is_running()
     for place, tape in session.tapes { expect_same_record(shown.attempts[place], tape) }
     expect_same_review(shown.attempt(), session.tapes[session.current])
   }
