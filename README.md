@@ -14,9 +14,8 @@ The claims permit each of these, and each can bring a hint too soon or misstate 
 1. **Does a prerequisite's own prerequisite count as missing?** Today it doesn't. In the sample, a team with insights 2 and 3 but not 1 is offered the hints for 4, and no more for 1. The alternative is to hold 4's hints, and give 1's, until it's ticked.
 2. **Should Undo go back past a break or a given hint?** It does, so undoing down to an earlier tick counts the break as work and offers the hint again. It could stop or ask there.
 3. **Should a clock run on while the page is closed or the device sleeps?** It does, so that a locked phone loses nothing. A device's clock that's set forward looks the same, and counts as work until it's wound back, which can't be done past a later tick. The page could ask after a long gap.
-4. **Should picking a puzzle start a stopped clock?** It doesn't, even if the clock only stopped for a solve, or a look at a solved puzzle, so work goes uncounted until the moderator notices.
-5. **Should a solved puzzle's clock be wound back?** It can be, to allow for a solve that was recorded late. It could be refused.
-6. **Should ticking a prerequisite again restart a later hint's wait?** It does. It could run on from the hint before, as it does after Undo.
+4. **Should a solved puzzle's clock be wound back?** It can be, to allow for a solve that was recorded late. It could be refused.
+5. **Should ticking a prerequisite again restart a later hint's wait?** It does. It could run on from the hint before, as it does after Undo.
 
 ## Using it
 
@@ -42,6 +41,7 @@ The brief leaves these open, so they're decisions that the owner may want to cha
 - **A skip** is reaching an insight before one that it builds on, or solving the puzzle with insights still to find. What builds on the new insight comes within reach at once, since only direct prerequisites count. A skipped insight gets no more hints, unless something that the team still needs builds on it.
 - A first hint's wait starts at the last prerequisite, and a later one's when the hint before it was *given*, or at a prerequisite that has been ticked again since. Hints on one puzzle are at least a minute apart, and none can be given early.
 - A team works on one puzzle at a time. A running clock follows the device's, and carries on while the page is closed. If the device's clock is set back, only the time since the page last read it is lost: a second if it's in sight, or all since the last press if it's closed.
+- A solve, or picking a solved puzzle, only suspends a running clock. It runs again when you pick an unsolved puzzle or press **Not solved after all**. A clock that you stopped or haven't started stays stopped through solves and picks, and so does one stopped by **Finish** or found stopped in an older save. The button that starts the next puzzle always starts the clock. On a solved puzzle, the S key stops a suspended clock, and starts none.
 - Unticking an insight doesn't bring its hints back. Undoing "I've given this hint" does, since that says it wasn't given. Undo goes back 100 changes, and its history ends at a reload, at a change from another tab, or if the device's clock is set back.
 - A solved puzzle's clock can be wound back too, which makes the solve earlier.
 - If another tab has just moved the team or finished the test, a press that was meant for the old puzzle records nothing, and the screen catches up. So does the editor, which turns down an edit, or a yes to a question, if another tab has changed the hunt meanwhile.
@@ -70,6 +70,7 @@ These hold for every input to the rules in `puzzle`, `progress`, `attempt`, `pla
 
 - A test begins with its clocks stopped at zero, and with no ticks or hints given.
 - Time that passes is added, exactly, to the puzzle whose clock is running and to no other. A solved puzzle's clock never runs.
+- Picking a puzzle, or recording anything, neither ends a break nor begins one. Outside a break, the clock then runs just if the team's puzzle is unsolved.
 - Winding back takes the minutes off the puzzle that the team is on and no other. It stops short only at a tick, a hint, a "They're close", a note or the clock's start.
 - Only a rehearsal can jump ahead, and only as far as its next hint.
 

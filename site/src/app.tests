@@ -75,7 +75,7 @@ test "solving a puzzle withdraws its hint and stops its clock" {
   expect shown(tab, ".puzzle-time") == "3:20 | 0:07"
   tab.click("Move the team to Aviary")
   tab.click("Not solved after all")
-  expect shown(tab, ".mood, blockquote") == "Clock stopped | Birds hint 1"
+  expect shown(tab, ".mood, blockquote") == "Working | Birds hint 1"
 }
 
 test "the clock carries on while the page is closed, and two tabs don't double it" {

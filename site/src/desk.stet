@@ -185,9 +185,9 @@ pub fn record(act: Act) -> ignorable Bool {
 
 pub fn set_draft(text: Str) { @saved_draft.set(text) }
 
-pub fn turn_to(puzzle: Size, is_working: Bool) {
-  change("move", (it, time) => it.turn_to(puzzle, is_working, time))
-}
+pub fn pick(puzzle: Size) { change("move", (it, time) => it.pick(puzzle, time)) }
+
+pub fn start_on(puzzle: Size) { change("move", (it, time) => it.turn_to(puzzle, true, time)) }
 
 pub fn set_running(is_running: Bool) {
   name = if is_running { "start" } else { "stop" }

@@ -130,7 +130,7 @@ fn Desk.expect_same(self) {
   ticks = [0, 1, 2, 3, 4].filter_map(i => tape.ticked_at(i)).map(at => "Reached at {clock(at)}")
   for number, tab in @tabs {
     expect tab.texts(css(".puzzle-time")) == @session.tapes.map(it => clock(it.elapsed()))
-    expect tab.is_visible("Stop the clock") == @session.is_running()
+    expect (tab.count(css(".running")) == 1) == @session.is_running()
     expect next_hint(tab) == panel_for(tape)
     expect tab.texts(css(".is-reached .standing")).map(it => "{it.cut(',').0}") == ticks
     expect tab.count(css(".is-given")) == tape.model.watches.sum(it => it.given)

@@ -30,10 +30,13 @@ pub type Playtest {
   pub readonly attempts: List<Attempt>,
   pub readonly current: Size = 0,
   pub readonly is_running: Bool = false,
+  // The clock would be running, but the team is on a solved puzzle.
+  pub readonly is_suspended: Bool = false,
   pub readonly counted_to: WallTime,
 }
   claim @current < @attempts.size
   claim not (@is_running and @attempts[@current].is_solved)
+  claim not @is_suspended or @attempts[@current].is_solved
   claim every method { remembers_all(old self, self) }
 
 pub Playtest is Json
@@ -49,7 +52,7 @@ spec fn remembers_all(before: Playtest, after: Playtest) -> Bool {
 pub fn Playtest.begin(booking: Booking, puzzles: [Puzzle], now: WallTime) -> Playtest? {
   claim (result is none) == puzzles.is_empty()
   claim if result is some(it) {
-    it.booking == booking and not it.is_running and it.attempts.size == puzzles.size
+    it.booking == booking and is_stopped(it) and it.attempts.size == puzzles.size
   }
 
   // Each puzzle starts with a clean sheet.
@@ -107,7 +110,20 @@ spec fn leaves_other_puzzles(before: Playtest, after: Playtest) -> Bool {
 
 // The team is on the same puzzle, and hasn't started or stopped.
 spec fn stays_put(before: Playtest, after: Playtest) -> Bool {
-  after.current == before.current and after.is_running == before.is_running
+  after.current == before.current
+    and after.is_running == before.is_running
+    and after.is_suspended == before.is_suspended
+}
+
+// The moderator has stopped the clock, or hasn't yet started it.
+spec fn is_stopped(playtest: Playtest) -> Bool {
+  not playtest.is_running and not playtest.is_suspended
+}
+
+// A break goes on, and otherwise the clock runs on any puzzle that's unsolved.
+spec fn obeys_moderator(before: Playtest, after: Playtest) -> Bool {
+  is_stopped(after) == is_stopped(before)
+    and after.is_running == not (is_stopped(before) or after.attempt().is_solved)
 }
 
 pub fn Playtest.catch_up(edit self, now: WallTime) {
@@ -123,7 +139,9 @@ pub fn Playtest.turn_to(edit self, puzzle: Size, is_working: Bool, now: WallTime
   claim counts_only_work(old self, self, now)
   claim changes_only_clocks(old self, self)
   claim if puzzle < @attempts.size {
-    @current == puzzle and @is_running == (is_working and not @attempts[puzzle].is_solved)
+    @current == puzzle
+      and @is_running == (is_working and not @attempts[puzzle].is_solved)
+      and is_stopped(self) == not is_working
   } else {
     stays_put(old self, self)
   }
@@ -131,12 +149,22 @@ pub fn Playtest.turn_to(edit self, puzzle: Size, is_working: Bool, now: WallTime
   @catch_up(now)
   if puzzle >= @attempts.size { return }
   @current = puzzle
-  @is_running = is_working and not @attempts[puzzle].is_solved
+  is_solved = @attempts[puzzle].is_solved
+  (@is_running, @is_suspended) = (is_working and not is_solved, is_working and is_solved)
+}
+
+// The team turns to a puzzle, and the moderator neither starts nor stops the clock.
+pub fn Playtest.pick(edit self, puzzle: Size, now: WallTime) {
+  claim counts_only_work(old self, self, now)
+  claim changes_only_clocks(old self, self) and obeys_moderator(old self, self)
+  claim @current == if puzzle < @attempts.size { puzzle } else { old @current }
+
+  @turn_to(puzzle, @is_running or @is_suspended, now)
 }
 
 pub fn Playtest.record(edit self, act: Act, now: WallTime) {
   claim counts_only_work(old self, self, now)
-  claim @current == old @current and @is_running == (old @is_running and act != :solve)
+  claim @current == old @current and obeys_moderator(old self, self)
   claim if act is :tick(id) { @attempts[@current].reached.has(id) }
 
   // No correction makes the page forget a hint that the team has heard.
@@ -180,7 +208,8 @@ pub fn Playtest.record(edit self, act: Act, now: WallTime) {
   claim @attempt().is_solved == (act is :solve or (shown.is_solved and act is not :unsolve))
 
   @catch_up(now)
-  if act is :solve { @is_running = false }
+  if act is :solve and @is_running { (@is_running, @is_suspended) = (false, true) }
+  if act is :unsolve and @is_suspended { (@is_running, @is_suspended) = (true, false) }
   edit attempt = @attempts[@current]
   match act {
     :tick(id) => attempt.tick(id)

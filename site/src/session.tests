@@ -186,7 +186,7 @@ fn take_step(edit playtest: Playtest, edit now: WallTime, step: Step) {
     :note => playtest.record(:note("Hmm"), now)
     :solve => playtest.record(:solve, now)
     :unsolve => playtest.record(:unsolve, now)
-    :turn_to(place) => playtest.turn_to(place, playtest.is_running, now)
+    :turn_to(place) => playtest.pick(place, now)
     :start => playtest.turn_to(playtest.current, true, now)
     :stop => playtest.turn_to(playtest.current, false, now)
     :wind_back(minutes) => playtest.wind_back(Minutes(minutes), now)

@@ -1,6 +1,6 @@
 // What a solve, or a look at a solved puzzle, does to the clock.
-import test_tabs { open_tab, wait }
-import ./pages { clocks, open_sample, shown }
+import test_tabs { css, open_tab, wait }
+import ./pages { clocks, finish_test, open_sample, shown }
 
 with test_tabs
 
@@ -42,4 +42,43 @@ test "the clock runs again from the moment that a solve is taken back" {
   tab.click("Not solved after all")
   wait(1m)
   expect clocks(tab) == "2:00 | 0:00 | 0:00, running" and shown(tab, ".countdown") == "1:00"
+}
+
+type Stop = never_started | button | key_after_solve | finish | older_save
+
+test "a stopped clock stays stopped through solves and picks, until the next puzzle is started" {
+  set_time_limit(120s)
+  tab = open_tab("/")
+  tab.click("Begin the test")
+  stop = each(Stop.never_started, :button, :key_after_solve, :finish, :older_save)
+  if stop != :never_started { tab.click("Start the clock") }
+  if stop == :button { tab.click("Stop the clock") }
+  tab.click("They solved it")
+  expect tab.has_text(css(".panel"), "runs again") == (stop is not :never_started | :button)
+  match stop {
+    :never_started | :button | :key_after_solve => tab.press("s")
+    :finish => {
+      finish_test(tab)
+      for control in ["More", "Carry on with this test"] { tab.click(control) }
+    }
+    :older_save => {
+      saved = tab.stored(:unsent, "playtests") else panic("a test is under way")
+      tab.store(:unsent, "playtests", saved.replace(`"is_suspended":true,`, ""))
+    }
+  }
+
+  for control in [
+    "Move the team to Birds on the Wire",
+    "Move the team to Departures",
+    "Not solved after all",
+    "They solved it",
+  ] {
+    tab.click(control)
+    wait(5s)
+    expect clocks(tab) == "0:00 | 0:00 | 0:00, stopped"
+  }
+
+  tab.click("Start Birds on the Wire")
+  wait(5s)
+  expect clocks(tab) == "0:00 | 0:05 | 0:00, running"
 }

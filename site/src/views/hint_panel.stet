@@ -124,9 +124,12 @@ view Solved(playtest: Playtest) {
     <span class="cheer"><Icon name={icons.party_popper}/></span>
     <h2>"Solved in {clock(playtest.attempt().elapsed)}"</h2>
     if playtest.next_unsolved() is some(next) {
-      <button class="lamp" on.click={desk.turn_to(next, true)}>
+      <button class="lamp" on.click={desk.start_on(next)}>
         "Start {playtest.attempts[next].puzzle.label()}"
       </button>
+      if playtest.is_suspended {
+        <p class="muted">"The clock runs again when you pick an unsolved puzzle."</p>
+      }
     } else {
       <p class="muted">"That was the last puzzle. Press Finish for the report."</p>
     }

@@ -26,7 +26,8 @@ fn commands_for(playtest: Playtest) -> List<Command<Shortcut>> {
     all.push(Command { id: :record(:hold), label: "They’re close", keys: "w" })
   }
 
-  toggle = Shortcut.set_running(not playtest.is_running)
+  // A solved puzzle's clock can't be started, but a suspended one can be stopped for a break.
+  toggle = Shortcut.set_running(not playtest.is_running and not attempt.is_solved)
   all.push(Command { id: toggle, label: "Start or stop the clock", keys: "s" })
   all.push(Command { id: :write_note, label: "Write a note", keys: "n" })
   all.push(Command { id: :undo, label: "Undo", keys: "mod+z" })

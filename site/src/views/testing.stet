@@ -36,7 +36,7 @@ view PuzzlePicker(playtest: Playtest) {
       <button
         aria-label="Move the team to {attempt.puzzle.label()}"
         aria-pressed={is_current}
-        on.click={if not is_current { desk.turn_to(i, playtest.is_running) }}
+        on.click={if not is_current { desk.pick(i) }}
       >
         if attempt.is_solved { <Icon name={icons.circle_check}/> }
         if is_current and playtest.is_running { <span class="running"></span> }
