@@ -10,7 +10,16 @@ import ./session { Break, Place, Sequel, Session, Step, Tape, sequel_steps }
 import ./wording { clock }
 
 // What the moderator does next about a step that she has taken.
-type Afterthought = nothing | undo | undo_twice | undo_and_redo | redo | reload | switch_tabs
+type Afterthought =
+  | nothing
+  | undo
+  | undo_later
+  | undo_twice
+  | undo_and_redo
+  | undo_and_redo_later
+  | redo
+  | reload
+  | switch_tabs
 
 // Each way that things might have gone. Time passes in all of them, so after Undo it's as if the
 // mistake had never been made. Only the tab that made the last change can go back.
@@ -80,19 +89,51 @@ fn Desk.take_step(edit self, step: Step) {
   @pass(1)
 }
 
+// What the moderator has to agree to before one session takes the place of another.
+fn warnings(from: Session, to: Session) -> List<Text> {
+  var found = List<Text>()
+  for place, tape in from.tapes {
+    other = to.tapes[place]
+    (name, gain) = ("Untitled puzzle {place + 1}", other.elapsed() - tape.elapsed())
+    if gain >= 60 { found.push("{name} gains {clock(gain)}.") }
+    if gain <= -60 { found.push("{name} loses {clock(-gain)}.") }
+    for i, watch in tape.model.watches {
+      if other.model.watches[i].given >= watch.given { continue }
+      hint = "Hint {watch.given} of {watch.waits.size} for “Insight {i}”"
+      found.push("{hint} is taken back: “Insight {i} hint {watch.given}”")
+    }
+  }
+
+  found
+}
+
+// If she's asked, she first says no, which has to change nothing, and then yes.
+fn Desk.agree_to(self, other: Session, accept: Str, press: fn()) {
+  asked = warnings(@session, other)
+  press()
+  expect @tab().texts(css("dialog li")) == asked
+  if asked.is_empty() { return }
+  @tab().press("escape")
+  @expect_same()
+  press()
+  @tab().click(accept)
+}
+
 fn Desk.undo(edit self) {
   if @changed_in != @in_front { return }
+  tab = @tab()
+  @agree_to(@past.last() else return, "Undo it", () => tab.press("ctrl+z"))
   earlier = @past.pop() else return
   @future.push(replace(edit @session, earlier))
-  @tab().press("ctrl+z")
   @pass(3)
 }
 
 fn Desk.redo(edit self) {
   if @changed_in != @in_front { return }
+  tab = @tab()
+  @agree_to(@future.last() else return, "Redo it", () => tab.click("Redo"))
   later = @future.pop() else return
   @past.push(replace(edit @session, later))
-  @tab().click("Redo")
   @pass(2)
 }
 
@@ -100,9 +141,18 @@ fn Desk.think_again(edit self, afterthought: Afterthought) {
   match afterthought {
     :nothing => {}
     :undo => @undo()
+    :undo_later => {
+      @pass(59)
+      @undo()
+    }
     :undo_twice => for _ in 0..2 { @undo() }
     :undo_and_redo => {
       @undo()
+      @redo()
+    }
+    :undo_and_redo_later => {
+      @undo()
+      @pass(56)
       @redo()
     }
     :redo => @redo()
