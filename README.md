@@ -12,10 +12,9 @@ A moderator's guide for test-solving a puzzle hunt. It times each hint from the 
 The claims permit each of these, and each can bring a hint too soon or misstate a time.
 
 1. **Does a prerequisite's own prerequisite count as missing?** Today it doesn't. In the sample, a team with insights 2 and 3 but not 1 is offered the hints for 4, and no more for 1. The alternative is to hold 4's hints, and give 1's, until it's ticked.
-2. **Should Undo go back past a break or a given hint?** It does, so undoing down to an earlier tick counts the break as work and offers the hint again. It could stop or ask there.
-3. **Should a clock run on while the page is closed or the device sleeps?** It does, so that a locked phone loses nothing. A device's clock that's set forward looks the same, and counts as work until it's wound back, which can't be done past a later tick. The page could ask after a long gap.
-4. **Should a solved puzzle's clock be wound back?** It can be, to allow for a solve that was recorded late. It could be refused.
-5. **Should ticking a prerequisite again restart a later hint's wait?** It does. It could run on from the hint before, as it does after Undo.
+2. **Should a clock run on while the page is closed or the device sleeps?** It does, so that a locked phone loses nothing. A device's clock that's set forward looks the same, and counts as work until it's wound back, which can't be done past a later tick. The page could ask after a long gap.
+3. **Should a solved puzzle's clock be wound back?** It can be, to allow for a solve that was recorded late. It could be refused.
+4. **Should ticking a prerequisite again restart a later hint's wait?** It does. It could run on from the hint before, as it does after Undo.
 
 ## Using it
 
@@ -43,6 +42,7 @@ The brief leaves these open, so they're decisions that the owner may want to cha
 - A team works on one puzzle at a time. A running clock follows the device's, and carries on while the page is closed. If the device's clock is set back, only the time since the page last read it is lost: a second if it's in sight, or all since the last press if it's closed.
 - A solve, or picking a solved puzzle, only suspends a running clock. It runs again when you pick an unsolved puzzle or press **Not solved after all**. A clock that you stopped or haven't started stays stopped through solves and picks, and so does one stopped by **Finish** or found stopped in an older save. The button that starts the next puzzle always starts the clock. On a solved puzzle, the S key stops a suspended clock, and starts none.
 - Unticking an insight doesn't bring its hints back. Undoing "I've given this hint" does, since that says it wasn't given. Undo goes back 100 changes, and its history ends at a reload, at a change from another tab, or if the device's clock is set back.
+- **Undo** and **Redo** leave things as if the press had or hadn't been made. They ask first if that would move any puzzle's clock by a minute or more, or take back a given hint. A no changes nothing, and another tab's change withdraws the question.
 - A solved puzzle's clock can be wound back too, which makes the solve earlier.
 - If another tab has just moved the team or finished the test, a press that was meant for the old puzzle records nothing, and the screen catches up. So does the editor, which turns down an edit, or a yes to a question, if another tab has changed the hunt meanwhile.
 - A half-written note is saved as it's typed. It goes on whichever puzzle the team is on when it's added, and **Finish** adds it.
@@ -51,7 +51,7 @@ The brief leaves these open, so they're decisions that the owner may want to cha
 
 ## What's proved
 
-These hold for every input to the rules in `puzzle`, `progress`, `attempt`, `playtest`, `review` and `stuck`, in site/src. They stop there: `desk` gives those rules the time, saves what they return and does Undo, and it and the views are only tested. They say nothing of a call that panics.
+These hold for every input to the rules in `puzzle`, `progress`, `attempt`, `playtest`, `upset`, `review` and `stuck`, in site/src. They stop there: `desk` gives those rules the time, saves what they return and does Undo, and it and the views are only tested. They say nothing of a call that panics.
 
 **Hints**
 
@@ -73,6 +73,10 @@ These hold for every input to the rules in `puzzle`, `progress`, `attempt`, `pla
 - Picking a puzzle, or recording anything, neither ends a break nor begins one. Outside a break, the clock then runs just if the team's puzzle is unsolved.
 - Winding back takes the minutes off the puzzle that the team is on and no other. It stops short only at a tick, a hint, a "They're close", a note or the clock's start.
 - Only a rehearsal can jump ahead, and only as far as its next hint.
+
+**Undo and Redo**
+
+- Given the test before and after, the list of what to ask about has just the clocks that move by a minute or more, each with its gain or loss, and the given hints that are taken back. Finding those two versions, and waiting for the yes, are only tested.
 
 **Reports and puzzles**
 

@@ -7,6 +7,7 @@ import ./device { Device }
 import ./hunt { Hunt }
 import ./playtest { Act, Booking, Playtest, WallTime }
 import ./puzzle { Id, Minutes }
+import ./upset { Upset, upsets }
 
 data Playtests is Json {
   under_way: Playtest? = none,
@@ -18,6 +19,16 @@ data Playtests is Json {
 // and leaves things as if the mistake had never been made.
 data Version { playtest: Playtest, made_by: Text }
 
+pub table Direction | label: Str {
+  undo              | "Undo"
+  redo              | "Redo"
+}
+
+// An Undo or a Redo that's waiting for a yes. Any other change withdraws it.
+data Request { direction: Direction, change: Text, leads_to: Playtest }
+
+pub data Question { direction: Direction, change: Text, upsets: List<Upset> }
+
 live saved =
   storage.slot("playtests", Playtests {}, area: :unsent, on.outside_change: hear_other_tab())
 
@@ -27,6 +38,7 @@ live saved_draft = storage.slot<Text>("draft", "", area: :unsent)
 pub live draft = @saved_draft.value
 
 var history = undo.History<Version>.new(max_steps: 100)
+var request: Request? = none
 
 pub var last_change = ""
 pub live can_undo = @history.can_undo()
@@ -38,6 +50,16 @@ pub live under_way = @saved.value.under_way.map(it => it.as_of(@now))
 pub live finished = @saved.value.finished
 pub live is_unreadable = @saved.is_unreadable
 pub live is_unsaved = @saved.has_failed or @saved_draft.has_failed
+
+pub live question = if @request is some(request) and @under_way is some(playtest) {
+  Question {
+    direction: request.direction,
+    change: request.change,
+    upsets: upsets(playtest, request.leads_to.as_of(@now)),
+  }
+} else {
+  none
+}
 
 pub fn save_again() {
   if @saved.has_failed {
@@ -56,10 +78,15 @@ pub fn find(id: Id) -> Playtest? {
 
 fn wall_time() -> WallTime { WallTime(Device.now().seconds()) }
 
+fn forget_history() {
+  @history.clear()
+  @request = none
+}
+
 // The other tab has counted the time up to its save, and Undo mustn't erase what it did.
 fn hear_other_tab() {
   @now = wall_time()
-  @history.clear()
+  forget_history()
 }
 
 // If the device's clock has been set back, this saves the time that was counted before that, and
@@ -70,7 +97,7 @@ fn read_clock() {
   playtest = @saved.value.under_way else return
   (counted_to, time) = (max(before, playtest.counted_to), @now)
   if time >= counted_to { return }
-  @history.clear()
+  forget_history()
   @saved.change(it => {
     // Another tab may have got there first.
     if it.under_way == playtest { it.under_way = playtest.as_of(counted_to).as_of(time) }
@@ -79,7 +106,7 @@ fn read_clock() {
 
 task keep_time {
   loop {
-    await until @saved.value.under_way?.is_running else false
+    await until (@saved.value.under_way?.is_running else false) or @request is not none
     read_clock()
     await sleep(1s - Duration.from_ms(Device.now().ms() % 1000))
   }
@@ -104,7 +131,7 @@ pub fn finish(id: Id) {
   @saved_draft.read_again()
   read_clock()
   (time, note) = (@now, @draft)
-  @history.clear()
+  forget_history()
   is_finished = @saved.change(it => {
     if it.under_way?.booking.id != id { return false }
     var playtest = it.under_way.take() else return false
@@ -143,6 +170,7 @@ fn current_version() -> Version? {
 
 fn save(version: Version) {
   @last_change = version.made_by
+  @request = none
   @saved.change(it => it.under_way = copy version.playtest)
 }
 
@@ -155,15 +183,33 @@ fn change(name: Str, make_change: fn(edit Playtest, WallTime)) -> ignorable Bool
   true
 }
 
-pub fn undo_change() {
-  var version = current_version() else return
-  if @history.undo(edit version) { save(version) }
+fn step(direction: Direction, edit version: Version) -> ignorable Bool {
+  match direction {
+    :undo => @history.undo(edit version)
+    :redo => @history.redo(edit version)
+  }
 }
 
-pub fn redo_change() {
-  var version = current_version() else return
-  if @history.redo(edit version) { save(version) }
+// Undoes or redoes a change, unless that needs a yes, in which case it puts the question.
+pub fn go(direction: Direction) {
+  from = current_version() else return
+  var to = copy from
+  if not step(direction, edit to) { return }
+  if upsets(from.playtest.as_of(@now), to.playtest.as_of(@now)).is_empty() { return save(to) }
+  name = if direction == :undo { from.made_by } else { to.made_by }
+  @request = Request { direction, change: name, leads_to: to.playtest }
+
+  // A history can only be looked into by taking a step, so that's taken back.
+  step(if direction == :undo { :redo } else { :undo }, edit to)
 }
+
+pub fn agree() {
+  var version = current_version() else return
+  direction = @request?.direction else return
+  if step(direction, edit version) { save(version) }
+}
+
+pub fn decline() { @request = none }
 
 fn name_of(act: Act) -> Text {
   match act {

@@ -1,6 +1,6 @@
 // When Undo and Redo ask first.
-import test_tabs { BrowserTab, css, wait }
-import ./pages { clocks, next_hint, open_sample, shown }
+import test_tabs { BrowserTab, css, open_tab, wait }
+import ./pages { clocks, next_hint, open_sample, shown, while_frozen }
 
 with test_tabs
 
@@ -53,4 +53,45 @@ test "undoing a given hint asks first" {
   expect next_hint(tab) == "1:00 | Hint 1 of 2 | {chain}"
   for control in ["Undo hint", "Undo it"] { tab.click(control) }
   expect next_hint(tab).starts_with("Hint 1 of 3 | The cities stand for airport codes | Why")
+}
+
+test "a question names both puzzles of a move, and keeps up with the time" {
+  tab = open_sample()
+  tab.click("Move the team to Birds on the Wire")
+  wait(1m)
+  for control in ["Undo move", "Undo it"] { tab.click(control) }
+  tab.press("ctrl+shift+z")
+  wait(5s)
+  expect shown(tab, "dialog h2") == "Redo this move?"
+  expect question(tab) == "Departures loses 1:05. | Birds on the Wire gains 1:05."
+  tab.click("Redo it")
+  expect clocks(tab) == "0:00 | 1:05 | 0:00, running"
+}
+
+test "a question keeps up with a break too, and no key answers it by accident" {
+  tab = open_sample()
+  tab.click("Stop the clock")
+  wait(1m)
+  for keys in ["ctrl+z", "ctrl+z", "1", "s"] { tab.press(keys) }
+  wait(5s)
+  expect question(tab) == "Departures gains 1:05."
+  tab.press("enter")
+  expect question(tab) == "" and clocks(tab) == "0:00 | 0:00 | 0:00, stopped"
+  expect tab.is_visible("Undo stop")
+}
+
+test "a yes doesn't undo what another tab has done since the question" {
+  tab = open_sample()
+  tab.click("Stop the clock")
+  wait(1m)
+  tab.click("Undo stop")
+  if each(true, false) {
+    open_tab("/").click(chain)
+  } else {
+    while_frozen(tab, other => other.click(chain))
+    tab.click("Undo it")
+  }
+
+  expect question(tab) == "" and clocks(tab) == "0:00 | 0:00 | 0:00, stopped"
+  expect tab.is_checked(chain)
 }

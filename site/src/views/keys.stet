@@ -43,8 +43,8 @@ pub fn press(event: KeyEvent) {
     :record(act) => desk.record(act)
     :set_running(is_running) => desk.set_running(is_running)
     :write_note => Window.focus("note")
-    :undo => desk.undo_change()
-    :redo => desk.redo_change()
+    :undo => desk.go(:undo)
+    :redo => desk.go(:redo)
     :help => show_help()
   }
 }

@@ -10,6 +10,7 @@ import ../puzzle { Id, Minutes }
 import ../wording { clock }
 import ./chime { ChimeButton }
 import ./keys
+import ./undo_question { UndoQuestion }
 
 action finish(id: Id) {
   skip if running
@@ -48,7 +49,7 @@ pub view Toolbar(playtest: Playtest) {
         <Icon name={icons.fast_forward}/><span class="wide-only">"Jump to the next hint"</span>
       </button>
     }
-    <button class="ghost" disabled={not desk.can_undo} on.click={desk.undo_change()}>
+    <button class="ghost" disabled={not desk.can_undo} on.click={desk.go(:undo)}>
       <Icon name={icons.undo_2}/>
       if desk.can_undo { "Undo {desk.last_change}" } else { "Undo" }
     </button>
@@ -57,7 +58,7 @@ pub view Toolbar(playtest: Playtest) {
       aria-label="Redo"
       data-tip="Redo"
       disabled={not desk.can_redo}
-      on.click={desk.redo_change()}
+      on.click={desk.go(:redo)}
     >
       <Icon name={icons.redo_2}/>
     </button>
@@ -68,6 +69,7 @@ pub view Toolbar(playtest: Playtest) {
       <menus.MenuItem on.click={keys.show_help()}>"Keyboard shortcuts"</menus.MenuItem>
     </menus.Menu>
     <button on.click={finish(playtest.booking.id)}>"Finish"</button>
+    <UndoQuestion playtest={playtest}/>
     if @is_winding_back {
       <WindBack attempt={playtest.attempt()} on.close={@is_winding_back = false}/>
     }

@@ -37,7 +37,7 @@ test "undoing a hint offers it again, but not after a reload" {
   wait(3m)
   tab.click("I’ve given this hint")
   wait(10s)
-  tab.click("Undo hint")
+  for control in ["Undo hint", "Undo it"] { tab.click(control) }
   expect next_hint(tab) == "Hint 1 of 2 | Birds | Birds hint 1"
   tab.click("I’ve given this hint")
   tab.reload()
