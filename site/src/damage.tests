@@ -1,6 +1,10 @@
 // The page in a browser whose saved text has been damaged.
+import json
+import random
 import test_tabs { BrowserTab, css, open_tab, wait }
+import ./fixtures { aviary }
 import ./pages { begin_sample, clocks, finish_test, shown }
+import ./playtest { Booking, Playtest }
 
 with test_tabs
 
@@ -37,4 +41,68 @@ test "a damaged report hides no other test, and its text can be downloaded" {
   text = download(tab)
   expect text.starts_with(`{"booking":{"id":1,"team":7,`) and not text.contains("Foxes")
   expect tab.is_checked(codes)
+}
+
+fn text_of_test(id: Int, team: Str) -> Text {
+  booking = Booking { id, team, hunt: "Spring Hunt" }
+  json.encode(Playtest.begin(booking, [aviary()], 1000) else panic("there's a puzzle"))
+}
+
+type Harm = wrong_type | broken_rule | cut_short | stray_quote | zeroed
+
+fn spoil(text: Str, harm: Harm, edit dice: random.Rng) -> Text {
+  at = 1 + dice.below(text.size - 2)
+  match harm {
+    :wrong_type => text.replace(`"elapsed":0`, `"elapsed":"x"`)
+    :broken_rule => text.replace(`"current":0`, `"current":9`)
+    :cut_short => text[..at]
+    :stray_quote => text[..at] + `"` + text[at..]
+    :zeroed => text[..at] + "\0" + text[at + 1..]
+  }
+}
+
+test "whichever test is damaged, and however, a later save keeps the others and its text" {
+  set_time_limit(120s)
+  (victim, harm) = (each(0, 1, 2), Harm.all[each(0..5)])
+  var dice = random.new(5 * victim + Int(harm))
+  var texts = [text_of_test(3, "Hares"), text_of_test(1, "Owls"), text_of_test(2, "Foxes")]
+  texts[victim] = spoil(texts[victim], harm, edit dice)
+  tab = open_tab("/")
+  tab.store(
+    :unsent,
+    "playtests",
+    `{"under_way":` + texts[0] + `,"finished":[` + texts[1] + "," + texts[2] + `],"begun":3}`,
+  )
+
+  expect tab.is_visible("Begin the test") == (victim == 0)
+  tab.click(if victim == 0 { "Begin the test" } else { "Birds" })
+  tab.reload()
+  expect download(tab).contains(texts[victim])
+  for report in [1, 2] {
+    expect report == victim or saved(tab, "playtests").contains(texts[report])
+  }
+}
+
+test "damaged text stays on offer through saves, reloads and more damage, until it's discarded" {
+  set_time_limit(120s)
+  slot = each("playtests", "hunt")
+  tab = open_tab("/")
+  spoiled = [`{"title":"Mi`, `{"under_way":7,"puzzles":7,"finished":7}`, "[]"]
+  for count, text in spoiled {
+    tab.store(:unsent, slot, text)
+    for control in ["Edit the hunt", "Add a puzzle", "Moderate", "Rehearse"] {
+      if tab.is_visible(control) { tab.click(control) }
+    }
+
+    tab.reload()
+    offered = download(tab)
+    expect spoiled[..count + 1].all(it => offered.contains(it))
+  }
+
+  for control in ["Discard the text…", "Cancel", "Discard the text…", "Discard"] {
+    tab.click(control)
+  }
+
+  tab.reload()
+  expect tab.count(css(".alert")) == 0 and shown(tab, "h1") == "Departures"
 }
