@@ -47,6 +47,7 @@ The brief leaves these open, so they're decisions that the owner may want to cha
 - If another tab has just moved the team or finished the test, a press that was meant for the old puzzle records nothing, and the screen catches up. So does the editor, which turns down an edit, or a yes to a question, if another tab has changed the hunt meanwhile.
 - A half-written note is saved as it's typed. It goes on whichever puzzle the team is on when it's added, and **Finish** adds it.
 - A browser has about 5 MB for the hunt and the reports, which is some 25 tests of 60 puzzles. If a save fails, the page carries on, says so until it has been saved, and has the browser ask before the tab is closed. If another tab saves meanwhile, this one's work can't be saved any more, though its report can still be copied and its hunt downloaded.
+- If saved text is damaged, every test that can be read still shows, and the one under way carries on. A damaged hunt gives way to the sample. A warning offers the text to download until you discard it. That's the one test's text, or the whole save's if its JSON is broken.
 - A test keeps the hunt as it was when the test began, without any hints that were blank.
 
 ## What's proved
@@ -86,7 +87,7 @@ These hold for every input to the rules in `puzzle`, `progress`, `attempt`, `pla
 
 ## What's checked as it runs
 
-- A save is refused as it's read if it has hints out of order, a tick or a hint later than its clock, a solved puzzle's clock running, or insights in a circle. The tests are saved together, so one that's refused hides them all. The next save keeps their text under the key playtests.unread, which the page doesn't show.
+- A saved test counts as damaged if it has hints out of order, a tick or a hint later than its clock, a solved puzzle's clock running, or insights in a circle. Damage that leaves a test that could have happened, such as a changed digit, isn't noticed.
 - Each move of an insight in the editor is checked, and refused if it would put one above its prerequisite.
 
 ## What's only tested
@@ -94,6 +95,7 @@ These hold for every input to the rules in `puzzle`, `progress`, `attempt`, `pla
 - Which hint wins a tie, how long each insight was looked for, the outcome of one that wasn't reached, and the totals. site/src/model.tests and session.tests compare these with a second-by-second model, on generated tests with three puzzles and every correction.
 - Undo, Redo, reloads and two tabs at once. site/src/moderator.tests compares the page with that model, on four fixed seeds, and desk.tests and plan.tests have a tab that missed another's save. A browser has no lock on its storage, so if two tabs save at the same moment, one save may still be lost.
 - That typing outlasts leaving the page, that a failed save is flagged, and that the device's clock can be set back: typing.tests, saving.tests and device.tests.
+- That a damaged test costs no other, and that its text stays on offer. playtests.tests changes each character of a report in turn, and cuts a save short at every length. damage.tests does it through the page.
 - Hunt files, and that a test gets the hunt without its blank hints, on generated hunts.
 - The rest of the page, on examples: the editor, the controls, and the diaries and timelines that it draws. The chime's timing is tested, but its sound isn't. Of printing, only the tables' widths are.
 

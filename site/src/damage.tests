@@ -106,3 +106,35 @@ test "damaged text stays on offer through saves, reloads and more damage, until 
   tab.reload()
   expect tab.count(css(".alert")) == 0 and shown(tab, "h1") == "Departures"
 }
+
+test "text that an earlier version of the page set aside is on offer too" {
+  tab = open_tab("/")
+  tab.store(:unsent, each("hunt.unread", "playtests.unread"), "Owls")
+  tab.reload()
+  expect download(tab) == "Owls"
+  for control in ["Discard the text…", "Discard"] { tab.click(control) }
+  expect tab.count(css(".alert")) == 0 and tab.stored_keys(:unsent).is_empty()
+}
+
+test "a yes doesn't discard text that was damaged after the question" {
+  tab = open_tab("/")
+  tab.store(:unsent, "hunt", "First")
+  tab.click("Discard the text…")
+  tab.store(:unsent, "playtests", "Second")
+  tab.click("Discard")
+  expect download(tab) == "Second"
+}
+
+test "damaged text outlasts a full storage, and every tab's warning goes when it's discarded" {
+  (tab, other) = (open_tab("/"), open_tab("/"))
+  tab.store(:unsent, "playtests", "Owls")
+  tab.set_storage_full(true)
+  tab.click("Rehearse")
+  expect download(tab) == "Owls" and saved(tab, "playtests") == "Owls"
+  tab.set_storage_full(false)
+  tab.click("Try again")
+  if each(false, true) { tab.click(codes) }
+  expect download(other) == "Owls" and shown(other, "h1") == "Departures"
+  for control in ["Discard the text…", "Discard"] { tab.click(control) }
+  expect other.count(css(".alert")) == 0
+}

@@ -1,19 +1,14 @@
 // The moderator's desk has the test that's under way. A change is saved with the time of day, so a
 // running clock carries on through a reload or a locked phone.
-import json { Json }
 import storage
 import extra/undo
 import ./device { Device }
 import ./hunt { Hunt }
 import ./playtest { Act, Booking, Playtest, WallTime }
+import ./playtests { Playtests }
 import ./puzzle { Id, Minutes }
+import ./set_aside
 import ./upset { Upset, upsets }
-
-data Playtests is Json {
-  under_way: Playtest? = none,
-  finished: List<Playtest> = [],
-  begun: Int = 0,
-}
 
 // An earlier version still knows when its clock was last read. So going back to it loses no time,
 // and leaves things as if the mistake had never been made.
@@ -29,8 +24,13 @@ data Request { direction: Direction, change: Text, leads_to: Playtest }
 
 pub data Question { direction: Direction, change: Text, upsets: List<Upset> }
 
-live saved =
-  storage.slot("playtests", Playtests {}, area: :unsent, on.outside_change: hear_other_tab())
+live saved = storage.slot(
+  "playtests",
+  Playtests {},
+  from_text: text => some(Playtests.from_text(text)),
+  area: :unsent,
+  on.outside_change: hear_other_tab(),
+)
 
 // The note that's being written. It's saved apart from the tests, since it changes at every key.
 live saved_draft = storage.slot<Text>("draft", "", area: :unsent)
@@ -48,7 +48,7 @@ var now = wall_time()
 
 pub live under_way = @saved.value.under_way.map(it => it.as_of(@now))
 pub live finished = @saved.value.finished
-pub live is_unreadable = @saved.is_unreadable
+pub live unreadable = @saved.value.unreadable
 pub live is_unsaved = @saved.has_failed or @saved_draft.has_failed
 
 pub live question = if @request is some(request) and @under_way is some(playtest) {
@@ -69,6 +69,19 @@ pub fn save_again() {
   if @saved_draft.has_failed {
     @saved_draft.change(_ => {})
   }
+}
+
+fn change_saved<R: Owned>(make_change: pure fn(edit Playtests) -> R) -> R {
+  moved = set_aside.keep(@unreadable)
+  @saved.change(it => {
+    it.unreadable.retain(text => not moved.has(text))
+    make_change(edit it)
+  })
+}
+
+pub fn discard(texts: [Text]) {
+  if @unreadable.is_empty() { return }
+  @saved.change(it => it.unreadable.retain(text => not texts.has(text)))
 }
 
 pub fn find(id: Id) -> Playtest? {
@@ -98,7 +111,7 @@ fn read_clock() {
   (counted_to, time) = (max(before, playtest.counted_to), @now)
   if time >= counted_to { return }
   forget_history()
-  @saved.change(it => {
+  change_saved(it => {
     // Another tab may have got there first.
     if it.under_way == playtest { it.under_way = playtest.as_of(counted_to).as_of(time) }
   })
@@ -116,7 +129,7 @@ task keep_time {
 pub fn begin(hunt: Hunt, team: Str, is_rehearsal: Bool = false) -> ignorable Bool {
   read_clock()
   started = @now
-  @saved.change(it => {
+  change_saved(it => {
     if it.under_way is not none { return false }
     it.begun += 1
     name: Text = if team.is_blank() { "Team {it.begun}" } else { team.trim() }
@@ -132,7 +145,7 @@ pub fn finish(id: Id) {
   read_clock()
   (time, note) = (@now, @draft)
   forget_history()
-  is_finished = @saved.change(it => {
+  is_finished = change_saved(it => {
     if it.under_way?.booking.id != id { return false }
     var playtest = it.under_way.take() else return false
     if not note.is_blank() { playtest.record(:note(note.trim()), time) }
@@ -146,7 +159,7 @@ pub fn finish(id: Id) {
 
 // Takes up a finished test again, unless another is under way.
 pub fn reopen(id: Id) {
-  @saved.change(it => {
+  change_saved(it => {
     if it.under_way is not none { return }
     at = it.finished.find_where(playtest => playtest.booking.id == id) else return
     it.under_way = it.finished.remove(at)
@@ -154,7 +167,7 @@ pub fn reopen(id: Id) {
 }
 
 pub fn delete(id: Id) {
-  @saved.change(it => it.finished.retain(playtest => playtest.booking.id != id))
+  change_saved(it => it.finished.retain(playtest => playtest.booking.id != id))
 }
 
 // This tab may not have heard of another's save yet, and mustn't write over it, so it reads again
@@ -171,7 +184,7 @@ fn current_version() -> Version? {
 fn save(version: Version) {
   @last_change = version.made_by
   @request = none
-  @saved.change(it => it.under_way = copy version.playtest)
+  change_saved(it => it.under_way = copy version.playtest)
 }
 
 fn change(name: Str, make_change: fn(edit Playtest, WallTime)) -> ignorable Bool {

@@ -5,17 +5,37 @@ import widgets/toasts
 import ./hunt { Hunt }
 import ./puzzle { Hint, Id, Puzzle }
 import ./sample { sample_hunt }
+import ./saved_hunt { SavedHunt }
+import ./set_aside
 
-live saved = storage.slot("hunt", sample_hunt(), area: :unsent)
+live saved = storage.slot(
+  "hunt",
+  SavedHunt(sample_hunt()),
+  from_text: text => some(SavedHunt.from_text(text)),
+  area: :unsent,
+)
 
-pub live hunt = @saved.value
-pub live is_unreadable = @saved.is_unreadable
+pub live hunt = @saved.value.hunt()
+pub live unreadable = @saved.value.unreadable
 pub live is_unsaved = @saved.has_failed
 
 pub fn save_again() {
   if @saved.has_failed {
     @saved.change(_ => {})
   }
+}
+
+fn change_saved<R: Owned>(make_change: pure fn(edit SavedHunt) -> R) -> R {
+  moved = set_aside.keep(@unreadable)
+  @saved.change(it => {
+    it.unreadable.retain(text => not moved.has(text))
+    make_change(edit it)
+  })
+}
+
+pub fn discard(texts: [Text]) {
+  if @unreadable.is_empty() { return }
+  @saved.change(it => it.unreadable.retain(text => not texts.has(text)))
 }
 
 // A tab that has been asleep may not have heard of another's save.
@@ -28,9 +48,11 @@ fn turn_down() {
 // An edit is meant for the hunt on the screen. In any other, its ids may stand for something else.
 pub fn change(make_change: pure fn(edit Hunt)) {
   shown = @hunt
-  is_made = @saved.change(it => {
-    if it != shown { return false }
-    make_change(edit it)
+  is_made = change_saved(it => {
+    var edited = it.hunt()
+    if edited != shown { return false }
+    make_change(edit edited)
+    it = SavedHunt(edited, unreadable: it.unreadable)
     true
   })
 

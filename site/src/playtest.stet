@@ -32,6 +32,7 @@ pub type Playtest {
   pub readonly is_running: Bool = false,
   // The clock would be running, but the team is on a solved puzzle.
   pub readonly is_suspended: Bool = false,
+  // This stays last, since `playtests.salvage` finds the end of a test's text by it.
   pub readonly counted_to: WallTime,
 }
   claim @current < @attempts.size
@@ -69,6 +70,10 @@ pub fn Playtest.begin(booking: Booking, puzzles: [Puzzle], now: WallTime) -> Pla
 
   if puzzles.is_empty() { return none }
   Playtest { booking, started: now, attempts: puzzles.map(it => Attempt(it)), counted_to: now }
+}
+
+pub fn renumbered(take playtest: Playtest, id: Id) -> Playtest {
+  Playtest { ..playtest, booking: Booking { ..playtest.booking, id } }
 }
 
 pub fn Playtest.attempt(self) -> read Attempt {

@@ -1,9 +1,35 @@
 // What the page says when the browser's storage lets it down.
+import browser
 import router
+import widgets/dialog
 import ../desk
 import ../plan
+import ../set_aside
 
 live is_unsaved = plan.is_unsaved or desk.is_unsaved
+live unreadable =
+  set_aside.texts + (plan.unreadable + desk.unreadable).filter(it => not set_aside.texts.has(it))
+
+fn download() {
+  Files.download(File([@unreadable.join("\n\n")], "Unreadable text.txt"))
+}
+
+// A yes counts only for the text that was on offer when she was asked.
+action discard() {
+  skip if running
+
+  texts = copy @unreadable
+  if await dialog.confirm(
+    "Discard the text that can’t be read?",
+    detail: "Download it first if you want to keep it. Everything that’s shown stays.",
+    accept: "Discard",
+    is_destructive: true,
+  ) {
+    set_aside.discard(texts)
+    plan.discard(texts)
+    desk.discard(texts)
+  }
+}
 
 pub view StorageWarnings() {
   live leaving = router.hold_before_leaving(@is_unsaved, "Leave without saving?")
@@ -20,9 +46,12 @@ pub view StorageWarnings() {
     desk.save_again()
   }
 
-  if plan.is_unreadable or desk.is_unreadable {
+  if not @unreadable.is_empty() {
     <p class="alert warning" role="alert">
-      "Some of what this browser had saved can’t be read, so it isn’t shown."
+      "Some of what this browser had saved can’t be read, so it isn’t shown. "
+      <button class="link" on.click={download()}>"Download the text"</button>
+      " · "
+      <button class="link" on.click={discard()}>"Discard the text…"</button>
     </p>
   }
   if @is_unsaved {

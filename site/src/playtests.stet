@@ -1,0 +1,86 @@
+// All of the tests in this browser, and how they're read from text that may be damaged.
+import json { Json }
+import ./playtest { Playtest, renumbered }
+import ./puzzle { Id }
+
+pub data Playtests is Json {
+  under_way: Playtest? = none,
+  finished: List<Playtest> = [],
+  begun: Int = 0,
+  // The text of whatever was damaged, until it has been set aside.
+  unreadable: List<Text> = [],
+}
+
+// A save whose tests haven't been read yet.
+data Outline is Json {
+  under_way: json.RawJson? = none,
+  finished: List<json.RawJson> = [],
+  begun: Int = 0,
+  unreadable: List<Text> = [],
+}
+
+pub fn Playtests.from_text(text: Str) -> Playtests {
+  var found = json.decode_strict<Playtests>(text) catch _ { read_one_by_one(text) }
+  found.mend_ids()
+  found
+}
+
+fn read_one_by_one(text: Str) -> Playtests {
+  outline = json.decode_strict<Outline>(text) catch _ { return salvage(text) }
+  var found = Playtests { begun: outline.begun, unreadable: outline.unreadable }
+  if outline.under_way is some(raw) {
+    found.under_way = json.try_decode<Playtest>(raw.text())
+    if found.under_way is none { found.unreadable.push(raw.text()) }
+  }
+
+  for raw in outline.finished {
+    if json.try_decode<Playtest>(raw.text()) is some(playtest) {
+      found.finished.push(playtest)
+    } else {
+      found.unreadable.push(raw.text())
+    }
+  }
+
+  found
+}
+
+// A test's text has these around it. Neither can be in a name or a note, whose quotes are escaped.
+const first_field = `{"booking":`
+const last_field = `"counted_to":`
+
+// One stray character spoils the JSON of the whole save, so this finds each test by its ends.
+fn salvage(text: Str) -> Playtests {
+  var found = Playtests { unreadable: [text] }
+  parts = text.split_text(first_field).list()
+  for i in 1..parts.size {
+    (middle, some(rest)) = parts[i].cut_text(last_field) else continue
+    (time, some(_)) = rest.cut('}') else continue
+    var playtest =
+      json.try_decode<Playtest>("{first_field}{middle}{last_field}{time}}") else continue
+    if found.under_way is none and parts[i - 1].ends_with(`"under_way":`) {
+      found.under_way = playtest
+    } else {
+      playtest.turn_to(playtest.current, false, playtest.counted_to)
+      found.finished.push(playtest)
+    }
+  }
+
+  found
+}
+
+// Damage can leave two tests with one id, now or at the next that's begun. Deleting one of them
+// would then delete both.
+fn Playtests.mend_ids(edit self) {
+  for playtest in @finished { @begun = max(@begun, playtest.booking.id) }
+  @begun = max(@begun, @under_way?.booking.id else 0)
+  var taken = Set<Id>()
+  if @under_way is some(playtest) { taken.add(playtest.booking.id) }
+  for edit playtest in @finished {
+    if taken.has(playtest.booking.id) {
+      @begun += 1
+      playtest = renumbered(playtest, @begun)
+    }
+
+    taken.add(playtest.booking.id)
+  }
+}
