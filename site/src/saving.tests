@@ -1,6 +1,6 @@
 // The page in a browser whose storage is full.
-import test_tabs { css }
-import ./pages { begin_test, finish_test, open_hunt, shown }
+import test_tabs { css, open_tab }
+import ./pages { begin_sample, begin_test, finish_test, open_hunt, open_sample, shown }
 
 with test_tabs
 
@@ -48,4 +48,24 @@ test "any work that couldn't be saved is flagged on every screen, until it has b
   expect shown(tab, "h1, .lineup, .is-reached b") == before and tab.browser_messages().is_empty()
   if work is :edit_hunt { expect before.ends_with("1 insight, 0 hints") }
   if work is :write_note { expect tab.value("Note for the author") == "Hmm" }
+}
+
+test "trying again saves a tick, after a report has been deleted in another tab" {
+  set_time_limit(120s)
+  codes = "The cities stand for airport codes"
+  tab = open_sample()
+  finish_test(tab)
+  begin_sample(tab, team: "Foxes")
+  tab.set_storage_full(true)
+  tab.click(codes)
+  other = open_tab("/?screen=reports")
+  for control in ["Owls", "More", "Delete this report…"] { other.click(control) }
+  tab.set_storage_full(false)
+  other.click("Delete")
+  tab.click("Try again")
+  expect tab.count(css("dialog, .alert")) == 0
+  later = open_tab("/")
+  expect later.is_visible("Foxes · The Night Train") and later.is_checked(codes)
+  later.click("Reports")
+  expect shown(later, ".row-link") == "Foxes"
 }
