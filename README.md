@@ -46,13 +46,14 @@ The brief leaves these open, so they're decisions that the owner may want to cha
 - A solved puzzle's clock can be wound back too, which makes the solve earlier.
 - If another tab has just moved the team or finished the test, a press that was meant for the old puzzle records nothing, and the screen catches up. So does the editor, which turns down an edit, or a yes to a question, if another tab has changed the hunt meanwhile.
 - A half-written note is saved as it's typed. It goes on whichever puzzle the team is on when it's added, and **Finish** adds it.
-- A browser has about 5 MB for the hunt and the reports, which is some 25 tests of 60 puzzles. If a save fails, the page carries on, says so until it has been saved, and has the browser ask before the tab is closed. If another tab saves meanwhile, this one's work can't be saved any more, though its report can still be copied and its hunt downloaded.
+- A browser has about 5 MB for the hunt and the reports, which is some 25 tests of 60 puzzles. If a save fails, the page carries on, says so until it has been saved, and has the browser ask before the tab is closed.
+- Once there's room, **Try again** saves this tab's work and keeps what another tab has saved meanwhile. It asks which to keep if both tabs changed the same test, both changed the hunt, or they have different tests under way, and until you answer neither is lost. One answer covers all the tests that the question lists. Of two tests that were just begun, the one that you don't choose is dropped. Any other that has to give way becomes a report. A test that was begun and finished is always kept, and two half-written notes are joined.
 - If saved text is damaged, every test that can be read still shows, and the one under way carries on. A damaged hunt gives way to the sample. A warning offers the text to download until you discard it. That's the one test's text, or the whole save's if its JSON is broken.
 - A test keeps the hunt as it was when the test began, without any hints that were blank.
 
 ## What's proved
 
-These hold for every input to the rules in `puzzle`, `progress`, `attempt`, `playtest`, `upset`, `review` and `stuck`, in site/src. They stop there: `desk` gives those rules the time, saves what they return and does Undo, and it and the views are only tested. They say nothing of a call that panics.
+These hold for every input to the rules in `puzzle`, `progress`, `attempt`, `playtest`, `upset`, `fork`, `review` and `stuck`, in site/src. They stop there: `desk` gives those rules the time, saves what they return and does Undo, and it and the views are only tested. They say nothing of a call that panics.
 
 **Hints**
 
@@ -79,6 +80,10 @@ These hold for every input to the rules in `puzzle`, `progress`, `attempt`, `pla
 
 - Given the test before and after, the list of what to ask about has just the clocks that move by a minute or more, each with its gain or loss, and the given hints that are taken back. Finding those two versions, and waiting for the yes, are only tested.
 
+**Two tabs' saves**
+
+- When two tabs' tests are merged, one that only one tab changed comes out as that tab left it, one that both changed comes out as you chose, and none goes that both still have. Matching the tests up, knowing when to ask, and settling which is under way are only tested.
+
 **Reports and puzzles**
 
 - Working time and stuck time add up to the time on the puzzle, and neither is negative. The seconds that count as stuck are exactly those that the rule above describes.
@@ -95,6 +100,7 @@ These hold for every input to the rules in `puzzle`, `progress`, `attempt`, `pla
 - Which hint wins a tie, how long each insight was looked for, the outcome of one that wasn't reached, and the totals. site/src/model.tests and session.tests compare these with a second-by-second model, on generated tests with three puzzles and every correction.
 - Undo, Redo, reloads and two tabs at once. site/src/moderator.tests compares the page with that model, on four fixed seeds, and desk.tests and plan.tests have a tab that missed another's save. A browser has no lock on its storage, so if two tabs save at the same moment, one save may still be lost.
 - That typing outlasts leaving the page, that a failed save is flagged, and that the device's clock can be set back: typing.tests, saving.tests and device.tests.
+- **Try again** after another tab's save. merge.tests compares it with a plain model on generated work in two tabs, and two_saves.tests tries the tests, the hunt and the note through the page.
 - That a damaged test costs no other, and that its text stays on offer. playtests.tests changes each character of a report in turn, and cuts a save short at every length. damage.tests does it through the page.
 - Hunt files, and that a test gets the hunt without its blank hints, on generated hunts.
 - The rest of the page, on examples: the editor, the controls, and the diaries and timelines that it draws. The chime's timing is tested, but its sound isn't. Of printing, only the tables' widths are.

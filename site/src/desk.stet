@@ -1,12 +1,16 @@
 // The moderator's desk has the test that's under way. A change is saved with the time of day, so a
 // running clock carries on through a reload or a locked phone.
+import json
 import storage
 import extra/undo
 import ./device { Device }
+import ./fork { Clash, Side, merge_drafts }
 import ./hunt { Hunt }
+import ./merge { Entry }
 import ./playtest { Act, Booking, Playtest, WallTime }
 import ./playtests { Playtests }
 import ./puzzle { Id, Minutes }
+import ./saver { saver }
 import ./set_aside
 import ./upset { Upset, upsets }
 
@@ -24,16 +28,25 @@ data Request { direction: Direction, change: Text, leads_to: Playtest }
 
 pub data Question { direction: Direction, change: Text, upsets: List<Upset> }
 
+const tests_key = "playtests"
+const draft_key = "draft"
+
 live saved = storage.slot(
-  "playtests",
+  tests_key,
   Playtests {},
   from_text: text => some(Playtests.from_text(text)),
   area: :unsent,
   on.outside_change: hear_other_tab(),
 )
 
+live tests_saver = saver(tests_key, @saved, Playtests {}, text => some(Playtests.from_text(text)))
+
+// What the moderator is being asked to choose between.
+pub var clashes = List<Clash<Entry?>>()
+
 // The note that's being written. It's saved apart from the tests, since it changes at every key.
-live saved_draft = storage.slot<Text>("draft", "", area: :unsent)
+live saved_draft = storage.slot<Text>(draft_key, "", area: :unsent)
+live draft_saver = saver<Text>(draft_key, @saved_draft, "", json.try_decode<Text>)
 
 pub live draft = @saved_draft.value
 
@@ -61,19 +74,27 @@ pub live question = if @request is some(request) and @under_way is some(playtest
   none
 }
 
-pub fn save_again() {
-  if @saved.has_failed {
-    @saved.change(_ => {})
+// Returns false if the moderator has to be asked. An answer counts only for the clashes she saw.
+pub fn save_again(answer: Side? = none) -> ignorable Bool {
+  if @draft_saver.try_again() is some(drafts) { @draft_saver.settle(merge_drafts(drafts)) }
+  asked = replace(edit @clashes, [])
+  fork = @tests_saver.try_again() else return true
+  found = merge.clashes(fork)
+  if not found.is_empty() and (answer is none or found != asked) {
+    @clashes = found
+    return false
   }
 
-  if @saved_draft.has_failed {
-    @saved_draft.change(_ => {})
-  }
+  hear_other_tab()
+  @tests_saver.settle(merge.merge(fork, answer else :mine, @now))
+  true
 }
+
+pub fn put_off() { @clashes.clear() }
 
 fn change_saved<R: Owned>(make_change: pure fn(edit Playtests) -> R) -> R {
   moved = set_aside.keep(@unreadable)
-  @saved.change(it => {
+  @tests_saver.change(it => {
     it.unreadable.retain(text => not moved.has(text))
     make_change(edit it)
   })
@@ -81,7 +102,7 @@ fn change_saved<R: Owned>(make_change: pure fn(edit Playtests) -> R) -> R {
 
 pub fn discard(texts: [Text]) {
   if @unreadable.is_empty() { return }
-  @saved.change(it => it.unreadable.retain(text => not texts.has(text)))
+  @tests_saver.change(it => it.unreadable.retain(text => not texts.has(text)))
 }
 
 pub fn find(id: Id) -> Playtest? {
@@ -242,7 +263,7 @@ pub fn record(act: Act) -> ignorable Bool {
   change(name_of(act), (it, time) => it.record(act, time))
 }
 
-pub fn set_draft(text: Str) { @saved_draft.set(text) }
+pub fn set_draft(text: Str) { @draft_saver.change(it => it = text) }
 
 pub fn pick(puzzle: Size) { change("move", (it, time) => it.pick(puzzle, time)) }
 

@@ -2,32 +2,54 @@
 import storage
 import widgets/dialog
 import widgets/toasts
+import ./fork { Clash, Fork, Side, merge_unreadable }
 import ./hunt { Hunt }
 import ./puzzle { Hint, Id, Puzzle }
 import ./sample { sample_hunt }
 import ./saved_hunt { SavedHunt }
+import ./saver { saver }
 import ./set_aside
 
+const key = "hunt"
+
 live saved = storage.slot(
-  "hunt",
+  key,
   SavedHunt(sample_hunt()),
   from_text: text => some(SavedHunt.from_text(text)),
   area: :unsent,
 )
 
+live hunt_saver =
+  saver(key, @saved, SavedHunt(sample_hunt()), text => some(SavedHunt.from_text(text)))
+
+// What the author is being asked to choose between.
+pub var clash: Clash<Hunt>? = none
+
 pub live hunt = @saved.value.hunt()
 pub live unreadable = @saved.value.unreadable
 pub live is_unsaved = @saved.has_failed
 
-pub fn save_again() {
-  if @saved.has_failed {
-    @saved.change(_ => {})
+// Returns false if the author has to be asked. An answer counts only for the clash that she saw.
+pub fn save_again(answer: Side? = none) -> ignorable Bool {
+  asked = @clash.take()
+  Fork { base, mine, theirs } = @hunt_saver.try_again() else return true
+  hunts = Fork { base: base.hunt(), mine: mine.hunt(), theirs: theirs.hunt() }
+  found = Clash { mine: hunts.mine, theirs: hunts.theirs }
+  if hunts.clashes() and (answer is none or asked != found) {
+    @clash = found
+    return false
   }
+
+  texts = merge_unreadable(base.unreadable, mine.unreadable, theirs.unreadable)
+  @hunt_saver.settle(SavedHunt(hunts.merged(answer else :mine), unreadable: texts))
+  true
 }
+
+pub fn put_off() { @clash = none }
 
 fn change_saved<R: Owned>(make_change: pure fn(edit SavedHunt) -> R) -> R {
   moved = set_aside.keep(@unreadable)
-  @saved.change(it => {
+  @hunt_saver.change(it => {
     it.unreadable.retain(text => not moved.has(text))
     make_change(edit it)
   })
@@ -35,7 +57,7 @@ fn change_saved<R: Owned>(make_change: pure fn(edit SavedHunt) -> R) -> R {
 
 pub fn discard(texts: [Text]) {
   if @unreadable.is_empty() { return }
-  @saved.change(it => it.unreadable.retain(text => not texts.has(text)))
+  @hunt_saver.change(it => it.unreadable.retain(text => not texts.has(text)))
 }
 
 // A tab that has been asleep may not have heard of another's save.

@@ -50,7 +50,58 @@ test "each tab's work is kept, unless it clashes and the moderator chooses the o
     tab.click(if keeps_mine { "Keep this tab’s" } else { "Keep the other tab’s" })
   }
 
-  expect tab.count(css("dialog, .alert")) == 0
+  expect tab.count(css("dialog, .alert.warning")) == 0
   expect is_signed(other, mine, "Birds") == keeps_mine
   expect is_signed(other, theirs, "Order") == keeps_theirs
+}
+
+test "a choice doesn't throw away what the other tab has done since the question" {
+  work = each(Work.test, :hunt)
+  tab = begin_test()
+  other = open_tab("/")
+  tab.set_storage_full(true)
+  sign(tab, work, "Birds")
+  tab.set_storage_full(false)
+  sign(other, work, "Order")
+  tab.click("Try again")
+  sign(other, work, "Index")
+  tab.click("Keep this tab’s")
+  expect shown(tab, "dialog li")
+    == if work == :test {
+      "This tab: Owls, under way at 0:00, with 1 tick, 0 hints and 0 notes"
+        + " | The other tab: Owls, under way at 0:00, with 2 ticks, 0 hints and 0 notes"
+    } else {
+      "This tab: Birds, with 2 puzzles, 5 insights and 6 hints"
+        + " | The other tab: Index, with 2 puzzles, 5 insights and 6 hints"
+    }
+
+  expect is_signed(other, work, "Index")
+}
+
+test "a choice that's made before there's room is kept, and Undo doesn't go back past it" {
+  tab = begin_test()
+  other = open_tab("/")
+  tab.set_storage_full(true)
+  sign(tab, :test, "Birds")
+  tab.set_storage_full(false)
+  sign(other, :test, "Order")
+  tab.set_storage_full(true)
+  for control in ["Try again", "Keep the other tab’s"] { tab.click(control) }
+  expect tab.is_disabled("Undo")
+  tab.click("Index")
+  expect tab.has_text(css("main"), "isn’t saved")
+  tab.set_storage_full(false)
+  tab.click("Try again")
+  expect tab.count(css("dialog, .alert.warning")) == 0
+  expect shown(other, ".is-reached b") == "Order | Index"
+}
+
+test "emptying the storage to make room doesn't count as deleting the test" {
+  tab = begin_test()
+  tab.set_storage_full(true)
+  tab.click("Birds")
+  tab.set_storage_full(false)
+  tab.store(:unsent, "playtests", none)
+  tab.click("Try again")
+  expect tab.count(css("dialog, .alert.warning")) == 0 and is_signed(open_tab("/"), :test, "Birds")
 }

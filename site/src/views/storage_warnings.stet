@@ -5,8 +5,10 @@ import widgets/dialog
 import ../desk
 import ../plan
 import ../set_aside
+import ./clash_question { ClashQuestion }
 
 live is_unsaved = plan.is_unsaved or desk.is_unsaved
+
 live unreadable =
   set_aside.texts + (plan.unreadable + desk.unreadable).filter(it => not set_aside.texts.has(it))
 
@@ -59,5 +61,6 @@ pub view StorageWarnings() {
       "Your latest work isn’t saved, and will be lost if this tab is closed. This browser’s storage may be full, and deleting an old report would make room. "
       <button class="link" on.click={try_again()}>"Try again"</button>
     </p>
+    <ClashQuestion/>
   }
 }

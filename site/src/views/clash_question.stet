@@ -1,0 +1,81 @@
+// What's asked when this tab's unsaved work and another tab's can't both be kept.
+import widgets/dialog
+import widgets/toasts
+import ../desk
+import ../fork { Clash, Side }
+import ../hunt { Hunt }
+import ../merge { Entry }
+import ../plan
+import ../wording { clock, listed }
+
+fn describe_hunt(hunt: Hunt) -> Text {
+  insights = hunt.puzzles.flat_map(it => it.insights)
+  counts = [
+    hunt.puzzles.size.with_noun("puzzle", "puzzles"),
+    insights.size.with_noun("insight", "insights"),
+    insights.sum(it => it.hints.size).with_noun("hint", "hints"),
+  ]
+
+  "{hunt.label()}, with {listed(counts)}"
+}
+
+fn describe_test(found: Entry?) -> Text {
+  entry = found else return "Deleted"
+  attempts = entry.playtest.attempts
+  counts = [
+    attempts.sum(it => it.reached.size).with_noun("tick", "ticks"),
+    attempts.sum(it => it.given.size).with_noun("hint", "hints"),
+    attempts.sum(it => it.notes.size).with_noun("note", "notes"),
+  ]
+
+  state = if entry.is_under_way { "under way" } else { "finished" }
+  time = clock(attempts.sum(it => it.elapsed))
+  "{entry.playtest.booking.team}, {state} at {time}, with {listed(counts)}"
+}
+
+pub view ClashQuestion() {
+  if plan.clash is some(clash) {
+    <Choice
+      subject="hunt"
+      clashes={[Clash { mine: describe_hunt(clash.mine), theirs: describe_hunt(clash.theirs) }]}
+      on.keep={if not plan.save_again(answer: value) { ask_again() }}
+      on.close={plan.put_off()}
+    />
+  } else if not desk.clashes.is_empty() {
+    <Choice
+      subject="test"
+      clashes={desk.clashes.map(it => Clash {
+        mine: describe_test(it.mine),
+        theirs: describe_test(it.theirs),
+      })}
+      on.keep={if not desk.save_again(answer: value) { ask_again() }}
+      on.close={desk.put_off()}
+    />
+  }
+}
+
+fn ask_again() {
+  toasts.show("The other tab has changed it again, so please choose again.", kind: :warning)
+}
+
+view Choice(subject: Str, clashes: [Clash<Text>], on.keep: Side, on.close) {
+  question = "Which {subject} do you want to keep?"
+
+  <dialog.AlertDialog aria-label={question} on.close={on.close()}>
+    <h2>{question}</h2>
+    <p class="muted">
+      "Another tab has saved since this one last could, and these can’t both be kept. Everything else from both tabs will be."
+    </p>
+    for i, clash in clashes key i {
+      <ul>
+        <li><b>"This tab: "</b>{clash.mine}</li>
+        <li><b>"The other tab: "</b>{clash.theirs}</li>
+      </ul>
+    }
+    <footer>
+      <button on.click={on.close()}>"Not now"</button>
+      <button on.click={on.keep(:theirs)}>"Keep the other tab’s"</button>
+      <button on.click={on.keep(:mine)}>"Keep this tab’s"</button>
+    </footer>
+  </dialog.AlertDialog>
+}
