@@ -130,6 +130,7 @@ test "damaged text outlasts a full storage, and every tab's warning goes when it
   tab.store(:unsent, "playtests", "Owls")
   tab.set_storage_full(true)
   tab.click("Rehearse")
+  expect tab.has_text(css("main"), "So would discarding")
   expect download(tab) == "Owls" and saved(tab, "playtests") == "Owls"
   tab.set_storage_full(false)
   tab.click("Try again")
@@ -137,4 +138,13 @@ test "damaged text outlasts a full storage, and every tab's warning goes when it
   expect download(other) == "Owls" and shown(other, "h1") == "Departures"
   for control in ["Discard the text…", "Discard"] { tab.click(control) }
   expect other.count(css(".alert")) == 0
+}
+
+test "on a phone, the warning's buttons go under its words and don't squeeze them" {
+  set_time_limit(120s)
+  tab = open_tab("/")
+  tab.resize(360, 640)
+  tab.store(:unsent, "hunt", "Mine")
+  expect tab.bounding_box(css(".alert")).height < 150.0
+  expect not tab.overflows_horizontally(css("html"))
 }

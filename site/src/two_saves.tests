@@ -68,8 +68,8 @@ test "a choice doesn't throw away what the other tab has done since the question
   tab.click("Keep this tab’s")
   expect shown(tab, "dialog li")
     == if work == :test {
-      "This tab: Owls, under way at 0:00, with 1 tick, 0 hints and 0 notes"
-        + " | The other tab: Owls, under way at 0:00, with 2 ticks, 0 hints and 0 notes"
+      "This tab: Owls, under way at 0:00, with 0 solves, 1 tick, 0 hints and 0 notes"
+        + " | The other tab: Owls, under way at 0:00, with 0 solves, 2 ticks, 0 hints and 0 notes"
     } else {
       "This tab: Birds, with 2 puzzles, 5 insights and 6 hints"
         + " | The other tab: Index, with 2 puzzles, 5 insights and 6 hints"

@@ -23,12 +23,14 @@ fn describe_test(found: Entry?) -> Text {
   entry = found else return "Deleted"
   attempts = entry.playtest.attempts
   counts = [
+    attempts.count(it => it.is_solved).with_noun("solve", "solves"),
     attempts.sum(it => it.reached.size).with_noun("tick", "ticks"),
     attempts.sum(it => it.given.size).with_noun("hint", "hints"),
     attempts.sum(it => it.notes.size).with_noun("note", "notes"),
   ]
 
-  state = if entry.is_under_way { "under way" } else { "finished" }
+  is_started = entry.playtest.is_running or entry.playtest.is_suspended
+  state = if not entry.is_under_way { "finished" } else if is_started { "under way" } else { "stopped" }
   time = clock(attempts.sum(it => it.elapsed))
   "{entry.playtest.booking.team}, {state} at {time}, with {listed(counts)}"
 }
@@ -62,16 +64,18 @@ view Choice(subject: Str, clashes: [Clash<Text>], on.keep: Side, on.close) {
   question = "Which {subject} do you want to keep?"
 
   <dialog.AlertDialog aria-label={question} on.close={on.close()}>
-    <h2>{question}</h2>
-    <p class="muted">
-      "Another tab has saved since this one last could, and these can’t both be kept. Everything else from both tabs will be."
-    </p>
-    for i, clash in clashes key i {
-      <ul>
-        <li><b>"This tab: "</b>{clash.mine}</li>
-        <li><b>"The other tab: "</b>{clash.theirs}</li>
-      </ul>
-    }
+    <div class="stack">
+      <h2>{question}</h2>
+      <p class="muted">
+        "Another tab has saved since this one last could, and these can’t both be kept. Everything else from both tabs will be."
+      </p>
+      for i, clash in clashes key i {
+        <ul>
+          <li><b>"This tab: "</b>{clash.mine}</li>
+          <li><b>"The other tab: "</b>{clash.theirs}</li>
+        </ul>
+      }
+    </div>
     <footer>
       <button on.click={on.close()}>"Not now"</button>
       <button on.click={on.keep(:theirs)}>"Keep the other tab’s"</button>

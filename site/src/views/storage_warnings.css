@@ -1,1 +1,1 @@
-.alert { max-width: none; margin-bottom: 1rem }
+.alert { flex-wrap: wrap; max-width: none; margin-bottom: 1rem }

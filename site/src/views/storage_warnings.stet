@@ -52,13 +52,13 @@ pub view StorageWarnings() {
     <p class="alert warning" role="alert">
       "Some of what this browser had saved can’t be read, so it isn’t shown. "
       <button class="link" on.click={download()}>"Download the text"</button>
-      " · "
       <button class="link" on.click={discard()}>"Discard the text…"</button>
     </p>
   }
   if @is_unsaved {
     <p class="alert warning" role="alert">
       "Your latest work isn’t saved, and will be lost if this tab is closed. This browser’s storage may be full, and deleting an old report would make room. "
+      if not @unreadable.is_empty() { "So would discarding the text that can’t be read. " }
       <button class="link" on.click={try_again()}>"Try again"</button>
     </p>
     <ClashQuestion/>

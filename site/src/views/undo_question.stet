@@ -25,10 +25,12 @@ pub view UndoQuestion(playtest: Playtest) {
   verb = question.direction.label
 
   <dialog.AlertDialog aria-label="{verb} this?" on.close={desk.decline()}>
-    <h2>"{verb} this {question.change}?"</h2>
-    <ul>
-      for i, upset in question.upsets key i { <li>{describe(upset, playtest)}</li> }
-    </ul>
+    <div class="stack">
+      <h2>"{verb} this {question.change}?"</h2>
+      <ul>
+        for i, upset in question.upsets key i { <li>{describe(upset, playtest)}</li> }
+      </ul>
+    </div>
     <footer>
       <button on.click={desk.decline()}>"Cancel"</button>
       <button class="primary" on.click={desk.agree()}>"{verb} it"</button>
