@@ -1,20 +1,6 @@
 # Hint Clock
 
-A moderator's guide for test-solving a puzzle hunt. It times each hint from the moment the solvers could have had the insight that it's about. It's a web page with no server, and keeps everything in the browser. It's written in Stet, whose pages are experimental and have been tried mostly in Chromium.
-
-    stet run --watch    # serves it at http://127.0.0.1:8080 (needs Node 22.15 or later)
-    stet test           # some of the tests need Chromium
-    stet prove
-    stet release        # writes the site to site/dist, for any static host
-
-## Questions for the owner
-
-The claims permit each of these, and each can bring a hint too soon or misstate a time.
-
-1. **Does a prerequisite's own prerequisite count as missing?** Today it doesn't. In the sample, a team with insights 2 and 3 but not 1 is offered the hints for 4, and no more for 1. The alternative is to hold 4's hints, and give 1's, until it's ticked.
-2. **Should a clock run on while the page is closed or the device sleeps?** It does, so that a locked phone loses nothing. A device's clock that's set forward looks the same, and counts as work until it's wound back, which can't be done past a later tick. The page could ask after a long gap.
-3. **Should a solved puzzle's clock be wound back?** It can be, to allow for a solve that was recorded late. It could be refused.
-4. **Should ticking a prerequisite again restart a later hint's wait?** It does. It could run on from the hint before, as it does after Undo.
+A moderator's guide for test-solving a puzzle hunt. It times each hint from the moment the solvers could have had the insight that it's about. It's a web page with no server, and keeps everything in the browser.
 
 ## Using it
 
@@ -34,21 +20,31 @@ From the brief:
 - An insight's hints come in order, each once.
 - Its clock runs only while the team is working on that puzzle.
 
-The brief leaves these open, so they're decisions that the owner may want to change:
+From the owner:
+
+- A solved puzzle's clock never runs, and your break ends only when you start the clock or undo the stop.
+- Undo and Redo never take back a given hint, or move a clock by a minute or more, without your yes.
+- A failed save or a damaged test never costs you another test.
+- Only direct prerequisites count. In the sample, a team with insights 2 and 3 but not 1 is offered the hints for 4, and no more for 1.
+- A running clock carries on while the page is closed or the device sleeps. A device's clock that's set forward looks the same, and counts as work.
+- Winding back a solved puzzle's clock makes the solve earlier.
+- Ticking a prerequisite again restarts a later hint's wait.
+- A browser has no lock on its storage, so if two tabs save at the very same moment, one save may be lost.
+
+In more detail:
 
 - **Stuck** means that every insight within reach has taken longer than the wait for its first hint, or five minutes if it has none. Anything else is working. That includes the two minutes after "They're close", and any time when no insight is left to find.
-- **A skip** is reaching an insight before one that it builds on, or solving the puzzle with insights still to find. What builds on the new insight comes within reach at once, since only direct prerequisites count. A skipped insight gets no more hints, unless something that the team still needs builds on it.
-- A first hint's wait starts at the last prerequisite, and a later one's when the hint before it was *given*, or at a prerequisite that has been ticked again since. Hints on one puzzle are at least a minute apart, and none can be given early.
-- A team works on one puzzle at a time. A running clock follows the device's, and carries on while the page is closed. If the device's clock is set back, only the time since the page last read it is lost: a second if it's in sight, or all since the last press if it's closed.
+- **A skip** is reaching an insight before one that it builds on, or solving the puzzle with insights still to find. What builds on the new insight comes within reach at once. A skipped insight gets no more hints, unless something that the team still needs builds on it.
+- A first hint's wait starts at the last prerequisite, and a later one's when the hint before it was *given*. Hints on one puzzle are at least a minute apart, and none can be given early.
+- A team works on one puzzle at a time. A running clock follows the device's. If the device's clock is set back, only the time since the page last read it is lost: a second if it's in sight, or all since the last press if it's closed.
 - A solve, or picking a solved puzzle, only suspends a running clock. It runs again when you pick an unsolved puzzle or press **Not solved after all**. A clock that you stopped or haven't started stays stopped through solves and picks, and so does one stopped by **Finish** or found stopped in an older save. The button that starts the next puzzle always starts the clock. On a solved puzzle, the S key stops a suspended clock, and starts none.
 - Unticking an insight doesn't bring its hints back. Undoing "I've given this hint" does, since that says it wasn't given. Undo goes back 100 changes, and its history ends at a reload, at a change from another tab, or if the device's clock is set back.
 - **Undo** and **Redo** leave things as if the press had or hadn't been made. They ask first if that would move any puzzle's clock by a minute or more, or take back a given hint. A no changes nothing, and another tab's change withdraws the question.
-- A solved puzzle's clock can be wound back too, which makes the solve earlier.
 - If another tab has just moved the team or finished the test, a press that was meant for the old puzzle records nothing, and the screen catches up. So does the editor, which turns down an edit, or a yes to a question, if another tab has changed the hunt meanwhile.
 - A half-written note is saved as it's typed. It goes on whichever puzzle the team is on when it's added, and **Finish** adds it.
 - A browser has about 5 MB for the hunt and the reports, which is some 25 tests of 60 puzzles. If a save fails, the page carries on, says so until it has been saved, and has the browser ask before the tab is closed.
 - Once there's room, **Try again** saves this tab's work and keeps what another tab has saved meanwhile. It asks which to keep if both tabs changed the same test, both changed the hunt, or they have different tests under way, and until you answer neither is lost. One answer covers all the tests that the question lists. Of two tests that were just begun, the one that you don't choose is dropped. Any other that has to give way becomes a report. A test that was begun and finished is always kept, and two half-written notes are joined.
-- If saved text is damaged, every test that can be read still shows, and the one under way carries on. A damaged hunt gives way to the sample. A warning offers the text to download until you discard it. That's the one test's text, or the whole save's if its JSON is broken.
+- If saved text is damaged, every test that can be read still shows, and the one under way carries on. A damaged hunt gives way to the sample. A warning offers the text to download until you discard it. That's the one test's text, or the whole save's if its JSON is broken. The text takes room, so a broken save of over 2.5 MB has to be discarded before more can be saved.
 - A test keeps the hunt as it was when the test began, without any hints that were blank.
 
 ## What's proved
@@ -98,16 +94,24 @@ These hold for every input to the rules in `puzzle`, `progress`, `attempt`, `pla
 ## What's only tested
 
 - Which hint wins a tie, how long each insight was looked for, the outcome of one that wasn't reached, and the totals. site/src/model.tests and session.tests compare these with a second-by-second model, on generated tests with three puzzles and every correction.
-- Undo, Redo, reloads and two tabs at once. site/src/moderator.tests compares the page with that model, on four fixed seeds, and desk.tests and plan.tests have a tab that missed another's save. A browser has no lock on its storage, so if two tabs save at the same moment, one save may still be lost.
+- Undo, Redo, their questions, reloads and two tabs at once. site/src/moderator.tests compares the page with that model, on four fixed seeds, and desk.tests and plan.tests have a tab that missed another's save.
 - That typing outlasts leaving the page, that a failed save is flagged, and that the device's clock can be set back: typing.tests, saving.tests and device.tests.
 - **Try again** after another tab's save. merge.tests compares it with a plain model on generated work in two tabs, and two_saves.tests tries the tests, the hunt and the note through the page.
 - That a damaged test costs no other, and that its text stays on offer. playtests.tests changes each character of a report in turn, and cuts a save short at every length. damage.tests does it through the page.
+- That a save from an earlier version opens with the same hunt and report: older_saves.tests.
 - Hunt files, and that a test gets the hunt without its blank hints, on generated hunts.
 - The rest of the page, on examples: the editor, the controls, and the diaries and timelines that it draws. The chime's timing is tested, but its sound isn't. Of printing, only the tables' widths are.
 
 ## The code
 
-The rules have no vars or views. `plan` and `desk` hold the state, for the author and the moderator, and site/src/views draws it.
+It's written in Stet, whose pages are experimental and have been tried mostly in Chromium.
+
+    stet run --watch    # serves it at http://127.0.0.1:8080 (needs Node 22.15 or later)
+    stet test           # some of the tests need Chromium
+    stet prove
+    stet release        # writes the site to site/dist, for any static host
+
+The rules have no vars or views. `plan` and `desk` hold the state, for the author and the moderator, and site/src/views draws it. They save through `saver`, which remembers where a save failed, and `set_aside` keeps damaged text.
 
 It uses Stet's look, icons, data_table, sortable, undo, uploads, dialog, toasts, menus, tooltips, shortcuts and MultiSelect. It leaves three parts that might seem to fit:
 
