@@ -53,9 +53,9 @@ pub fn merge_each<T: Equal + Copy>(fork: Fork<Map<Id, T>>, side: Side) -> Map<Id
   merged
 }
 
-// This tab's damaged text, and any that has turned up since.
-pub fn merge_unreadable(base: [Text], mine: [Text], theirs: [Text]) -> List<Text> {
-  mine + theirs.filter(text => not base.has(text) and not mine.has(text))
+// The text that has been damaged since this tab's saves began to fail.
+pub fn new_damage(base: [Text], theirs: [Text]) -> List<Text> {
+  theirs.filter(text => not base.has(text))
 }
 
 // Two half-written notes can both be kept, so there's nothing to ask.

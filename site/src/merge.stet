@@ -1,5 +1,5 @@
 // Brings together the tests of two tabs, one test at a time.
-import ./fork { Clash, Fork, Side, fork_at, merge_each, merge_unreadable }
+import ./fork { Clash, Fork, Side, fork_at, merge_each, new_damage }
 import ./playtest { Playtest, WallTime, renumbered }
 import ./playtests { Playtests }
 import ./puzzle { Id }
@@ -19,9 +19,18 @@ fn entries_of(tests: Playtests) -> Entries {
   entries
 }
 
-// Both tabs have counted on from the same id, so where they've used one twice, this tab's moves.
 fn line_up(fork: Fork<Playtests>) -> Fork<Entries> {
-  (base, theirs) = (entries_of(fork.base), entries_of(fork.theirs))
+  base = entries_of(fork.base)
+  var theirs = entries_of(fork.theirs)
+
+  // What's missing from a damaged save wasn't deleted, and this tab may have the only good copy.
+  if not new_damage(fork.base.unreadable, fork.theirs.unreadable).is_empty() {
+    for id, entry in base {
+      if not theirs.has(id) { theirs[id] = entry }
+    }
+  }
+
+  // Both tabs have counted on from the same id, so where they've used one twice, this tab's moves.
   var mine = Entries(), last_id = max(fork.mine.begun, fork.theirs.begun)
   for id, entry in entries_of(fork.mine) {
     if theirs.has(id) and not base.has(id) {
@@ -75,9 +84,7 @@ pub fn merge(fork: Fork<Playtests>, side: Side, now: WallTime) -> Playtests {
   chosen = id_under_way(if side == :mine { entries.mine } else { entries.theirs })
   var tests = Playtests {
     begun: max(fork.mine.begun, fork.theirs.begun),
-    unreadable: merge_unreadable(
-      fork.base.unreadable, fork.mine.unreadable, fork.theirs.unreadable,
-    ),
+    unreadable: fork.mine.unreadable + new_damage(fork.base.unreadable, fork.theirs.unreadable),
   }
 
   for id, entry in merged {

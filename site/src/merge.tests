@@ -93,3 +93,11 @@ test "damaged text that either tab has found is kept" {
   expect merge(Fork { base, mine, theirs }, each(Side.mine, :theirs), 0).unreadable
     == ["both", "new"]
 }
+
+test "a report that damage has taken from the save doesn't count as deleted" {
+  base = after(Playtests {}, [:begin, :finish, :begin], "Base")
+  mine = after(base, [:note], "Mine")
+  fork = Fork { base, mine, theirs: Playtests.from_text("Damaged") }
+  expect clashes(fork).is_empty()
+  expect merge(fork, each(Side.mine, :theirs), 0) == Playtests { ..mine, unreadable: ["Damaged"] }
+}

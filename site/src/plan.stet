@@ -2,7 +2,7 @@
 import storage
 import widgets/dialog
 import widgets/toasts
-import ./fork { Clash, Fork, Side, merge_unreadable }
+import ./fork { Clash, Fork, Side, new_damage }
 import ./hunt { Hunt }
 import ./puzzle { Hint, Id, Puzzle }
 import ./sample { sample_hunt }
@@ -33,14 +33,18 @@ pub live is_unsaved = @saved.has_failed
 pub fn save_again(answer: Side? = none) -> ignorable Bool {
   asked = @clash.take()
   Fork { base, mine, theirs } = @hunt_saver.try_again() else return true
-  hunts = Fork { base: base.hunt(), mine: mine.hunt(), theirs: theirs.hunt() }
+  damage = new_damage(base.unreadable, theirs.unreadable)
+
+  // The sample that stands in for a damaged hunt isn't another tab's work.
+  is_stand_in = not damage.is_empty() and theirs.hunt() == sample_hunt()
+  hunts = Fork { base: base.hunt(), mine: mine.hunt(), theirs: if is_stand_in { base.hunt() } else { theirs.hunt() } }
   found = Clash { mine: hunts.mine, theirs: hunts.theirs }
   if hunts.clashes() and (answer is none or asked != found) {
     @clash = found
     return false
   }
 
-  texts = merge_unreadable(base.unreadable, mine.unreadable, theirs.unreadable)
+  texts = mine.unreadable + damage
   @hunt_saver.settle(SavedHunt(hunts.merged(answer else :mine), unreadable: texts))
   true
 }

@@ -105,3 +105,16 @@ test "emptying the storage to make room doesn't count as deleting the test" {
   tab.click("Try again")
   expect tab.count(css("dialog, .alert.warning")) == 0 and is_signed(open_tab("/"), :test, "Birds")
 }
+
+test "trying again over a save that has been damaged keeps this tab's good copy, and the text" {
+  (slot, work) = each(("playtests", Work.test), ("hunt", Work.hunt))
+  tab = begin_test()
+  tab.set_storage_full(true)
+  sign(tab, work, "Birds")
+  tab.set_storage_full(false)
+  tab.store(:unsent, slot, "Damaged")
+  tab.click("Try again")
+  expect tab.count(css("dialog")) == 0 and is_signed(tab, work, "Birds")
+  tab.click("Download the text")
+  expect tab.downloads().map(it => it.text()) == ["Damaged"]
+}
