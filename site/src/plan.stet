@@ -37,7 +37,12 @@ pub fn save_again(answer: Side? = none) -> ignorable Bool {
 
   // The sample that stands in for a damaged hunt isn't another tab's work.
   is_stand_in = not damage.is_empty() and theirs.hunt() == sample_hunt()
-  hunts = Fork { base: base.hunt(), mine: mine.hunt(), theirs: if is_stand_in { base.hunt() } else { theirs.hunt() } }
+  hunts = Fork {
+    base: base.hunt(),
+    mine: mine.hunt(),
+    theirs: if is_stand_in { base.hunt() } else { theirs.hunt() },
+  }
+
   found = Clash { mine: hunts.mine, theirs: hunts.theirs }
   if hunts.clashes() and (answer is none or asked != found) {
     @clash = found

@@ -30,7 +30,14 @@ fn describe_test(found: Entry?) -> Text {
   ]
 
   is_started = entry.playtest.is_running or entry.playtest.is_suspended
-  state = if not entry.is_under_way { "finished" } else if is_started { "under way" } else { "stopped" }
+  state = if not entry.is_under_way {
+    "finished"
+  } else if is_started {
+    "under way"
+  } else {
+    "stopped"
+  }
+
   time = clock(attempts.sum(it => it.elapsed))
   "{entry.playtest.booking.team}, {state} at {time}, with {listed(counts)}"
 }
