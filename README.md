@@ -6,11 +6,11 @@ A moderator's guide for test-solving a puzzle hunt. It times each hint from the 
 
 To look around, press **Rehearse**, which lets you jump the clock to each hint of a sample hunt.
 
-1. **Edit the hunt.** The author lists each puzzle's insights, which earlier ones each builds on, and its hints from gentle to direct, each with a wait. **Download** makes a file that the moderator can **Open**. It can be written by hand too, like [the sample](site/src/sample_hunt.json).
-2. **Moderate.** Begin a test, start the clock, and tick insights as you overhear them. A hint is unsealed when its countdown ends. Give it, or wait two minutes if they're close. Pick another puzzle when the team moves, and stop the clock for a break. Press `?` for the keys, or the bell for a chime.
-3. **Reports** have a timeline of each puzzle, drawn and in words, the time spent working and stuck, the skips and your notes. Print one, or copy it as text.
+1. **Edit the hunt.** The author lists each puzzle's insights, which earlier ones each builds on, and its hints from gentle to direct, each with a wait. An insight that leads to a grid to fill or codes to look up can be given legwork. **Download** makes a file that the moderator can **Open**. It can be written by hand too, like [the sample](site/src/sample_hunt.json), where an insight may also have `"legwork": {"name": "Name the notes", "minutes": 5}`.
+2. **Moderate.** Begin a test, start the clock, and tick insights as you overhear them. A hint is unsealed when its countdown ends. Give it, or wait two minutes if they're close. Press **They're doing legwork**, or L, while they carry out what they've seen. Pick another puzzle when the team moves, and stop the clock for a break. Press `?` for the keys, or the bell for a chime.
+3. **Reports** have a timeline of each puzzle, drawn and in words, the time spent working and stuck, any legwork, the skips and your notes. Print one, or copy it as text.
 
-For mistakes, there's **Undo**, **Earlier** on a tick that you made late, and **Wind the clock back** for a break that you forgot.
+For mistakes, there's **Undo**, **Earlier** on a tick or a spell of legwork that you pressed late, and **Wind the clock back** for a break that you forgot.
 
 ## The rules
 
@@ -25,6 +25,9 @@ From the owner:
 - A solved puzzle's clock never runs, and your break ends only when you start the clock or undo the stop.
 - Undo and Redo never take back a given hint, or move a clock by a minute or more, without your yes.
 - A failed save or a damaged test never costs you another test.
+- No hint is offered or given during legwork, and no second of legwork counts toward a wait or as stuck.
+- Spells of legwork on a puzzle never overlap, and working and stuck time add up to its clock.
+- A test without legwork gets the hints and the report that it got before there was any such thing.
 - Only direct prerequisites count. In the sample, a team with insights 2 and 3 but not 1 is offered the hints for 4, and no more for 1.
 - A running clock carries on while the page is closed or the device sleeps. A device's clock that's set forward looks the same, and counts as work.
 - Winding back a solved puzzle's clock makes the solve earlier.
@@ -33,7 +36,7 @@ From the owner:
 
 In more detail:
 
-- **Stuck** means that every insight within reach has taken longer than the wait for its first hint, or five minutes if it has none. Anything else is working. That includes the two minutes after "They're close", and any time when no insight is left to find.
+- **Stuck** means that every insight within reach has taken longer than the wait for its first hint, or five minutes if it has none. Anything else is working. That includes legwork, the two minutes after "They're close", and any time when no insight is left to find.
 - **A skip** is reaching an insight before one that it builds on, or solving the puzzle with insights still to find. What builds on the new insight comes within reach at once. A skipped insight gets no more hints, unless something that the team still needs builds on it.
 - A first hint's wait starts at the last prerequisite, and a later one's when the hint before it was *given*. Hints on one puzzle are at least a minute apart, and none can be given early.
 - A team works on one puzzle at a time. A running clock follows the device's. If the device's clock is set back, only the time since the page last read it is lost: a second if it's in sight, or all since the last press if it's closed.
@@ -46,6 +49,16 @@ In more detail:
 - Once there's room, **Try again** saves this tab's work and keeps what another tab has saved meanwhile. It asks which to keep if both tabs changed the same test, both changed the hunt, or they have different tests under way, and until you answer neither is lost. One answer covers all the tests that the question lists. Of two tests that were just begun, the one that you don't choose is dropped. Any other that has to give way becomes a report. A test that was begun and finished is always kept, and two half-written notes are joined.
 - If saved text is damaged, every test that can be read still shows, and the one under way carries on. A damaged hunt gives way to the sample. A warning offers the text to download until you discard it. That's the one test's text, or the whole save's if its JSON is broken. The text takes room, so a broken save of over 2.5 MB has to be discarded before more can be saved.
 - A test keeps the hunt as it was when the test began, without any hints that were blank.
+- A refused hunt file's message counts puzzles, insights and hints from 1.
+
+Legwork:
+
+- **A spell** begins on the team's puzzle, if it's unsolved, and is measured on that puzzle's clock. It stays open through ticks, breaks, reloads and work on other puzzles. **Legwork's done** or a solve ends it, and **Finish** ends every puzzle's. Neither **Not solved after all** nor carrying on with a finished test opens it again, but Undo of the solve does.
+- During a spell no hint is offered, a rehearsal can't jump, and every wait on that puzzle stands still. Afterwards each goes on from where it stood, and one that began during the spell runs from its end.
+- **The author's legwork** has a name, which may be blank, and 1 to 999 expected minutes. Ticking its insight begins a spell, unless one is open or the puzzle is solved. Unticking it ends that spell, and no other.
+- **The reminder** shows once a spell has lasted its expected minutes, or 10 if you began it, and stays through a break. The chime sounds once as the spell reaches that length, even if **Earlier** takes it there. It sounds again only if a correction has made the spell shorter than that.
+- **Earlier** moves the start of the latest spell back 30 seconds, but not past a given hint, a "They're close", the previous spell's end or 0:00. Another moves its end back 30 seconds, but not past its start. Both work on a solved puzzle. Moving a tick moves no spell, and winding back stops at a spell's start or end.
+- A report counts legwork as part of working time, leaves it out of an insight's time within reach, and lists each spell that's longer than zero.
 
 ## What's proved
 
