@@ -28,6 +28,7 @@ data PuzzleEntry { title: Text, answer: Text = "", insights: List<InsightEntry> 
 data InsightEntry { name: Text, builds_on: List<Int> = [], hints: List<HintEntry> = [] }
 data HintEntry { text: Text, after_minutes: Minutes = usual_wait }
 
+// The reason has no full stop, since it ends the sentence that the page puts it in.
 pub data BadFile { reason: Text }
 
 pub fn Hunt.to_file(self) -> Text {
@@ -45,10 +46,29 @@ fn entry_for(puzzle: Puzzle) -> PuzzleEntry {
 }
 
 pub fn Hunt.from_file(text: Str) -> Hunt {
-  entry = json.decode_strict<HuntEntry>(text) catch e { fail BadFile { reason: "{e}" } }
+  entry = json.decode_strict<HuntEntry>(text) catch e { fail BadFile { reason: explain(e) } }
   var puzzles = List<Puzzle>()
   for i, puzzle in entry.puzzles { puzzles.push(puzzle_from(puzzle, i + 1)) }
   Hunt { title: entry.title, puzzles }
+}
+
+fn explain(error: json.Error) -> Text {
+  said = "{error.reason}".replace("Did you mean", "Perhaps you meant")
+  reason = said.strip_suffix(".") else said.strip_suffix("?") else said
+  if error.path.is_empty() { return reason }
+  "{error.path.split('.').list().map(in_words).join(", ")}: {reason}"
+}
+
+// One step of a path such as puzzles[0].title, counted as people count.
+fn in_words(step: Str) -> Text {
+  (field, some(rest)) = step.cut('[') else return "“{step}”"
+  number = rest.strip_suffix("]")?.to_int()?.checked_add(1) else return "“{step}”"
+  match field {
+    "puzzles" => "puzzle {number}"
+    "insights" => "insight {number}"
+    "hints" => "hint {number}"
+    else => "item {number} of “{field}”"
+  }
 }
 
 // A new puzzle's insights get the ids 1, 2, 3 and so on, which are their numbers in the file.
