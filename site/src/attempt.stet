@@ -3,6 +3,7 @@
 import json { Json }
 import ./progress { Reached, Seconds, came_in_order, still_needed, within_reach_since }
 import ./puzzle { Id, Insight, Minutes, Puzzle }
+import ./spells { Spell, are_in_order, time_of, wait_clock }
 
 pub const minute = 60
 
@@ -28,12 +29,21 @@ pub type Attempt {
   pub readonly given: List<GivenHint> = [],
   pub readonly holds: List<Seconds> = [],
   pub readonly notes: List<Note> = [],
+  pub readonly spells: List<Spell> = [],
   pub readonly is_solved: Bool = false,
 }
   claim @elapsed >= 0
   claim every _, at in @reached { at <= @elapsed }
   claim every hint in @given { hint.at <= @elapsed }
   claim is_in_sequence(@given)
+  claim are_in_order(@spells)
+  claim every spell in @spells { spell.latest() <= @elapsed }
+  claim not @is_solved or @spells.all(it => it.to is not none)
+  // No hint is given during legwork, though a spell can begin in the second that one was given.
+  // allow(slow-guard): each hint and each spell takes a press by the moderator, so there are few.
+  claim every hint in @given {
+    every spell in @spells { hint.at == spell.from or not spell.covers(hint.at) }
+  }
   claim every method { remembers(old self, self) }
 
 pub Attempt is Json
@@ -53,7 +63,7 @@ pub spec fn remembers(before: Attempt, after: Attempt) -> Bool {
     and every i in 0..before.given.size { after.given[i] == before.given[i] }
 }
 
-// The ticks, hints, holds and notes are as they were, and so is whether it's solved.
+// The ticks, hints, holds, notes and spells are as they were, and so is whether it's solved.
 pub spec fn changes_only_clock(before: Attempt, after: Attempt) -> Bool {
   identical(after, Attempt { ..before, elapsed: after.elapsed })
 }
@@ -89,7 +99,63 @@ pub fn Attempt.untick(edit self, id: Id) {
   @reached.retain((other, _) => other != id)
 }
 
-pub fn Attempt.set_solved(edit self, is_solved: Bool) { @is_solved = is_solved }
+pub fn Attempt.set_solved(edit self, is_solved: Bool) {
+  if is_solved { @end_legwork() }
+  @is_solved = is_solved
+}
+
+pub fn Attempt.open_spell(self) -> Spell? {
+  claim (result is not none) == is_in_legwork(self)
+
+  latest = try @spells.last()
+  if latest.to is none { latest } else { none }
+}
+
+pub spec fn is_in_legwork(attempt: Attempt) -> Bool { attempt.spells.any(it => it.to is none) }
+
+// A spell begins now, unless one is open or the puzzle is solved.
+pub spec fn begins_spell(before: Attempt, after: Attempt) -> Bool {
+  if before.is_solved or is_in_legwork(before) {
+    after.spells == before.spells
+  } else {
+    after.spells == before.spells + [Spell { from: before.elapsed }]
+  }
+}
+
+// Any spell that was open ends now, and the others stay as they were.
+pub spec fn ends_spell(before: Attempt, after: Attempt) -> Bool {
+  after.spells.size == before.spells.size and every i, spell in before.spells {
+    after.spells[i] == Spell { ..spell, to: spell.to else before.elapsed }
+  }
+}
+
+pub fn Attempt.begin_legwork(edit self) {
+  claim begins_spell(old self, self)
+
+  if not @is_solved and @open_spell() is none { @spells.push(Spell { from: @elapsed }) }
+}
+
+pub fn Attempt.end_legwork(edit self) {
+  claim ends_spell(old self, self)
+
+  if @open_spell() is not none { @spells[@spells.size - 1].to = @elapsed }
+}
+
+// The time between these two that counts toward a wait, which is all but the legwork.
+pub fn Attempt.waited(self, from: Seconds, to: Seconds) -> Seconds {
+  wait_clock(@spells, to) - wait_clock(@spells, from)
+}
+
+// When a wait of this length is over. It's none if an open spell is holding it up.
+pub fn Attempt.wait_ends(self, from: Seconds, length: Seconds) -> Seconds? {
+  claim every time: Seconds {
+    (result is some(end) and end <= time) == (@waited(from, time) >= length)
+  }
+
+  claim is_in_legwork(self) or result is not none
+
+  time_of(@spells, wait_clock(@spells, from) + length)
+}
 
 pub fn Attempt.add_note(edit self, text: Str) { @notes.push(Note { at: @elapsed, text }) }
 
@@ -171,13 +237,15 @@ pub fn Attempt.backdate(edit self, id: Id) {
   @reached[id] = at - min(backdate_step, @room_to_backdate(insight))
 }
 
-// Winding the clock back to this time would pass its start, or a tick, a hint, a hold or a note.
+// Winding the clock back to this time would pass its start, or a tick, a hint, a hold, a note,
+// or either end of a spell.
 spec fn is_too_far_back(attempt: Attempt, time: Int) -> Bool {
   time < 0
     or attempt.reached.any((_, at) => time < at)
     or attempt.given.any(it => time < it.at)
     or attempt.holds.any(start => time < start)
     or attempt.notes.any(it => time < it.at)
+    or attempt.spells.any(it => time < it.from or (it.to is some(end) and time < end))
 }
 
 // The clock goes back by all of those minutes, or by as much of them as it can.
@@ -207,7 +275,7 @@ pub fn Attempt.room_to_wind_back(self) -> Seconds {
     latest = max(latest, note.at)
   }
 
-  max(@elapsed - latest, 0)
+  max(@elapsed - max(latest, @spells.last()?.latest() else 0), 0)
 }
 
 // Takes off time in which the clock was left running while the team was away.
@@ -218,15 +286,17 @@ pub fn Attempt.wind_back(edit self, minutes: Minutes) {
   @elapsed -= min(minutes * minute, @room_to_wind_back())
 }
 
-// The end of the latest breather or hold.
+// What the wait clock reads at the end of the latest breather or hold.
 fn Attempt.quiet_until(self) -> Seconds {
-  claim every hint in @given { result >= hint.at + breather }
-  claim every start in @holds { result >= start + hold_length }
-  claim result == 0 or is_left_to_think(self, result - 1)
+  claim every hint in @given { result >= wait_clock(@spells, hint.at) + breather }
+  claim every start in @holds { result >= wait_clock(@spells, start) + hold_length }
+  claim result == 0
+    or @given.any(it => result == wait_clock(@spells, it.at) + breather)
+    or @holds.any(start => result == wait_clock(@spells, start) + hold_length)
 
   var until = 0
-  for hint in @given { until = max(until, hint.at + breather) }
-  for start in @holds { until = max(until, start + hold_length) }
+  for hint in @given { until = max(until, wait_clock(@spells, hint.at) + breather) }
+  for start in @holds { until = max(until, wait_clock(@spells, start) + hold_length) }
   until
 }
 
@@ -243,7 +313,7 @@ fn Attempt.countdown_for(self, insight: Insight) -> Countdown? {
   step = @hints_given(insight.id)
   hint = try insight.hints.get(step)
   from = try @waiting_since(insight)
-  Countdown { insight, step, from, due: from + hint.wait * minute }
+  Countdown { insight, step, from, due: try @wait_ends(from, hint.wait * minute) }
 }
 
 // The brief's rule: the team lacks the insight, and has all that it builds on.
@@ -254,26 +324,31 @@ spec fn is_fitting(attempt: Attempt, insight: Insight) -> Bool {
 // The author's whole wait comes after each prerequisite, and after each earlier hint.
 spec fn is_patient(attempt: Attempt, next: Countdown) -> Bool {
   next.insight.hints.get(next.step) is some(hint)
-    and next.due >= hint.wait * 60
+    and attempt.waited(0, next.due) >= hint.wait * 60
     and next.insight.needs.all(need => {
-      attempt.reached.get(need) is some(at) and next.due >= at + hint.wait * 60
+      attempt.reached.get(need) is some(at) and attempt.waited(at, next.due) >= hint.wait * 60
     })
-    and attempt.given.all(it => it.insight != next.insight.id or next.due >= it.at + hint.wait * 60)
+    and attempt.given.all(
+      it => it.insight != next.insight.id or attempt.waited(it.at, next.due) >= hint.wait * 60
+    )
 }
 
 // The insight has a hint left, and the author's wait for it is over by this time.
 spec fn has_waited(attempt: Attempt, insight: Insight, time: Int) -> Bool {
   insight.hints.get(attempt.given.count(it => it.insight == insight.id)) is some(hint)
-    and time >= hint.wait * 60
+    and attempt.waited(0, time) >= hint.wait * 60
     and insight.needs.all(
-      need => attempt.reached.get(need) is some(at) and time >= at + hint.wait * 60
+      need => attempt.reached.get(need) is some(at) and attempt.waited(at, time) >= hint.wait * 60
     )
-    and attempt.given.all(it => it.insight != insight.id or time >= it.at + hint.wait * 60)
+    and attempt.given.all(
+      it => it.insight != insight.id or attempt.waited(it.at, time) >= hint.wait * 60
+    )
 }
 
 // The team still has some of its minute after a hint, or of its two after "They're close".
 spec fn is_left_to_think(attempt: Attempt, time: Int) -> Bool {
-  attempt.given.any(it => time < it.at + 60) or attempt.holds.any(start => time < start + 120)
+  attempt.given.any(it => attempt.waited(it.at, time) < 60)
+    or attempt.holds.any(start => attempt.waited(start, time) < 120)
 }
 
 // The hint whose wait ends first. In a tie, it's the one that the author listed first.
@@ -285,6 +360,8 @@ pub fn Attempt.next_hint(self) -> Countdown? {
   claim if result is some(next) {
     next.step == @given.count(it => it.insight == next.insight.id) and is_patient(self, next)
   }
+
+  claim if is_in_legwork(self) { result is none }
 
   // Hints never come in a heap.
   claim if result is some(next) { @given.all(it => next.due >= it.at + 60) }
@@ -310,7 +387,7 @@ pub fn Attempt.next_hint(self) -> Countdown? {
   }
 
   // And the team is never left without a countdown while there's a hint that it could use.
-  claim if result is none and not @is_solved {
+  claim if result is none and not @is_solved and not is_in_legwork(self) {
     every insight in @puzzle.insights {
       if is_fitting(self, insight) and needed.has(insight.id) {
         @given.count(it => it.insight == insight.id) >= insight.hints.size
@@ -319,12 +396,12 @@ pub fn Attempt.next_hint(self) -> Countdown? {
   }
 
   first = try @countdowns().min_by(it => it.due)
-  Countdown { ..first, due: max(first.due, @quiet_until()) }
+  Countdown { ..first, due: max(first.due, try time_of(@spells, @quiet_until())) }
 }
 
 // Each insight's own countdown, before any breather or hold.
 fn Attempt.countdowns(self) -> List<Countdown> {
-  if @is_solved { return [] }
+  if @is_solved or @open_spell() is not none { return [] }
   needed = still_needed(@puzzle, @reached)
   @puzzle.insights.filter(it => needed.has(it.id)).filter_map(it => @countdown_for(it))
 }

@@ -99,3 +99,39 @@ test "a saved attempt is refused if it has a hint twice" {
   expect json.try_decode<Attempt>(saved) == attempt
   expect json.try_decode<Attempt>(saved.replace(`"step":1`, `"step":0`)) is none
 }
+
+test "a wait that begins during a spell runs from its end" {
+  var attempt = Attempt(aviary())
+  attempt.begin_legwork()
+  for id in [birds, order] {
+    attempt.work_for(500)
+    attempt.tick(id)
+  }
+
+  attempt.work_for(100)
+  expect next(attempt) is none
+  attempt.end_legwork()
+  expect next(attempt) == (index, 0, 1340)
+}
+
+test "a saved attempt is refused if its spells couldn't have happened" {
+  var attempt = Attempt(aviary())
+  attempt.work_for(180)
+  attempt.give(birds, 0)
+  attempt.work_for(120)
+  attempt.set_solved(true)
+  saved = json.encode(attempt)
+  good = `[{"from":10,"to":180},{"from":180,"to":300}]`
+  spells = each(
+    good,
+    `[{"from":10,"to":50},{"from":49,"to":60}]`,
+    `[{"from":50,"to":10}]`,
+    `[{"from":-1,"to":10}]`,
+    `[{"from":179,"to":181}]`,
+    `[{"from":200,"to":301}]`,
+    `[{"from":200}]`,
+  )
+
+  opened = json.try_decode<Attempt>(saved.replace(`"spells":[]`, `"spells":` + spells))
+  expect opened?.spells.size == if spells == good { some(2) } else { none }
+}

@@ -253,6 +253,8 @@ fn name_of(act: Act) -> Text {
     :give(_, _) => "hint"
     :hold => "wait"
     :note(_) => "note"
+    :begin_legwork => "legwork"
+    :end_legwork => "legwork’s end"
     :solve => "solve"
     :unsolve => "unsolve"
   }

@@ -7,7 +7,7 @@ import ./review
 
 pub type Position = Int where 0 <= it <= 4
 pub type Wait = Int where 1 <= it <= 3
-type Step = work(u8) | tick(Position) | give | hold
+type Step = work(u8) | tick(Position) | give | hold | begin_legwork | end_legwork
 
 pub data Sketch { needs: List<Position>, waits: List<Wait> }
 
@@ -20,7 +20,13 @@ pub data Watch {
   waited: Int = 0,
 }
 
-pub data Model { watches: List<Watch> = [], quiet_for: Int = 0, held_for: Int = 0, stuck: Int = 0 }
+pub data Model {
+  watches: List<Watch> = [],
+  quiet_for: Int = 0,
+  held_for: Int = 0,
+  stuck: Int = 0,
+  is_in_legwork: Bool = false,
+}
 
 pub fn Model.is_needed(self, i: Int) -> Bool {
   var has_later = false, has_use = false
@@ -40,7 +46,9 @@ pub fn Model.open(self) -> List<Int> {
   })
 }
 
+// Legwork stops every stopwatch.
 pub fn Model.pass_second(edit self) {
+  if @is_in_legwork { return }
   open = @open()
   is_stuck = open.all(
     i => @watches[i].in_reach_for >= 60 * (@watches[i].waits.first().map(it => Int(it)) else 5)
@@ -59,6 +67,7 @@ fn Watch.time_left(self) -> Int { 60 * @waits[@given] - @waited }
 
 // The insight that gets the next hint, and the seconds until then.
 pub fn Model.next(self) -> (Int, Int)? {
+  if @is_in_legwork { return none }
   hintable = @open().filter(i => @watches[i].given < @watches[i].waits.size)
   first = try hintable.min_by(i => @watches[i].time_left())
   (first, max(@watches[first].time_left(), max(@quiet_for, 0)))
@@ -78,6 +87,8 @@ fn Model.take_step(edit self, step: Step) {
     :tick(i) => @watches[i].is_reached = true
     :give => if @next() is some((i, 0)) { @give(i) }
     :hold => if @next() is some((_, 0)) { @hold() }
+    :begin_legwork => @is_in_legwork = true
+    :end_legwork => @is_in_legwork = false
   }
 }
 
@@ -87,6 +98,8 @@ fn take_step(edit attempt: Attempt, step: Step) {
     :tick(i) => attempt.tick(i + 1)
     :give => if attempt.next_hint() is some(next) { attempt.give(next.insight.id, next.step) }
     :hold => attempt.hold()
+    :begin_legwork => attempt.begin_legwork()
+    :end_legwork => attempt.end_legwork()
   }
 }
 

@@ -2,8 +2,8 @@
 // puzzle's clock.
 import json { Json }
 import ./attempt {
-  Attempt, GivenHint, Note, changes_one_tick, changes_only_clock, is_backdated, is_wound_back,
-  remembers,
+  Attempt, GivenHint, Note, begins_spell, changes_one_tick, changes_only_clock, ends_spell,
+  is_backdated, is_wound_back, remembers,
 }
 import ./puzzle { Id, Minutes, Puzzle }
 
@@ -18,6 +18,8 @@ pub type Act =
   | give(insight: Id, step: Size)
   | hold
   | note(Text)
+  | begin_legwork
+  | end_legwork
   | solve
   | unsolve
 
@@ -64,6 +66,7 @@ pub fn Playtest.begin(booking: Booking, puzzles: [Puzzle], now: WallTime) -> Pla
         and attempt.reached.size == 0
         and attempt.given.is_empty()
         and attempt.holds.is_empty()
+        and attempt.spells.is_empty()
         and not attempt.is_solved
     }
   }
@@ -210,6 +213,12 @@ pub fn Playtest.record(edit self, act: Act, now: WallTime) {
     @attempt().notes == shown.notes
   }
 
+  claim match act {
+    :begin_legwork => begins_spell(shown, @attempt())
+    :end_legwork | :solve => ends_spell(shown, @attempt())
+    else => @attempt().spells == shown.spells
+  }
+
   claim @attempt().is_solved == (act is :solve or (shown.is_solved and act is not :unsolve))
 
   @catch_up(now)
@@ -223,6 +232,8 @@ pub fn Playtest.record(edit self, act: Act, now: WallTime) {
     :give(insight, step) => attempt.give(insight, step)
     :hold => attempt.hold()
     :note(text) => attempt.add_note(text)
+    :begin_legwork => attempt.begin_legwork()
+    :end_legwork => attempt.end_legwork()
     :solve => attempt.set_solved(true)
     :unsolve => attempt.set_solved(false)
   }

@@ -90,15 +90,19 @@ fn overdue_at(attempt: Attempt, insight: Insight) -> Seconds? {
   }
 
   since = try within_reach_since(insight, attempt.reached)
-  since + (insight.hints.first()?.wait else usual_wait) * minute
+  attempt.wait_ends(since, (insight.hints.first()?.wait else usual_wait) * minute)
 }
 
-// A team is stuck when everything that it could be working on is overdue, unless the moderator has
-// just said that it's close.
+// A team is stuck when everything that it could be working on is overdue, unless it's doing
+// legwork or the moderator has just said that it's close.
 pub fn is_stuck_at(attempt: Attempt, moment: Seconds) -> Bool {
   claim result == was_stuck(attempt, moment)
 
-  if attempt.holds.any(start => start <= moment < start + hold_length) { return false }
+  if attempt.spells.any(it => it.covers(moment)) { return false }
+  if attempt.holds.any(start => start <= moment and attempt.waited(start, moment) < hold_length) {
+    return false
+  }
+
   open = open_at(attempt, moment)
   not open.is_empty() and open.all(it => overdue_at(attempt, it) is some(due) and due <= moment)
 }
@@ -115,7 +119,9 @@ fn turning_points(attempt: Attempt) -> List<Seconds> {
   var points = attempt.reached.values()
   points.append(attempt.puzzle.insights.filter_map(it => overdue_at(attempt, it)))
   points.extend(attempt.holds)
-  points.append(attempt.holds.map(start => start + hold_length))
+  points.append(attempt.holds.filter_map(start => attempt.wait_ends(start, hold_length)))
+  points.append(attempt.spells.map(it => it.from))
+  points.append(attempt.spells.filter_map(it => it.to))
   points.sorted()
 }
 

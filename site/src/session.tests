@@ -19,6 +19,8 @@ pub type Step =
   | give
   | hold
   | note
+  | begin_legwork
+  | end_legwork
   | solve
   | unsolve
   | turn_to(Place)
@@ -27,7 +29,7 @@ pub type Step =
   | wind_back(Break)
   | jump
 
-pub type Mark = tick(Int) | hint(Int) | hold | note
+pub type Mark = tick(Int) | hint(Int) | hold | note | spell_start | spell_end
 
 // The last square is the second that's just beginning.
 pub data Tape {
@@ -60,6 +62,8 @@ fn Tape.write(edit self, mark: Mark) {
     :hint(i) => @model.give(i)
     :hold => @model.hold()
     :note => {}
+    :spell_start => @model.is_in_legwork = true
+    :spell_end => @model.is_in_legwork = false
   }
 }
 
@@ -71,6 +75,27 @@ fn Tape.replay(edit self) {
     if second > 0 { @pass_second() }
     for mark in marks { @write(mark) }
   }
+}
+
+// Where each spell begins and ends.
+pub fn Tape.spells(self) -> List<(Int, Int?)> {
+  var found = List<(Int, Int?)>()
+  for at, marks in @squares {
+    for mark in marks {
+      if mark == :spell_start { found.push((at, none)) }
+      if mark == :spell_end { found[found.size - 1].1 = at }
+    }
+  }
+
+  found
+}
+
+fn Tape.begin_legwork(edit self) {
+  if not @is_solved and not @model.is_in_legwork { @write(:spell_start) }
+}
+
+fn Tape.end_legwork(edit self) {
+  if @model.is_in_legwork { @write(:spell_end) }
 }
 
 fn Tape.untick(edit self, i: Int) {
@@ -161,7 +186,12 @@ pub fn Session.take_step(edit self, step: Step) {
     :give => if tape.next() is some((i, 0)) { tape.write(:hint(i)) }
     :hold => if tape.next() is some((_, 0)) { tape.write(:hold) }
     :note => tape.write(:note)
-    :solve => tape.is_solved = true
+    :begin_legwork => tape.begin_legwork()
+    :end_legwork => tape.end_legwork()
+    :solve => {
+      tape.end_legwork()
+      tape.is_solved = true
+    }
     :unsolve => tape.is_solved = false
     :turn_to(place) => @current = place
     :start => @is_started = true
@@ -184,6 +214,8 @@ fn take_step(edit playtest: Playtest, edit now: WallTime, step: Step) {
     }
     :hold => playtest.record(:hold, now)
     :note => playtest.record(:note("Hmm"), now)
+    :begin_legwork => playtest.record(:begin_legwork, now)
+    :end_legwork => playtest.record(:end_legwork, now)
     :solve => playtest.record(:solve, now)
     :unsolve => playtest.record(:unsolve, now)
     :turn_to(place) => playtest.pick(place, now)
@@ -198,6 +230,7 @@ fn expect_same_record(attempt: Attempt, tape: Tape) {
   expect attempt.elapsed == tape.elapsed() and attempt.is_solved == tape.is_solved
   next = attempt.next_hint().map(it => (it.insight.id - 1, max(it.due - attempt.elapsed, 0)))
   expect next == tape.next()
+  expect attempt.spells.map(it => (it.from, it.to)) == tape.spells()
   for i, watch in tape.model.watches {
     expect attempt.reached.get(i + 1) == tape.ticked_at(i)
     expect attempt.hints_given(i + 1) == watch.given
@@ -218,7 +251,7 @@ fn expect_same_review(attempt: Attempt, tape: Tape) {
       since = tape.model.watches[i].needs.map(need => tape.ticked_at(need) else at).max() else 0
       expect to - from == max(at - since, 0)
     } else {
-      expect to - from == tape.model.watches[i].in_reach_for
+      expect attempt.waited(from, to) == tape.model.watches[i].in_reach_for
     }
   }
 }
@@ -241,7 +274,7 @@ pub fn sequel_steps(sequel: Sequel) -> List<Step> {
   match sequel {
     :nothing => []
     :work => [:start, :wait(35)]
-    :hint => [:unsolve, :start, :wait(35), :give, :wait(10)]
+    :hint => [:unsolve, :end_legwork, :start, :wait(35), :give, :wait(10)]
   }
 }
 

@@ -3,11 +3,14 @@
 import ./attempt { Attempt }
 import ./puzzle { Id, Insight }
 
-// The wait for the insight's first hint, or five minutes, has passed since each prerequisite.
+// The wait for the insight's first hint, or five minutes, has passed since each prerequisite, not
+// counting legwork.
 pub spec fn is_overdue(attempt: Attempt, insight: Insight, moment: Int) -> Bool {
   wait = 60 * if insight.hints.is_empty() { 5 } else { insight.hints[0].wait }
-  moment >= wait
-    and insight.needs.all(need => attempt.reached.get(need) is some(at) and moment >= at + wait)
+  attempt.waited(0, moment) >= wait
+    and insight.needs.all(
+      need => attempt.reached.get(need) is some(at) and attempt.waited(at, moment) >= wait
+    )
 }
 
 pub spec fn had_reached(attempt: Attempt, id: Id, moment: Int) -> Bool {
@@ -32,10 +35,17 @@ pub spec fn was_open(attempt: Attempt, i: Int, moment: Int) -> Bool {
     and attempt.puzzle.insights[i].needs.all(need => had_reached(attempt, need, moment))
 }
 
-// The team had something to find, all of that was overdue, and nobody had just said it was close.
+// The team was doing legwork, or the moderator had just said that it was close.
+pub spec fn was_excused(attempt: Attempt, moment: Int) -> Bool {
+  attempt.spells.any(
+    it => it.from <= moment and (it.to is none or (it.to is some(end) and moment < end))
+  ) or attempt.holds.any(start => start <= moment and attempt.waited(start, moment) < 120)
+}
+
+// The team had something to find, all of that was overdue, and it had no excuse.
 pub spec fn was_stuck(attempt: Attempt, moment: Int) -> Bool {
   insights = attempt.puzzle.insights
-  attempt.holds.all(start => moment < start or moment >= start + 120)
+  not was_excused(attempt, moment)
     and (any i in 0..insights.size { was_open(attempt, i, moment) })
     and every i in 0..insights.size {
       if was_open(attempt, i, moment) { is_overdue(attempt, insights[i], moment) }
@@ -63,13 +73,14 @@ pub proof fn finds_what_was_needed(attempt: Attempt, moment: Int, needed: Set<Id
   }
 }
 
-// Between these moments there's no tick, nothing falls overdue, and no hold begins or ends.
+// Between these moments there's no tick, nothing falls overdue, and no hold or spell begins or
+// ends.
 pub spec fn is_uneventful(attempt: Attempt, from: Int, to: Int) -> Bool {
   attempt.reached.all((_, at) => (at <= from) == (at <= to))
     and attempt.puzzle.insights.all(
       it => is_overdue(attempt, it, from) == is_overdue(attempt, it, to)
     )
-    and attempt.holds.all(start => (start <= from < start + 120) == (start <= to < start + 120))
+    and was_excused(attempt, from) == was_excused(attempt, to)
 }
 
 proof fn needs_the_same(attempt: Attempt, from: Int, to: Int, first: Int) {
