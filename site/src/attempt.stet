@@ -68,6 +68,10 @@ pub spec fn changes_only_clock(before: Attempt, after: Attempt) -> Bool {
   identical(after, Attempt { ..before, elapsed: after.elapsed })
 }
 
+pub spec fn changes_only_spells(before: Attempt, after: Attempt) -> Bool {
+  identical(after, Attempt { ..before, spells: after.spells })
+}
+
 // Every other insight is ticked or not as it was, at the same time, and nothing else has changed.
 pub spec fn changes_one_tick(before: Attempt, after: Attempt, id: Id) -> Bool {
   identical(after, Attempt { ..before, reached: after.reached }) and every other: Id {

@@ -170,7 +170,7 @@ pub fn finish(id: Id) {
     if it.under_way?.booking.id != id { return false }
     var playtest = it.under_way.take() else return false
     if not note.is_blank() { playtest.record(:note(note.trim()), time) }
-    playtest.turn_to(playtest.current, false, time)
+    playtest.finish(time)
     it.finished.push(playtest)
     true
   })

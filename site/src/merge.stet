@@ -93,7 +93,7 @@ pub fn merge(fork: Fork<Playtests>, side: Side, now: WallTime) -> Playtests {
     if entry.is_under_way and (id == chosen or not is_crowded) {
       tests.under_way = playtest
     } else {
-      if entry.is_under_way { playtest.turn_to(playtest.current, false, now) }
+      if entry.is_under_way { playtest.finish(now) }
       tests.finished.push(playtest)
     }
   }

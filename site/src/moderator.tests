@@ -53,6 +53,8 @@ fn control_for(step: Step, session: Session) -> Text? {
     :give if is_due => "I’ve given this hint"
     :hold if is_due => "They’re close: wait 2 minutes"
     :note => "Add note"
+    :begin_legwork if not tape.is_solved and not tape.model.is_in_legwork => "They’re doing legwork"
+    :end_legwork if tape.model.is_in_legwork => "Legwork’s done"
     :solve if not tape.is_solved => "They solved it"
     :unsolve if tape.is_solved => "Not solved after all"
     :turn_to(place) if place != session.current => "Move the team to Untitled puzzle {place + 1}"
@@ -178,10 +180,12 @@ fn panel_for(tape: Tape) -> Text {
 fn Desk.expect_same(self) {
   tape = @session.tapes[@session.current]
   ticks = [0, 1, 2, 3, 4].filter_map(i => tape.ticked_at(i)).map(at => "Reached at {clock(at)}")
+  open = tape.spells().filter(it => it.1 is none).map(it => clock(tape.elapsed() - it.0))
   for number, tab in @tabs {
     expect tab.texts(css(".puzzle-time")) == @session.tapes.map(it => clock(it.elapsed()))
     expect (tab.count(css(".running")) == 1) == @session.is_running()
     expect next_hint(tab) == panel_for(tape)
+    expect tab.texts(css(".spell-length")) == open
     expect tab.texts(css(".is-reached .standing")).map(it => "{it.cut(',').0}") == ticks
     expect tab.count(css(".is-given")) == tape.model.watches.sum(it => it.given)
     expect tab.is_disabled(css("button", showing: "Undo"))
@@ -207,6 +211,7 @@ fn draw_round(edit dice: random.Rng) -> List<Step> {
     [:solve, :unsolve],
     [:solve, :turn_to(Place(dice.below(3)))],
     [:stop, :start],
+    [:begin_legwork, :tick(Position(dice.below(5))), :wait(25), :end_legwork],
     [:give],
     [:hold],
     [:note],

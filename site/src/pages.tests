@@ -64,7 +64,7 @@ pub fn while_frozen(tab: BrowserTab, work: fn(BrowserTab), slot: Str = "playtest
 }
 
 // A long wait is much quicker while the page isn't there to draw each second of it.
-fn look_away(edit tab: BrowserTab, time: Duration) {
+pub fn look_away(edit tab: BrowserTab, time: Duration) {
   tab.close()
   wait(time)
   tab = open_tab("/")

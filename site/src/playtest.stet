@@ -2,8 +2,8 @@
 // puzzle's clock.
 import json { Json }
 import ./attempt {
-  Attempt, GivenHint, Note, begins_spell, changes_one_tick, changes_only_clock, ends_spell,
-  is_backdated, is_wound_back, remembers,
+  Attempt, GivenHint, Note, begins_spell, changes_one_tick, changes_only_clock, changes_only_spells,
+  ends_spell, is_backdated, is_wound_back, remembers,
 }
 import ./puzzle { Id, Minutes, Puzzle }
 
@@ -237,6 +237,18 @@ pub fn Playtest.record(edit self, act: Act, now: WallTime) {
     :solve => attempt.set_solved(true)
     :unsolve => attempt.set_solved(false)
   }
+}
+
+// Stops the clock, and ends each puzzle's legwork, so that carrying on doesn't bring it back.
+pub fn Playtest.finish(edit self, now: WallTime) {
+  claim counts_only_work(old self, self, now)
+  claim is_stopped(self) and @current == old @current
+  claim every i, shown in (old self).as_of(now).attempts {
+    ends_spell(shown, @attempts[i]) and changes_only_spells(shown, @attempts[i])
+  }
+
+  @turn_to(@current, false, now)
+  for edit attempt in @attempts { attempt.end_legwork() }
 }
 
 pub fn Playtest.wind_back(edit self, minutes: Minutes, now: WallTime) {

@@ -60,7 +60,7 @@ fn salvage(text: Str) -> Playtests {
     if found.under_way is none and parts[i - 1].ends_with(`"under_way":`) {
       found.under_way = playtest
     } else {
-      playtest.turn_to(playtest.current, false, playtest.counted_to)
+      playtest.finish(playtest.counted_to)
       found.finished.push(playtest)
     }
   }

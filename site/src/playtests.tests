@@ -64,3 +64,12 @@ test "a test that's no longer marked as under way becomes a report, with its clo
   expect found.under_way is none and found.finished.size == 3
   expect found.finished[0] == test_with(3, "Hares")
 }
+
+test "a test that becomes a report has its legwork ended" {
+  var playtest = test_with(1, "Owls", is_running: true)
+  playtest.record(:begin_legwork, 1230)
+  playtest.catch_up(1250)
+  text = json.encode(Playtests { under_way: playtest }).replace(`{"under_way"`, `{"under_wax"`)
+  spells = Playtests.from_text(text).finished[0].attempt().spells
+  expect spells.map(it => (it.from, it.to)) == [(230, some(250))]
+}

@@ -19,12 +19,14 @@
 .mood { display: flex; align-items: center; gap: 0.5rem; color: var(--muted-foreground); font-weight: 600 }
 .mood::before { content: ""; width: 0.6rem; height: 0.6rem; border-radius: 50%; background: currentColor }
 .mood.working, .mood.solved { color: #7fe0cf }
+.mood.legwork { color: #a5cdff }
 .mood.stuck { color: #ff9f80 }
 
-.face { display: grid; place-items: center; align-content: center; gap: 1.1rem; min-height: 22rem; text-align: center }
+.face { display: grid; place-items: center; align-content: center; gap: 1.1rem; min-height: 20rem; text-align: center }
 .subject { line-height: 1.2 }
 .message { display: grid; gap: 0.75rem; width: 100% }
 .message button { white-space: normal }
+.spell-length { font-size: 3.25rem; font-variant-numeric: tabular-nums; font-weight: 600; line-height: 1.1 }
 .cheer { color: var(--lamp); font-size: 3.5rem }
 
 .dial { display: grid; place-items: center; width: 15.5rem; container-type: inline-size }

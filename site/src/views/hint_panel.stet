@@ -4,11 +4,13 @@ import ../attempt { Attempt, Countdown, hold_length, minute }
 import ../desk
 import ../playtest { Playtest }
 import ../review
+import ../spells { Spell }
 import ../wording { clock }
 
 table Mood  | label: Str {
   unstarted | "Not started"
   working   | "Working"
+  legwork   | "Legwork"
   stuck     | "Stuck"
   paused    | "Clock stopped"
   solved    | "Solved"
@@ -21,6 +23,7 @@ fn mood_of(playtest: Playtest) -> Mood {
     return if attempt.elapsed == 0 { :unstarted } else { :paused }
   }
 
+  if attempt.open_spell() is not none { return :legwork }
   if review.is_stuck_at(attempt, attempt.elapsed) { :stuck } else { :working }
 }
 
@@ -28,6 +31,10 @@ fn mood_of(playtest: Playtest) -> Mood {
 pub fn headline(playtest: Playtest) -> Text {
   attempt = playtest.attempt()
   if not playtest.is_running { return mood_of(playtest).label }
+  if attempt.open_spell() is some(spell) {
+    return "Legwork for {clock(spell.length_at(attempt.elapsed))}"
+  }
+
   if attempt.offer() is not none { return "Hint due" }
   next = attempt.next_hint() else return "No hint to give"
   "{clock(next.due - attempt.elapsed)} to the next hint"
@@ -52,6 +59,8 @@ pub view HintPanel(playtest: Playtest) {
     <div class="face">
       if @attempt.is_solved {
         <Solved playtest={playtest}/>
+      } else if @attempt.open_spell() is some(spell) {
+        <InLegwork attempt={@attempt} spell={spell}/>
       } else if @offer is some(offer) {
         <Offer offer={offer}/>
       } else if @attempt.next_hint() is some(next) {
@@ -63,6 +72,7 @@ pub view HintPanel(playtest: Playtest) {
         </div>
       }
     </div>
+    if not @attempt.is_solved { <LegworkButton attempt={@attempt}/> }
     <Answer attempt={@attempt}/>
   </section>
 }
@@ -84,7 +94,7 @@ view Subject(next: Countdown) {
 
 view Waiting(attempt: Attempt, next: Countdown) {
   live left = next.due - attempt.elapsed
-  live percent_left = 100.0 * F64(@left) / F64(next.due - next.from)
+  live percent_left = 100.0 * F64(@left) / F64(attempt.waited(next.from, next.due))
 
   <div class="dial">
     <svg viewBox="0 0 100 100" aria-hidden="true">
@@ -117,6 +127,23 @@ view Offer(offer: Countdown) {
       "They’re close: wait {hold_length / minute} minutes"
     </button>
   </div>
+}
+
+view InLegwork(attempt: Attempt, spell: Spell) {
+  <div class="message spell">
+    <h2>"Legwork"</h2>
+    <span class="spell-length" role="timer">{clock(spell.length_at(attempt.elapsed))}</span>
+    <p class="muted">"Hints wait until it’s done."</p>
+  </div>
+}
+
+view LegworkButton(attempt: Attempt) {
+  live is_open = attempt.open_spell() is not none
+
+  <button on.click={desk.record(if @is_open { :end_legwork } else { :begin_legwork })}>
+    <Icon name={icons.footprints}/>
+    if @is_open { "Legwork’s done" } else { "They’re doing legwork" }
+  </button>
 }
 
 view Solved(playtest: Playtest) {

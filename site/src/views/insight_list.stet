@@ -95,7 +95,7 @@ fn describe(attempt: Attempt, insight: Insight) -> Text {
 
   if standing_of(attempt, insight) == :skipped { return "Skipped, so it needs no hints" }
   if within_reach_since(insight, attempt.reached) is some(since) {
-    return "Within reach for {clock(attempt.elapsed - since)}"
+    return "Within reach for {clock(attempt.waited(since, attempt.elapsed))}"
   }
 
   "Waiting for {numbers(attempt, insight.needs.filter(need => not attempt.reached.has(need)))}"

@@ -26,6 +26,11 @@ fn commands_for(playtest: Playtest) -> List<Command<Shortcut>> {
     all.push(Command { id: :record(:hold), label: "They’re close", keys: "w" })
   }
 
+  if not attempt.is_solved {
+    act: Act = if attempt.open_spell() is none { :begin_legwork } else { :end_legwork }
+    all.push(Command { id: :record(act), label: "Begin or end legwork", keys: "l" })
+  }
+
   // A solved puzzle's clock can't be started, but a suspended one can be stopped for a break.
   toggle = Shortcut.set_running(not playtest.is_running and not attempt.is_solved)
   all.push(Command { id: toggle, label: "Start or stop the clock", keys: "s" })

@@ -1,0 +1,115 @@
+// Spells of legwork, through the page and with the sample hunt.
+import test_tabs { BrowserTab, css, open_tab, wait }
+import ./pages { finish_test, look_away, next_hint, open_sample, shown, while_frozen }
+
+with test_tabs
+
+const begin = "They’re doing legwork"
+const end = "Legwork’s done"
+const cities = "The cities stand for airport codes"
+const trips = "The trips chain into one journey"
+
+fn do_legwork(edit tab: BrowserTab, time: Duration) {
+  tab.click(begin)
+  look_away(edit tab, time)
+  expect next_hint(tab) == ""
+  tab.click(end)
+}
+
+fn spell(tab: BrowserTab) -> Text { shown(tab, ".spell h2, .spell-length") }
+
+test "a hint on offer goes during legwork and returns, and a breather stands still" {
+  var tab = open_sample()
+  look_away(edit tab, 270s)
+  offer = next_hint(tab)
+  expect offer.starts_with("Hint 1 of 3 | {cities} | Why would")
+  tab.click(begin)
+  tab.press("h")
+  expect next_hint(tab) == "" and tab.count(css(".is-given")) == 0
+  look_away(edit tab, 5m)
+  expect shown(tab, ".mood") == "Legwork" and spell(tab) == "Legwork | 5:00"
+  expect tab.title() == "Legwork for 5:00 · Hint Clock"
+  tab.click(end)
+  expect next_hint(tab) == offer
+  tab.press("h")
+  wait(20s)
+  do_legwork(edit tab, 2m)
+  expect next_hint(tab) == "0:40 | Hint 1 of 2 | {trips}"
+}
+
+test "a spell stays open through another puzzle, a reload and ticks" {
+  var tab = open_sample()
+  wait(1m)
+  tab.click(begin)
+  wait(1m)
+  tab.click("Move the team to Birds on the Wire")
+  look_away(edit tab, 4m)
+  expect shown(tab, "blockquote") == "How many telegraph wires are there?"
+  tab.reload()
+  tab.click("Move the team to Departures")
+  expect spell(tab) == "Legwork | 1:00"
+  wait(1m)
+  for insight in [cities, trips] { tab.click(insight) }
+  wait(1m)
+  tab.click(end)
+  expect next_hint(tab) == "4:00 | Hint 1 of 3 | Each platform picks a letter"
+}
+
+test "the dial and the time within reach go on from where they stood, after the L key" {
+  tab = open_sample()
+  wait(45s)
+  tab.press("l")
+  wait(30s)
+  tab.click("Stop the clock")
+  wait(1m)
+  expect shown(tab, ".mood") == "Clock stopped" and spell(tab) == "Legwork | 0:30"
+  tab.press("l")
+  expect tab.attribute(css(".arc"), "stroke-dasharray") == "75.0 100"
+  expect shown(tab, ".is-open .standing") == "Within reach for 0:45 | Within reach for 0:45"
+}
+
+test "a rehearsal can't jump during legwork, and afterwards jumps the rest of the wait" {
+  tab = open_tab("/")
+  for control in ["Rehearse", begin] { tab.click(control) }
+  wait(30s)
+  expect tab.is_disabled("Jump to the next hint")
+  for control in [end, "Jump to the next hint"] { tab.click(control) }
+  expect shown(tab, ".puzzle-time") == "3:30 | 0:00 | 0:00"
+}
+
+test "a solved puzzle has no legwork to begin" {
+  tab = open_sample()
+  tab.click("They solved it")
+  tab.press("l")
+  expect not tab.is_visible(begin) and tab.is_visible("Undo solve")
+}
+
+test "Finish ends every puzzle's spell for good" {
+  tab = open_sample()
+  for puzzle in ["Birds on the Wire", "The Conductor’s Watch"] {
+    tab.click(begin)
+    wait(20s)
+    tab.click("Move the team to {puzzle}")
+  }
+
+  tab.click(begin)
+  finish_test(tab)
+  for control in ["More", "Carry on with this test"] { tab.click(control) }
+  for (puzzle, left) in [
+    ("Departures", "3:00"),
+    ("Birds on the Wire", "4:00"),
+    ("The Conductor’s Watch", "3:00"),
+  ] {
+    tab.click("Move the team to {puzzle}")
+    expect spell(tab) == "" and shown(tab, ".countdown") == left
+  }
+}
+
+test "a tab that missed the start of a spell neither gives a hint in it nor begins another" {
+  var tab = open_sample()
+  look_away(edit tab, 3m)
+  while_frozen(tab, other => other.click(begin))
+  wait(10s)
+  tab.click(each(begin, "I’ve given this hint"))
+  expect spell(tab) == "Legwork | 0:10" and tab.count(css(".is-given")) == 0
+}
