@@ -3,7 +3,7 @@
 import json { Json }
 import ./progress { Reached, Seconds, came_in_order, still_needed, within_reach_since }
 import ./puzzle { Id, Insight, Minutes, Puzzle }
-import ./spells { Spell, are_in_order, time_of, wait_clock }
+import ./spells { Edge, Spell, are_in_order, time_of, wait_clock }
 
 pub const minute = 60
 
@@ -239,6 +239,64 @@ pub fn Attempt.backdate(edit self, id: Id) {
   insight = @puzzle.insights.first_where(it => it.id == id) else return
   at = @reached.get(id) else return
   @reached[id] = at - min(backdate_step, @room_to_backdate(insight))
+}
+
+// The latest spell's start can be moved back as far as a hint, a hold or the spell before it.
+spec fn can_start_at(attempt: Attempt, from: Int, to: Int) -> Bool {
+  to >= 0
+    and not attempt.given.any(it => to < it.at <= from)
+    and not attempt.holds.any(start => to < start <= from)
+    and every i in 0..attempt.spells.size - 1 { attempt.spells[i].to is some(end) and end <= to }
+}
+
+pub fn Attempt.room_to_backdate_spell(self, edge: Edge) -> Seconds {
+  claim if @spells.last() is some(spell) {
+    match edge {
+      :start => result >= 0
+        and can_start_at(self, spell.from, spell.from - result)
+        and not can_start_at(self, spell.from, spell.from - result - 1)
+      :end => result == spell.latest() - spell.from
+    }
+  } else {
+    result == 0
+  }
+
+  spell = @spells.last() else return 0
+  if edge == :end { return spell.latest() - spell.from }
+  var limits = @given.map(it => it.at) + @holds
+  if @spells.size > 1 { limits.push(@spells[@spells.size - 2].latest()) }
+  spell.from - (limits.filter(limit => 0 <= limit <= spell.from).max() else 0)
+}
+
+// That edge of the latest spell goes back by 30 seconds, or by as much of that as it can.
+pub spec fn is_spell_backdated(before: Attempt, after: Attempt, edge: Edge) -> Bool {
+  after.spells.size == before.spells.size and every i, was in before.spells {
+    now = after.spells[i]
+    if i < before.spells.size - 1 {
+      now == was
+    } else if edge == :start {
+      now == Spell { ..was, from: now.from }
+        and was.from - 30 <= now.from <= was.from
+        and can_start_at(before, was.from, now.from)
+        and (now.from == was.from - 30 or not can_start_at(before, was.from, now.from - 1))
+    } else if was.to is some(end) {
+      now == Spell { ..was, to: now.to } and now.to is some(to) and to == max(end - 30, was.from)
+    } else {
+      now == was
+    }
+  }
+}
+
+pub fn Attempt.backdate_spell(edit self, edge: Edge) {
+  claim is_spell_backdated(old self, self, edge) and changes_only_spells(old self, self)
+
+  step = min(backdate_step, @room_to_backdate_spell(edge))
+  if step == 0 { return }
+  edit spell = @spells[@spells.size - 1]
+  match edge {
+    :start => spell.from -= step
+    :end => spell.to = spell.latest() - step
+  }
 }
 
 // Winding the clock back to this time would pass its start, or a tick, a hint, a hold, a note,

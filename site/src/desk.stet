@@ -255,6 +255,7 @@ fn name_of(act: Act) -> Text {
     :note(_) => "note"
     :begin_legwork => "legwork"
     :end_legwork => "legwork’s end"
+    :backdate_spell(edge) => "earlier {edge.name}"
     :solve => "solve"
     :unsolve => "unsolve"
   }

@@ -6,6 +6,8 @@ with test_tabs
 
 const begin = "They’re doing legwork"
 const end = "Legwork’s done"
+const earlier_start = "Earlier: the start of the legwork"
+const earlier_end = "Earlier: the end of the legwork"
 const cities = "The cities stand for airport codes"
 const trips = "The trips chain into one journey"
 
@@ -112,4 +114,40 @@ test "a tab that missed the start of a spell neither gives a hint in it nor begi
   wait(10s)
   tab.click(each(begin, "I’ve given this hint"))
   expect spell(tab) == "Legwork | 0:10" and tab.count(css(".is-given")) == 0
+}
+
+fn edges(tab: BrowserTab) -> Text { shown(tab, ".edge small") }
+
+test "a spell's start moves back as far as a hint, and winding back stops at its end" {
+  var tab = open_sample()
+  look_away(edit tab, 3m)
+  tab.click("I’ve given this hint")
+  wait(50s)
+  tab.click(begin)
+  for start in ["3:20", "3:00"] {
+    tab.click(earlier_start)
+    expect edges(tab) == "Legwork began {start}"
+  }
+
+  expect not tab.is_visible(earlier_start) and not tab.is_visible(earlier_end)
+  look_away(edit tab, 130s)
+  for control in [end, earlier_end] { tab.click(control) }
+  expect edges(tab) == "Legwork began 3:00 | Ended 5:30"
+  expect next_hint(tab) == "1:30 | Hint 1 of 2 | {trips}"
+  for control in ["More", "Wind the clock back…"] { tab.click(control) }
+  tab.type("Minutes to take off", "2")
+  tab.click("Wind back")
+  expect shown(tab, ".puzzle-time, .countdown") == "5:30 | 0:00 | 0:00 | 2:00"
+}
+
+test "a spell that a solve ended can be moved, as far as the spell before it and its own start" {
+  var tab = open_sample()
+  do_legwork(edit tab, 20s)
+  wait(10s)
+  tab.click(begin)
+  wait(10s)
+  for control in ["They solved it", earlier_start, earlier_end] { tab.click(control) }
+  expect edges(tab) == "Legwork began 0:20 | Ended 0:20" and tab.count(css(".edge button")) == 0
+  tab.click("Undo earlier end")
+  expect edges(tab) == "Legwork began 0:20 | Ended 0:40"
 }

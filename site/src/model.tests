@@ -76,7 +76,7 @@ pub fn Model.next(self) -> (Int, Int)? {
 pub fn Model.give(edit self, i: Int) {
   @watches[i].given += 1
   @watches[i].waited = 0
-  @quiet_for = 60
+  @quiet_for = max(@quiet_for, 60)
 }
 
 pub fn Model.hold(edit self) { (@quiet_for, @held_for) = (120, 120) }

@@ -55,6 +55,8 @@ fn control_for(step: Step, session: Session) -> Text? {
     :note => "Add note"
     :begin_legwork if not tape.is_solved and not tape.model.is_in_legwork => "They’re doing legwork"
     :end_legwork if tape.model.is_in_legwork => "Legwork’s done"
+    :backdate_start if moves_spell(session, step) => "Earlier: the start of the legwork"
+    :backdate_end if moves_spell(session, step) => "Earlier: the end of the legwork"
     :solve if not tape.is_solved => "They solved it"
     :unsolve if tape.is_solved => "Not solved after all"
     :turn_to(place) if place != session.current => "Move the team to Untitled puzzle {place + 1}"
@@ -69,6 +71,12 @@ fn can_backdate(take session: Session, i: Position) -> Bool {
   before = session.tapes[session.current].ticked_at(i)
   session.take_step(:backdate(i))
   session.tapes[session.current].ticked_at(i) != before
+}
+
+fn moves_spell(take session: Session, step: Step) -> Bool {
+  before = session.tapes[session.current].spells()
+  session.take_step(step)
+  session.tapes[session.current].spells() != before
 }
 
 fn Desk.take_step(edit self, step: Step) {
@@ -211,7 +219,7 @@ fn draw_round(edit dice: random.Rng) -> List<Step> {
     [:solve, :unsolve],
     [:solve, :turn_to(Place(dice.below(3)))],
     [:stop, :start],
-    [:begin_legwork, :tick(Position(dice.below(5))), :wait(25), :end_legwork],
+    [:begin_legwork, :backdate_start, :wait(25), :end_legwork, :backdate_end],
     [:give],
     [:hold],
     [:note],

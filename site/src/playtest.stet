@@ -3,9 +3,10 @@
 import json { Json }
 import ./attempt {
   Attempt, GivenHint, Note, begins_spell, changes_one_tick, changes_only_clock, changes_only_spells,
-  ends_spell, is_backdated, is_wound_back, remembers,
+  ends_spell, is_backdated, is_spell_backdated, is_wound_back, remembers,
 }
 import ./puzzle { Id, Minutes, Puzzle }
+import ./spells { Edge }
 
 // Whole seconds since 1970.
 pub type WallTime = Int where 0 <= it <= 100_000_000_000
@@ -20,6 +21,7 @@ pub type Act =
   | note(Text)
   | begin_legwork
   | end_legwork
+  | backdate_spell(Edge)
   | solve
   | unsolve
 
@@ -216,6 +218,7 @@ pub fn Playtest.record(edit self, act: Act, now: WallTime) {
   claim match act {
     :begin_legwork => begins_spell(shown, @attempt())
     :end_legwork | :solve => ends_spell(shown, @attempt())
+    :backdate_spell(edge) => is_spell_backdated(shown, @attempt(), edge)
     else => @attempt().spells == shown.spells
   }
 
@@ -234,6 +237,7 @@ pub fn Playtest.record(edit self, act: Act, now: WallTime) {
     :note(text) => attempt.add_note(text)
     :begin_legwork => attempt.begin_legwork()
     :end_legwork => attempt.end_legwork()
+    :backdate_spell(edge) => attempt.backdate_spell(edge)
     :solve => attempt.set_solved(true)
     :unsolve => attempt.set_solved(false)
   }

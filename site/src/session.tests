@@ -21,6 +21,8 @@ pub type Step =
   | note
   | begin_legwork
   | end_legwork
+  | backdate_start
+  | backdate_end
   | solve
   | unsolve
   | turn_to(Place)
@@ -96,6 +98,33 @@ fn Tape.begin_legwork(edit self) {
 
 fn Tape.end_legwork(edit self) {
   if @model.is_in_legwork { @write(:spell_end) }
+}
+
+// Moves the last mark of this kind back, a square at a time.
+fn Tape.move_back(edit self, mark: Mark, from: Int, limit: Int, is_stop: fn(Mark) -> Bool) {
+  var at = from
+  for _ in 0..30 {
+    if at > limit and not @squares[at].any(it => is_stop(it)) { at -= 1 }
+  }
+
+  if at == from { return }
+  _ = @squares[from].remove(
+    @squares[from].find_last_where(it => it == mark) else panic("it's there")
+  )
+  @squares[at].push(mark)
+  @replay()
+}
+
+fn Tape.backdate_start(edit self) {
+  var spells = @spells()
+  (from, _) = spells.pop() else return
+  @move_back(:spell_start, from, spells.last()?.1 else 0, it => it is :hint(_) | :hold)
+}
+
+fn Tape.backdate_end(edit self) {
+  spells = @spells()
+  (from, to) = spells.last() else return
+  @move_back(:spell_end, to else return, from, _ => false)
 }
 
 fn Tape.untick(edit self, i: Int) {
@@ -188,6 +217,8 @@ pub fn Session.take_step(edit self, step: Step) {
     :note => tape.write(:note)
     :begin_legwork => tape.begin_legwork()
     :end_legwork => tape.end_legwork()
+    :backdate_start => tape.backdate_start()
+    :backdate_end => tape.backdate_end()
     :solve => {
       tape.end_legwork()
       tape.is_solved = true
@@ -216,6 +247,8 @@ fn take_step(edit playtest: Playtest, edit now: WallTime, step: Step) {
     :note => playtest.record(:note("Hmm"), now)
     :begin_legwork => playtest.record(:begin_legwork, now)
     :end_legwork => playtest.record(:end_legwork, now)
+    :backdate_start => playtest.record(:backdate_spell(:start), now)
+    :backdate_end => playtest.record(:backdate_spell(:end), now)
     :solve => playtest.record(:solve, now)
     :unsolve => playtest.record(:unsolve, now)
     :turn_to(place) => playtest.pick(place, now)

@@ -6,6 +6,8 @@ import ./progress { Seconds }
 // `to` is none while the spell is open.
 pub data Spell is Json { from: Seconds, to: Seconds? = none }
 
+pub type Edge = start | end
+
 // Whether the second that begins at this time is part of the spell.
 pub fn Spell.covers(self, time: Seconds) -> Bool {
   @from <= time and not (@to is some(end) and end <= time)

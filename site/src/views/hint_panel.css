@@ -16,6 +16,11 @@
 .top button, .bottom button { flex: none }
 .answer { font-family: var(--font-mono, monospace); font-size: 1.05rem; letter-spacing: 0.15em }
 
+/* Each edge keeps its place, so that one's button never slides under a press meant for the other. */
+.edges { display: grid; grid-template-columns: 4fr 3fr; gap: 0.75rem }
+.edge { display: flex; align-items: center; gap: 0.5rem; min-height: 2rem; font-variant-numeric: tabular-nums }
+.panel .edge button { flex: none; min-height: 2rem; padding-inline: 0.6rem }
+
 .mood { display: flex; align-items: center; gap: 0.5rem; color: var(--muted-foreground); font-weight: 600 }
 .mood::before { content: ""; width: 0.6rem; height: 0.6rem; border-radius: 50%; background: currentColor }
 .mood.working, .mood.solved { color: #7fe0cf }

@@ -1,10 +1,11 @@
 // The countdown, and the hint that it unseals.
 import icons { Icon }
-import ../attempt { Attempt, Countdown, hold_length, minute }
+import ../attempt { Attempt, Countdown, backdate_step, hold_length, minute }
 import ../desk
 import ../playtest { Playtest }
+import ../progress { Seconds }
 import ../review
-import ../spells { Spell }
+import ../spells { Edge, Spell }
 import ../wording { clock }
 
 table Mood  | label: Str {
@@ -73,6 +74,12 @@ pub view HintPanel(playtest: Playtest) {
       }
     </div>
     if not @attempt.is_solved { <LegworkButton attempt={@attempt}/> }
+    if @attempt.spells.last() is some(spell) {
+      <div class="edges" role="group" aria-label="The latest legwork">
+        <SpellEdge attempt={@attempt} edge={:start} at={spell.from}/>
+        if spell.to is some(end) { <SpellEdge attempt={@attempt} edge={:end} at={end}/> }
+      </div>
+    }
     <Answer attempt={@attempt}/>
   </section>
 }
@@ -144,6 +151,24 @@ view LegworkButton(attempt: Attempt) {
     <Icon name={icons.footprints}/>
     if @is_open { "Legwork’s done" } else { "They’re doing legwork" }
   </button>
+}
+
+view SpellEdge(attempt: Attempt, edge: Edge, at: Seconds) {
+  <div class="edge">
+    <small>
+      if edge == :start { "Legwork began {clock(at)}" } else { "Ended {clock(at)}" }
+    </small>
+    if attempt.room_to_backdate_spell(edge) > 0 {
+      <button
+        class="small"
+        aria-label="Earlier: the {edge.name} of the legwork"
+        data-tip="Move its {edge.name} back by up to {backdate_step} seconds"
+        on.click={desk.record(:backdate_spell(edge))}
+      >
+        <Icon name={icons.history}/><span class="wide-only">"Earlier"</span>
+      </button>
+    }
+  </div>
 }
 
 view Solved(playtest: Playtest) {

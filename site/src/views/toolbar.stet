@@ -92,7 +92,7 @@ view WindBack(attempt: Attempt, on.close) {
         <input inputmode="numeric" autofocus value={edit @minutes}/>
       </label>
       <p class="muted">
-        "The clock goes back no further than the last tick, hint, wait or note, or else its start, which is {clock(attempt.room_to_wind_back())} ago."
+        "The clock goes back no further than the last tick, hint, wait or note, or the start or end of legwork, or else its start, which is {clock(attempt.room_to_wind_back())} ago."
         if attempt.is_solved { " The solve moves back with it." }
       </p>
       <footer>
