@@ -2,7 +2,7 @@
 // read from the puzzle's own clock, so nothing that happens elsewhere brings a hint nearer.
 import json { Json }
 import ./progress { Reached, Seconds, came_in_order, still_needed, within_reach_since }
-import ./puzzle { Id, Insight, Minutes, Puzzle }
+import ./puzzle { Id, Insight, Legwork, Minutes, Puzzle }
 import ./spells { Edge, Spell, are_in_order, time_of, wait_clock }
 
 pub const minute = 60
@@ -72,11 +72,13 @@ pub spec fn changes_only_spells(before: Attempt, after: Attempt) -> Bool {
   identical(after, Attempt { ..before, spells: after.spells })
 }
 
-// Every other insight is ticked or not as it was, at the same time, and nothing else has changed.
+// Every other insight is ticked or not as it was, at the same time, and nothing else has changed
+// but perhaps the spells.
 pub spec fn changes_one_tick(before: Attempt, after: Attempt, id: Id) -> Bool {
-  identical(after, Attempt { ..before, reached: after.reached }) and every other: Id {
-    other == id or after.reached.get(other) == before.reached.get(other)
-  }
+  identical(after, Attempt { ..before, reached: after.reached, spells: after.spells })
+    and every other: Id {
+      other == id or after.reached.get(other) == before.reached.get(other)
+    }
 }
 
 pub fn Attempt.new(take puzzle: Puzzle) -> Attempt { Attempt { puzzle } }
@@ -87,20 +89,41 @@ pub fn Attempt.work_for(edit self, time: Seconds) {
   @elapsed += time
 }
 
+// A new tick begins the insight's legwork, if it has any.
+pub spec fn follows_tick(before: Attempt, after: Attempt, id: Id) -> Bool {
+  if not before.reached.has(id) and before.puzzle.legwork_of(id) is not none {
+    begins_spell(before, after, id)
+  } else {
+    after.spells == before.spells
+  }
+}
+
+// Unticking an insight ends the spell that its tick began, and no other.
+pub spec fn follows_untick(before: Attempt, after: Attempt, id: Id) -> Bool {
+  if before.spells.any(it => it.to is none and it.insight == id) {
+    ends_spell(before, after)
+  } else {
+    after.spells == before.spells
+  }
+}
+
 // Ticking an insight again keeps its first time.
 pub fn Attempt.tick(edit self, id: Id) {
   claim @reached.get(id) == ((old @reached).get(id) else @elapsed)
-  claim changes_one_tick(old self, self, id)
+  claim changes_one_tick(old self, self, id) and follows_tick(old self, self, id)
 
-  if not @reached.has(id) { @reached[id] = @elapsed }
+  if @reached.has(id) { return }
+  @reached[id] = @elapsed
+  if @puzzle.legwork_of(id) is not none { @begin_legwork(insight: id) }
 }
 
 // Hints that were given stay given, since the team has heard them.
 pub fn Attempt.untick(edit self, id: Id) {
   claim not @reached.has(id)
-  claim changes_one_tick(old self, self, id)
+  claim changes_one_tick(old self, self, id) and follows_untick(old self, self, id)
 
   @reached.retain((other, _) => other != id)
+  if @open_spell()?.insight == id { @end_legwork() }
 }
 
 pub fn Attempt.set_solved(edit self, is_solved: Bool) {
@@ -118,11 +141,11 @@ pub fn Attempt.open_spell(self) -> Spell? {
 pub spec fn is_in_legwork(attempt: Attempt) -> Bool { attempt.spells.any(it => it.to is none) }
 
 // A spell begins now, unless one is open or the puzzle is solved.
-pub spec fn begins_spell(before: Attempt, after: Attempt) -> Bool {
+pub spec fn begins_spell(before: Attempt, after: Attempt, insight: Id?) -> Bool {
   if before.is_solved or is_in_legwork(before) {
     after.spells == before.spells
   } else {
-    after.spells == before.spells + [Spell { from: before.elapsed }]
+    after.spells == before.spells + [Spell { from: before.elapsed, insight }]
   }
 }
 
@@ -133,10 +156,10 @@ pub spec fn ends_spell(before: Attempt, after: Attempt) -> Bool {
   }
 }
 
-pub fn Attempt.begin_legwork(edit self) {
-  claim begins_spell(old self, self)
+pub fn Attempt.begin_legwork(edit self, insight: Id? = none) {
+  claim begins_spell(old self, self, insight)
 
-  if not @is_solved and @open_spell() is none { @spells.push(Spell { from: @elapsed }) }
+  if not @is_solved and @open_spell() is none { @spells.push(Spell { from: @elapsed, insight }) }
 }
 
 pub fn Attempt.end_legwork(edit self) {
@@ -144,6 +167,9 @@ pub fn Attempt.end_legwork(edit self) {
 
   if @open_spell() is not none { @spells[@spells.size - 1].to = @elapsed }
 }
+
+// It's none for a spell that the moderator began.
+pub fn Attempt.legwork_in(self, spell: Spell) -> Legwork? { @puzzle.legwork_of(try spell.insight) }
 
 // The time between these two that counts toward a wait, which is all but the legwork.
 pub fn Attempt.waited(self, from: Seconds, to: Seconds) -> Seconds {
@@ -210,6 +236,7 @@ pub spec fn is_backdated(before: Attempt, after: Attempt, id: Id) -> Bool {
   if before.reached.get(id) is some(from)
       and before.puzzle.insights.first_where(it => it.id == id) is some(insight) {
     changes_one_tick(before, after, id)
+      and after.spells == before.spells
       and after.reached.get(id) is some(to)
       and from - 30 <= to <= from
       and (to == from or can_move_back(before, insight, from, to))

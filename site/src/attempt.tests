@@ -135,3 +135,21 @@ test "a saved attempt is refused if its spells couldn't have happened" {
   opened = json.try_decode<Attempt>(saved.replace(`"spells":[]`, `"spells":` + spells))
   expect opened?.spells.size == if spells == good { some(2) } else { none }
 }
+
+test "unticking an insight ends only the spell that it began" {
+  var puzzle = aviary()
+  for id in [birds, order] {
+    puzzle.set_legwork(id, Legwork { name: "Count", minutes: 2 })
+  }
+
+  var attempt = Attempt(puzzle)
+  for id in [birds, order] { attempt.tick(id) }
+  attempt.untick(order)
+  expect attempt.spells == [Spell { from: 0, insight: birds }]
+  attempt.end_legwork()
+  attempt.tick(birds)
+  expect attempt.open_spell() is none
+  attempt.begin_legwork()
+  attempt.untick(birds)
+  expect attempt.open_spell() == Spell { from: 0 }
+}

@@ -1,6 +1,6 @@
 // A hunt, and the file in which an author hands it to a moderator.
 import json { Json }
-import ./puzzle { Hint, Id, Minutes, Puzzle, unused_id, usual_wait }
+import ./puzzle { Hint, Id, Legwork, Minutes, Puzzle, unused_id, usual_wait }
 
 pub data Hunt is Json { title: Text = "", puzzles: List<Puzzle> = [] }
 
@@ -25,7 +25,14 @@ pub fn Hunt.puzzles_to_test(self) -> List<Puzzle> {
 // The file has no ids, so that it can be written by hand. `builds_on` counts insights from 1.
 data HuntEntry is Json { title: Text = "", puzzles: List<PuzzleEntry> }
 data PuzzleEntry { title: Text, answer: Text = "", insights: List<InsightEntry> = [] }
-data InsightEntry { name: Text, builds_on: List<Int> = [], hints: List<HintEntry> = [] }
+
+data InsightEntry {
+  name: Text,
+  builds_on: List<Int> = [],
+  hints: List<HintEntry> = [],
+  legwork: Legwork? = none,
+}
+
 data HintEntry { text: Text, after_minutes: Minutes = usual_wait }
 
 // The reason has no full stop, since it ends the sentence that the page puts it in.
@@ -40,6 +47,7 @@ fn entry_for(puzzle: Puzzle) -> PuzzleEntry {
     name: insight.name,
     builds_on: insight.needs.filter_map(need => puzzle.number_of(need)),
     hints: insight.hints.map(it => HintEntry { text: it.text, after_minutes: it.wait }),
+    legwork: insight.legwork,
   })
 
   PuzzleEntry { title: puzzle.title, answer: puzzle.answer, insights }
@@ -88,6 +96,7 @@ fn puzzle_from(entry: PuzzleEntry, puzzle_id: Id) -> Puzzle {
 
     puzzle.set_needs(id, insight.builds_on)
     puzzle.set_hints(id, hints)
+    puzzle.set_legwork(id, insight.legwork)
   }
 
   puzzle

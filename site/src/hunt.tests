@@ -13,12 +13,15 @@ test "a file keeps what builds on what, after insights have been moved" {
   expect opened.insights[1].hints == puzzle.hints_of(birds)
 }
 
-test "a file is refused for a circle, a misspelled field or a wait of no time" {
+test "a file is refused for a circle, a misspelled field or minutes that can’t be" {
   insight = each(
     `{"name":"A","builds_on":[1]}`,
     `{"name":"A","builds_on":[0]}`,
     `{"name":"A"},{"name":"B","build_on":[1]}`,
     `{"name":"A","hints":[{"text":"Now","after_minutes":0}]}`,
+    `{"name":"A","legwork":{"name":"Sums","minutes":1000}}`,
+    `{"name":"A","legwork":{"name":"Sums","minutes":1.5}}`,
+    `{"name":"A","legwork":{"name":"Sums"}}`,
   )
 
   expect Hunt.from_file(`{"puzzles":[{"title":"P","insights":[` + insight + "]}]}") fails BadFile {
@@ -53,13 +56,14 @@ fn edited(sketches: [Sketch], edits: [Edit]) -> Puzzle {
 }
 
 // An insight without its ids, which a file doesn't keep.
-data Outline { name: Text, builds_on: List<Text>, hints: List<(Text, Minutes)> }
+data Outline { name: Text, builds_on: List<Text>, hints: List<(Text, Minutes)>, legwork: Legwork? }
 
 fn outline(puzzle: Puzzle) -> List<Outline> {
   puzzle.insights.map(insight => Outline {
     name: insight.name,
     builds_on: puzzle.labels_of(insight.needs),
     hints: insight.hints.map(it => (it.text, it.wait)),
+    legwork: insight.legwork,
   })
 }
 

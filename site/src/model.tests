@@ -2,18 +2,19 @@
 // with a stopwatch for each insight that moves a second at a time, and the two have to agree.
 import ./attempt { Attempt }
 import ./fixtures
-import ./puzzle { Minutes, Puzzle }
+import ./puzzle { Legwork, Minutes, Puzzle }
 import ./review
 
 pub type Position = Int where 0 <= it <= 4
 pub type Wait = Int where 1 <= it <= 3
 type Step = work(u8) | tick(Position) | give | hold | begin_legwork | end_legwork
 
-pub data Sketch { needs: List<Position>, waits: List<Wait> }
+pub data Sketch { needs: List<Position>, waits: List<Wait>, legwork: Wait? = none }
 
 pub data Watch {
   needs: List<Position>,
   waits: List<Wait>,
+  has_legwork: Bool,
   is_reached: Bool = false,
   given: Int = 0,
   in_reach_for: Int = 0,
@@ -84,7 +85,10 @@ pub fn Model.hold(edit self) { (@quiet_for, @held_for) = (120, 120) }
 fn Model.take_step(edit self, step: Step) {
   match step {
     :work(seconds) => for _ in 0..seconds { @pass_second() }
-    :tick(i) => @watches[i].is_reached = true
+    :tick(i) => {
+      if @watches[i].has_legwork and not @watches[i].is_reached { @is_in_legwork = true }
+      @watches[i].is_reached = true
+    }
     :give => if @next() is some((i, 0)) { @give(i) }
     :hold => if @next() is some((_, 0)) { @hold() }
     :begin_legwork => @is_in_legwork = true
@@ -114,7 +118,12 @@ pub fn from_sketches(id: Int, sketches: [Sketch]) -> (Puzzle, Model) {
       needs.map(need => need + 1),
       sketch.waits.map(it => Minutes(it)),
     )
-    model.watches.push(Watch { needs, waits: sketch.waits })
+    puzzle.set_legwork(i + 1, sketch.legwork.map(it => Legwork { name: "Job {i}", minutes: it }))
+    model.watches.push(Watch {
+      needs,
+      waits: sketch.waits,
+      has_legwork: sketch.legwork is not none,
+    })
   }
 
   (puzzle, model)

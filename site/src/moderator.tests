@@ -206,6 +206,7 @@ fn draw_sketch(edit dice: random.Rng) -> Sketch {
   Sketch {
     needs: List.filled_by(dice.below(4), _ => Position(dice.below(5))),
     waits: List.filled_by(dice.below(4), _ => Wait(1 + dice.below(2))),
+    legwork: if dice.below(4) == 0 { Wait(1) } else { none },
   }
 }
 

@@ -3,7 +3,8 @@
 import json { Json }
 import ./attempt {
   Attempt, GivenHint, Note, begins_spell, changes_one_tick, changes_only_clock, changes_only_spells,
-  ends_spell, is_backdated, is_spell_backdated, is_wound_back, remembers,
+  ends_spell, follows_tick, follows_untick, is_backdated, is_spell_backdated, is_wound_back,
+  remembers,
 }
 import ./puzzle { Id, Minutes, Puzzle }
 import ./spells { Edge }
@@ -216,7 +217,9 @@ pub fn Playtest.record(edit self, act: Act, now: WallTime) {
   }
 
   claim match act {
-    :begin_legwork => begins_spell(shown, @attempt())
+    :tick(id) => follows_tick(shown, @attempt(), id)
+    :untick(id) => follows_untick(shown, @attempt(), id)
+    :begin_legwork => begins_spell(shown, @attempt(), none)
     :end_legwork | :solve => ends_spell(shown, @attempt())
     :backdate_spell(edge) => is_spell_backdated(shown, @attempt(), edge)
     else => @attempt().spells == shown.spells

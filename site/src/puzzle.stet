@@ -10,12 +10,17 @@ pub type Minutes = Int where 1 <= it <= 999, "Give a whole number of minutes, fr
 // when the hint before it is given.
 pub data Hint is Json { key id: Id, text: Text = "", wait: Minutes = usual_wait }
 
+// What a team has to carry out once it has an insight, and how long the author expects that to
+// take.
+pub data Legwork is Json { name: Text, minutes: Minutes }
+
 // `needs` has the insights that this one builds on. The hints go from gentle to direct.
 pub data Insight is Json {
   key id: Id,
   name: Text = "",
   needs: List<Id> = [],
   hints: List<Hint> = [],
+  legwork: Legwork? = none,
 }
 
 pub type Puzzle {
@@ -108,14 +113,25 @@ pub fn Puzzle.set_hints(edit self, id: Id, take hints: List<Hint>) {
   @insights[at].hints = hints
 }
 
+pub fn Puzzle.legwork_of(self, id: Id) -> Legwork? {
+  claim every insight in @insights { insight.id != id or result == insight.legwork }
+
+  @insights[try @position_of(id)].legwork
+}
+
+pub fn Puzzle.set_legwork(edit self, id: Id, take legwork: Legwork?) {
+  at = @position_of(id) else return
+  @insights[at].legwork = legwork
+}
+
 spec fn is_same_writing(a: Insight, b: Insight) -> Bool {
-  a.id == b.id and a.name == b.name and a.hints == b.hints
+  a.id == b.id and a.name == b.name and a.hints == b.hints and a.legwork == b.legwork
 }
 
 // Whatever built on the insight now builds on what that did, so its hints don't start sooner than
 // the rest of the chain allows.
 pub fn Puzzle.remove_insight(edit self, id: Id) {
-  // Every other insight stays, in its place and with its name and hints.
+  // Every other insight stays, in its place and with its name, hints and legwork.
   claim if (old @insights).find_where(it => it.id == id) is some(gone) {
     @insights.size == (old @insights).size - 1 and every i, insight in @insights {
       is_same_writing(insight, (old @insights)[if i < gone { i } else { i + 1 }])

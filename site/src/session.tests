@@ -40,6 +40,8 @@ pub data Tape {
   squares: List<List<Mark>> = [[]],
   stuck_seconds: List<Int> = [],
   is_solved: Bool = false,
+  // The insight whose tick began the latest spell.
+  spell_for: Int? = none,
 }
 
 pub fn Tape.elapsed(self) -> Int { @squares.size - 1 }
@@ -92,8 +94,10 @@ pub fn Tape.spells(self) -> List<(Int, Int?)> {
   found
 }
 
-fn Tape.begin_legwork(edit self) {
-  if not @is_solved and not @model.is_in_legwork { @write(:spell_start) }
+fn Tape.begin_legwork(edit self, insight: Int?) {
+  if @is_solved or @model.is_in_legwork { return }
+  @write(:spell_start)
+  @spell_for = insight
 }
 
 fn Tape.end_legwork(edit self) {
@@ -127,8 +131,15 @@ fn Tape.backdate_end(edit self) {
   @move_back(:spell_end, to else return, from, _ => false)
 }
 
+fn Tape.tick(edit self, i: Int) {
+  if @ticked_at(i) is not none { return }
+  @write(:tick(i))
+  if @model.watches[i].has_legwork { @begin_legwork(i) }
+}
+
 fn Tape.untick(edit self, i: Int) {
   at = @ticked_at(i) else return
+  if @spell_for == i { @end_legwork() }
   @squares[at].retain(it => it != :tick(i))
   @replay()
 }
@@ -209,13 +220,13 @@ pub fn Session.take_step(edit self, step: Step) {
     :wait(seconds) => if @is_started and not tape.is_solved {
       for _ in 0..seconds { tape.pass_second() }
     }
-    :tick(i) => if tape.ticked_at(i) is none { tape.write(:tick(i)) }
+    :tick(i) => tape.tick(i)
     :untick(i) => tape.untick(i)
     :backdate(i) => tape.backdate(i)
     :give => if tape.next() is some((i, 0)) { tape.write(:hint(i)) }
     :hold => if tape.next() is some((_, 0)) { tape.write(:hold) }
     :note => tape.write(:note)
-    :begin_legwork => tape.begin_legwork()
+    :begin_legwork => tape.begin_legwork(none)
     :end_legwork => tape.end_legwork()
     :backdate_start => tape.backdate_start()
     :backdate_end => tape.backdate_end()

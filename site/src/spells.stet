@@ -2,9 +2,10 @@
 // clock, which is the puzzle's own clock with the legwork left out.
 import json { Json }
 import ./progress { Seconds }
+import ./puzzle { Id }
 
-// `to` is none while the spell is open.
-pub data Spell is Json { from: Seconds, to: Seconds? = none }
+// `to` is none while the spell is open. `insight` is the one whose tick began it, if any did.
+pub data Spell is Json { from: Seconds, to: Seconds? = none, insight: Id? = none }
 
 pub type Edge = start | end
 

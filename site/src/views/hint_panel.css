@@ -31,6 +31,7 @@
 .subject { line-height: 1.2 }
 .message { display: grid; gap: 0.75rem; width: 100% }
 .message button { white-space: normal }
+.spell-name { font-size: 1.1rem }
 .spell-length { font-size: 3.25rem; font-variant-numeric: tabular-nums; font-weight: 600; line-height: 1.1 }
 .cheer { color: var(--lamp); font-size: 3.5rem }
 

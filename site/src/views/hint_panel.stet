@@ -139,6 +139,9 @@ view Offer(offer: Countdown) {
 view InLegwork(attempt: Attempt, spell: Spell) {
   <div class="message spell">
     <h2>"Legwork"</h2>
+    if attempt.legwork_in(spell) is some(legwork) and not legwork.name.is_blank() {
+      <p class="spell-name">{legwork.name}</p>
+    }
     <span class="spell-length" role="timer">{clock(spell.length_at(attempt.elapsed))}</span>
     <p class="muted">"Hints wait until it’s done."</p>
   </div>
