@@ -15,6 +15,40 @@ pub fn open_hunt(address: Str = "/") -> BrowserTab {
   tab
 }
 
+pub fn choose_file(tab: BrowserTab, contents: [u8]) {
+  tab.add_file("hunt.json", "application/json", contents)
+  tab.type(css("input[type=file]"), "hunt.json")
+}
+
+// The file of the sample hunt, in which the first insight of Birds on the Wire has been given
+// legwork.
+pub fn file_with_legwork() -> Text {
+  author = open_tab("/?screen=hunt", browser: "author")
+  for control in ["Birds on the Wire", "Add legwork to insight 1"] { author.click(control) }
+  author.type("Name of the legwork for insight 1", "Name the notes")
+  author.type("Minutes of legwork for insight 1", "5")
+  author.click("Download")
+  file = author.downloads()[0].body.utf8_lossy()
+  author.close()
+  file
+}
+
+// Begins a test of the sample hunt, or of this file, and starts the clock on Birds on the Wire.
+pub fn begin_birds(file: Str? = none) -> BrowserTab {
+  tab = open_tab("/?screen=hunt")
+  if file is some(text) { choose_file(tab, text) }
+  for control in [
+    "Moderate",
+    "Begin the test",
+    "Move the team to Birds on the Wire",
+    "Start the clock",
+  ] {
+    tab.click(control)
+  }
+
+  tab
+}
+
 pub fn begin_test() -> BrowserTab {
   tab = open_hunt()
   tab.type("Who’s solving?", "Owls")

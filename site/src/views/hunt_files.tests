@@ -1,12 +1,7 @@
-import test_tabs { BrowserTab, css, open_tab }
-import ../pages { open_hunt, shown }
+import test_tabs { css, open_tab }
+import ../pages { choose_file, open_hunt, shown }
 
 with test_tabs
-
-fn choose_file(tab: BrowserTab, contents: [u8]) {
-  tab.add_file("hunt.json", "application/json", contents)
-  tab.type(css("input[type=file]"), "hunt.json")
-}
 
 test "an author's download opens in the moderator's browser" {
   author = open_hunt("/?screen=hunt")

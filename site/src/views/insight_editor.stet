@@ -7,6 +7,7 @@ import widgets/toasts
 import ../plan
 import ../puzzle { Id, Insight, Puzzle, unused_id }
 import ./hint_editor { Hints }
+import ./legwork_editor { LegworkEditor }
 
 pub view InsightEditors(puzzle: Puzzle) {
   fn add_insight() {
@@ -73,6 +74,7 @@ view InsightEditor(puzzle: Puzzle, insight: Insight) {
       <Needs puzzle={puzzle} insight={insight} number={@number}/>
     }
     <Hints puzzle_id={puzzle.id} insight={insight} number={@number}/>
+    <LegworkEditor puzzle_id={puzzle.id} insight={insight} number={@number}/>
   </div>
 }
 

@@ -1,0 +1,62 @@
+import test_tabs { BrowserTab, css, open_tab, wait }
+import ../hunt { Hunt }
+import ../pages { begin_birds, choose_file, file_with_legwork, open_hunt, shown }
+
+with test_tabs
+
+const name_field = "Name of the legwork for insight 2"
+const minutes_field = "Minutes of legwork for insight 2"
+const staff = "The five wires are a musical staff"
+
+fn downloaded(tab: BrowserTab) -> Hunt {
+  tab.click("Download")
+  Hunt.from_file(tab.downloads().last()?.body.utf8_lossy() else "")
+}
+
+test "legwork is saved as it's typed, unless its minutes aren't from 1 to 999" {
+  tab = open_hunt("/?screen=hunt")
+  tab.click("Add legwork to insight 2")
+  expect tab.is_focused(name_field)
+  tab.type(minutes_field, "999")
+  tab.type(name_field, "Sort them")
+  tab.type(minutes_field, each("0", "1000", "", "1.5"))
+  tab.reload()
+  expect downloaded(tab).puzzles[0].insights.map(it => it.legwork)
+    == [none, Legwork { name: "Sort them", minutes: 999 }, none, none]
+}
+
+test "deleting legwork asks first" {
+  tab = open_hunt("/?screen=hunt")
+  tab.click("Add legwork to insight 2")
+  tab.type(name_field, "Sort them")
+  for (answer, left) in [("Cancel", 1), ("Delete", 0)] {
+    for control in ["Delete the legwork for insight 2", answer] { tab.click(control) }
+    expect downloaded(tab).puzzles[0].insights.count(it => it.legwork is not none) == left
+  }
+}
+
+test "a tick begins the author's legwork, an untick ends it, and Undo takes back both" {
+  tab = begin_birds(file: file_with_legwork())
+  wait(1m)
+  tab.click(staff)
+  wait(20s)
+  tab.click(staff)
+  expect shown(tab, ".spell, .countdown") == "3:00"
+  wait(10s)
+  tab.click("Undo untick")
+  expect tab.is_checked(staff)
+  expect shown(tab, ".mood, .spell-name, .spell-length") == "Legwork | Name the notes | 0:30"
+  tab.click("Undo tick")
+  expect tab.count(css("dialog")) == 0 and not tab.is_checked(staff)
+  expect shown(tab, ".spell, .edges, .countdown") == "2:30"
+}
+
+test "a file whose legwork takes no minutes is refused, and the hunt is kept" {
+  file = file_with_legwork()
+  tab = open_hunt("/?screen=hunt")
+  before = downloaded(tab)
+  choose_file(tab, file.replace(`"minutes": 5`, `"minutes": 0`))
+  expect shown(tab, ".toast")
+    == "That file can’t be opened as a hunt: puzzle 2, insight 1, “legwork”, “minutes”: Give a whole number of minutes, from 1 to 999. ×"
+  expect downloaded(tab) == before
+}
