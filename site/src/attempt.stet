@@ -15,6 +15,9 @@ pub const hold_length = 2 * minute
 
 pub const backdate_step = 30
 
+// The minutes that a spell is expected to take if the moderator began it.
+const usual_legwork = 10
+
 // `step` is the hint's position among its insight's hints.
 pub data GivenHint is Json { insight: Id, step: Size, at: Seconds }
 
@@ -170,6 +173,20 @@ pub fn Attempt.end_legwork(edit self) {
 
 // It's none for a spell that the moderator began.
 pub fn Attempt.legwork_in(self, spell: Spell) -> Legwork? { @puzzle.legwork_of(try spell.insight) }
+
+// When the open spell has lasted as long as it was expected to.
+pub fn Attempt.reminder_due(self) -> Seconds? {
+  spell = try @open_spell()
+  spell.from + (@legwork_in(spell)?.minutes else usual_legwork) * minute
+}
+
+pub fn Attempt.needs_reminder(self) -> Bool {
+  claim result == @spells.any(it => {
+    it.to is none and @elapsed - it.from >= 60 * (@legwork_in(it)?.minutes else 10)
+  })
+
+  @reminder_due() is some(due) and due <= @elapsed
+}
 
 // The time between these two that counts toward a wait, which is all but the legwork.
 pub fn Attempt.waited(self, from: Seconds, to: Seconds) -> Seconds {

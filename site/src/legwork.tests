@@ -1,6 +1,9 @@
 // Spells of legwork, through the page and with the sample hunt.
 import test_tabs { BrowserTab, css, open_tab, wait }
-import ./pages { finish_test, look_away, next_hint, open_sample, shown, while_frozen }
+import ./pages {
+  begin_birds, file_with_legwork, finish_test, look_away, next_hint, open_sample, shown,
+  while_frozen,
+}
 
 with test_tabs
 
@@ -8,6 +11,7 @@ const begin = "They’re doing legwork"
 const end = "Legwork’s done"
 const earlier_start = "Earlier: the start of the legwork"
 const earlier_end = "Earlier: the end of the legwork"
+const staff = "The five wires are a musical staff"
 const cities = "The cities stand for airport codes"
 const trips = "The trips chain into one journey"
 
@@ -150,4 +154,38 @@ test "a spell that a solve ended can be moved, as far as the spell before it and
   expect edges(tab) == "Legwork began 0:20 | Ended 0:20" and tab.count(css(".edge button")) == 0
   tab.click("Undo earlier end")
   expect edges(tab) == "Legwork began 0:20 | Ended 0:40"
+}
+
+// The reminder has to come in the next second, and the spell has to go on.
+fn await_reminder(tab: BrowserTab) {
+  expect not tab.is_visible("Still doing legwork?") and tab.title().starts_with("Legwork for")
+  wait(1s)
+  expect shown(tab, ".mood, .still") == "Legwork | Still doing legwork?" and next_hint(tab) == ""
+  expect tab.title() == "Still doing legwork? · Hint Clock"
+}
+
+test "twenty minutes of legwork bring a reminder after ten, and no hint" {
+  var tab = begin_birds()
+  wait(1m)
+  tab.click(staff)
+  wait(1m)
+  tab.click(begin)
+  look_away(edit tab, 599s)
+  await_reminder(tab)
+  look_away(edit tab, 10m)
+  expect spell(tab) == "Legwork | 20:00" and next_hint(tab) == ""
+  tab.click(end)
+  expect next_hint(tab) == "2:00 | Hint 1 of 2 | The curled cat is a bass clef"
+}
+
+test "the author's legwork brings a reminder after its own minutes, and a solve ends it for good" {
+  var tab = begin_birds(file: file_with_legwork())
+  wait(1m)
+  tab.click(staff)
+  expect shown(tab, ".spell-name") == "Name the notes"
+  look_away(edit tab, 299s)
+  await_reminder(tab)
+  look_away(edit tab, 3m)
+  for control in ["They solved it", "Not solved after all"] { tab.click(control) }
+  expect spell(tab) == "" and shown(tab, ".countdown") == "3:00"
 }

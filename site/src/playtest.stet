@@ -320,3 +320,10 @@ pub fn Playtest.next_hint_falls_due(self) -> Int? {
   next = try @attempt().next_hint()
   @counted_to + next.due - @attempt().elapsed
 }
+
+// When the reminder about legwork is due by the wall clock, if the team keeps working.
+pub fn Playtest.reminder_falls_due(self) -> Int? {
+  if not @is_running { return none }
+  due = try @attempt().reminder_due()
+  @counted_to + due - @attempt().elapsed
+}

@@ -4,6 +4,8 @@ import browser
 import icons { Icon }
 import ../desk
 import ../device { Device }
+import ../playtest { Playtest }
+import ../puzzle { Id }
 
 pub port Speaker {
   ring()
@@ -31,6 +33,34 @@ task ring_when_due {
   if time_left <= 0s { return }
   await sleep(time_left)
   Speaker.ring()
+}
+
+data SpellId { playtest: Id, puzzle: Size, number: Size }
+
+// The spells that have been seen short of their reminders. Each leaves as it rings, so that a break
+// or a visit to another puzzle doesn't make it ring again.
+var awaited = Set<SpellId>()
+
+live spell = if desk.under_way is some(playtest) { open_spell(playtest) } else { none }
+live needs_reminder = desk.under_way?.attempt().needs_reminder() else false
+live reminder_due = desk.under_way?.reminder_falls_due()
+
+fn open_spell(playtest: Playtest) -> SpellId? {
+  attempt = playtest.attempt()
+  if attempt.open_spell() is none { return none }
+  SpellId { playtest: playtest.booking.id, puzzle: playtest.current, number: attempt.spells.size }
+}
+
+task ring_for_reminder {
+  restart on @spell, @needs_reminder, @reminder_due
+
+  id = @spell else return
+  if not @needs_reminder {
+    @awaited.add(id)
+    await sleep(Moment.from_seconds(@reminder_due else return) - Device.now())
+  }
+
+  if @awaited.swap_remove(id) and @is_on { Speaker.ring() }
 }
 
 pub view ChimeButton() {

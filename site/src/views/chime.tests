@@ -1,5 +1,5 @@
 import test_tabs { wait }
-import ../pages { begin_test }
+import ../pages { begin_birds, begin_test, file_with_legwork, shown }
 
 data SilentSpeaker {}
 
@@ -23,4 +23,48 @@ test "the chime rings as it's turned on, and once when a hint falls due"
   tab.click("I’ve given this hint")
   wait(3m)
   expect Speaker.ring.calls.size == 2
+}
+
+test "the chime rings once for the reminder, and not for a hint that legwork has held up"
+    with test_tabs, Speaker = SilentSpeaker {} {
+  set_time_limit(120s)
+  tab = begin_birds(file: file_with_legwork())
+  tab.click("Chime when a hint is due")
+  wait(10s)
+  tab.click("The five wires are a musical staff")
+  wait(299s)
+  expect Speaker.ring.calls.size == 1
+  wait(1s)
+  expect Speaker.ring.calls.size == 2
+  for control in [
+    "Stop the clock",
+    "Start the clock",
+    "Move the team to Departures",
+    "Move the team to Birds on the Wire",
+    "Earlier: the start of the legwork",
+    "Legwork’s done",
+    "Undo legwork’s end",
+  ] {
+    wait(2s)
+    tab.click(control)
+  }
+
+  wait(2s)
+  expect Speaker.ring.calls.size == 2 and shown(tab, ".still") == "Still doing legwork?"
+}
+
+test "the chime rings if Earlier brings the reminder, but only if it's on"
+    with test_tabs, Speaker = SilentSpeaker {} {
+  set_time_limit(120s)
+  tab = begin_birds(file: file_with_legwork())
+  is_wanted = each(true, false)
+  if is_wanted { tab.click("Chime when a hint is due") }
+  wait(30s)
+  tab.click("The five wires are a musical staff")
+  wait(280s)
+  tab.click("Earlier: the start of the legwork")
+  expect Speaker.ring.calls.size == if is_wanted { 2 } else { 0 }
+  if not is_wanted { tab.click("Chime when a hint is due") }
+  wait(30s)
+  expect Speaker.ring.calls.size == if is_wanted { 2 } else { 1 }
 }

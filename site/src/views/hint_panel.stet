@@ -8,6 +8,8 @@ import ../review
 import ../spells { Edge, Spell }
 import ../wording { clock }
 
+const reminder = "Still doing legwork?"
+
 table Mood  | label: Str {
   unstarted | "Not started"
   working   | "Working"
@@ -31,6 +33,7 @@ fn mood_of(playtest: Playtest) -> Mood {
 // The browser's tab shows the countdown, for a moderator who is on a call in another one.
 pub fn headline(playtest: Playtest) -> Text {
   attempt = playtest.attempt()
+  if attempt.needs_reminder() { return reminder }
   if not playtest.is_running { return mood_of(playtest).label }
   if attempt.open_spell() is some(spell) {
     return "Legwork for {clock(spell.length_at(attempt.elapsed))}"
@@ -143,7 +146,11 @@ view InLegwork(attempt: Attempt, spell: Spell) {
       <p class="spell-name">{legwork.name}</p>
     }
     <span class="spell-length" role="timer">{clock(spell.length_at(attempt.elapsed))}</span>
-    <p class="muted">"Hints wait until it’s done."</p>
+    if attempt.needs_reminder() {
+      <p class="still" role="alert">{reminder}</p>
+    } else {
+      <p class="muted">"Hints wait until it’s done."</p>
+    }
   </div>
 }
 
