@@ -8,6 +8,7 @@
   --paper: light-dark(#f7f3ea, #141312);
   --working: light-dark(#23897f, #45b5a8);
   --stuck: light-dark(#cf4f2e, #ee7d5c);
+  --legwork: light-dark(#2f68b0, #7fb2f0);
   --skip: light-dark(#7443c2, #b99bf2);
   --lamp: #ffc857;
   --night: #14302f;

@@ -188,6 +188,11 @@ pub fn Attempt.needs_reminder(self) -> Bool {
   @reminder_due() is some(due) and due <= @elapsed
 }
 
+// The spells that a report tells of.
+pub fn Attempt.lasting_spells(self) -> List<Spell> {
+  @spells.filter(it => it.length_at(@elapsed) > 0)
+}
+
 // The time between these two that counts toward a wait, which is all but the legwork.
 pub fn Attempt.waited(self, from: Seconds, to: Seconds) -> Seconds {
   wait_clock(@spells, to) - wait_clock(@spells, from)

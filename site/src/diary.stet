@@ -1,8 +1,10 @@
 // All that happened on a puzzle, in order.
-import ./attempt { Attempt }
+import ./attempt { Attempt, minute }
 import ./progress { Seconds }
+import ./spells { Spell }
+import ./wording { clock }
 
-pub type Kind = hint | insight | hold | note | solved
+pub type Kind = hint | insight | hold | legwork | note | solved
 
 pub data Entry { at: Seconds, kind: Kind, text: Text }
 
@@ -23,6 +25,10 @@ pub fn entries(attempt: Attempt) -> List<Entry> {
     found.push(Entry { at, kind: :insight, text: "Reached: {insight.label()}" })
   }
 
+  for spell in attempt.lasting_spells() {
+    found.push(Entry { at: spell.from, kind: :legwork, text: describe(attempt, spell) })
+  }
+
   for note in attempt.notes {
     found.push(Entry { at: note.at, kind: :note, text: "Note: {note.text}" })
   }
@@ -32,4 +38,12 @@ pub fn entries(attempt: Attempt) -> List<Entry> {
   }
 
   found.sorted_by(it => it.at)
+}
+
+fn describe(attempt: Attempt, spell: Spell) -> Text {
+  var lasting = "lasting {clock(spell.length_at(attempt.elapsed))}"
+  if spell.to is none { lasting += " so far" }
+  legwork = attempt.legwork_in(spell) else return "Legwork, {lasting}"
+  name: Text = if legwork.name.is_blank() { "" } else { ": {legwork.name.trim()}" }
+  "Legwork{name}, {lasting} against {clock(legwork.minutes * minute)} expected"
 }

@@ -1,8 +1,8 @@
 // Spells of legwork, through the page and with the sample hunt.
 import test_tabs { BrowserTab, css, open_tab, wait }
 import ./pages {
-  begin_birds, file_with_legwork, finish_test, look_away, next_hint, open_sample, shown,
-  while_frozen,
+  begin_birds, begin_sample, file_with_legwork, finish_test, look_away, next_hint, open_sample,
+  shown, while_frozen,
 }
 
 with test_tabs
@@ -164,7 +164,8 @@ fn await_reminder(tab: BrowserTab) {
   expect tab.title() == "Still doing legwork? · Hint Clock"
 }
 
-test "twenty minutes of legwork bring a reminder after ten, and no hint" {
+test "twenty minutes of legwork bring a reminder, but no hint, and count as working" {
+  set_time_limit(120s)
   var tab = begin_birds()
   wait(1m)
   tab.click(staff)
@@ -176,9 +177,19 @@ test "twenty minutes of legwork bring a reminder after ten, and no hint" {
   expect spell(tab) == "Legwork | 20:00" and next_hint(tab) == ""
   tab.click(end)
   expect next_hint(tab) == "2:00 | Hint 1 of 2 | The curled cat is a bass clef"
+  look_away(edit tab, 4m)
+  tab.click("They solved it")
+  finish_test(tab)
+  expect shown(tab, ".working dd, .stuck dd") == "25:00 96% | of which 20:00 is legwork | 1:00 4%"
+  expect shown(tab, ".verdict")
+    == "Solved in 26:00 · 25:00 working, of which 20:00 is legwork · 1:00 stuck · 0 hints"
+  expect shown(tab, ".is-legwork") == "2:00 Legwork, lasting 20:00"
+  expect tab.texts(css("tbody td")).chunks(5).map(row => "{row[0]}, {row[3]}")
+    == ["The curled cat is a bass clef, 5:00", "The note names spell a word, 5:00", "{staff}, 1:00"]
 }
 
 test "the author's legwork brings a reminder after its own minutes, and a solve ends it for good" {
+  set_time_limit(120s)
   var tab = begin_birds(file: file_with_legwork())
   wait(1m)
   tab.click(staff)
@@ -188,4 +199,44 @@ test "the author's legwork brings a reminder after its own minutes, and a solve 
   look_away(edit tab, 3m)
   for control in ["They solved it", "Not solved after all"] { tab.click(control) }
   expect spell(tab) == "" and shown(tab, ".countdown") == "3:00"
+  finish_test(tab)
+  listed = "1:00 Legwork: Name the notes, lasting 8:00 against 5:00 expected"
+  expect shown(tab, ".stuck dd") == "0:00 0%"
+  tab.click("Copy as text")
+  copied = tab.copied() else panic("it was just copied")
+  expect copied.contains("9:00 working, of which 8:00 is legwork · 0:00 stuck")
+  expect copied.contains("- 1:00 Reached: {staff}\n- {listed}\n")
+  tab.set_printing(true)
+  expect shown(tab, ".is-legwork") == listed
+}
+
+test "the two minutes after “They’re close” stand still, for hints and for being stuck" {
+  set_time_limit(120s)
+  var tab = open_sample()
+  look_away(edit tab, 3m)
+  tab.click("They’re close: wait 2 minutes")
+  wait(1m)
+  do_legwork(edit tab, 10m)
+  expect next_hint(tab) == "1:00 | Hint 1 of 3 | {cities}"
+  look_away(edit tab, 2m)
+  finish_test(tab)
+  expect shown(tab, ".working dd, .stuck dd") == "15:00 94% | of which 10:00 is legwork | 1:00 6%"
+}
+
+test "a spell of no length leaves no trace in the report" {
+  set_time_limit(120s)
+  var screens = List<Text>()
+  for presses in [0, 2] {
+    tab = open_tab("/", browser: "{presses}")
+    begin_sample(tab)
+    wait(10s)
+    for _ in 0..presses { tab.press("l") }
+    wait(10s)
+    finish_test(tab)
+    tab.click("The timeline in words")
+    screens.push(shown(tab, "main > .stack"))
+  }
+
+  expect screens[0] == screens[1] and screens[0].contains("Working from 0:00 to 0:20")
+  expect not screens[0].lower_ascii().contains("legwork")
 }

@@ -7,13 +7,21 @@ import ./progress { Seconds }
 import ./review { Skip }
 import ./wording { clock, listed }
 
-pub data Totals { solved: Int, working: Seconds, stuck: Seconds, hints: Int, skips: Int }
+pub data Totals {
+  solved: Int,
+  working: Seconds,
+  legwork: Seconds,
+  stuck: Seconds,
+  hints: Int,
+  skips: Int,
+}
 
 pub fn totals(playtest: Playtest) -> Totals {
   splits = playtest.attempts.map(it => review.split(it))
   Totals {
     solved: playtest.attempts.count(it => it.is_solved),
     working: splits.sum(it => it.working),
+    legwork: splits.sum(it => it.legwork),
     stuck: splits.sum(it => it.stuck),
     hints: playtest.attempts.sum(it => it.given.size),
     skips: playtest.attempts.sum(it => review.skips(it).size),
@@ -32,11 +40,15 @@ pub fn was_tried(attempt: Attempt) -> Bool {
   attempt.elapsed > 0 or attempt.is_solved or attempt.reached.size > 0 or attempt.notes.size > 0
 }
 
+pub fn of_which(legwork: Seconds) -> Text { "of which {clock(legwork)} is legwork" }
+
 pub fn verdict(attempt: Attempt) -> Text {
   split = review.split(attempt)
   outcome = if attempt.is_solved { "Solved in" } else { "Unsolved after" }
   hints = attempt.given.size.with_noun("hint", "hints")
-  "{outcome} {clock(attempt.elapsed)} · {clock(split.working)} working · {clock(split.stuck)} stuck · {hints}"
+  var working = "{clock(split.working)} working"
+  if split.legwork > 0 { working += ", {of_which(split.legwork)}" }
+  "{outcome} {clock(attempt.elapsed)} · {working} · {clock(split.stuck)} stuck · {hints}"
 }
 
 pub fn describe_skip(skip: Skip) -> Text {
@@ -76,7 +88,7 @@ pub fn insight_rows(playtest: Playtest) -> List<InsightRow> {
       insight: insight.label(),
       puzzle: attempt.puzzle.label(),
       outcome: review.standing_of(attempt, insight).label,
-      searched: review.search_for(attempt, insight).map(((from, to)) => to - from),
+      searched: review.search_for(attempt, insight).map(((from, to)) => attempt.waited(from, to)),
       hints: attempt.hints_given(insight.id),
       hints_written: insight.hints.size,
     })

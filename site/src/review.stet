@@ -139,6 +139,13 @@ pub fn stretches(attempt: Attempt) -> List<Stretch> {
   claim every i in 1..result.size { result[i - 1].to == result[i].from }
   claim every stretch in result { is_true_to_life(attempt, stretch) }
 
+  // A sound puzzle is never blamed for its legwork.
+  claim every stretch in result {
+    every second in stretch.from..stretch.to {
+      not (stretch.is_stuck and attempt.spells.any(it => it.covers(second)))
+    }
+  }
+
   points = turning_points(attempt)
 
   // Nothing changes between one turning point and the next.
@@ -179,11 +186,14 @@ pub fn stretches(attempt: Attempt) -> List<Stretch> {
   found
 }
 
-pub data Split { working: Seconds = 0, stuck: Seconds = 0 }
+// The legwork is part of the working time.
+pub data Split { working: Seconds = 0, stuck: Seconds = 0, legwork: Seconds = 0 }
 
 pub fn split(attempt: Attempt) -> Split {
   claim result.working >= 0 and result.stuck >= 0
   claim result.working + result.stuck == attempt.elapsed
+  claim result.legwork == attempt.spells.sum(it => (it.to else attempt.elapsed) - it.from)
+  claim 0 <= result.legwork <= result.working
   claim result.stuck == stretches(attempt).sum(it => if it.is_stuck { it.length() } else { 0 })
 
   all = stretches(attempt)
@@ -194,7 +204,7 @@ pub fn split(attempt: Attempt) -> Split {
     if stretch.is_stuck { stuck += stretch.length() } else { working += stretch.length() }
   }
 
-  Split { working, stuck }
+  Split { working, stuck, legwork: attempt.spells.sum(it => it.length_at(attempt.elapsed)) }
 }
 
 spec fn is_listed(attempt: Attempt, insight: Insight, listed: [Skip]) -> Bool {

@@ -39,6 +39,7 @@ pub data Tape {
   model: Model,
   squares: List<List<Mark>> = [[]],
   stuck_seconds: List<Int> = [],
+  legwork_seconds: List<Int> = [],
   is_solved: Bool = false,
   // The insight whose tick began the latest spell.
   spell_for: Int? = none,
@@ -56,6 +57,7 @@ fn Tape.pass_second(edit self) {
   stuck_before = @model.stuck
   @model.pass_second()
   if @model.stuck > stuck_before { @stuck_seconds.push(@elapsed()) }
+  if @model.is_in_legwork { @legwork_seconds.push(@elapsed()) }
   @squares.push([])
 }
 
@@ -75,6 +77,7 @@ fn Tape.replay(edit self) {
   squares = replace(edit @squares, [[]])
   @model = @at_start
   @stuck_seconds.clear()
+  @legwork_seconds.clear()
   for second, marks in squares {
     if second > 0 { @pass_second() }
     for mark in marks { @write(mark) }
@@ -294,6 +297,8 @@ fn expect_same_review(attempt: Attempt, tape: Tape) {
       // A search that ends in a tick runs up to it, even if the team had gone past the insight.
       since = tape.model.watches[i].needs.map(need => tape.ticked_at(need) else at).max() else 0
       expect to - from == max(at - since, 0)
+      expect attempt.waited(from, to)
+        == to - from - tape.legwork_seconds.count(it => since <= it < at)
     } else {
       expect attempt.waited(from, to) == tape.model.watches[i].in_reach_for
     }
@@ -304,6 +309,7 @@ fn Session.totals(self) -> Totals {
   Totals {
     solved: @tapes.count(it => it.is_solved),
     working: @tapes.sum(it => it.elapsed() - it.model.stuck),
+    legwork: @tapes.sum(it => it.legwork_seconds.size),
     stuck: @tapes.sum(it => it.model.stuck),
     hints: @tapes.sum(tape => tape.model.watches.sum(it => it.given)),
     skips: @tapes.sum(it => it.skips().size),

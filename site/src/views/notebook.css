@@ -15,4 +15,5 @@ li { display: flex; gap: 0.7rem; margin: 0 }
 }
 .is-hint { --tone: var(--lamp) }
 .is-insight, .is-solved { --tone: var(--working) }
+.is-legwork { --tone: var(--legwork) }
 .is-note :last-child { font-style: italic }

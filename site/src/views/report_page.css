@@ -3,6 +3,7 @@
 .stats dd { font-variant-numeric: tabular-nums }
 .stats small { display: inline; font: 0.9rem var(--font-sans); letter-spacing: 0 }
 .working dd { color: var(--working) }
+.working .of-which { color: var(--legwork) }
 .stuck dd { color: var(--stuck) }
 
 .puzzle-report { break-inside: avoid }

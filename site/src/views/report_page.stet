@@ -27,7 +27,9 @@ pub view ReportPage(playtest: Playtest) {
   </header>
   <div class="stack">
     <Figures playtest={playtest}/>
-    if @untried.size < playtest.attempts.size { <Legend/> }
+    if @untried.size < playtest.attempts.size {
+      <Legend has_legwork={playtest.attempts.any(it => not it.lasting_spells().is_empty())}/>
+    }
     for i, attempt in playtest.attempts key i {
       if report.was_tried(attempt) { <PuzzleReport attempt={attempt}/> }
     }
@@ -47,6 +49,9 @@ view Figures(playtest: Playtest) {
       <div class="working">
         <dt>"Working"</dt>
         <dd>{clock(@totals.working)} <small>" {@totals.percents().0}%"</small></dd>
+        if @totals.legwork > 0 {
+          <dd class="of-which">{report.of_which(@totals.legwork)}</dd>
+        }
       </div>
       <div class="stuck">
         <dt>"Stuck"</dt><dd>{clock(@totals.stuck)} <small>" {@totals.percents().1}%"</small></dd>
@@ -56,6 +61,9 @@ view Figures(playtest: Playtest) {
     </dl>
     <small>
       "A team is stuck while every insight within its reach has taken longer than the wait for its first hint, unless you’ve said that they’re close."
+      if @totals.legwork > 0 {
+        " Legwork counts toward no wait, and is left out of an insight’s time within reach."
+      }
     </small>
   </section>
 }
@@ -72,7 +80,7 @@ view PuzzleReport(attempt: Attempt) {
     for i, skip in review.skips(attempt) key i {
       <p class="skip"><Icon name={icons.redo_dot}/><span>{report.describe_skip(skip)}</span></p>
     }
-    <Diary entries={@entries.filter(it => it.kind == :note)}/>
+    <Diary entries={@entries.filter(it => it.kind is :note | :legwork)}/>
     <details>
       <summary>"The timeline in words"</summary><TimelineInWords attempt={attempt}/>
     </details>

@@ -20,8 +20,9 @@
 }
 .lane > span { position: absolute }
 
-.stretch { height: 1.7rem; border-radius: 0.25rem; background: var(--working); box-shadow: 0 0 0 1px var(--card) }
+.stretch, .spell { height: 1.7rem; border-radius: 0.25rem; background: var(--working); box-shadow: 0 0 0 1px var(--card) }
 .stretch.is-stuck { background: repeating-linear-gradient(135deg, #fff0 0 5px, #fff4 5px 7px) var(--stuck) }
+.spell { background: radial-gradient(#fff8 1.2px, #fff0 1.8px) 0 0 / 6px 6px var(--legwork) }
 .search { height: 0.7rem; border-radius: 1rem; background: color-mix(in srgb, var(--tone) 32%, var(--card)) }
 
 .hint-mark {
@@ -44,7 +45,7 @@
 
 .legend { display: flex; flex-wrap: wrap; gap: 0.4rem 1.3rem; padding: 0 1.5rem; color: var(--muted-foreground) }
 .legend li { display: flex; align-items: center; gap: 0.5rem; margin: 0 }
-.legend :is(.stretch, .search) { width: 1.4rem; max-height: 0.9rem; box-shadow: none }
+.legend :is(.stretch, .spell, .search) { width: 1.4rem; max-height: 0.9rem; box-shadow: none }
 
 @media screen and (width < 40rem) {
   .timeline { grid-template-columns: minmax(0, 1fr); gap: 0.2rem; padding-inline: 0.5rem }

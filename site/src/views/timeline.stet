@@ -3,6 +3,7 @@ import ../attempt { Attempt, GivenHint, minute }
 import ../progress { Seconds }
 import ../puzzle { Insight }
 import ../review { Stretch }
+import ../spells { Spell }
 import ../wording { clock }
 
 const most_gaps = 6
@@ -26,8 +27,14 @@ fn stretch_tip(stretch: Stretch) -> Text {
   "{mood} from {clock(stretch.from)} to {clock(stretch.to)}"
 }
 
-fn search_tip(from: Seconds, to: Seconds) -> Text {
-  "Within reach from {clock(from)} to {clock(to)}"
+fn spell_tip(attempt: Attempt, spell: Spell) -> Text {
+  "Legwork from {clock(spell.from)} to {clock(spell.to else attempt.elapsed)}"
+}
+
+fn search_tip(attempt: Attempt, from: Seconds, to: Seconds) -> Text {
+  tip = "Within reach from {clock(from)} to {clock(to)}"
+  legwork = to - from - attempt.waited(from, to)
+  if legwork == 0 { tip } else { "{tip}, less {clock(legwork)} of legwork" }
 }
 
 fn hint_tip(hint: GivenHint) -> Text { "Hint {hint.step + 1} at {clock(hint.at)}" }
@@ -51,6 +58,14 @@ pub view Timeline(attempt: Attempt) {
           data-tip={stretch_tip(stretch)}
         ></span>
       }
+      for spell in attempt.lasting_spells() key spell.from {
+        <span
+          class="spell"
+          style.left="{along(attempt, spell.from)}%"
+          style.width="{along(attempt, spell.length_at(attempt.elapsed))}%"
+          data-tip={spell_tip(attempt, spell)}
+        ></span>
+      }
     </div>
     for insight in attempt.puzzle.insights { <Lane attempt={attempt} insight={insight}/> }
     <div class="axis">
@@ -71,7 +86,7 @@ view Lane(attempt: Attempt, insight: Insight) {
         class="search"
         style.left="{along(attempt, from)}%"
         style.width="{along(attempt, to - from)}%"
-        data-tip={search_tip(from, to)}
+        data-tip={search_tip(attempt, from, to)}
       ></span>
     }
     for hint in attempt.given.filter(it => it.insight == insight.id) key hint.step {
@@ -88,7 +103,7 @@ view Lane(attempt: Attempt, insight: Insight) {
 // A tooltip needs a pointer, so this has them all as text.
 pub view TimelineInWords(attempt: Attempt) {
   <ul class="in-words">
-    <LaneInWords name="The team" tips={review.stretches(attempt).map(stretch_tip)}/>
+    <LaneInWords name="The team" tips={team_tips(attempt)}/>
     for insight in attempt.puzzle.insights {
       <LaneInWords name={insight.label()} tips={tips_for(attempt, insight)}/>
     }
@@ -99,17 +114,27 @@ view LaneInWords(name: Str, tips: [Text]) {
   if not tips.is_empty() { <li><b>"{name}: "</b>{tips.join(" · ")}</li> }
 }
 
+fn team_tips(attempt: Attempt) -> List<Text> {
+  stretches = review.stretches(attempt).map(it => (it.from, stretch_tip(it)))
+  spells = attempt.lasting_spells().map(it => (it.from, spell_tip(attempt, it)))
+  (stretches + spells).sorted_by(it => it.0).map(it => it.1)
+}
+
 fn tips_for(attempt: Attempt, insight: Insight) -> List<Text> {
   var tips = List<Text>()
-  if review.search_for(attempt, insight) is some((from, to)) { tips.push(search_tip(from, to)) }
+  if review.search_for(attempt, insight) is some((from, to)) {
+    tips.push(search_tip(attempt, from, to))
+  }
+
   tips.append(attempt.given.filter(it => it.insight == insight.id).map(hint_tip))
   if attempt.reached.get(insight.id) is some(at) { tips.push(reach_tip(at)) }
   tips
 }
 
-pub view Legend() {
+pub view Legend(has_legwork: Bool) {
   <ul class="legend">
     <li><span class="stretch"></span>"Working"</li>
+    if has_legwork { <li><span class="spell"></span>"Legwork"</li> }
     <li><span class="stretch is-stuck"></span>"Stuck"</li>
     <li><span class="search"></span>"Within reach"</li>
     <li><span class="hint-mark">"1"</span>"Hint"</li>

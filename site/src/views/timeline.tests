@@ -1,5 +1,5 @@
 import test_tabs { BrowserTab, css, open_tab }
-import ../pages { run_whole_test, shown }
+import ../pages { begin_test, finish_test, look_away, run_whole_test, shown }
 
 // Where each of these is on the screen, from left to right, in hundredths of the Aviary's timeline.
 fn spans(tab: BrowserTab, selector: Str) -> List<(F64, F64)> {
@@ -61,4 +61,22 @@ test "each of a timeline's tooltips can be read from the keyboard, by its lane's
       expect not tips.is_empty() and tips.filter(tip => not line.contains(tip)) == []
     }
   }
+}
+
+test "legwork is drawn at its time, and told in words" with test_tabs {
+  set_time_limit(120s)
+  var tab = begin_test()
+  for time in [100s, 200s, 400s, 300s] {
+    look_away(edit tab, time)
+    tab.press("l")
+  }
+
+  finish_test(tab)
+  expect bars(tab, ".spell") == "10-30 70-100" and bars(tab, ".stretch.is-stuck") == "56-70"
+  expect shown(tab, ".legend li").starts_with("Working | Legwork | Stuck")
+  unfold(tab, "Aviary")
+  expect tab.texts(css(".in-words li"))[..2] == [
+    "The team: Working from 0:00 to 9:20 · Legwork from 1:40 to 5:00 · Stuck from 9:20 to 11:40 · Working from 11:40 to 16:40 · Legwork from 11:40 to 16:40",
+    "Birds: Within reach from 0:00 to 16:40, less 8:20 of legwork",
+  ]
 }
