@@ -1,5 +1,5 @@
-import test_tabs { css, open_tab, wait }
-import ./pages { begin_test, next_hint, open_hunt, shown }
+import test_tabs { css, open_blank_tab, open_tab, wait }
+import ./pages { begin_sample, begin_test, next_hint, open_hunt, shown }
 
 with test_tabs
 
@@ -131,6 +131,31 @@ test "every screen fits a phone, and opens at its top" {
     expect not tab.overflows_horizontally(css("html"))
     expect tab.bounding_box(css("h1")).y > 0.0
   }
+}
+
+test "on a phone, the first insight shows below the sample's first hint" {
+  set_time_limit(120s)
+  tab = open_blank_tab()
+  tab.resize(390, 800)
+  tab.add_touch_screen()
+  tab.visit("/")
+  if each(false, true) {
+    // This has the most to fit in: the button to jump, a spell's edges and Undo's longest label.
+    for control in ["Rehearse", "Jump to the next hint", "They’re doing legwork"] {
+      tab.click(control)
+    }
+
+    wait(5s)
+    tab.click("Legwork’s done")
+  } else {
+    begin_sample(tab)
+    wait(3m)
+  }
+
+  expect shown(tab, "blockquote").starts_with("Why would a railway board")
+  (insight, nav) = (tab.bounding_box(css(".insight:first-child")), tab.bounding_box(css("nav")))
+  expect tab.bounding_box(css("html")).y == 0.0 and insight.y + insight.height <= nav.y
+  expect not tab.overflows_horizontally(css("html"))
 }
 
 test "damaged storage is reported, and the page still works" {

@@ -130,12 +130,14 @@ view Offer(offer: Countdown) {
   <div class="message">
     <div><Subject next={offer}/></div>
     <blockquote role="alert">{offer.insight.hints[offer.step].text}</blockquote>
-    <button class="lamp" on.click={desk.record(:give(offer.insight.id, offer.step))}>
-      "I’ve given this hint"
-    </button>
-    <button on.click={desk.record(:hold)}>
-      "They’re close: wait {hold_length / minute} minutes"
-    </button>
+    <div class="choices">
+      <button class="lamp" on.click={desk.record(:give(offer.insight.id, offer.step))}>
+        "I’ve given this hint"
+      </button>
+      <button on.click={desk.record(:hold)}>
+        "They’re close: wait {hold_length / minute} minutes"
+      </button>
+    </div>
   </div>
 }
 

@@ -54,6 +54,8 @@ button { position: relative; flex: none; color: var(--muted-foreground) }
 .is-given :global(svg) { fill: var(--lamp) }
 
 @media (width < 52rem) {
+  .leaf { gap: 0.3rem; padding-top: 0.6rem }
+  .leaf > * { margin-block: 0 }
   h2 { font-size: 1.1rem }
   .insight { gap: 0.2rem; padding-inline: 0.6rem }
   label { gap: 0.6rem }

@@ -12,7 +12,10 @@
 }
 
 @media (width < 52rem) {
-  .board { grid-template-columns: minmax(0, 1fr); gap: 1rem }
+  header { gap: 0.4rem; margin-top: -0.75rem }
+  h1 { font-size: 1.5rem }
+  .picker { margin-block: -1rem 0.3rem }
+  .board { grid-template-columns: minmax(0, 1fr); gap: 0.6rem }
 }
 
 /* Half of a third row shows, as a sign that a long hunt's list scrolls. */

@@ -37,7 +37,7 @@ pub view Toolbar(playtest: Playtest) {
     @is_winding_back = false
   }
 
-  <div class="row">
+  <div class="row tools">
     if playtest.booking.is_rehearsal {
       attempt = playtest.attempt()
       <button
@@ -49,9 +49,9 @@ pub view Toolbar(playtest: Playtest) {
         <Icon name={icons.fast_forward}/><span class="wide-only">"Jump to the next hint"</span>
       </button>
     }
-    <button class="ghost" disabled={not desk.can_undo} on.click={desk.go(:undo)}>
+    <button class="ghost undo" disabled={not desk.can_undo} on.click={desk.go(:undo)}>
       <Icon name={icons.undo_2}/>
-      if desk.can_undo { "Undo {desk.last_change}" } else { "Undo" }
+      <span>if desk.can_undo { "Undo {desk.last_change}" } else { "Undo" }</span>
     </button>
     <button
       class="ghost icon"
