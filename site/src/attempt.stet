@@ -3,7 +3,7 @@
 import json { Json }
 import ./progress { Reached, Seconds, came_in_order, still_needed, within_reach_since }
 import ./puzzle { Id, Insight, Legwork, Minutes, Puzzle }
-import ./spells { Edge, Spell, are_in_order, time_of, wait_clock }
+import ./spells { Edge, Spell, are_in_order, never_runs_back, reading_at, time_of, wait_clock }
 
 pub const minute = 60
 
@@ -194,14 +194,20 @@ pub fn Attempt.lasting_spells(self) -> List<Spell> {
 }
 
 // The time between these two that counts toward a wait, which is all but the legwork.
+pub spec fn time_waited(attempt: Attempt, from: Int, to: Int) -> Int {
+  reading_at(attempt.spells, to) - reading_at(attempt.spells, from)
+}
+
 pub fn Attempt.waited(self, from: Seconds, to: Seconds) -> Seconds {
+  claim result == time_waited(self, from, to)
+
   wait_clock(@spells, to) - wait_clock(@spells, from)
 }
 
 // When a wait of this length is over. It's none if an open spell is holding it up.
 pub fn Attempt.wait_ends(self, from: Seconds, length: Seconds) -> Seconds? {
   claim every time: Seconds {
-    (result is some(end) and end <= time) == (@waited(from, time) >= length)
+    (result is some(end) and end <= time) == (time_waited(self, from, time) >= length)
   }
 
   claim is_in_legwork(self) or result is not none
@@ -399,11 +405,11 @@ pub fn Attempt.wind_back(edit self, minutes: Minutes) {
 
 // What the wait clock reads at the end of the latest breather or hold.
 fn Attempt.quiet_until(self) -> Seconds {
-  claim every hint in @given { result >= wait_clock(@spells, hint.at) + breather }
-  claim every start in @holds { result >= wait_clock(@spells, start) + hold_length }
+  claim every hint in @given { result >= reading_at(@spells, hint.at) + breather }
+  claim every start in @holds { result >= reading_at(@spells, start) + hold_length }
   claim result == 0
-    or @given.any(it => result == wait_clock(@spells, it.at) + breather)
-    or @holds.any(start => result == wait_clock(@spells, start) + hold_length)
+    or @given.any(it => result == reading_at(@spells, it.at) + breather)
+    or @holds.any(start => result == reading_at(@spells, start) + hold_length)
 
   var until = 0
   for hint in @given { until = max(until, wait_clock(@spells, hint.at) + breather) }
@@ -421,6 +427,7 @@ fn Attempt.countdown_for(self, insight: Insight) -> Countdown? {
     has_waited(self, insight, time) == (result is some(next) and next.due <= time)
   }
 
+  proof never_runs_back(@spells)
   step = @hints_given(insight.id)
   hint = try insight.hints.get(step)
   from = try @waiting_since(insight)
@@ -435,31 +442,32 @@ spec fn is_fitting(attempt: Attempt, insight: Insight) -> Bool {
 // The author's whole wait comes after each prerequisite, and after each earlier hint.
 spec fn is_patient(attempt: Attempt, next: Countdown) -> Bool {
   next.insight.hints.get(next.step) is some(hint)
-    and attempt.waited(0, next.due) >= hint.wait * 60
+    and time_waited(attempt, 0, next.due) >= hint.wait * 60
     and next.insight.needs.all(need => {
-      attempt.reached.get(need) is some(at) and attempt.waited(at, next.due) >= hint.wait * 60
+      attempt.reached.get(need) is some(at) and time_waited(attempt, at, next.due) >= hint.wait * 60
     })
     and attempt.given.all(
-      it => it.insight != next.insight.id or attempt.waited(it.at, next.due) >= hint.wait * 60
+      it => it.insight != next.insight.id or time_waited(attempt, it.at, next.due) >= hint.wait * 60
     )
 }
 
 // The insight has a hint left, and the author's wait for it is over by this time.
 spec fn has_waited(attempt: Attempt, insight: Insight, time: Int) -> Bool {
   insight.hints.get(attempt.given.count(it => it.insight == insight.id)) is some(hint)
-    and attempt.waited(0, time) >= hint.wait * 60
+    and time_waited(attempt, 0, time) >= hint.wait * 60
     and insight.needs.all(
-      need => attempt.reached.get(need) is some(at) and attempt.waited(at, time) >= hint.wait * 60
+      need => attempt.reached.get(need) is some(at)
+        and time_waited(attempt, at, time) >= hint.wait * 60
     )
     and attempt.given.all(
-      it => it.insight != insight.id or attempt.waited(it.at, time) >= hint.wait * 60
+      it => it.insight != insight.id or time_waited(attempt, it.at, time) >= hint.wait * 60
     )
 }
 
 // The team still has some of its minute after a hint, or of its two after "They're close".
 spec fn is_left_to_think(attempt: Attempt, time: Int) -> Bool {
-  attempt.given.any(it => attempt.waited(it.at, time) < 60)
-    or attempt.holds.any(start => attempt.waited(start, time) < 120)
+  attempt.given.any(it => time_waited(attempt, it.at, time) < 60)
+    or attempt.holds.any(start => time_waited(attempt, start, time) < 120)
 }
 
 // The hint whose wait ends first. In a tie, it's the one that the author listed first.
@@ -506,6 +514,7 @@ pub fn Attempt.next_hint(self) -> Countdown? {
     }
   }
 
+  proof never_runs_back(@spells)
   first = try @countdowns().min_by(it => it.due)
   Countdown { ..first, due: max(first.due, try time_of(@spells, @quiet_until())) }
 }

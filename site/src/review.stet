@@ -3,6 +3,7 @@
 import ./attempt { Attempt, hold_length, minute }
 import ./progress { Reached, Seconds, came_in_order, skipped_for, still_needed, within_reach_since }
 import ./puzzle { Id, Insight, usual_wait }
+import ./spells { never_runs_back, reading_at, runs_between_spells, was_legwork }
 import ./stuck {
   finds_what_was_needed, had_reached, is_overdue, is_uneventful, stays_as_it_was, was_open,
   was_stuck,
@@ -89,6 +90,7 @@ fn overdue_at(attempt: Attempt, insight: Insight) -> Seconds? {
     is_overdue(attempt, insight, moment) == (result is some(due) and due <= moment)
   }
 
+  proof never_runs_back(attempt.spells)
   since = try within_reach_since(insight, attempt.reached)
   attempt.wait_ends(since, (insight.hints.first()?.wait else usual_wait) * minute)
 }
@@ -136,13 +138,14 @@ spec fn is_true_to_life(attempt: Attempt, stretch: Stretch) -> Bool {
 pub fn stretches(attempt: Attempt) -> List<Stretch> {
   claim result.sum(it => it.length()) == attempt.elapsed
   claim every stretch in result { 0 <= stretch.from < stretch.to <= attempt.elapsed }
+  claim result.is_empty() or result[0].from == 0
   claim every i in 1..result.size { result[i - 1].to == result[i].from }
   claim every stretch in result { is_true_to_life(attempt, stretch) }
 
   // A sound puzzle is never blamed for its legwork.
   claim every stretch in result {
     every second in stretch.from..stretch.to {
-      not (stretch.is_stuck and attempt.spells.any(it => it.covers(second)))
+      not (stretch.is_stuck and was_legwork(attempt.spells, second))
     }
   }
 
@@ -200,7 +203,10 @@ pub fn split(attempt: Attempt) -> Split {
   var working = 0, stuck = 0
   for i, stretch in all {
     invariant working + stuck == all[..i].sum(it => it.length())
+    invariant working + stuck == if i == 0 { 0 } else { all[i - 1].to }
+    invariant stuck <= reading_at(attempt.spells, working + stuck)
 
+    proof runs_between_spells(attempt.spells, stretch.from, stretch.to)
     if stretch.is_stuck { stuck += stretch.length() } else { working += stretch.length() }
   }
 

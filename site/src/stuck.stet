@@ -1,15 +1,16 @@
 // What it means for a team to have been stuck at some moment. None of this runs: the report works
 // it out in its own way, in `review`, and is proved to agree.
-import ./attempt { Attempt }
+import ./attempt { Attempt, time_waited }
 import ./puzzle { Id, Insight }
+import ./spells { was_legwork }
 
 // The wait for the insight's first hint, or five minutes, has passed since each prerequisite, not
 // counting legwork.
 pub spec fn is_overdue(attempt: Attempt, insight: Insight, moment: Int) -> Bool {
   wait = 60 * if insight.hints.is_empty() { 5 } else { insight.hints[0].wait }
-  attempt.waited(0, moment) >= wait
+  time_waited(attempt, 0, moment) >= wait
     and insight.needs.all(
-      need => attempt.reached.get(need) is some(at) and attempt.waited(at, moment) >= wait
+      need => attempt.reached.get(need) is some(at) and time_waited(attempt, at, moment) >= wait
     )
 }
 
@@ -39,7 +40,7 @@ pub spec fn was_open(attempt: Attempt, i: Int, moment: Int) -> Bool {
 pub spec fn was_excused(attempt: Attempt, moment: Int) -> Bool {
   attempt.spells.any(
     it => it.from <= moment and (it.to is none or (it.to is some(end) and moment < end))
-  ) or attempt.holds.any(start => start <= moment and attempt.waited(start, moment) < 120)
+  ) or attempt.holds.any(start => start <= moment and time_waited(attempt, start, moment) < 120)
 }
 
 // The team had something to find, all of that was overdue, and it had no excuse.

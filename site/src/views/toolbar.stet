@@ -51,7 +51,9 @@ pub view Toolbar(playtest: Playtest) {
     }
     <button class="ghost undo" disabled={not desk.can_undo} on.click={desk.go(:undo)}>
       <Icon name={icons.undo_2}/>
-      <span>if desk.can_undo { "Undo {desk.last_change}" } else { "Undo" }</span>
+      <span>
+        if desk.can_undo { "Undo {desk.last_change}" } else { "Undo" }
+      </span>
     </button>
     <button
       class="ghost icon"
