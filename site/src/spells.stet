@@ -139,7 +139,6 @@ pub proof fn never_runs_back(spells: [Spell]) {
     }
   }
 
-  leaves_out_legwork(spells, 0)
   prove every from: Int {
     every to: Int {
       from > to or reading_at(spells, from) <= reading_at(spells, to)
