@@ -46,7 +46,7 @@ In more detail:
 - If another tab has just moved the team or finished the test, a press that was meant for the old puzzle records nothing, and the screen catches up. So does the editor, which turns down an edit, or a yes to a question, if another tab has changed the hunt meanwhile.
 - A half-written note is saved as it's typed. It goes on whichever puzzle the team is on when it's added, and **Finish** adds it.
 - A browser has about 5 MB for the hunt and the reports, which is some 25 tests of 60 puzzles. If a save fails, the page carries on, says so until it has been saved, and has the browser ask before the tab is closed.
-- Once there's room, **Try again** saves this tab's work and keeps what another tab has saved meanwhile. It asks which to keep if both tabs changed the same test, both changed the hunt, or they have different tests under way, and until you answer neither is lost. One answer covers all the tests that the question lists. Of two tests that were just begun, the one that you don't choose is dropped. Any other that has to give way becomes a report. A test that was begun and finished is always kept, and two half-written notes are joined.
+- Once there's room, **Try again** saves this tab's work and keeps what another tab has saved meanwhile. It asks which to keep if both tabs changed the same test, both changed the hunt, or they have different tests under way, and until you answer neither is lost. One answer covers all the tests that the question lists. Of two tests that were just begun, the one that you don't choose is dropped. Any other that has to give way becomes a report, with its legwork ended. A test that was begun and finished is always kept, and two half-written notes are joined.
 - If saved text is damaged, every test that can be read still shows, and the one under way carries on. A damaged hunt gives way to the sample. A warning offers the text to download until you discard it. That's the one test's text, or the whole save's if its JSON is broken. The text takes room, so a broken save of over 2.5 MB has to be discarded before more can be saved.
 - A test keeps the hunt as it was when the test began, without any hints that were blank.
 - A refused hunt file's message counts puzzles, insights and hints from 1.
@@ -62,27 +62,36 @@ Legwork:
 
 ## What's proved
 
-These hold for every input to the rules in `puzzle`, `progress`, `attempt`, `playtest`, `upset`, `fork`, `review` and `stuck`, in site/src. They stop there: `desk` gives those rules the time, saves what they return and does Undo, and it and the views are only tested. They say nothing of a call that panics.
+These hold for every input to the rules in `puzzle`, `progress`, `spells`, `attempt`, `playtest`, `upset`, `fork`, `review` and `stuck`, in site/src. They stop there: `desk` gives those rules the time, saves what they return and does Undo, and it and the views are only tested. They say nothing of a call that panics.
 
 **Hints**
 
 - A hint is counted down to or offered only if its puzzle is unsolved, its insight isn't ticked, all of its prerequisites are, and the team still needs it. An insight is needed until it's ticked, or until others build on it and none of those is needed.
 - It's the next of its insight's hints. Giving the hint on offer adds just that one to the record, and no other can be given. The record is always in order, with no repeats, and no method of an attempt or a playtest can remove or alter a hint in it, including one that's written later. A plain function in their files could, and Undo does.
-- A hint falls due at the first second when the author's whole wait has passed since each prerequisite and each earlier hint for its insight, a minute since any hint on that puzzle, and two since "They're close". No other needed insight's wait ends before its own.
-- An unsolved puzzle always has a countdown while a needed insight within reach has a hint left, and the hint is offered when that ends.
+- A hint falls due at the first second when the author's whole wait has passed since each prerequisite and each earlier hint for its insight, a minute since any hint on that puzzle, and two since "They're close", with legwork left out of each. No other needed insight's wait ends before its own.
+- Outside legwork, an unsolved puzzle always has a countdown while a needed insight within reach has a hint left, and the hint is offered when that ends.
+
+**Legwork**
+
+- While a spell is open, no hint is counted down to or offered. No given hint is ever inside a spell, however it's moved, though a spell can begin in the second that one was given.
+- Waits are timed on a clock that stands still in each second of legwork, and counts every other. With no spells, it's the puzzle's own clock. No second of legwork counts as stuck.
+- A puzzle's spells never overlap or run past its clock, and a solved puzzle has none open.
+- A press, or a new tick of an insight with legwork, begins a spell just if none is open and the puzzle is unsolved. A press, a solve, or unticking the insight that began it ends it, and finishing ends every puzzle's. Nothing else that's recorded changes a spell, apart from its own **Earlier**.
+- That moves the latest spell's start or end back 30 seconds, and stops short only where the rule above says.
+- The reminder is due just when the open spell has lasted its expected minutes, or 10. Showing it and chiming are only tested.
 
 **Ticks**
 
 - A tick gets the time on its puzzle's clock, and keeps it if it's ticked again. Ticking, unticking or moving one changes no other tick.
 - **Earlier** moves a tick back 30 seconds, and stops short only at a hint for that insight, a prerequisite's tick or the clock's start. It never adds a skip.
-- Whatever the moderator records changes only its own part of the puzzle that the team is on. Passing time, picking a puzzle, winding back and jumping ahead change no tick, hint or note, and solve nothing.
+- Whatever the moderator records changes only its own part of the puzzle that the team is on. Passing time, picking a puzzle, winding back and jumping ahead change no tick, hint, note or spell, and solve nothing.
 
 **Clocks**
 
 - A test begins with its clocks stopped at zero, and with no ticks or hints given.
 - Time that passes is added, exactly, to the puzzle whose clock is running and to no other. A solved puzzle's clock never runs.
 - Picking a puzzle, or recording anything, neither ends a break nor begins one. Outside a break, the clock then runs just if the team's puzzle is unsolved.
-- Winding back takes the minutes off the puzzle that the team is on and no other. It stops short only at a tick, a hint, a "They're close", a note or the clock's start.
+- Winding back takes the minutes off the puzzle that the team is on and no other. It stops short only at a tick, a hint, a "They're close", a note, a spell's start or end, or the clock's start.
 - Only a rehearsal can jump ahead, and only as far as its next hint.
 
 **Undo and Redo**
@@ -95,25 +104,26 @@ These hold for every input to the rules in `puzzle`, `progress`, `attempt`, `pla
 
 **Reports and puzzles**
 
-- Working time and stuck time add up to the time on the puzzle, and neither is negative. The seconds that count as stuck are exactly those that the rule above describes.
+- Working time and stuck time add up to the time on the puzzle, and neither is negative. Its legwork is the sum of its spells, and is no more than its working time. The seconds that count as stuck are exactly those that the rule above describes.
 - A puzzle's skips are in order of time. There's one for each insight that was reached before a prerequisite, with its name, its time and the direct prerequisites that it passed, one that names the insights still needed if it was solved without them, and no others. A ticked insight is called early, helped or unaided just when it was.
-- Insights never build on each other in a circle, or on one that's gone. Moving or deleting an insight keeps every other, with its name and hints.
+- Insights never build on each other in a circle, or on one that's gone. Moving or deleting an insight keeps every other, with its name, hints and legwork.
 
 ## What's checked as it runs
 
-- A saved test counts as damaged if it has hints out of order, a tick or a hint later than its clock, a solved puzzle's clock running, or insights in a circle. Damage that leaves a test that could have happened, such as a changed digit, isn't noticed.
+- A saved test counts as damaged if it has hints out of order, a tick or a hint later than its clock, a solved puzzle's clock running, spells that break a rule above, or insights in a circle. Damage that leaves a test that could have happened, such as a changed digit, isn't noticed.
 - Each move of an insight in the editor is checked, and refused if it would put one above its prerequisite.
 
 ## What's only tested
 
-- Which hint wins a tie, how long each insight was looked for, the outcome of one that wasn't reached, and the totals. site/src/model.tests and session.tests compare these with a second-by-second model, on generated tests with three puzzles and every correction.
+- Which hint wins a tie, how long each insight was looked for, the outcome of one that wasn't reached, and the totals. site/src/model.tests and session.tests compare these with a second-by-second model, on generated tests with three puzzles, legwork and every correction.
 - Undo, Redo, their questions, reloads and two tabs at once. site/src/moderator.tests compares the page with that model, on four fixed seeds, and desk.tests and plan.tests have a tab that missed another's save.
+- Legwork through the page, from the panel to the report: legwork.tests, legwork_editor.tests and chime.tests.
 - That typing outlasts leaving the page, that a failed save is flagged, and that the device's clock can be set back: typing.tests, saving.tests and device.tests.
 - **Try again** after another tab's save. merge.tests compares it with a plain model on generated work in two tabs, and two_saves.tests tries the tests, the hunt and the note through the page.
 - That a damaged test costs no other, and that its text stays on offer. playtests.tests changes each character of a report in turn, and cuts a save short at every length. damage.tests does it through the page.
 - That a save from an earlier version opens with the same hunt and report: older_saves.tests.
-- Hunt files, and that a test gets the hunt without its blank hints, on generated hunts.
-- The rest of the page, on examples: the editor, the controls, and the diaries and timelines that it draws. The chime's timing is tested, but its sound isn't. Of printing, only the tables' widths are.
+- Hunt files, and that a test gets the hunt without its blank hints, on generated hunts. A refused file's message, on examples.
+- The rest of the page, on examples: the editor, the controls, and the diaries and timelines that it draws. The chime's timing is tested, but its sound isn't. Of printing, only the tables' widths and the list of spells are. That the first insight shows below the sample's first hint is tested on a phone of 390 by 800.
 
 ## The code
 
