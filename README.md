@@ -7,7 +7,7 @@ A moderator's guide for test-solving a puzzle hunt. It times each hint from the 
 To look around, press **Rehearse**, which lets you jump the clock to each hint of a sample hunt.
 
 1. **Edit the hunt.** The author lists each puzzle's insights, which earlier ones each builds on, and its hints from gentle to direct, each with a wait. An insight that leads to a grid to fill or codes to look up can be given legwork. **Download** makes a file that the moderator can **Open**. It can be written by hand too, like [the sample](site/src/sample_hunt.json), where an insight may also have `"legwork": {"name": "Name the notes", "minutes": 5}`.
-2. **Moderate.** Begin a test, start the clock, and tick insights as you overhear them. A hint is unsealed when its countdown ends. Give it, or wait two minutes if they're close. Press **They're doing legwork**, or L, while they carry out what they've seen. Pick another puzzle when the team moves, and stop the clock for a break. Press `?` for the keys, or the bell for a chime.
+2. **Moderate.** Begin a test, start the clock, and tick insights as you overhear them. A hint is unsealed when its countdown ends. Give it, or wait two minutes if they're close. If they ask for help sooner, press **They asked** beside that insight. Press **They're doing legwork**, or L, while they carry out what they've seen. Pick another puzzle when the team moves, and stop the clock for a break. Press `?` for the keys, or the bell for a chime.
 3. **Reports** have a timeline of each puzzle, drawn and in words, the time spent working and stuck, any legwork, the skips and your notes. Print one, or copy it as text.
 
 For mistakes, there's **Undo**, **Earlier** on a tick or a spell of legwork that you pressed late, and **Wind the clock back** for a break that you forgot.
@@ -28,6 +28,9 @@ From the owner:
 - No hint is offered or given during legwork, and no second of legwork counts toward a wait or as stuck.
 - Spells of legwork on a puzzle never overlap, and working and stuck time add up to its clock.
 - A test without legwork gets the hints and the report that it got before there was any such thing.
+- A hint that the team didn't ask for never comes early.
+- Asking never changes working or stuck time.
+- A test in which nobody asks gets the hints, at the same times, and the report that it got before they could.
 - Only direct prerequisites count. In the sample, a team with insights 2 and 3 but not 1 is offered the hints for 4, and no more for 1.
 - A running clock carries on while the page is closed or the device sleeps. A device's clock that's set forward looks the same, and counts as work.
 - Winding back a solved puzzle's clock makes the solve earlier.
@@ -38,7 +41,7 @@ In more detail:
 
 - **Stuck** means that every insight within reach has taken longer than the wait for its first hint, or five minutes if it has none. Anything else is working. That includes legwork, the two minutes after "They're close", and any time when no insight is left to find.
 - **A skip** is reaching an insight before one that it builds on, or solving the puzzle with insights still to find. What builds on the new insight comes within reach at once. A skipped insight gets no more hints, unless something that the team still needs builds on it.
-- A first hint's wait starts at the last prerequisite, and a later one's when the hint before it was *given*. Hints on one puzzle are at least a minute apart, and none can be given early.
+- A first hint's wait starts at the last prerequisite, and a later one's when the hint before it was *given*. A hint that wasn't asked for comes at least a minute after any other on its puzzle, and can't be given early.
 - A team works on one puzzle at a time. A running clock follows the device's. If the device's clock is set back, only the time since the page last read it is lost: a second if it's in sight, or all since the last press if it's closed.
 - A solve, or picking a solved puzzle, only suspends a running clock. It runs again when you pick an unsolved puzzle or press **Not solved after all**. A clock that you stopped or haven't started stays stopped through solves and picks, and so does one stopped by **Finish** or found stopped in an older save. The button that starts the next puzzle always starts the clock. On a solved puzzle, the S key stops a suspended clock, and starts none.
 - Unticking an insight doesn't bring its hints back. Undoing "I've given this hint" does, since that says it wasn't given. Undo goes back 100 changes, and its history ends at a reload, at a change from another tab, or if the device's clock is set back.
@@ -46,7 +49,7 @@ In more detail:
 - If another tab has just moved the team or finished the test, a press that was meant for the old puzzle records nothing, and the screen catches up. So does the editor, which turns down an edit, or a yes to a question, if another tab has changed the hunt meanwhile.
 - A half-written note is saved as it's typed. It goes on whichever puzzle the team is on when it's added, and **Finish** adds it.
 - A browser has about 5 MB for the hunt and the reports, which is some 25 tests of 60 puzzles. If a save fails, the page carries on, says so until it has been saved, and has the browser ask before the tab is closed.
-- Once there's room, **Try again** saves this tab's work and keeps what another tab has saved meanwhile. It asks which to keep if both tabs changed the same test, both changed the hunt, or they have different tests under way, and until you answer neither is lost. One answer covers all the tests that the question lists. Of two tests that were just begun, the one that you don't choose is dropped. Any other that has to give way becomes a report, with its legwork ended. A test that was begun and finished is always kept, and two half-written notes are joined.
+- Once there's room, **Try again** saves this tab's work and keeps what another tab has saved meanwhile. It asks which to keep if both tabs changed the same test, both changed the hunt, or they have different tests under way, and until you answer neither is lost. One answer covers all the tests that the question lists. Of two tests that were just begun, the one that you don't choose is dropped. Any other that has to give way becomes a report, with its legwork and its requests ended. A test that was begun and finished is always kept, and two half-written notes are joined.
 - If saved text is damaged, every test that can be read still shows, and the one under way carries on. A damaged hunt gives way to the sample. A warning offers the text to download until you discard it. That's the one test's text, or the whole save's if its JSON is broken. The text takes room, so a broken save of over 2.5 MB has to be discarded before more can be saved.
 - A test keeps the hunt as it was when the test began, without any hints that were blank.
 - A refused hunt file's message counts puzzles, insights and hints from 1.
@@ -59,6 +62,15 @@ Legwork:
 - **The reminder** shows once a spell has lasted its expected minutes, or 10 if you began it, and stays through a break. The chime sounds once as the spell reaches that length, even if **Earlier** takes it there. It sounds again only if a correction has made the spell shorter than that.
 - **Earlier** moves the start of the latest spell back 30 seconds, but not past a given hint, a "They're close", the previous spell's end or 0:00. Another moves its end back 30 seconds, but not past its start. Both work on a solved puzzle. Moving a tick moves no spell, and winding back stops at a spell's start or end.
 - A report counts legwork as part of working time, leaves it out of an insight's time within reach, and lists each spell that's longer than zero.
+
+Asking for a hint:
+
+- **They asked** puts that insight's next hint on offer at once, in place of the countdown or another hint. It doesn't wait for the author's minutes, the minute between hints or the two after "They're close". Giving it ends the request, and later waits run from then as usual.
+- Asking sets aside the waits, and no other rule. So there's no button for an insight that's ticked, skipped, missing a prerequisite or out of hints, or on a solved puzzle. During legwork the request is kept, or taken, but its hint stays sealed until the spell ends.
+- A puzzle has one request at most, and asking about another insight replaces it. It lasts through breaks, reloads and work on other puzzles.
+- **Never mind** takes the place of "They're close", and drops the request without a trace. Meanwhile the W key does nothing, a rehearsal can't jump, and no hint sounds the chime.
+- A request also ends when a tick, an untick or a solve leaves its insight with no button, and **Finish** ends every puzzle's. Reversing the tick or the solve doesn't bring it back, but Undo does.
+- A report marks a hint "asked for" wherever it lists it in words, even if it was due anyway. If there are any, the totals and the puzzle's line say how many. A puzzle on which a hint was given counts as tried, even at 0:00.
 
 ## What's proved
 
