@@ -19,7 +19,7 @@ pub const backdate_step = 30
 const usual_legwork = 10
 
 // `step` is the hint's position among its insight's hints.
-pub data GivenHint is Json { insight: Id, step: Size, at: Seconds }
+pub data GivenHint is Json { insight: Id, step: Size, at: Seconds, was_asked_for: Bool = false }
 
 pub data Note { at: Seconds, text: Text }
 
@@ -33,6 +33,9 @@ pub type Attempt {
   pub readonly holds: List<Seconds> = [],
   pub readonly notes: List<Note> = [],
   pub readonly spells: List<Spell> = [],
+  // The insight that the team has asked about. It has no time, so it leaves no trace once it's
+  // gone.
+  pub readonly request: Id? = none,
   pub readonly is_solved: Bool = false,
 }
   claim @elapsed >= 0
@@ -66,7 +69,8 @@ pub spec fn remembers(before: Attempt, after: Attempt) -> Bool {
     and every i in 0..before.given.size { after.given[i] == before.given[i] }
 }
 
-// The ticks, hints, holds, notes and spells are as they were, and so is whether it's solved.
+// The ticks, hints, holds, notes, spells and request are as they were, and so is whether it's
+// solved.
 pub spec fn changes_only_clock(before: Attempt, after: Attempt) -> Bool {
   identical(after, Attempt { ..before, elapsed: after.elapsed })
 }
@@ -75,10 +79,19 @@ pub spec fn changes_only_spells(before: Attempt, after: Attempt) -> Bool {
   identical(after, Attempt { ..before, spells: after.spells })
 }
 
+pub spec fn changes_only_request(before: Attempt, after: Attempt) -> Bool {
+  identical(after, Attempt { ..before, request: after.request })
+}
+
 // Every other insight is ticked or not as it was, at the same time, and nothing else has changed
-// but perhaps the spells.
+// but perhaps the spells and the request.
 pub spec fn changes_one_tick(before: Attempt, after: Attempt, id: Id) -> Bool {
-  identical(after, Attempt { ..before, reached: after.reached, spells: after.spells })
+  identical(after, Attempt {
+    ..before,
+    reached: after.reached,
+    spells: after.spells,
+    request: after.request,
+  })
     and every other: Id {
       other == id or after.reached.get(other) == before.reached.get(other)
     }
@@ -114,23 +127,42 @@ pub spec fn follows_untick(before: Attempt, after: Attempt, id: Id) -> Bool {
 pub fn Attempt.tick(edit self, id: Id) {
   claim @reached.get(id) == ((old @reached).get(id) else @elapsed)
   claim changes_one_tick(old self, self, id) and follows_tick(old self, self, id)
+  claim keeps_request_if_it_can(old self, self)
 
-  if @reached.has(id) { return }
-  @reached[id] = @elapsed
-  if @puzzle.legwork_of(id) is not none { @begin_legwork(insight: id) }
+  if not @reached.has(id) {
+    @reached[id] = @elapsed
+    if @puzzle.legwork_of(id) is not none { @begin_legwork(insight: id) }
+  }
+
+  @drop_lapsed_request()
 }
 
 // Hints that were given stay given, since the team has heard them.
 pub fn Attempt.untick(edit self, id: Id) {
   claim not @reached.has(id)
   claim changes_one_tick(old self, self, id) and follows_untick(old self, self, id)
+  claim keeps_request_if_it_can(old self, self)
 
   @reached.retain((other, _) => other != id)
   if @open_spell()?.insight == id { @end_legwork() }
+  @drop_lapsed_request()
+}
+
+// Any spell and any request have ended, and nothing else has changed.
+pub spec fn is_wrapped_up(before: Attempt, after: Attempt) -> Bool {
+  ends_spell(before, after)
+    and identical(after, Attempt { ..before, spells: after.spells, request: none })
+}
+
+pub fn Attempt.wrap_up(edit self) {
+  claim is_wrapped_up(old self, self)
+
+  @end_legwork()
+  @request = none
 }
 
 pub fn Attempt.set_solved(edit self, is_solved: Bool) {
-  if is_solved { @end_legwork() }
+  if is_solved { @wrap_up() }
   @is_solved = is_solved
 }
 
@@ -265,6 +297,7 @@ pub spec fn is_backdated(before: Attempt, after: Attempt, id: Id) -> Bool {
       and before.puzzle.insights.first_where(it => it.id == id) is some(insight) {
     changes_one_tick(before, after, id)
       and after.spells == before.spells
+      and after.request == before.request
       and after.reached.get(id) is some(to)
       and from - 30 <= to <= from
       and (to == from or can_move_back(before, insight, from, to))
@@ -470,7 +503,8 @@ spec fn is_left_to_think(attempt: Attempt, time: Int) -> Bool {
     or attempt.holds.any(start => time_waited(attempt, start, time) < 120)
 }
 
-// The hint whose wait ends first. In a tie, it's the one that the author listed first.
+// The hint whose wait ends first. In a tie, it's the one that the author listed first. A request
+// doesn't change this, but takes its place in `offer`.
 pub fn Attempt.next_hint(self) -> Countdown? {
   claim if result is some(next) {
     not @is_solved and is_fitting(self, next.insight) and @puzzle.insights.has(next.insight)
@@ -526,9 +560,80 @@ fn Attempt.countdowns(self) -> List<Countdown> {
   @puzzle.insights.filter(it => needed.has(it.id)).filter_map(it => @countdown_for(it))
 }
 
+// Asking sets aside the waits, and no other rule about who gets a hint.
+pub spec fn can_ask_about(attempt: Attempt, id: Id) -> Bool {
+  not attempt.is_solved
+    and still_needed(attempt.puzzle, attempt.reached).has(id)
+    and attempt.puzzle.insights.any(insight => {
+      insight.id == id
+        and is_fitting(attempt, insight)
+        and attempt.given.count(it => it.insight == id) < insight.hints.size
+    })
+}
+
+pub spec fn has_request(attempt: Attempt) -> Bool {
+  attempt.request is some(id) and can_ask_about(attempt, id)
+}
+
+pub spec fn keeps_request_if_it_can(before: Attempt, after: Attempt) -> Bool {
+  after.request
+    == if before.request is some(id) and can_ask_about(after, id) { some(id) } else { none }
+}
+
+// The insights that the team can ask about.
+pub fn Attempt.askable(self) -> List<Insight> {
+  claim every id: Id { result.any(it => it.id == id) == can_ask_about(self, id) }
+
+  if @is_solved { return [] }
+  needed = still_needed(@puzzle, @reached)
+  @puzzle.insights.filter(insight => {
+    needed.has(insight.id)
+      and insight.needs.all(need => @reached.has(need))
+      and @hints_given(insight.id) < insight.hints.size
+  })
+}
+
+pub fn Attempt.asked_about(self) -> Insight? {
+  claim (result is not none) == has_request(self)
+  claim if result is some(insight) { @request == insight.id and @puzzle.insights.has(insight) }
+
+  id = try @request
+  @askable().first_where(it => it.id == id)
+}
+
+// Otherwise a later tick or untick could unseal a hint that the team no longer wants.
+fn Attempt.drop_lapsed_request(edit self) {
+  claim keeps_request_if_it_can(old self, self) and changes_only_request(old self, self)
+
+  if @asked_about() is none { @request = none }
+}
+
+pub fn Attempt.ask(edit self, id: Id) {
+  claim @request == if can_ask_about(old self, id) { some(id) } else { old @request }
+  claim changes_only_request(old self, self)
+
+  if @askable().any(it => it.id == id) { @request = id }
+}
+
+// The caller names the request that was on the screen, since another tab may have replaced it.
+pub fn Attempt.never_mind(edit self, id: Id) {
+  claim @request == if old @request == id { none } else { old @request }
+  claim changes_only_request(old self, self)
+
+  if @request == id { @request = none }
+}
+
 pub fn Attempt.offer(self) -> Countdown? {
-  claim result
-    == if @next_hint() is some(next) and next.due <= @elapsed { some(next) } else { none }
+  claim if has_request(self) {
+    result?.insight.id == if is_in_legwork(self) { none } else { @request }
+  } else {
+    result == if @next_hint() is some(next) and next.due <= @elapsed { some(next) } else { none }
+  }
+
+  if @asked_about() is some(insight) {
+    if @open_spell() is not none { return none }
+    return Countdown { insight, step: @hints_given(insight.id), from: @elapsed, due: @elapsed }
+  }
 
   next = try @next_hint()
   if next.due > @elapsed { return none }
@@ -538,17 +643,23 @@ pub fn Attempt.offer(self) -> Countdown? {
 // The caller names the hint that was read out, and nothing happens unless that one is on offer.
 pub fn Attempt.give(edit self, insight: Id, step: Size) {
   claim if (old self).offer() is some(it) and it.insight.id == insight and it.step == step {
-    @given == old @given + [GivenHint { insight, step, at: @elapsed }]
+    @given
+        == old @given
+          + [GivenHint { insight, step, at: @elapsed, was_asked_for: has_request(old self) }]
+      and @request is none
   } else {
     identical(self, old self)
   }
 
   offered = @offer() else return
   if offered.insight.id != insight or offered.step != step { return }
-  @given.push(GivenHint { insight, step, at: @elapsed })
+  was_asked_for = @asked_about() is not none
+  @given.push(GivenHint { insight, step, at: @elapsed, was_asked_for })
+  @request = none
 }
 
-// Puts off the hint that's on offer, and any other.
+// Puts off the hint that's on offer, and any other. One that was asked for can't be put off, since
+// a hold counts as working time.
 pub fn Attempt.hold(edit self) {
-  if @offer() is not none { @holds.push(@elapsed) }
+  if @offer() is not none and @asked_about() is none { @holds.push(@elapsed) }
 }

@@ -1,4 +1,4 @@
-import ./fixtures { aviary, birds, index, order }
+import ./fixtures { aviary, birds, index, order, phrase }
 
 // The next hint's insight, its step and when it's due.
 fn next(attempt: Attempt) -> (Id, Int, Seconds)? {
@@ -152,4 +152,84 @@ test "unticking an insight ends only the spell that it began" {
   attempt.begin_legwork()
   attempt.untick(birds)
   expect attempt.open_spell() == Spell { from: 0 }
+}
+
+// The insight and the step of the hint that's on offer.
+fn offered(attempt: Attempt) -> (Id, Int)? {
+  attempt.offer().map(it => (it.insight.id, Int(it.step)))
+}
+
+test "hints that are asked for come at once and in order, until they run out" {
+  var attempt = Attempt(aviary())
+  for step in [0, 1] {
+    attempt.ask(birds)
+    expect offered(attempt) == (birds, step)
+    attempt.give(birds, step)
+    expect offered(attempt) is none
+  }
+
+  attempt.ask(birds)
+  expect attempt.request is none and next(attempt) == (order, 0, 360)
+  expect attempt.given.map(it => it.was_asked_for) == [true, true]
+}
+
+test "a request takes the place of a hint that's due, which can't then be given or held" {
+  var attempt = Attempt(aviary())
+  attempt.work_for(200)
+  before = copy attempt
+  attempt.ask(order)
+  attempt.give(birds, 0)
+  attempt.hold()
+  attempt.never_mind(birds)
+  expect offered(attempt) == (order, 0)
+  attempt.never_mind(order)
+  expect attempt == before
+}
+
+test "they can't ask about what's reached, out of reach, skipped, without hints or solved" {
+  var attempt = Attempt(aviary())
+  expect attempt.askable().map(it => it.id) == [birds, order]
+  attempt.tick(birds)
+  attempt.ask(order)
+  for id in [birds, index, 99] { attempt.ask(id) }
+  expect offered(attempt) == (order, 0)
+  if each(true, false) { attempt.tick(index) } else { attempt.set_solved(true) }
+  expect attempt.askable().is_empty() and offered(attempt) is none
+}
+
+test "a request that a tick, an untick or a solve has ended doesn't come back" {
+  var attempt = Attempt(aviary())
+  for id in [birds, order] { attempt.tick(id) }
+  attempt.ask(index)
+  match each("reached", "skipped", "out of reach", "solved") {
+    "reached" => attempt.tick(index)
+    "skipped" => attempt.tick(phrase)
+    "out of reach" => attempt.untick(order)
+    else => attempt.set_solved(true)
+  }
+
+  expect offered(attempt) is none
+  for id in [index, phrase] { attempt.untick(id) }
+  attempt.tick(order)
+  attempt.set_solved(false)
+  expect offered(attempt) is none and next(attempt) == (index, 0, 240)
+}
+
+test "a request outlasts another insight's tick, and waits for legwork to end" {
+  var attempt = Attempt(aviary())
+  is_asked_first = each(true, false)
+  if is_asked_first { attempt.ask(order) }
+  attempt.begin_legwork()
+  if not is_asked_first { attempt.ask(order) }
+  attempt.tick(birds)
+  attempt.give(order, 0)
+  expect offered(attempt) is none and attempt.given.is_empty()
+  attempt.end_legwork()
+  expect offered(attempt) == (order, 0)
+}
+
+test "a saved request that couldn't have been made unseals nothing" {
+  saved = json.encode(Attempt(aviary())).replace(`"spells":[]`, `"spells":[],"request":3`)
+  attempt = json.try_decode<Attempt>(saved) else panic("the rest of it is sound")
+  expect attempt.request == index and offered(attempt) is none
 }

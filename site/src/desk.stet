@@ -252,6 +252,8 @@ fn name_of(act: Act) -> Text {
     :backdate(_) => "earlier tick"
     :give(_, _) => "hint"
     :hold => "wait"
+    :ask(_) => "request"
+    :never_mind(_) => "never mind"
     :note(_) => "note"
     :begin_legwork => "legwork"
     :end_legwork => "legwork’s end"

@@ -2,8 +2,8 @@
 // puzzle's clock.
 import json { Json }
 import ./attempt {
-  Attempt, GivenHint, Note, begins_spell, changes_one_tick, changes_only_clock, changes_only_spells,
-  ends_spell, follows_tick, follows_untick, is_backdated, is_spell_backdated, is_wound_back,
+  Attempt, GivenHint, Note, begins_spell, can_ask_about, changes_one_tick, changes_only_clock,
+  ends_spell, follows_tick, follows_untick, has_request, is_backdated, is_spell_backdated, is_wound_back, is_wrapped_up, keeps_request_if_it_can,
   remembers,
 }
 import ./puzzle { Id, Minutes, Puzzle }
@@ -19,6 +19,8 @@ pub type Act =
   | backdate(Id)
   | give(insight: Id, step: Size)
   | hold
+  | ask(Id)
+  | never_mind(Id)
   | note(Text)
   | begin_legwork
   | end_legwork
@@ -70,6 +72,7 @@ pub fn Playtest.begin(booking: Booking, puzzles: [Puzzle], now: WallTime) -> Pla
         and attempt.given.is_empty()
         and attempt.holds.is_empty()
         and attempt.spells.is_empty()
+        and attempt.request is none
         and not attempt.is_solved
     }
   }
@@ -199,12 +202,12 @@ pub fn Playtest.record(edit self, act: Act, now: WallTime) {
       and shown.offer() is some(it)
       and it.insight.id == insight
       and it.step == step {
-    @attempt().given == shown.given + [GivenHint { insight, step, at: shown.elapsed }]
+    @attempt().given == shown.given + [GivenHint { insight, step, at: shown.elapsed, was_asked_for: has_request(shown) }]
   } else {
     @attempt().given == shown.given
   }
 
-  claim if act is :hold and shown.offer() is not none {
+  claim if act is :hold and shown.offer() is not none and not has_request(shown) {
     @attempt().holds == shown.holds + [shown.elapsed]
   } else {
     @attempt().holds == shown.holds
@@ -225,6 +228,15 @@ pub fn Playtest.record(edit self, act: Act, now: WallTime) {
     else => @attempt().spells == shown.spells
   }
 
+  claim match act {
+    :ask(id) if can_ask_about(shown, id) => @attempt().request == id
+    :never_mind(id) if shown.request == id => @attempt().request is none
+    :give(_, _) if @attempt().given != shown.given => @attempt().request is none
+    :tick(_) | :untick(_) => keeps_request_if_it_can(shown, @attempt())
+    :solve => @attempt().request is none
+    else => @attempt().request == shown.request
+  }
+
   claim @attempt().is_solved == (act is :solve or (shown.is_solved and act is not :unsolve))
 
   @catch_up(now)
@@ -237,6 +249,8 @@ pub fn Playtest.record(edit self, act: Act, now: WallTime) {
     :backdate(id) => attempt.backdate(id)
     :give(insight, step) => attempt.give(insight, step)
     :hold => attempt.hold()
+    :ask(id) => attempt.ask(id)
+    :never_mind(id) => attempt.never_mind(id)
     :note(text) => attempt.add_note(text)
     :begin_legwork => attempt.begin_legwork()
     :end_legwork => attempt.end_legwork()
@@ -246,16 +260,16 @@ pub fn Playtest.record(edit self, act: Act, now: WallTime) {
   }
 }
 
-// Stops the clock, and ends each puzzle's legwork, so that carrying on doesn't bring it back.
+// Stops the clock, and ends each puzzle's legwork and request, so that carrying on brings neither back.
 pub fn Playtest.finish(edit self, now: WallTime) {
   claim counts_only_work(old self, self, now)
   claim is_stopped(self) and @current == old @current
   claim every i, shown in (old self).as_of(now).attempts {
-    ends_spell(shown, @attempts[i]) and changes_only_spells(shown, @attempts[i])
+    is_wrapped_up(shown, @attempts[i])
   }
 
   @turn_to(@current, false, now)
-  for edit attempt in @attempts { attempt.end_legwork() }
+  for edit attempt in @attempts { attempt.wrap_up() }
 }
 
 pub fn Playtest.wind_back(edit self, minutes: Minutes, now: WallTime) {
@@ -280,14 +294,14 @@ pub fn Playtest.fast_forward(edit self, now: WallTime) {
   claim leaves_other_puzzles(old self, self) and @counted_to == now
 
   spec shown = (old self).as_of(now).attempt()
-  claim if @booking.is_rehearsal and shown.next_hint() is some(next) {
+  claim if @booking.is_rehearsal and not has_request(shown) and shown.next_hint() is some(next) {
     @attempt().elapsed == max(next.due, shown.elapsed)
   } else {
     @attempt().elapsed == shown.elapsed
   }
 
   @catch_up(now)
-  if not @booking.is_rehearsal { return }
+  if not @booking.is_rehearsal or @attempt().asked_about() is not none { return }
   edit attempt = @attempts[@current]
   due = attempt.next_hint()?.due else return
   attempt.work_for(max(due - attempt.elapsed, 0))
