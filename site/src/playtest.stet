@@ -328,9 +328,9 @@ pub fn Playtest.as_of(self, now: WallTime) -> Playtest {
   later
 }
 
-// When the next hint is due by the wall clock, if the team keeps working.
+// When the next hint is due by the wall clock, if the team keeps working. None falls due while a request has its place.
 pub fn Playtest.next_hint_falls_due(self) -> Int? {
-  if not @is_running { return none }
+  if not @is_running or @attempt().asked_about() is not none { return none }
   next = try @attempt().next_hint()
   @counted_to + next.due - @attempt().elapsed
 }

@@ -68,3 +68,18 @@ test "the chime rings if Earlier brings the reminder, but only if it's on"
   wait(30s)
   expect Speaker.ring.calls.size == if is_wanted { 2 } else { 1 }
 }
+
+test "the chime doesn't ring while a request is on offer, but does for the next hint"
+    with test_tabs, Speaker = SilentSpeaker {} {
+  set_time_limit(120s)
+  tab = begin_test()
+  tab.click("Chime when a hint is due")
+  wait(170s)
+  tab.click(each("They asked: Birds", "They asked: Order"))
+  wait(20s)
+  tab.click("I’ve given this hint")
+  wait(59s)
+  expect Speaker.ring.calls.size == 1
+  wait(61s)
+  expect Speaker.ring.calls.size == 2
+}

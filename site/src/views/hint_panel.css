@@ -35,6 +35,7 @@
 .spell-name { font-size: 1.1rem }
 .spell-length { font-size: 3.25rem; font-variant-numeric: tabular-nums; font-weight: 600; line-height: 1.1 }
 .still { color: var(--lamp); font-size: 1.2rem; font-weight: 600 }
+.asked { color: var(--lamp) }
 .cheer { color: var(--lamp); font-size: 3.5rem }
 
 .dial { display: grid; place-items: center; width: 14rem; container-type: inline-size }

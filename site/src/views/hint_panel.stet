@@ -4,9 +4,12 @@ import ../attempt { Attempt, Countdown, backdate_step, hold_length, minute }
 import ../desk
 import ../playtest { Playtest }
 import ../progress { Seconds }
+import ../puzzle { Id }
 import ../review
 import ../spells { Edge, Spell }
 import ../wording { clock }
+
+pub const panel_id = "hint-panel"
 
 const reminder = "Still doing legwork?"
 
@@ -51,6 +54,7 @@ pub view HintPanel(playtest: Playtest) {
 
   <title>"{headline(playtest)} · Hint Clock"</title>
   <section
+    id={panel_id}
     class="panel dark"
     class.is-stopped={not playtest.is_running}
     aria-label="Next hint"
@@ -66,7 +70,7 @@ pub view HintPanel(playtest: Playtest) {
       } else if @attempt.open_spell() is some(spell) {
         <InLegwork attempt={@attempt} spell={spell}/>
       } else if @offer is some(offer) {
-        <Offer offer={offer}/>
+        <Offer offer={offer} is_asked_for={@attempt.asked_about() is not none}/>
       } else if @attempt.next_hint() is some(next) {
         <Waiting attempt={@attempt} next={next}/>
       } else {
@@ -97,8 +101,11 @@ view ClockButton(playtest: Playtest) {
   </button>
 }
 
-view Subject(next: Countdown) {
-  <p class="eyebrow hint-number">"Hint {next.step + 1} of {next.insight.hints.size}"</p>
+view Subject(next: Countdown, is_asked_for: Bool = false) {
+  <p class="eyebrow">
+    if is_asked_for { <b class="asked">"They asked"</b> " · " }
+    <span class="hint-number">"Hint {next.step + 1} of {next.insight.hints.size}"</span>
+  </p>
   <h2 class="subject">{next.insight.label()}</h2>
 }
 
@@ -126,19 +133,27 @@ view Waiting(attempt: Attempt, next: Countdown) {
   <div class="caption"><Subject next={next}/></div>
 }
 
-view Offer(offer: Countdown) {
+view Offer(offer: Countdown, is_asked_for: Bool) {
   <div class="message">
-    <div><Subject next={offer}/></div>
+    <div><Subject next={offer} is_asked_for={is_asked_for}/></div>
     <blockquote role="alert">{offer.insight.hints[offer.step].text}</blockquote>
     <div class="choices">
       <button class="lamp" on.click={desk.record(:give(offer.insight.id, offer.step))}>
         "I’ve given this hint"
       </button>
-      <button on.click={desk.record(:hold)}>
-        "They’re close: wait {hold_length / minute} minutes"
-      </button>
+      if is_asked_for {
+        <NeverMind insight={offer.insight.id}/>
+      } else {
+        <button on.click={desk.record(:hold)}>
+          "They’re close: wait {hold_length / minute} minutes"
+        </button>
+      }
     </div>
   </div>
+}
+
+view NeverMind(insight: Id) {
+  <button on.click={desk.record(:never_mind(insight))}>"Never mind"</button>
 }
 
 view InLegwork(attempt: Attempt, spell: Spell) {
@@ -152,6 +167,10 @@ view InLegwork(attempt: Attempt, spell: Spell) {
       <p class="still" role="alert">{reminder}</p>
     } else {
       <p class="muted">"Hints wait until it’s done."</p>
+    }
+    if attempt.asked_about() is some(insight) {
+      <p class="sealed"><b class="asked">"They asked"</b>" about “{insight.label()}”."</p>
+      <NeverMind insight={insight.id}/>
     }
   </div>
 }

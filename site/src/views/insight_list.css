@@ -31,6 +31,8 @@ ol { display: grid; grid-auto-rows: 1fr; margin: 0; padding: 0 }
 label { display: flex; flex: 1; align-items: center; gap: 0.9rem; min-width: 0 }
 input { position: absolute; inset: 0; width: 100%; height: 100%; margin: 0; opacity: 0; cursor: pointer }
 button { position: relative; flex: none; color: var(--muted-foreground) }
+.ask { min-height: 2.75rem; color: var(--foreground) }
+.ask[aria-pressed="true"] { border-color: transparent; background: var(--lamp); color: #2b2004 }
 
 .node {
   display: grid;
@@ -60,5 +62,6 @@ button { position: relative; flex: none; color: var(--muted-foreground) }
   .insight { gap: 0.2rem; padding-inline: 0.6rem }
   label { gap: 0.6rem }
   .words b { font-size: 0.95rem }
+  .ask { width: 3.25rem; padding: 0; font-size: 0.8rem; line-height: 1.15; white-space: normal }
   .bulbs { width: 1.1rem }
 }

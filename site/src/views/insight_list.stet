@@ -6,10 +6,12 @@ import ../progress { skipped_for, within_reach_since }
 import ../puzzle { Id, Insight }
 import ../review { standing_of }
 import ../wording { clock, listed }
+import ./hint_panel { panel_id }
 
 pub view InsightList(attempt: Attempt) {
   live insights = attempt.puzzle.insights
   live reached_count = @insights.count(it => attempt.reached.has(it.id))
+  live askable = attempt.askable().map(it => it.id)
 
   <section class="leaf" aria-label="Insights">
     <div class="row">
@@ -23,7 +25,7 @@ pub view InsightList(attempt: Attempt) {
         <div class="links"><Links attempt={attempt}/></div>
         <ol>
           for i, insight in @insights {
-            <Row attempt={attempt} insight={insight} number={i + 1}/>
+            <Row attempt={attempt} insight={insight} number={i + 1} can_ask={@askable.has(insight.id)}/>
           }
         </ol>
       </div>
@@ -48,7 +50,7 @@ view Links(attempt: Attempt) {
   </svg>
 }
 
-view Row(attempt: Attempt, insight: Insight, number: Int) {
+view Row(attempt: Attempt, insight: Insight, number: Int, can_ask: Bool) {
   live is_reached = attempt.reached.has(insight.id)
   live given = attempt.hints_given(insight.id)
 
@@ -78,12 +80,26 @@ view Row(attempt: Attempt, insight: Insight, number: Int) {
         <Icon name={icons.history}/><span class="wide-only">"Earlier"</span>
       </button>
     }
+    if can_ask { <AskButton insight={insight} is_asked={attempt.request == insight.id}/> }
     <span class="bulbs" role="img" aria-label="{@given} of {insight.hints.size} hints given">
       for step in 0..insight.hints.size {
         <span class.is-given={step < @given}><Icon name={icons.lightbulb}/></span>
       }
     </span>
   </li>
+}
+
+view AskButton(insight: Insight, is_asked: Bool) {
+  fn ask() {
+    if not is_asked { desk.record(:ask(insight.id)) }
+
+    // On a phone, the hint may be far above its insight.
+    Window.scroll_into_view(panel_id)
+  }
+
+  <button class="ask" aria-label="They asked: {insight.label()}" aria-pressed={is_asked} on.click={ask()}>
+    "They asked"
+  </button>
 }
 
 fn describe(attempt: Attempt, insight: Insight) -> Text {

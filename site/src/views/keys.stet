@@ -23,7 +23,9 @@ fn commands_for(playtest: Playtest) -> List<Command<Shortcut>> {
   if attempt.offer() is some(offer) {
     give = Act.give(offer.insight.id, offer.step)
     all.push(Command { id: :record(give), label: "I’ve given this hint", keys: "h" })
-    all.push(Command { id: :record(:hold), label: "They’re close", keys: "w" })
+    if attempt.asked_about() is none {
+      all.push(Command { id: :record(:hold), label: "They’re close", keys: "w" })
+    }
   }
 
   if not attempt.is_solved {
@@ -61,7 +63,9 @@ pub view Help() {
   <dialog.Dialog aria-label="Keyboard shortcuts" on.close={@shows_help = false}>
     <h2>"Keyboard shortcuts"</h2>
     <shortcuts.Sheet commands={@commands}/>
-    <p class="muted">"When a hint is due, H says that you’ve given it, and W waits."</p>
+    <p class="muted">
+      "When a hint is due, H says that you’ve given it, and W waits unless they asked for it."
+    </p>
     <footer><button on.click={@shows_help = false}>"Close"</button></footer>
   </dialog.Dialog>
 }

@@ -1,0 +1,169 @@
+// Asking for a hint, through the page and with the sample hunt.
+import test_tabs { BrowserTab, css, open_tab, wait }
+import ./pages { clocks, finish_test, look_away, next_hint, open_sample, shown, while_frozen }
+
+with test_tabs
+
+const given = "I’ve given this hint"
+const close = "They’re close: wait 2 minutes"
+const cities = "The cities stand for airport codes"
+const trips = "The trips chain into one journey"
+const platforms = "Each platform picks a letter"
+const trips_hint = "Hint 1 of 2 | {trips} | Do any of the cities turn up twice?"
+
+const cities_hint =
+  "Hint 1 of 3 | {cities} | Why would a railway board list cities that no train could reach?"
+
+fn ask(tab: BrowserTab, insight: Str) { tab.click("They asked: {insight}") }
+
+fn panel(tab: BrowserTab) -> Text {
+  shown(tab, ".asked, .countdown, .hint-number, .subject, blockquote")
+}
+
+test "a hint that they ask for comes at once, and later waits run from when it's given" {
+  var tab = open_sample()
+  look_away(edit tab, 1m)
+  ask(tab, trips)
+  expect panel(tab) == "They asked | {trips_hint}"
+  expect shown(tab, ".choices button") == "{given} | Never mind"
+  wait(10s)
+  tab.click(given)
+  expect panel(tab) == "1:50 | Hint 1 of 3 | {cities}"
+  look_away(edit tab, 110s)
+  expect panel(tab) == cities_hint
+  tab.click(given)
+  expect panel(tab) == "1:10 | Hint 2 of 2 | {trips}"
+}
+
+test "asking doesn't wait for the minute between hints, and stops when they run out" {
+  var tab = open_sample()
+  look_away(edit tab, 3m)
+  tab.click(given)
+  wait(20s)
+  ask(tab, cities)
+  expect panel(tab).starts_with("They asked | Hint 2 of 3 | {cities} | How would")
+  tab.press("h")
+  wait(10s)
+  ask(tab, cities)
+  expect panel(tab).starts_with("They asked | Hint 3 of 3 | {cities} | Swap each")
+  tab.click(given)
+  expect not tab.is_visible("They asked: {cities}")
+  expect panel(tab) == "1:30 | Hint 1 of 2 | {trips}"
+}
+
+test "a request takes another hint's place, and “Never mind” leaves no trace of it" {
+  set_time_limit(120s)
+  var tab = open_sample()
+  look_away(edit tab, 210s)
+  ask(tab, trips)
+  tab.press("w")
+  expect panel(tab) == "They asked | {trips_hint}" and tab.is_visible("Undo request")
+  wait(10s)
+  tab.click("Never mind")
+  expect panel(tab) == cities_hint and tab.is_visible(close)
+  finish_test(tab)
+  expect shown(tab, ".verdict") == "Unsolved after 3:40 · 3:40 working · 0:00 stuck · 0 hints"
+  tab.click("The timeline in words")
+  expect not tab.screen().lower_ascii().contains("ask")
+}
+
+test "a second request replaces the first, and lasts through a break, a reload and another puzzle" {
+  (times, seats) = ("Every witness mentions a time", "The witnesses can be seated in order")
+  var tab = open_sample()
+  tab.click("Move the team to The Conductor’s Watch")
+  look_away(edit tab, 1m)
+  for insight in [times, seats] { ask(tab, insight) }
+  expect tab.attribute(css(".ask[aria-pressed=true]"), "aria-label") == "They asked: {seats}"
+  tab.click("Stop the clock")
+  tab.reload()
+  tab.click("Move the team to Departures")
+  expect panel(tab) == "3:00 | Hint 1 of 3 | {cities}"
+  tab.click("Move the team to The Conductor’s Watch")
+  expect panel(tab)
+    == "They asked | Hint 1 of 2 | {seats} | Each witness complains about a neighbor."
+  tab.click(given)
+  expect panel(tab) == "2:00 | Hint 1 of 2 | {times}"
+}
+
+test "Undo asks before it takes back a hint that they asked for, but not the request" {
+  var tab = open_sample()
+  look_away(edit tab, 1m)
+  for _ in 0..2 { ask(tab, trips) }
+  tab.click(given)
+  wait(10s)
+  tab.click("Undo hint")
+  expect shown(tab, "dialog li")
+    == "Hint 1 of 2 for “{trips}” is taken back: “Do any of the cities turn up twice?”"
+  tab.click("Undo it")
+  expect panel(tab) == "They asked | {trips_hint}"
+  tab.click("Undo request")
+  expect tab.count(css("dialog li")) == 0 and panel(tab) == "1:50 | Hint 1 of 3 | {cities}"
+  tab.click("Redo")
+  expect panel(tab) == "They asked | {trips_hint}"
+}
+
+test "only an insight that could have a hint has the button" {
+  tab = open_sample()
+  expect tab.count(css(".ask")) == 2 and not tab.is_visible("They asked: {platforms}")
+  ask(tab, cities)
+  tab.click(cities)
+  expect panel(tab) == "4:00 | Hint 1 of 3 | {platforms}"
+  expect tab.count(css(".ask")) == 2 and tab.is_visible("They asked: {platforms}")
+  tab.click(each("The letters read in journey order", "They solved it"))
+  expect tab.count(css(".ask")) == 0
+}
+
+test "a request's hint stays sealed during legwork" {
+  tab = open_sample()
+  tab.press("l")
+  ask(tab, cities)
+  tab.click("Never mind")
+  expect panel(tab) == ""
+  ask(tab, trips)
+  tab.press("h")
+  expect shown(tab, ".sealed") == "They asked about “{trips}”."
+  expect next_hint(tab) == "" and tab.count(css(".is-given")) == 0
+  tab.press("l")
+  expect panel(tab) == "They asked | {trips_hint}"
+}
+
+test "Finish ends every puzzle's request" {
+  set_time_limit(120s)
+  tab = open_sample()
+  ask(tab, trips)
+  tab.click("Move the team to Birds on the Wire")
+  finish_test(tab)
+  for control in ["More", "Carry on with this test", "Move the team to Departures"] {
+    tab.click(control)
+  }
+
+  expect panel(tab) == "3:00 | Hint 1 of 3 | {cities}"
+}
+
+test "a tab that missed a request doesn't give, hold or drop another hint in its place" {
+  var tab = open_sample()
+  look_away(edit tab, 3m)
+  control = each(given, close, "Never mind")
+  if control == "Never mind" { ask(tab, cities) }
+  while_frozen(tab, other => ask(other, trips))
+  tab.click(control)
+  expect panel(tab) == "They asked | {trips_hint}"
+  tab.click("Never mind")
+  expect panel(tab) == cities_hint
+}
+
+test "a tab that missed a tick can't ask about that insight" {
+  tab = open_sample()
+  while_frozen(tab, other => other.click(trips))
+  ask(tab, trips)
+  tab.click(trips)
+  expect panel(tab) == "3:00 | Hint 1 of 3 | {cities}"
+}
+
+test "a rehearsal can't jump past a request, even in a tab that missed it" {
+  tab = open_tab("/")
+  tab.click("Rehearse")
+  while_frozen(tab, other => ask(other, trips))
+  tab.click("Jump to the next hint")
+  expect clocks(tab).starts_with("0:00") and tab.is_disabled("Jump to the next hint")
+}
