@@ -1,6 +1,8 @@
 // Asking for a hint, through the page and with the sample hunt.
-import test_tabs { BrowserTab, css, open_tab, wait }
-import ./pages { clocks, finish_test, look_away, next_hint, open_sample, shown, while_frozen }
+import test_tabs { BrowserTab, css, open_blank_tab, open_tab, wait }
+import ./pages {
+  begin_sample, clocks, finish_test, look_away, next_hint, open_sample, shown, while_frozen,
+}
 
 with test_tabs
 
@@ -166,4 +168,25 @@ test "a rehearsal can't jump past a request, even in a tab that missed it" {
   while_frozen(tab, other => ask(other, trips))
   tab.click("Jump to the next hint")
   expect clocks(tab).starts_with("0:00") and tab.is_disabled("Jump to the next hint")
+}
+
+test "on a phone the button is big, a near miss ticks nothing, and the hint comes into sight" {
+  set_time_limit(120s)
+  tab = open_blank_tab()
+  tab.resize(360, 640)
+  tab.add_touch_screen()
+  tab.visit("/")
+  begin_sample(tab)
+  tab.scroll_by(css("html"), 0, 2000)
+  expect tab.bounding_box(css(".face")).y < 0.0
+  box = tab.bounding_box("They asked: {trips}")
+  expect box.width >= 44.0 and box.height >= 44.0
+  (x, y) = each((20.0, 20.0), (20.0, -10.0), (box.width + 20.0, box.height + 10.0))
+  tab.finger_down("They asked: {trips}", x, y)
+  tab.finger_up()
+  expect panel(tab) == "They asked | {trips_hint}" and not tab.is_checked(trips)
+  (header, face) = (tab.bounding_box(css(".shell > header")), tab.bounding_box(css(".face")))
+  expect header.y + header.height <= face.y
+  expect face.y + face.height <= tab.bounding_box(css("nav")).y
+  expect not tab.overflows_horizontally(css("html"))
 }

@@ -64,4 +64,7 @@ button { position: relative; flex: none; color: var(--muted-foreground) }
   .words b { font-size: 0.95rem }
   .ask { width: 3.25rem; padding: 0; font-size: 0.8rem; line-height: 1.15; white-space: normal }
   .bulbs { width: 1.1rem }
+
+  /* A thumb that just misses the button would otherwise tick the insight. */
+  .ask::after { content: ""; position: absolute; inset: -0.9rem -1.9rem -0.9rem -0.2rem }
 }
