@@ -1,7 +1,8 @@
 // Asking for a hint, through the page and with the sample hunt.
 import test_tabs { BrowserTab, css, open_blank_tab, open_tab, wait }
 import ./pages {
-  begin_sample, clocks, finish_test, look_away, next_hint, open_sample, shown, while_frozen,
+  begin_birds, begin_sample, clocks, finish_test, look_away, next_hint, open_sample, shown,
+  while_frozen,
 }
 
 with test_tabs
@@ -189,4 +190,72 @@ test "on a phone the button is big, a near miss ticks nothing, and the hint come
   expect header.y + header.height <= face.y
   expect face.y + face.height <= tab.bounding_box(css("nav")).y
   expect not tab.overflows_horizontally(css("html"))
+}
+
+test "asking doesn't wait after “They’re close”, whose two minutes go on" {
+  set_time_limit(120s)
+  var tab = open_sample()
+  look_away(edit tab, 3m)
+  tab.click(close)
+  wait(30s)
+  ask(tab, trips)
+  tab.click(given)
+  expect panel(tab) == "1:30 | Hint 1 of 3 | {cities}"
+  look_away(edit tab, 150s)
+  finish_test(tab)
+  expect shown(tab, ".working dd, .stuck dd, .hints dd")
+    == "5:00 83% | 1:00 17% | 1 | of which 1 was asked for"
+  expect shown(tab, ".verdict")
+    == "Unsolved after 6:00 · 5:00 working · 1:00 stuck · 1 hint, of which 1 was asked for"
+}
+
+test "the report marks the hint that they asked for, and not the other" {
+  set_time_limit(120s)
+  staff = "The five wires are a musical staff"
+  var tab = begin_birds()
+  look_away(edit tab, 1m)
+  ask(tab, staff)
+  tab.click(given)
+  look_away(edit tab, 1m)
+  tab.click(staff)
+  look_away(edit tab, 3m)
+  tab.click(given)
+  wait(30s)
+  finish_test(tab)
+  verdict = "Unsolved after 5:30 · 5:30 working · 0:00 stuck · 2 hints, of which 1 was asked for"
+  expect shown(tab, ".hints dd, .verdict") == "2 | of which 1 was asked for | {verdict}"
+  expect tab.texts(css("tbody td"))
+    .chunks(5)
+    .any(row => row[0] == staff and row[2] == "Reached with help")
+  first = "1:00 Hint, asked for: “How many telegraph wires are there?”"
+  second = "5:00 Hint: “Is there anything in the picture that isn’t a bird?”"
+  for summary in ["The timeline in words", "Everything that happened"] { tab.click(summary) }
+  expect shown(tab, ".is-hint") == "{first} | {second}"
+  expect tab.texts(css(".in-words li"))[1..3] == [
+    "{staff}: Within reach from 0:00 to 2:00 · Hint 1 at 1:00, asked for · Reached at 2:00",
+    "The curled cat is a bass clef: Within reach from 2:00 to 5:30 · Hint 1 at 5:00",
+  ]
+
+  tab.click("Copy as text")
+  copied = tab.copied() else panic("it was just copied")
+  expect copied.contains("{verdict}\n- {first}\n- 2:00 Reached: {staff}\n- {second}\n")
+}
+
+test "a hint counts as asked for if it was due anyway, or if its clock never started" {
+  set_time_limit(120s)
+  var tab = open_sample()
+  look_away(edit tab, 3m)
+  ask(tab, cities)
+  for control in [given, "Stop the clock", "Move the team to Birds on the Wire"] {
+    tab.click(control)
+  }
+
+  ask(tab, "The five wires are a musical staff")
+  tab.click(given)
+  finish_test(tab)
+  expect shown(tab, ".hints dd") == "2 | of which 2 were asked for"
+  expect tab.texts(css(".verdict")) == [
+    "Unsolved after 3:00 · 3:00 working · 0:00 stuck · 1 hint, of which 1 was asked for",
+    "Unsolved after 0:00 · 0:00 working · 0:00 stuck · 1 hint, of which 1 was asked for",
+  ]
 }

@@ -1,5 +1,5 @@
 // All that happened on a puzzle, in order.
-import ./attempt { Attempt, minute }
+import ./attempt { Attempt, GivenHint, minute }
 import ./progress { Seconds }
 import ./spells { Spell }
 import ./wording { clock }
@@ -8,12 +8,14 @@ pub type Kind = hint | insight | hold | legwork | note | solved
 
 pub data Entry { at: Seconds, kind: Kind, text: Text }
 
+pub fn asked_mark(hint: GivenHint) -> Str { if hint.was_asked_for { ", asked for" } else { "" } }
+
 pub fn entries(attempt: Attempt) -> List<Entry> {
   var found = List<Entry>()
   for given in attempt.given {
     hints = attempt.puzzle.hints_of(given.insight)
     hint = hints.get(given.step) else continue
-    found.push(Entry { at: given.at, kind: :hint, text: "Hint: “{hint.text}”" })
+    found.push(Entry { at: given.at, kind: :hint, text: "Hint{asked_mark(given)}: “{hint.text}”" })
   }
 
   for at in attempt.holds {

@@ -13,8 +13,11 @@ pub data Totals {
   legwork: Seconds,
   stuck: Seconds,
   hints: Int,
+  asked_for: Int,
   skips: Int,
 }
+
+fn count_asked_for(attempt: Attempt) -> Int { attempt.given.count(it => it.was_asked_for) }
 
 pub fn totals(playtest: Playtest) -> Totals {
   splits = playtest.attempts.map(it => review.split(it))
@@ -24,6 +27,7 @@ pub fn totals(playtest: Playtest) -> Totals {
     legwork: splits.sum(it => it.legwork),
     stuck: splits.sum(it => it.stuck),
     hints: playtest.attempts.sum(it => it.given.size),
+    asked_for: playtest.attempts.sum(count_asked_for),
     skips: playtest.attempts.sum(it => review.skips(it).size),
   }
 }
@@ -37,15 +41,19 @@ pub fn Totals.percents(self) -> (Int, Int) {
 }
 
 pub fn was_tried(attempt: Attempt) -> Bool {
-  attempt.elapsed > 0 or attempt.is_solved or attempt.reached.size > 0 or attempt.notes.size > 0
+  attempt.elapsed > 0 or attempt.is_solved or attempt.reached.size > 0 or attempt.given.size > 0 or attempt.notes.size > 0
 }
 
 pub fn of_which(legwork: Seconds) -> Text { "of which {clock(legwork)} is legwork" }
 
+pub fn of_which_asked_for(hints: Int) -> Text { "of which {hints.with_noun("was", "were")} asked for" }
+
 pub fn verdict(attempt: Attempt) -> Text {
   split = review.split(attempt)
   outcome = if attempt.is_solved { "Solved in" } else { "Unsolved after" }
-  hints = attempt.given.size.with_noun("hint", "hints")
+  var hints = attempt.given.size.with_noun("hint", "hints")
+  asked_for = count_asked_for(attempt)
+  if asked_for > 0 { hints += ", {of_which_asked_for(asked_for)}" }
   var working = "{clock(split.working)} working"
   if split.legwork > 0 { working += ", {of_which(split.legwork)}" }
   "{outcome} {clock(attempt.elapsed)} · {working} · {clock(split.stuck)} stuck · {hints}"

@@ -312,6 +312,7 @@ fn Session.totals(self) -> Totals {
     legwork: @tapes.sum(it => it.legwork_seconds.size),
     stuck: @tapes.sum(it => it.model.stuck),
     hints: @tapes.sum(tape => tape.model.watches.sum(it => it.given)),
+    asked_for: 0,
     skips: @tapes.sum(it => it.skips().size),
   }
 }

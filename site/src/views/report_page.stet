@@ -56,7 +56,13 @@ view Figures(playtest: Playtest) {
       <div class="stuck">
         <dt>"Stuck"</dt><dd>{clock(@totals.stuck)} <small>" {@totals.percents().1}%"</small></dd>
       </div>
-      <div><dt>"Hints given"</dt><dd>"{@totals.hints}"</dd></div>
+      <div class="hints">
+        <dt>"Hints given"</dt>
+        <dd>"{@totals.hints}"</dd>
+        if @totals.asked_for > 0 {
+          <dd class="of-which">{report.of_which_asked_for(@totals.asked_for)}</dd>
+        }
+      </div>
       <div><dt>"Skips ahead"</dt><dd>"{@totals.skips}"</dd></div>
     </dl>
     <small>

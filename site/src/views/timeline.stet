@@ -1,5 +1,6 @@
 // An attempt drawn along its puzzle's clock, with a lane for the team and one for each insight.
 import ../attempt { Attempt, GivenHint, minute }
+import ../diary { asked_mark }
 import ../progress { Seconds }
 import ../puzzle { Insight }
 import ../review { Stretch }
@@ -37,7 +38,9 @@ fn search_tip(attempt: Attempt, from: Seconds, to: Seconds) -> Text {
   if legwork == 0 { tip } else { "{tip}, less {clock(legwork)} of legwork" }
 }
 
-fn hint_tip(hint: GivenHint) -> Text { "Hint {hint.step + 1} at {clock(hint.at)}" }
+fn hint_tip(hint: GivenHint) -> Text {
+  "Hint {hint.step + 1} at {clock(hint.at)}{asked_mark(hint)}"
+}
 
 fn reach_tip(at: Seconds) -> Text { "Reached at {clock(at)}" }
 
