@@ -45,13 +45,15 @@ fn Desk.pass(edit self, seconds: u8) {
 // The control for a step, if the page ought to have one now.
 fn control_for(step: Step, session: Session) -> Text? {
   tape = session.tapes[session.current]
-  is_due = tape.next() is some((_, 0))
+  is_due = tape.shown() is some((_, 0))
   match step {
     :tick(i) if tape.ticked_at(i) is none => "Insight {i}"
     :untick(i) if tape.ticked_at(i) is not none => "Insight {i}"
     :backdate(i) if can_backdate(session, i) => "Earlier: Insight {i}"
     :give if is_due => "I’ve given this hint"
-    :hold if is_due => "They’re close: wait 2 minutes"
+    :hold if is_due and tape.request is none => "They’re close: wait 2 minutes"
+    :ask(i) if tape.can_ask(i) and tape.request != Int(i) => "They asked: Insight {i}"
+    :never_mind if tape.request is not none => "Never mind"
     :note => "Add note"
     :begin_legwork if not tape.is_solved and not tape.model.is_in_legwork => "They’re doing legwork"
     :end_legwork if tape.model.is_in_legwork => "Legwork’s done"
@@ -175,7 +177,7 @@ fn Desk.think_again(edit self, afterthought: Afterthought) {
 }
 
 fn panel_for(tape: Tape) -> Text {
-  (i, left) = tape.next() else return ""
+  (i, left) = tape.shown() else return ""
   watch = tape.model.watches[i]
   subject = "Hint {watch.given + 1} of {watch.waits.size} | Insight {i}"
   if left > 0 {
@@ -193,6 +195,8 @@ fn Desk.expect_same(self) {
     expect tab.texts(css(".puzzle-time")) == @session.tapes.map(it => clock(it.elapsed()))
     expect (tab.count(css(".running")) == 1) == @session.is_running()
     expect next_hint(tab) == panel_for(tape)
+    expect (tab.count(css(".asked")) == 1) == (tape.request is not none)
+    expect tab.count(css(".ask")) == [0, 1, 2, 3, 4].count(i => tape.can_ask(i))
     expect tab.texts(css(".spell-length")) == open
     expect tab.texts(css(".is-reached .standing")).map(it => "{it.cut(',').0}") == ticks
     expect tab.count(css(".is-given")) == tape.model.watches.sum(it => it.given)
@@ -214,6 +218,7 @@ fn draw_sketch(edit dice: random.Rng) -> Sketch {
 // correction, so that there's something to correct.
 fn draw_round(edit dice: random.Rng) -> List<Step> {
   (slip, late) = (Position(dice.below(5)), Position(dice.below(5)))
+  (first, second) = (Position(dice.below(5)), Position(dice.below(5)))
   var groups: List<List<Step>> = [
     [:tick(slip), :untick(slip)],
     [:tick(late), :backdate(late)],
@@ -223,6 +228,8 @@ fn draw_round(edit dice: random.Rng) -> List<Step> {
     [:begin_legwork, :backdate_start, :wait(25), :end_legwork, :backdate_end],
     [:give],
     [:hold],
+    [:ask(first), :ask(second)],
+    [:ask(second), :never_mind],
     [:note],
     [:turn_to(Place(dice.below(3)))],
     [:wind_back(Break(1 + dice.below(2)))],

@@ -18,6 +18,8 @@ pub type Step =
   | backdate(Position)
   | give
   | hold
+  | ask(Position)
+  | never_mind
   | note
   | begin_legwork
   | end_legwork
@@ -43,6 +45,10 @@ pub data Tape {
   is_solved: Bool = false,
   // The insight whose tick began the latest spell.
   spell_for: Int? = none,
+  // A request is never written on the tape.
+  request: Int? = none,
+  // Whether each hint that was given had been asked for.
+  asked_for: List<Bool> = [],
 }
 
 pub fn Tape.elapsed(self) -> Int { @squares.size - 1 }
@@ -51,6 +57,17 @@ pub fn Tape.ticked_at(self, i: Int) -> Int? { Int(try @squares.find_where(it => 
 
 pub fn Tape.next(self) -> (Int, Int)? {
   if @is_solved { none } else { @model.next() }
+}
+
+pub fn Tape.can_ask(self, i: Int) -> Bool {
+  watch = @model.watches[i]
+  not @is_solved and @model.open().has(i) and watch.given < watch.waits.size
+}
+
+// What the panel has: the insight, and the seconds until its hint.
+pub fn Tape.shown(self) -> (Int, Int)? {
+  i = @request else return @next()
+  if @model.is_in_legwork { none } else { (i, 0) }
 }
 
 fn Tape.pass_second(edit self) {
@@ -226,8 +243,13 @@ pub fn Session.take_step(edit self, step: Step) {
     :tick(i) => tape.tick(i)
     :untick(i) => tape.untick(i)
     :backdate(i) => tape.backdate(i)
-    :give => if tape.next() is some((i, 0)) { tape.write(:hint(i)) }
-    :hold => if tape.next() is some((_, 0)) { tape.write(:hold) }
+    :give => if tape.shown() is some((i, 0)) {
+      tape.write(:hint(i))
+      tape.asked_for.push(tape.request.take() is not none)
+    }
+    :hold => if tape.request is none and tape.next() is some((_, 0)) { tape.write(:hold) }
+    :ask(i) => if tape.can_ask(i) { tape.request = i }
+    :never_mind => tape.request = none
     :note => tape.write(:note)
     :begin_legwork => tape.begin_legwork(none)
     :end_legwork => tape.end_legwork()
@@ -242,10 +264,12 @@ pub fn Session.take_step(edit self, step: Step) {
     :start => @is_started = true
     :stop => @is_started = false
     :wind_back(minutes) => tape.wind_back(minutes)
-    :jump => if @is_rehearsal and tape.next() is some((_, left)) {
+    :jump => if @is_rehearsal and tape.shown() is some((_, left)) {
       for _ in 0..left { tape.pass_second() }
     }
   }
+
+  if tape.request is some(i) and not tape.can_ask(i) { tape.request = none }
 }
 
 fn take_step(edit playtest: Playtest, edit now: WallTime, step: Step) {
@@ -254,10 +278,16 @@ fn take_step(edit playtest: Playtest, edit now: WallTime, step: Step) {
     :tick(i) => playtest.record(:tick(i + 1), now)
     :untick(i) => playtest.record(:untick(i + 1), now)
     :backdate(i) => playtest.record(:backdate(i + 1), now)
-    :give => if playtest.attempt().next_hint() is some(next) {
+    :give => if playtest.attempt().asked_about() is some(insight) {
+      playtest.record(:give(insight.id, playtest.attempt().hints_given(insight.id)), now)
+    } else if playtest.attempt().next_hint() is some(next) {
       playtest.record(:give(next.insight.id, next.step), now)
     }
     :hold => playtest.record(:hold, now)
+    :ask(i) => playtest.record(:ask(i + 1), now)
+    :never_mind => if playtest.attempt().request is some(id) {
+      playtest.record(:never_mind(id), now)
+    }
     :note => playtest.record(:note("Hmm"), now)
     :begin_legwork => playtest.record(:begin_legwork, now)
     :end_legwork => playtest.record(:end_legwork, now)
@@ -277,6 +307,10 @@ fn expect_same_record(attempt: Attempt, tape: Tape) {
   expect attempt.elapsed == tape.elapsed() and attempt.is_solved == tape.is_solved
   next = attempt.next_hint().map(it => (it.insight.id - 1, max(it.due - attempt.elapsed, 0)))
   expect next == tape.next()
+  expect attempt.request.map(id => id - 1) == tape.request
+  expect attempt.offer().map(it => it.insight.id - 1)
+    == if tape.shown() is some((i, 0)) { some(i) } else { none }
+  expect attempt.given.map(it => it.was_asked_for) == tape.asked_for
   expect attempt.spells.map(it => (it.from, it.to)) == tape.spells()
   for i, watch in tape.model.watches {
     expect attempt.reached.get(i + 1) == tape.ticked_at(i)
@@ -312,7 +346,7 @@ fn Session.totals(self) -> Totals {
     legwork: @tapes.sum(it => it.legwork_seconds.size),
     stuck: @tapes.sum(it => it.model.stuck),
     hints: @tapes.sum(tape => tape.model.watches.sum(it => it.given)),
-    asked_for: 0,
+    asked_for: @tapes.sum(tape => tape.asked_for.count(it => it)),
     skips: @tapes.sum(it => it.skips().size),
   }
 }
