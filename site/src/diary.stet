@@ -8,7 +8,9 @@ pub type Kind = hint | insight | hold | legwork | note | solved
 
 pub data Entry { at: Seconds, kind: Kind, text: Text }
 
-pub fn asked_mark(hint: GivenHint) -> Str { if hint.was_asked_for { ", asked for" } else { "" } }
+pub fn asked_mark(hint: GivenHint) -> Str {
+  if hint.was_asked_for { ", asked for" } else { "" }
+}
 
 pub fn entries(attempt: Attempt) -> List<Entry> {
   var found = List<Entry>()

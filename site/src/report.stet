@@ -41,12 +41,18 @@ pub fn Totals.percents(self) -> (Int, Int) {
 }
 
 pub fn was_tried(attempt: Attempt) -> Bool {
-  attempt.elapsed > 0 or attempt.is_solved or attempt.reached.size > 0 or attempt.given.size > 0 or attempt.notes.size > 0
+  attempt.elapsed > 0
+    or attempt.is_solved
+    or attempt.reached.size > 0
+    or attempt.given.size > 0
+    or attempt.notes.size > 0
 }
 
 pub fn of_which(legwork: Seconds) -> Text { "of which {clock(legwork)} is legwork" }
 
-pub fn of_which_asked_for(hints: Int) -> Text { "of which {hints.with_noun("was", "were")} asked for" }
+pub fn of_which_asked_for(hints: Int) -> Text {
+  "of which {hints.with_noun("was", "were")} asked for"
+}
 
 pub fn verdict(attempt: Attempt) -> Text {
   split = review.split(attempt)

@@ -25,7 +25,12 @@ pub view InsightList(attempt: Attempt) {
         <div class="links"><Links attempt={attempt}/></div>
         <ol>
           for i, insight in @insights {
-            <Row attempt={attempt} insight={insight} number={i + 1} can_ask={@askable.has(insight.id)}/>
+            <Row
+              attempt={attempt}
+              insight={insight}
+              number={i + 1}
+              can_ask={@askable.has(insight.id)}
+            />
           }
         </ol>
       </div>
@@ -80,7 +85,9 @@ view Row(attempt: Attempt, insight: Insight, number: Int, can_ask: Bool) {
         <Icon name={icons.history}/><span class="wide-only">"Earlier"</span>
       </button>
     }
-    if can_ask { <AskButton insight={insight} is_asked={attempt.request == insight.id}/> }
+    if can_ask {
+      <AskButton insight={insight} is_asked={attempt.request == insight.id}/>
+    }
     <span class="bulbs" role="img" aria-label="{@given} of {insight.hints.size} hints given">
       for step in 0..insight.hints.size {
         <span class.is-given={step < @given}><Icon name={icons.lightbulb}/></span>
@@ -97,7 +104,12 @@ view AskButton(insight: Insight, is_asked: Bool) {
     Window.scroll_into_view(panel_id)
   }
 
-  <button class="ask" aria-label="They asked: {insight.label()}" aria-pressed={is_asked} on.click={ask()}>
+  <button
+    class="ask"
+    aria-label="They asked: {insight.label()}"
+    aria-pressed={is_asked}
+    on.click={ask()}
+  >
     "They asked"
   </button>
 }
