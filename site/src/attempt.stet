@@ -83,6 +83,11 @@ pub spec fn changes_only_request(before: Attempt, after: Attempt) -> Bool {
   identical(after, Attempt { ..before, request: after.request })
 }
 
+// They have the same clock, ticks, holds and spells, whatever their requests and hints.
+pub spec fn differs_only_in_help(one: Attempt, other: Attempt) -> Bool {
+  identical(other, Attempt { ..one, request: other.request, given: other.given })
+}
+
 // Every other insight is ticked or not as it was, at the same time, and nothing else has changed
 // but perhaps the spells and the request.
 pub spec fn changes_one_tick(before: Attempt, after: Attempt, id: Id) -> Bool {
@@ -630,6 +635,23 @@ pub fn Attempt.offer(self) -> Countdown? {
     result == if @next_hint() is some(next) and next.due <= @elapsed { some(next) } else { none }
   }
 
+  // Asked for or not, a hint is its insight's next, and is one that the team can use now.
+  claim if result is some(next) {
+    not @is_solved
+      and not is_in_legwork(self)
+      and @puzzle.insights.has(next.insight)
+      and is_fitting(self, next.insight)
+      and still_needed(@puzzle, @reached).has(next.insight.id)
+      and next.step == @given.count(it => it.insight == next.insight.id)
+      and next.step < next.insight.hints.size
+  }
+
+  // A hint that they didn't ask for never comes early.
+  claim if result is some(next) and @request != next.insight.id {
+    has_waited(self, next.insight, @elapsed) and not is_left_to_think(self, @elapsed)
+  }
+
+  proof never_runs_back(@spells)
   if @asked_about() is some(insight) {
     if @open_spell() is not none { return none }
     return Countdown { insight, step: @hints_given(insight.id), from: @elapsed, due: @elapsed }

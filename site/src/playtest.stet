@@ -3,8 +3,8 @@
 import json { Json }
 import ./attempt {
   Attempt, GivenHint, Note, begins_spell, can_ask_about, changes_one_tick, changes_only_clock,
-  ends_spell, follows_tick, follows_untick, has_request, is_backdated, is_spell_backdated, is_wound_back, is_wrapped_up, keeps_request_if_it_can,
-  remembers,
+  differs_only_in_help, ends_spell, follows_tick, follows_untick, has_request, is_backdated,
+  is_spell_backdated, is_wound_back, is_wrapped_up, keeps_request_if_it_can, remembers,
 }
 import ./puzzle { Id, Minutes, Puzzle }
 import ./spells { Edge }
@@ -202,7 +202,9 @@ pub fn Playtest.record(edit self, act: Act, now: WallTime) {
       and shown.offer() is some(it)
       and it.insight.id == insight
       and it.step == step {
-    @attempt().given == shown.given + [GivenHint { insight, step, at: shown.elapsed, was_asked_for: has_request(shown) }]
+    @attempt().given
+      == shown.given
+        + [GivenHint { insight, step, at: shown.elapsed, was_asked_for: has_request(shown) }]
   } else {
     @attempt().given == shown.given
   }
@@ -237,6 +239,10 @@ pub fn Playtest.record(edit self, act: Act, now: WallTime) {
     else => @attempt().request == shown.request
   }
 
+  // `stuck.ignores_help` goes on to show that these change no second from working to stuck, or
+  // back.
+  claim if act is :ask(_) | :never_mind(_) | :give(_, _) { differs_only_in_help(shown, @attempt()) }
+
   claim @attempt().is_solved == (act is :solve or (shown.is_solved and act is not :unsolve))
 
   @catch_up(now)
@@ -260,13 +266,12 @@ pub fn Playtest.record(edit self, act: Act, now: WallTime) {
   }
 }
 
-// Stops the clock, and ends each puzzle's legwork and request, so that carrying on brings neither back.
+// Stops the clock, and ends each puzzle's legwork and request, so that carrying on brings neither
+// back.
 pub fn Playtest.finish(edit self, now: WallTime) {
   claim counts_only_work(old self, self, now)
   claim is_stopped(self) and @current == old @current
-  claim every i, shown in (old self).as_of(now).attempts {
-    is_wrapped_up(shown, @attempts[i])
-  }
+  claim every i, shown in (old self).as_of(now).attempts { is_wrapped_up(shown, @attempts[i]) }
 
   @turn_to(@current, false, now)
   for edit attempt in @attempts { attempt.wrap_up() }
@@ -328,7 +333,8 @@ pub fn Playtest.as_of(self, now: WallTime) -> Playtest {
   later
 }
 
-// When the next hint is due by the wall clock, if the team keeps working. None falls due while a request has its place.
+// When the next hint is due by the wall clock, if the team keeps working. None falls due while a
+// request has its place.
 pub fn Playtest.next_hint_falls_due(self) -> Int? {
   if not @is_running or @attempt().asked_about() is not none { return none }
   next = try @attempt().next_hint()

@@ -1,6 +1,6 @@
 // What it means for a team to have been stuck at some moment. None of this runs: the report works
 // it out in its own way, in `review`, and is proved to agree.
-import ./attempt { Attempt, time_waited }
+import ./attempt { Attempt, differs_only_in_help, time_waited }
 import ./puzzle { Id, Insight }
 import ./spells { was_legwork }
 
@@ -102,4 +102,25 @@ pub proof fn stays_as_it_was(attempt: Attempt, from: Int, to: Int) {
   claim was_stuck(attempt, from) == was_stuck(attempt, to)
 
   needs_the_same(attempt, from, to, 0)
+}
+
+proof fn needs_ignore_help(one: Attempt, other: Attempt, moment: Int, first: Int) {
+  require 0 <= first <= one.puzzle.insights.size and differs_only_in_help(one, other)
+
+  claim every i in first..one.puzzle.insights.size {
+    was_needed(one, i, moment) == was_needed(other, i, moment)
+  }
+
+  decreases one.puzzle.insights.size - first
+
+  if first < one.puzzle.insights.size { needs_ignore_help(one, other, moment, first + 1) }
+}
+
+// Asking never changes working or stuck time, and nor does the hint that it brings.
+pub proof fn ignores_help(one: Attempt, other: Attempt, moment: Int) {
+  require differs_only_in_help(one, other)
+
+  claim was_stuck(one, moment) == was_stuck(other, moment)
+
+  needs_ignore_help(one, other, moment, 0)
 }
