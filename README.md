@@ -80,8 +80,16 @@ These hold for every input to the rules in `puzzle`, `progress`, `spells`, `atte
 
 - A hint is counted down to or offered only if its puzzle is unsolved, its insight isn't ticked, all of its prerequisites are, and the team still needs it. An insight is needed until it's ticked, or until others build on it and none of those is needed.
 - It's the next of its insight's hints. Giving the hint on offer adds just that one to the record, and no other can be given. The record is always in order, with no repeats, and no method of an attempt or a playtest can remove or alter a hint in it, including one that's written later. A plain function in their files could, and Undo does.
-- A hint falls due at the first second when the author's whole wait has passed since each prerequisite and each earlier hint for its insight, a minute since any hint on that puzzle, and two since "They're close", with legwork left out of each. No other needed insight's wait ends before its own.
-- Outside legwork, an unsolved puzzle always has a countdown while a needed insight within reach has a hint left, and the hint is offered when that ends.
+- A hint that wasn't asked for falls due at the first second when the author's whole wait has passed since each prerequisite and each earlier hint for its insight, a minute since any hint on that puzzle, and two since "They're close", with legwork left out of each. No other needed insight's wait ends before its own.
+- Outside legwork, an unsolved puzzle always has a countdown while a needed insight within reach has a hint left, and the hint is offered when that ends, unless a request has taken its place.
+
+**Asking**
+
+- A press makes a request, in place of any other, just if the puzzle is unsolved and the insight is needed, within reach and has a hint left. Its next hint is then the one on offer, except during legwork. The first two rules under **Hints** hold for it too.
+- Any other hint that's on offer has had all of its waits. With no request, what's offered goes by the countdown alone, and a test begins with none.
+- A given hint is marked as asked for just if there was a request for it. Giving it, **Never mind**, a solve, finishing, or a tick or untick that leaves nothing to ask for ends the request. Nothing else does, apart from another request.
+- Asking and **Never mind** change nothing but the request. Neither they nor giving a hint changes the time on a clock, or which seconds count as stuck. "They're close" records nothing while there's a request.
+- Showing the request, keeping the chime quiet, and the report's marks and counts are only tested.
 
 **Legwork**
 
@@ -96,7 +104,7 @@ These hold for every input to the rules in `puzzle`, `progress`, `spells`, `atte
 
 - A tick gets the time on its puzzle's clock, and keeps it if it's ticked again. Ticking, unticking or moving one changes no other tick.
 - **Earlier** moves a tick back 30 seconds, and stops short only at a hint for that insight, a prerequisite's tick or the clock's start. It never adds a skip.
-- Whatever the moderator records changes only its own part of the puzzle that the team is on. Passing time, picking a puzzle, winding back and jumping ahead change no tick, hint, note or spell, and solve nothing.
+- Whatever the moderator records changes only its own part of the puzzle that the team is on. Passing time, picking a puzzle, winding back and jumping ahead change no tick, hint, note, spell or request, and solve nothing.
 
 **Clocks**
 
@@ -104,7 +112,7 @@ These hold for every input to the rules in `puzzle`, `progress`, `spells`, `atte
 - Time that passes is added, exactly, to the puzzle whose clock is running and to no other. A solved puzzle's clock never runs.
 - Picking a puzzle, or recording anything, neither ends a break nor begins one. Outside a break, the clock then runs just if the team's puzzle is unsolved.
 - Winding back takes the minutes off the puzzle that the team is on and no other. It stops short only at a tick, a hint, a "They're close", a note, a spell's start or end, or the clock's start.
-- Only a rehearsal can jump ahead, and only as far as its next hint.
+- Only a rehearsal can jump ahead, only as far as its next hint, and not while there's a request.
 
 **Undo and Redo**
 
@@ -127,9 +135,10 @@ These hold for every input to the rules in `puzzle`, `progress`, `spells`, `atte
 
 ## What's only tested
 
-- Which hint wins a tie, how long each insight was looked for, the outcome of one that wasn't reached, and the totals. site/src/model.tests and session.tests compare these with a second-by-second model, on generated tests with three puzzles, legwork and every correction.
+- Which hint wins a tie, how long each insight was looked for, the outcome of one that wasn't reached, and the totals. site/src/model.tests and session.tests compare these with a second-by-second model, on generated tests with three puzzles, legwork, requests and every correction.
 - Undo, Redo, their questions, reloads and two tabs at once. site/src/moderator.tests compares the page with that model, on four fixed seeds, and desk.tests and plan.tests have a tab that missed another's save.
 - Legwork through the page, from the panel to the report: legwork.tests, legwork_editor.tests and chime.tests.
+- Asking through the page, from the button to the report, on a phone and in a tab that missed another's press: asking.tests and chime.tests.
 - That typing outlasts leaving the page, that a failed save is flagged, and that the device's clock can be set back: typing.tests, saving.tests and device.tests.
 - **Try again** after another tab's save. merge.tests compares it with a plain model on generated work in two tabs, and two_saves.tests tries the tests, the hunt and the note through the page.
 - That a damaged test costs no other, and that its text stays on offer. playtests.tests changes each character of a report in turn, and cuts a save short at every length. damage.tests does it through the page.
