@@ -74,37 +74,40 @@ Asking for a hint:
 
 ## What's proved
 
-These hold for every input to the rules in `puzzle`, `progress`, `spells`, `attempt`, `playtest`, `upset`, `fork`, `review` and `stuck`, in site/src. They stop there: `desk` gives those rules the time, saves what they return and does Undo, and it and the views are only tested. They say nothing of a call that panics.
+The proofs cover the rules that decide what's offered, recorded and reported, for every input. Those are in `puzzle`, `progress`, `spells`, `attempt`, `playtest`, `upset`, `fork`, `review` and `stuck`, in site/src. They say nothing of a call that panics.
+
+The page around those rules is only tested: reading the device's clock, saving and loading, the buttons and keys, the chime, and all that's shown. So are **Undo**, **Redo** and **Try again**, except where they're named below. They swap in another version of a test, so they can take back anything, even a given hint.
 
 **Hints**
 
 - A hint is counted down to or offered only if its puzzle is unsolved, its insight isn't ticked, all of its prerequisites are, and the team still needs it. An insight is needed until it's ticked, or until others build on it and none of those is needed.
-- It's the next of its insight's hints. Giving the hint on offer adds just that one to the record, and no other can be given. The record is always in order, with no repeats, and no method of an attempt or a playtest can remove or alter a hint in it, including one that's written later. A plain function in their files could, and Undo does.
-- A hint that wasn't asked for falls due at the first second when the author's whole wait has passed since each prerequisite and each earlier hint for its insight, a minute since any hint on that puzzle, and two since "They're close", with legwork left out of each. No other needed insight's wait ends before its own.
+- An insight's hints are given in order, each once. Only the hint on offer can be given, and nothing that's recorded later removes or alters it.
+- A hint that wasn't asked for falls due as soon as three waits are over, not counting legwork. One is the author's, since its last prerequisite and its insight's last hint. The others are a minute since any hint on that puzzle, and two since "They're close".
+- The countdown is for the needed insight whose author's wait ends first.
 - Outside legwork, an unsolved puzzle always has a countdown while a needed insight within reach has a hint left, and the hint is offered when that ends, unless a request has taken its place.
 
 **Asking**
 
-- A press makes a request, in place of any other, just if the puzzle is unsolved and the insight is needed, within reach and has a hint left. Its next hint is then the one on offer, except during legwork. The first two rules under **Hints** hold for it too.
-- Any other hint that's on offer has had all of its waits. With no request, what's offered goes by the countdown alone, and a test begins with none.
-- A given hint is marked as asked for just if there was a request for it. Giving it, **Never mind**, a solve, finishing, or a tick or untick that leaves nothing to ask for ends the request. Nothing else does, apart from another request.
+- **They asked** makes a request if the puzzle is unsolved and the insight is needed, within reach and has a hint left, and otherwise does nothing. That insight's next hint is then the one on offer, except during legwork.
+- A hint that wasn't asked for never comes early. A test begins with no request, and while there's none, what's offered goes by the countdown alone.
+- A given hint is recorded as asked for if there was a request for it, and not otherwise.
+- A request ends when its hint is given, at another request, **Never mind**, a solve or **Finish**, or when a tick or untick leaves its insight with no button. Nothing else ends it.
 - Asking and **Never mind** change nothing but the request. Neither they nor giving a hint changes the time on a clock, or which seconds count as stuck. "They're close" records nothing while there's a request.
-- Showing the request, keeping the chime quiet, and the report's marks and counts are only tested.
 
 **Legwork**
 
 - While a spell is open, no hint is counted down to or offered. No given hint is ever inside a spell, however it's moved, though a spell can begin in the second that one was given.
 - Waits are timed on a clock that stands still in each second of legwork, and counts every other. With no spells, it's the puzzle's own clock. No second of legwork counts as stuck.
 - A puzzle's spells never overlap or run past its clock, and a solved puzzle has none open.
-- A press, or a new tick of an insight with legwork, begins a spell just if none is open and the puzzle is unsolved. A press, a solve, or unticking the insight that began it ends it, and finishing ends every puzzle's. Nothing else that's recorded changes a spell, apart from its own **Earlier**.
-- That moves the latest spell's start or end back 30 seconds, and stops short only where the rule above says.
-- The reminder is due just when the open spell has lasted its expected minutes, or 10. Showing it and chiming are only tested.
+- **They're doing legwork**, or a new tick of an insight with legwork, begins a spell if none is open and the puzzle is unsolved. **Legwork's done**, a solve, or unticking the insight that began it ends it, and **Finish** ends every puzzle's.
+- **Earlier** moves the latest spell's start or end back 30 seconds, and stops short only at the limits under "Legwork" in the rules. Nothing else that's recorded changes a spell.
+- The reminder is due once the open spell has lasted its expected minutes, or 10 if it has none. Looking up the author's minutes for a spell is only tested.
 
 **Ticks**
 
 - A tick gets the time on its puzzle's clock, and keeps it if it's ticked again. Ticking, unticking or moving one changes no other tick.
 - **Earlier** moves a tick back 30 seconds, and stops short only at a hint for that insight, a prerequisite's tick or the clock's start. It never adds a skip.
-- Whatever the moderator records changes only its own part of the puzzle that the team is on. Passing time, picking a puzzle, winding back and jumping ahead change no tick, hint, note, spell or request, and solve nothing.
+- Whatever you record changes only its own part of the puzzle that the team is on, and any spell or request as above. Passing time, picking a puzzle, winding back and jumping ahead change no tick, hint, note, spell or request, and solve nothing.
 
 **Clocks**
 
@@ -116,17 +119,20 @@ These hold for every input to the rules in `puzzle`, `progress`, `spells`, `atte
 
 **Undo and Redo**
 
-- Given the test before and after, the list of what to ask about has just the clocks that move by a minute or more, each with its gain or loss, and the given hints that are taken back. Finding those two versions, and waiting for the yes, are only tested.
+- The question lists every clock that would move by a minute or more, with its gain or loss, every given hint that would be taken back, and nothing else. Finding the version to go to, and waiting for your yes, are only tested.
 
 **Two tabs' saves**
 
-- When two tabs' tests are merged, one that only one tab changed comes out as that tab left it, one that both changed comes out as you chose, and none goes that both still have. Matching the tests up, knowing when to ask, and settling which is under way are only tested.
+- One step of **Try again** is proved. In it, a test that only one tab changed comes out as that tab left it, one that both changed comes out as you chose, and none goes that both still have.
+- That it loses no test overall isn't proved. Matching the tests up, knowing when to ask, and settling which is under way are only tested. That last step drops a test on purpose if each tab has begun one, and can turn another into a report.
 
 **Reports and puzzles**
 
-- Working time and stuck time add up to the time on the puzzle, and neither is negative. Its legwork is the sum of its spells, and is no more than its working time. The seconds that count as stuck are exactly those that the rule above describes.
-- A puzzle's skips are in order of time. There's one for each insight that was reached before a prerequisite, with its name, its time and the direct prerequisites that it passed, one that names the insights still needed if it was solved without them, and no others. A ticked insight is called early, helped or unaided just when it was.
-- Insights never build on each other in a circle, or on one that's gone. Moving or deleting an insight keeps every other, with its name, hints and legwork.
+- Working time and stuck time add up to the time on the puzzle, and neither is negative. Its legwork is the sum of its spells, and is no more than its working time.
+- The seconds that count as stuck are exactly those that **Stuck** describes in the rules. An insight that the team no longer needs doesn't count as within reach.
+- Each insight that was reached before a prerequisite is listed as a skip, with its time and the direct prerequisites that it passed. So is a solve with insights still needed, which it names. There are no other skips, and they're in order of time.
+- A ticked insight counts as reached early if it came before a prerequisite, even if it had hints. Otherwise it counts as helped if a hint for it was recorded, and unaided if none was.
+- Insights never build on each other in a circle, or on one that's gone. Moving or deleting an insight keeps every other, with its name, hints and legwork. That the others still build on the right insights after a deletion is only tested.
 
 ## What's checked as it runs
 
