@@ -1,6 +1,6 @@
 // One tab's save fails, and another tab saves before it's tried again.
-import test_tabs { BrowserTab, css, open_tab }
-import ./pages { begin_test, open_hunt, shown }
+import test_tabs { BrowserTab, css, open_tab, wait }
+import ./pages { begin_sample, begin_test, clocks, open_hunt, shown }
 
 with test_tabs
 
@@ -117,4 +117,36 @@ test "trying again over a save that has been damaged keeps this tab's good copy,
   expect tab.count(css("dialog")) == 0 and is_signed(tab, work, "Birds")
   tab.click("Download the text")
   expect tab.downloads().map(it => it.text()) == ["Damaged"]
+}
+
+test "a long test that was never saved is asked about as it stands, and is kept either way" {
+  set_time_limit(120s)
+  codes = "The cities stand for airport codes"
+  tab = open_tab("/")
+  tab.set_storage_full(true)
+  begin_sample(tab)
+  wait(1m)
+  tab.click(codes)
+  wait(20m)
+  tab.set_storage_full(false)
+  open_tab("/").click("Rehearse")
+  tab.click("Try again")
+  expect tab.texts(css("dialog li")) == [
+    "This tab: Owls, under way at 21:00, with 0 solves, 1 tick, 0 hints and 0 notes",
+    "The other tab: Rehearsal, under way at 0:00, with 0 solves, 0 ticks, 0 hints and 0 notes",
+  ]
+
+  expect tab.has_text(css("dialog"), "the one that you don’t choose becomes a report")
+  keeps_mine = each(true, false)
+  tab.click(if keeps_mine { "Keep this tab’s" } else { "Keep the other tab’s" })
+  tab.reload()
+  wait(5s)
+  expect shown(tab, "hgroup p").starts_with(if keeps_mine { "Owls" } else { "Rehearsal" })
+  expect clocks(tab) == "{if keeps_mine { "21:05" } else { "0:05" }} | 0:00 | 0:00, running"
+  tab.click("Reports")
+  expect shown(tab, ".row-link") == "Rehearsal | Owls"
+  if keeps_mine { return }
+  for control in ["Owls", "Everything that happened"] { tab.click(control) }
+  expect shown(tab, ".verdict") == "Unsolved after 21:00 · 5:00 working · 16:00 stuck · 0 hints"
+  expect shown(tab, ".diary li") == "1:00 Reached: {codes}"
 }
