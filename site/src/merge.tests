@@ -41,31 +41,45 @@ fn summary(tests: Playtests, team: Str) -> Summary? {
   }
 }
 
-test "a test is lost only if a tab deleted it, or the moderator chose against it" (
+fn teams(tests: Playtests) -> List<Text> { all_of(tests).map(it => it.booking.team) }
+
+fn first_save(earlier: Steps) -> Playtests {
+  after(Playtests {}, [Step.begin, :finish, :begin, :finish].list() + earlier, "Base")
+}
+
+// The team whose test a tab has under way, if the tab has done anything to it.
+fn at_work(tests: Playtests, base: Playtests) -> Text? {
+  team = try tests.under_way?.booking.team
+  if summary(tests, team) != summary(base, team) { team } else { none }
+}
+
+test "each test comes out as the tab that changed it left it, or as the moderator chose" (
   earlier: Steps,
   my_steps: Steps,
   their_steps: Steps,
   side: Side,
 ) {
-  base = after(Playtests {}, [Step.begin, :finish, :begin, :finish].list() + earlier, "Base")
+  base = first_save(earlier)
   (mine, theirs) = (after(base, my_steps, "Mine"), after(base, their_steps, "Theirs"))
   fork = Fork { base, mine, theirs }
   (chosen, rejected) = if side == :mine { (mine, theirs) } else { (theirs, mine) }
   var wanted = Map<Text, Summary>(), is_asked = false
-  for team in [base, mine, theirs].flat_map(it => all_of(it)).map(it => it.booking.team) {
+  for team in [base, mine, theirs].flat_map(it => teams(it)) {
     (before, first, second) = (summary(base, team), summary(chosen, team), summary(rejected, team))
     if first != before and second != before and first != second { is_asked = true }
     if (if first == before { second } else { first }) is some(it) { wanted[team] = it }
   }
 
-  // Only one can be under way.
+  // Of two tests under way, the one that isn't chosen becomes a report, even if the chosen tab has
+  // deleted an earlier version of it.
+  if chosen.under_way is not none and at_work(rejected, base) is some(loser) {
+    if summary(rejected, loser) is some(it) and not wanted.has(loser) { wanted[loser] = it }
+  }
+
   if wanted.count((_, it) => it.is_under_way) > 1 {
     is_asked = true
-    (winner, loser) =
-      (chosen.under_way?.booking.team else "", rejected.under_way?.booking.team else "")
-    if edit wanted.get(loser) is some(it) { it.is_under_way = false }
-    if not winner.starts_with("Base") and not loser.starts_with("Base") {
-      _ = wanted.swap_remove(loser)
+    if edit wanted.get(rejected.under_way?.booking.team else "") is some(it) {
+      it.is_under_way = false
     }
   }
 
@@ -75,6 +89,36 @@ test "a test is lost only if a tab deleted it, or the moderator chose against it
   for team, it in wanted { expect summary(merged, team) == it }
   ids = all_of(merged).map(it => it.booking.id)
   expect Set.of(ids).size == ids.size and ids.all(id => id <= merged.begun)
+}
+
+test "no test is lost that nobody deleted, even if the storage was emptied meanwhile" (
+  earlier: Steps,
+  my_steps: Steps,
+  their_steps: Steps,
+  is_emptied: Bool,
+  side: Side,
+) {
+  base = first_save(earlier)
+  found = if is_emptied { Playtests {} } else { base }
+  (mine, theirs) = (after(base, my_steps, "Mine"), after(found, their_steps, "Theirs"))
+  deleted = teams(base).filter(it => not teams(mine).has(it))
+    + teams(found).filter(it => not teams(theirs).has(it))
+  fork = Fork { base, mine, theirs }
+  merged = merge(fork, side, 1000)
+  for team in teams(mine) + teams(theirs) { expect deleted.has(team) or teams(merged).has(team) }
+  expect Set.of(teams(merged)).size == all_of(merged).size
+
+  // If the tabs are at work on different tests, she's asked about that pair, and both are kept.
+  pair = (at_work(mine, base), at_work(theirs, found))
+  if pair is (some(ours), some(other)) and ours != other {
+    (winner, loser) = if side == :mine { (ours, other) } else { (other, ours) }
+    expect clashes(fork).any(it => {
+      (it.mine?.playtest.booking.team, it.theirs?.playtest.booking.team) == pair
+    })
+
+    expect merged.under_way?.booking.team == winner
+    expect merged.finished.any(it => it.booking.team == loser)
+  }
 }
 
 test "a test that has to give way becomes a report, with its time counted and its clock stopped" {

@@ -1,6 +1,6 @@
 // One tab's save fails, and another tab saves before it's tried again.
 import test_tabs { BrowserTab, css, open_tab, wait }
-import ./pages { begin_sample, begin_test, clocks, open_hunt, shown }
+import ./pages { begin_sample, begin_test, clocks, finish_test, open_hunt, shown }
 
 with test_tabs
 
@@ -149,4 +149,54 @@ test "a long test that was never saved is asked about as it stands, and is kept 
   for control in ["Owls", "Everything that happened"] { tab.click(control) }
   expect shown(tab, ".verdict") == "Unsolved after 21:00 · 5:00 working · 16:00 stuck · 0 hints"
   expect shown(tab, ".diary li") == "1:00 Reached: {codes}"
+}
+
+test "the question keeps up with whichever clocks are running, in one test or in two" {
+  set_time_limit(120s)
+  (is_mine_running, is_theirs_running) = (each(true, false), each(true, false))
+  tab = if each(true, false) { begin_test() } else { open_hunt() }
+  other = open_tab("/")
+  for (open, is_running) in [(tab, is_mine_running), (other, is_theirs_running)] {
+    tab.set_storage_full(open == tab)
+    if open.is_visible("Begin the test") { open.click("Rehearse") }
+    open.click(if open == tab { "Birds" } else { "Order" })
+    if not is_running { open.click("Stop the clock") }
+  }
+
+  wait(20s)
+  tab.click("Try again")
+  for time in ["0:20", "0:25"] {
+    states = tab.texts(css("dialog li")).map(it => "{it.split(',').list()[1].trim()}")
+    expect states == [is_mine_running, is_theirs_running].map(it => {
+      if it { "under way at {time}" } else { "stopped at 0:00" }
+    })
+
+    wait(5s)
+  }
+
+  tab.click("Keep this tab’s")
+  expect tab.count(css("dialog, .alert.warning")) == 0
+}
+
+test "tests that the storage has lost don't count as deleted, though another tab has saved since" {
+  set_time_limit(120s)
+  tab = open_tab("/")
+  begin_sample(tab)
+  finish_test(tab)
+  begin_sample(tab, team: "Foxes")
+  tab.set_storage_full(true)
+  tab.click("Stop the clock")
+  tab.set_storage_full(false)
+  whole = tab.stored(:unsent, "playtests") else panic("two tests are saved")
+  left: Text? = each(none, "Damaged", whole.replace(`"Owls"`, "7"), whole.replace(`"Foxes"`, "7"))
+  tab.store(:unsent, "playtests", left)
+  other = open_tab("/")
+  if other.is_visible("Finish") { finish_test(other) }
+  for control in ["Moderate", "Rehearse"] { other.click(control) }
+  for control in ["Try again", each("Keep this tab’s", "Keep the other tab’s")] {
+    tab.click(control)
+  }
+
+  other.click("Reports")
+  expect other.texts(css(".row-link")).sorted() == ["Foxes", "Owls", "Rehearsal"]
 }
