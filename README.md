@@ -25,6 +25,7 @@ From the owner:
 - A solved puzzle's clock never runs, and your break ends only when you start the clock or undo the stop.
 - Undo and Redo never take back a given hint, or move a clock by a minute or more, without your yes.
 - A failed save or a damaged test never costs you another test.
+- **Try again** never loses a test that you didn't delete.
 - No hint is offered or given during legwork, and no second of legwork counts toward a wait or as stuck.
 - Spells of legwork on a puzzle never overlap, and working and stuck time add up to its clock.
 - A test without legwork gets the hints and the report that it got before there was any such thing.
@@ -49,7 +50,8 @@ In more detail:
 - If another tab has just moved the team or finished the test, a press that was meant for the old puzzle records nothing, and the screen catches up. So does the editor, which turns down an edit, or a yes to a question, if another tab has changed the hunt meanwhile.
 - A half-written note is saved as it's typed. It goes on whichever puzzle the team is on when it's added, and **Finish** adds it.
 - A browser has about 5 MB for the hunt and the reports, which is some 25 tests of 60 puzzles. If a save fails, the page carries on, says so until it has been saved, and has the browser ask before the tab is closed.
-- Once there's room, **Try again** saves this tab's work and keeps what another tab has saved meanwhile. It asks which to keep if both tabs changed the same test, both changed the hunt, or they have different tests under way, and until you answer neither is lost. One answer covers all the tests that the question lists. Of two tests that were just begun, the one that you don't choose is dropped. Any other that has to give way becomes a report, with its legwork and its requests ended. A test that was begun and finished is always kept, and two half-written notes are joined.
+- Once there's room, **Try again** saves this tab's work and keeps what another tab has saved meanwhile. It asks which to keep if both tabs changed the same test, both changed the hunt, or they have different tests under way, and until you answer neither is lost. The question gives each test's time as it stands, and one answer covers all that it lists. Two half-written notes are joined.
+- Of two different tests under way, the one that you don't choose becomes a report, with its legwork and its requests ended. That's so even if the tab that you choose had deleted an earlier version of it. Tests that went because the storage was emptied or damaged don't count as deleted. But the page can't tell that if you've since discarded the damaged text, or begun and deleted as many tests as there had been.
 - If saved text is damaged, every test that can be read still shows, and the one under way carries on. A damaged hunt gives way to the sample. A warning offers the text to download until you discard it. That's the one test's text, or the whole save's if its JSON is broken. The text takes room, so a broken save of over 2.5 MB has to be discarded before more can be saved.
 - A test keeps the hunt as it was when the test began, without any hints that were blank.
 - A refused hunt file's message counts puzzles, insights and hints from 1.
@@ -124,7 +126,7 @@ The page around those rules is only tested: reading the device's clock, saving a
 **Two tabs' saves**
 
 - One step of **Try again** is proved. In it, a test that only one tab changed comes out as that tab left it, one that both changed comes out as you chose, and none goes that both still have.
-- That it loses no test overall isn't proved. Matching the tests up, knowing when to ask, and settling which is under way are only tested. That last step drops a test on purpose if each tab has begun one, and can turn another into a report.
+- That it loses no test overall isn't proved. Matching the tests up, knowing when to ask, and settling which is under way are only tested.
 
 **Reports and puzzles**
 
@@ -146,7 +148,7 @@ The page around those rules is only tested: reading the device's clock, saving a
 - Legwork through the page, from the panel to the report: legwork.tests, legwork_editor.tests and chime.tests.
 - Asking through the page, from the button to the report, on a phone and in a tab that missed another's press: asking.tests and chime.tests.
 - That typing outlasts leaving the page, that a failed save is flagged, and that the device's clock can be set back: typing.tests, saving.tests and device.tests.
-- **Try again** after another tab's save. merge.tests compares it with a plain model on generated work in two tabs, and two_saves.tests tries the tests, the hunt and the note through the page.
+- **Try again** after another tab's save. merge.tests compares it with a plain model on generated work in two tabs, and looks for every test that wasn't deleted. two_saves.tests tries the tests, the hunt, the note and the question's times through the page.
 - That a damaged test costs no other, and that its text stays on offer. playtests.tests changes each character of a report in turn, and cuts a save short at every length. damage.tests does it through the page.
 - That a save from an earlier version opens with the same hunt and report: older_saves.tests.
 - Hunt files, and that a test gets the hunt without its blank hints, on generated hunts. A refused file's message, on examples.

@@ -42,7 +42,7 @@ live saved = storage.slot(
 live tests_saver = saver(tests_key, @saved, Playtests {}, text => some(Playtests.from_text(text)))
 
 // What the moderator is being asked to choose between.
-pub var clashes = List<Clash<Entry?>>()
+var open_clashes = List<Clash<Entry?>>()
 
 // The note that's being written. It's saved apart from the tests, since it changes at every key.
 live saved_draft = storage.slot<Text>(draft_key, "", area: :unsent)
@@ -64,6 +64,11 @@ pub live finished = @saved.value.finished
 pub live unreadable = @saved.value.unreadable
 pub live is_unsaved = @saved.has_failed or @saved_draft.has_failed
 
+pub live clashes = @open_clashes.map(clash => Clash {
+  mine: clash.mine.map(it => it.as_of(@now)),
+  theirs: clash.theirs.map(it => it.as_of(@now)),
+})
+
 pub live question = if @request is some(request) and @under_way is some(playtest) {
   Question {
     direction: request.direction,
@@ -77,20 +82,21 @@ pub live question = if @request is some(request) and @under_way is some(playtest
 // Returns false if the moderator has to be asked. An answer counts only for the clashes she saw.
 pub fn save_again(answer: Side? = none) -> ignorable Bool {
   if @draft_saver.try_again() is some(drafts) { @draft_saver.settle(merge_drafts(drafts)) }
-  asked = replace(edit @clashes, [])
+  asked = replace(edit @open_clashes, [])
   fork = @tests_saver.try_again() else return true
-  found = merge.clashes(fork)
+  damage = @tests_saver.newly_set_aside()
+  found = merge.clashes(fork, set_aside: damage)
   if not found.is_empty() and (answer is none or found != asked) {
-    @clashes = found
+    @open_clashes = found
     return false
   }
 
   hear_other_tab()
-  @tests_saver.settle(merge.merge(fork, answer else :mine, @now))
+  @tests_saver.settle(merge.merge(fork, answer else :mine, @now, set_aside: damage))
   true
 }
 
-pub fn put_off() { @clashes.clear() }
+pub fn put_off() { @open_clashes.clear() }
 
 fn change_saved<R: Owned>(make_change: pure fn(edit Playtests) -> R) -> R {
   moved = set_aside.keep(@unreadable)
@@ -140,7 +146,9 @@ fn read_clock() {
 
 task keep_time {
   loop {
-    await until (@saved.value.under_way?.is_running else false) or @request is not none
+    await until (@saved.value.under_way?.is_running else false)
+      or @request is not none
+      or not @open_clashes.is_empty()
     read_clock()
     await sleep(1s - Duration.from_ms(Device.now().ms() % 1000))
   }

@@ -72,7 +72,7 @@ test "each test comes out as the tab that changed it left it, or as the moderato
 
   // Of two tests under way, the one that isn't chosen becomes a report, even if the chosen tab has
   // deleted an earlier version of it.
-  if chosen.under_way is not none and at_work(rejected, base) is some(loser) {
+  if at_work(chosen, base) is not none and at_work(rejected, base) is some(loser) {
     if summary(rejected, loser) is some(it) and not wanted.has(loser) { wanted[loser] = it }
   }
 

@@ -2,7 +2,8 @@
 // work, and by itself can't save again once another tab has.
 import json { Json }
 import storage
-import ./fork { Fork }
+import ./fork { Fork, new_damage }
+import ./set_aside
 
 pub helper saver<T: Json + Copy + Owned>(
   key: Str,
@@ -11,13 +12,19 @@ pub helper saver<T: Json + Copy + Owned>(
   from_text: fn(Str) -> T?,
 ) {
   var base: Text? = none
+  var known_damage = List<Text>()
+
+  fn mark_base() { (@base, @known_damage) = (Storage.get(:unsent, key), set_aside.read_texts()) }
+
+  // Another tab's save moves damaged text out of the slot, which then looks whole.
+  pub fn newly_set_aside() -> List<Text> { new_damage(@known_damage, set_aside.read_texts()) }
 
   fn value_of(text: Str?) -> T { from_text(text else return default) else default }
 
   pub fn change<R: Owned>(make_change: pure fn(edit T) -> R) -> R {
     had_failed = slot.has_failed
     outcome = slot.change(make_change)
-    if slot.has_failed and not had_failed { @base = Storage.get(:unsent, key) }
+    if slot.has_failed and not had_failed { mark_base() }
     outcome
   }
 
@@ -41,7 +48,7 @@ pub helper saver<T: Json + Copy + Owned>(
 
   // Saves a value that takes in what's stored. If there's still no room, it's this tab's work now.
   pub fn settle(value: T) {
-    @base = Storage.get(:unsent, key)
+    mark_base()
     slot.set(value)
   }
 }

@@ -11,7 +11,7 @@ live other_tabs = storage.watch("", on.outside_change: @texts = read_texts())
 
 fn keys() -> List<Text> { Storage.keys(:unsent).filter(key => key.ends_with(suffix)) }
 
-fn read_texts() -> List<Text> { keys().filter_map(key => Storage.get(:unsent, key)) }
+pub fn read_texts() -> List<Text> { keys().filter_map(key => Storage.get(:unsent, key)) }
 
 // Returns those that are safely here.
 pub fn keep(damaged: [Text]) -> List<Text> {

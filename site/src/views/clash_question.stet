@@ -8,6 +8,9 @@ import ../merge { Entry }
 import ../plan
 import ../wording { clock, listed }
 
+// `stakes` says what becomes of the one that isn't chosen.
+data Pair { mine: Text, theirs: Text, stakes: Text = "These can’t both be kept." }
+
 fn describe_hunt(hunt: Hunt) -> Text {
   insights = hunt.puzzles.flat_map(it => it.insights)
   counts = [
@@ -42,21 +45,29 @@ fn describe_test(found: Entry?) -> Text {
   "{entry.playtest.booking.team}, {state} at {time}, with {listed(counts)}"
 }
 
+fn describe_tests(clash: Clash<Entry?>) -> Pair {
+  var pair = Pair { mine: describe_test(clash.mine), theirs: describe_test(clash.theirs) }
+  if clash.mine is some(mine)
+      and clash.theirs is some(theirs)
+      and mine.playtest.booking.id != theirs.playtest.booking.id {
+    pair.stakes = "Only one can carry on, and the one that you don’t choose becomes a report."
+  }
+
+  pair
+}
+
 pub view ClashQuestion() {
   if plan.clash is some(clash) {
     <Choice
       subject="hunt"
-      clashes={[Clash { mine: describe_hunt(clash.mine), theirs: describe_hunt(clash.theirs) }]}
+      pairs={[Pair { mine: describe_hunt(clash.mine), theirs: describe_hunt(clash.theirs) }]}
       on.keep={if not plan.save_again(answer: value) { ask_again() }}
       on.close={plan.put_off()}
     />
   } else if not desk.clashes.is_empty() {
     <Choice
       subject="test"
-      clashes={desk.clashes.map(it => Clash {
-        mine: describe_test(it.mine),
-        theirs: describe_test(it.theirs),
-      })}
+      pairs={desk.clashes.map(describe_tests)}
       on.keep={if not desk.save_again(answer: value) { ask_again() }}
       on.close={desk.put_off()}
     />
@@ -67,19 +78,20 @@ fn ask_again() {
   toasts.show("The other tab has changed it again, so please choose again.", kind: :warning)
 }
 
-view Choice(subject: Str, clashes: [Clash<Text>], on.keep: Side, on.close) {
+view Choice(subject: Str, pairs: [Pair], on.keep: Side, on.close) {
   question = "Which {subject} do you want to keep?"
 
   <dialog.AlertDialog aria-label={question} on.close={on.close()}>
     <div class="stack">
       <h2>{question}</h2>
       <p class="muted">
-        "Another tab has saved since this one last could, and these can’t both be kept. Everything else from both tabs will be."
+        "Another tab has saved since this one last could. Everything from both tabs will be kept, except as it says here."
       </p>
-      for i, clash in clashes key i {
+      for i, pair in pairs key i {
+        <p>{pair.stakes}</p>
         <ul>
-          <li><b>"This tab: "</b>{clash.mine}</li>
-          <li><b>"The other tab: "</b>{clash.theirs}</li>
+          <li><b>"This tab: "</b>{pair.mine}</li>
+          <li><b>"The other tab: "</b>{pair.theirs}</li>
         </ul>
       }
     </div>
