@@ -93,12 +93,40 @@ fn Desk.take_step(edit self, step: Step) {
   }
 
   tab.click(control)
+  asked = question_for(step, @session.tapes[@session.current])
+  expect tab.texts(css("dialog h2")).first() == asked
+
+  // If she's asked, she first backs out, which has to change nothing, and then takes her time.
+  if asked is not none {
+    tab.press("escape")
+    @expect_same()
+    tab.click(control)
+    @pass(2)
+    was_given = @past.size % 2 == 0
+    tab.click(if was_given { "Yes, I gave it" } else { "No, I didn’t" })
+    if was_given { @record(:give) }
+  }
+
+  @record(step)
+  @pass(1)
+}
+
+fn Desk.record(edit self, step: Step) {
   if @changed_in != @in_front { @past.clear() }
   @changed_in = @in_front
   @past.push(@session)
   @future.clear()
   @session.take_step(step)
-  @pass(1)
+}
+
+// What the moderator has to be asked before this step is taken.
+fn question_for(step: Step, tape: Tape) -> Text? {
+  is_on_offer = tape.request is not none and not tape.model.is_in_legwork
+  match step {
+    :tick(i) if is_on_offer and tape.request == Int(i) => "Did you give this hint?"
+    :solve if is_on_offer => "Did you give this hint?"
+    else => none
+  }
 }
 
 // What the moderator has to agree to before one session takes the place of another.
@@ -222,13 +250,13 @@ fn draw_round(edit dice: random.Rng) -> List<Step> {
   var groups: List<List<Step>> = [
     [:tick(slip), :untick(slip)],
     [:tick(late), :backdate(late)],
-    [:solve, :unsolve],
+    [:ask(first), :solve, :unsolve],
     [:solve, :turn_to(Place(dice.below(3)))],
     [:stop, :start],
     [:begin_legwork, :backdate_start, :wait(25), :end_legwork, :backdate_end],
     [:give],
     [:hold],
-    [:ask(first), :ask(second)],
+    [:ask(first), :ask(second), :tick(second)],
     [:ask(second), :never_mind],
     [:note],
     [:turn_to(Place(dice.below(3)))],

@@ -1,6 +1,6 @@
 // What's asked when a press would end a request whose hint may have been read out.
-import test_tabs { BrowserTab, css, wait }
-import ./pages { finish_test, look_away, next_hint, open_sample, shown }
+import test_tabs { BrowserTab, css, open_tab, wait }
+import ./pages { finish_test, look_away, next_hint, open_sample, shown, while_frozen }
 
 with test_tabs
 
@@ -56,4 +56,64 @@ test "a solve asks too, and happens at the time of the answer" {
   tab.click(answer)
   finish_test(tab)
   expect shown(tab, ".verdict") == "Solved in 1:15 · 1:15 working · 0:00 stuck · {hints}"
+}
+
+type Offer = asked_for | not_asked_for | sealed
+
+test "no other press asks, and nor does a hint that's sealed or that they didn't ask for" {
+  set_time_limit(120s)
+  var tab = open_sample()
+  offer = each(Offer.asked_for, :not_asked_for, :sealed)
+  look_away(edit tab, if offer == :not_asked_for { 190s } else { 1m })
+  if offer == :sealed { tab.press("l") }
+  if offer != :not_asked_for { tab.click("They asked: {trips}") }
+  control = each(
+    cities,
+    trips,
+    "The letters read in journey order",
+    "They solved it",
+    "They asked: {cities}",
+    if offer == :not_asked_for { "I’ve given this hint" } else { "Never mind" },
+    if offer == :sealed { "Legwork’s done" } else { "They’re doing legwork" },
+    "Stop the clock",
+    "Move the team to Birds on the Wire",
+  )
+
+  before = tab.stored(:unsent, "playtests")
+  tab.click(control)
+  asks = offer == :asked_for and (control == trips or control == "They solved it")
+  expect (tab.count(css("dialog")) == 1) == asks
+  expect (tab.stored(:unsent, "playtests") == before) == asks
+  if offer == :asked_for and control == cities { expect next_hint(tab) == trips_hint }
+}
+
+test "a yes is two presses for Undo, which puts only its own question, as Redo does" {
+  tab = ask_about_trips()
+  for control in [trips, yes, "Undo tick"] { tab.click(control) }
+  expect not tab.is_checked(trips) and tab.count(css(".is-given")) == 1
+  for control in ["Undo hint", "Undo it", trips, no, "Undo tick", "Redo"] { tab.click(control) }
+  expect tab.is_checked(trips) and tab.count(css("dialog, .is-given")) == 0
+}
+
+test "another tab's change withdraws the question, even in a tab that missed it" {
+  tab = ask_about_trips()
+  tab.click(trips)
+  if each(true, false) {
+    open_tab("/").click(cities)
+  } else {
+    while_frozen(tab, other => other.click(cities))
+    tab.click(each(yes, no))
+  }
+
+  expect tab.count(css("dialog, .is-given")) == 0 and shown(tab, ".is-reached b") == cities
+  expect next_hint(tab) == trips_hint
+}
+
+test "a tab that missed the request asks all the same, and no key answers by accident" {
+  tab = open_sample()
+  while_frozen(tab, other => other.click("They asked: {trips}"))
+  for keys in ["2", "2", "h", "ctrl+z"] { tab.press(keys) }
+  expect tab.is_visible("Did you give this hint?")
+  tab.press("enter")
+  expect tab.count(css("dialog, .is-given, .is-reached")) == 0 and next_hint(tab) == trips_hint
 }
