@@ -74,6 +74,12 @@ Asking for a hint:
 - A request also ends when a tick, an untick or a solve leaves its insight with no button, and **Finish** ends every puzzle's. Reversing the tick or the solve doesn't bring it back, but Undo does.
 - A report marks a hint "asked for" wherever it lists it in words, even if it was due anyway. If there are any, the totals and the puzzle's line say how many. A puzzle on which a hint was given counts as tried, even at 0:00.
 
+Questions before a press:
+
+- **"Did you give this hint?"** comes first if you tick an insight, or press **They solved it**, while a hint that they asked for is on offer. A tick asks only if it's for that hint's insight. Yes is the same as **I've given this hint** and then your press, so it takes two Undos. No makes only your press, and Cancel changes nothing.
+- The clock carries on meanwhile, and a press counts from the time of your answer. Another tab's change withdraws the question. **Undo** and **Redo** put only their own.
+- **What still goes unnoticed:** a hint that you read out is missing from the report unless you say that you gave it. Nothing asks if they didn't ask for it, or if legwork has sealed it. Nor does anything ask if the request ends another way: by **Never mind**, another request, **Finish**, an untick, or a tick of another insight that leaves theirs skipped.
+
 ## What's proved
 
 The proofs cover the rules that decide what's offered, recorded and reported, for every input. Those are in `puzzle`, `progress`, `spells`, `attempt`, `playtest`, `upset`, `fork`, `review` and `stuck`, in site/src. They say nothing of a call that panics.

@@ -109,7 +109,7 @@ test "only an insight that could have a hint has the button" {
   tab = open_sample()
   expect tab.count(css(".ask")) == 2 and not tab.is_visible("They asked: {platforms}")
   ask(tab, cities)
-  tab.click(cities)
+  for control in [cities, "No, I didn’t"] { tab.click(control) }
   expect panel(tab) == "4:00 | Hint 1 of 3 | {platforms}"
   expect tab.count(css(".ask")) == 2 and tab.is_visible("They asked: {platforms}")
   tab.click(each("The letters read in journey order", "They solved it"))

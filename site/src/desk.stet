@@ -4,6 +4,7 @@ import json
 import storage
 import extra/undo
 import ./device { Device }
+import ./doubt { Doubt, doubt_about }
 import ./fork { Clash, Side, merge_drafts }
 import ./hunt { Hunt }
 import ./merge { Entry }
@@ -27,6 +28,9 @@ pub table Direction | label: Str {
 data Request { direction: Direction, change: Text, leads_to: Playtest }
 
 pub data Question { direction: Direction, change: Text, upsets: List<Upset> }
+
+// A press that's waiting for an answer. Any other change withdraws it too.
+data HeldPress { act: Act, doubt: Doubt }
 
 const tests_key = "playtests"
 const draft_key = "draft"
@@ -52,6 +56,7 @@ pub live draft = @saved_draft.value
 
 var history = undo.History<Version>.new(max_steps: 100)
 var request: Request? = none
+var held_press: HeldPress? = none
 
 pub var last_change = ""
 pub live can_undo = @history.can_undo()
@@ -63,6 +68,8 @@ pub live under_way = @saved.value.under_way.map(it => it.as_of(@now))
 pub live finished = @saved.value.finished
 pub live unreadable = @saved.value.unreadable
 pub live is_unsaved = @saved.has_failed or @saved_draft.has_failed
+
+pub live doubt = @held_press?.doubt
 
 pub live clashes = @open_clashes.map(clash => Clash {
   mine: clash.mine.map(it => it.as_of(@now)),
@@ -126,6 +133,7 @@ fn forget_history() {
 // The other tab has counted the time up to its save, and Undo mustn't erase what it did.
 fn hear_other_tab() {
   @now = wall_time()
+  @held_press = none
   forget_history()
 }
 
@@ -212,17 +220,20 @@ fn current_version() -> Version? {
 
 fn save(version: Version) {
   @last_change = version.made_by
-  @request = none
+  (@request, @held_press) = (none, none)
   change_saved(it => it.under_way = copy version.playtest)
 }
 
-fn change(name: Str, make_change: fn(edit Playtest, WallTime)) -> ignorable Bool {
-  before = current_version() else return false
+// Makes the next version, from which Undo can go back to this one.
+fn advance(before: Version, name: Str, make_change: fn(edit Playtest, WallTime)) -> Version {
   var playtest = copy before.playtest
   make_change(edit playtest, @now)
   @history.record(before)
-  save(Version { playtest, made_by: name })
-  true
+  Version { playtest, made_by: name }
+}
+
+fn change(name: Str, make_change: fn(edit Playtest, WallTime)) {
+  save(advance(current_version() else return, name, make_change))
 }
 
 fn step(direction: Direction, edit version: Version) -> ignorable Bool {
@@ -271,10 +282,32 @@ fn name_of(act: Act) -> Text {
   }
 }
 
-// Returns false if another tab has moved the team on, or finished the test.
-pub fn record(act: Act) -> ignorable Bool {
-  change(name_of(act), (it, time) => it.record(act, time))
+fn with_act(before: Version, act: Act) -> Version {
+  advance(before, name_of(act), (it, time) => it.record(act, time))
 }
+
+// Returns false if it puts a question instead, or if another tab has moved the team on or finished
+// the test.
+pub fn record(act: Act) -> ignorable Bool {
+  before = current_version() else return false
+  if doubt_about(act, before.playtest.as_of(@now).attempt()) is some(found) {
+    @held_press = HeldPress { act, doubt: found }
+    return false
+  }
+
+  save(with_act(before, act))
+  true
+}
+
+// Records the press that was held. `first` is recorded in the same second, as a press of its own.
+pub fn confirm_press(first: Act? = none) {
+  var version = current_version() else return
+  held = @held_press?.act else return
+  if first is some(act) { version = with_act(version, act) }
+  save(with_act(version, held))
+}
+
+pub fn drop_press() { @held_press = none }
 
 pub fn set_draft(text: Str) { @draft_saver.change(it => it = text) }
 

@@ -6,6 +6,7 @@ import ../wording { clock }
 import ./hint_panel { HintPanel }
 import ./insight_list { InsightList }
 import ./notebook { Notebook }
+import ./press_question { PressQuestion }
 import ./toolbar { Toolbar }
 
 pub view Testing(playtest: Playtest) {
@@ -26,6 +27,7 @@ pub view Testing(playtest: Playtest) {
       <Notebook attempt={@attempt}/>
     </div>
   </div>
+  <PressQuestion/>
 }
 
 // A running clock goes with the team to the puzzle that's picked, and a stopped one stays stopped.
