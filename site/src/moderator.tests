@@ -102,9 +102,14 @@ fn Desk.take_step(edit self, step: Step) {
     @expect_same()
     tab.click(control)
     @pass(2)
-    was_given = @past.size % 2 == 0
-    tab.click(if was_given { "Yes, I gave it" } else { "No, I didn’t" })
-    if was_given { @record(:give) }
+    if step is :untick(_) {
+      tab.click("Yes, untick it")
+    } else if @past.size % 2 == 0 {
+      tab.click("Yes, I gave it")
+      @record(:give)
+    } else {
+      tab.click("No, I didn’t")
+    }
   }
 
   @record(step)
@@ -125,8 +130,14 @@ fn question_for(step: Step, tape: Tape) -> Text? {
   match step {
     :tick(i) if is_on_offer and tape.request == Int(i) => "Did you give this hint?"
     :solve if is_on_offer => "Did you give this hint?"
+    :untick(i) if is_settled(tape, i) => "Untick “Insight {i}”?"
     else => none
   }
+}
+
+fn is_settled(tape: Tape, i: Position) -> Bool {
+  tape.squares[..max(tape.squares.size - 60, 0)].any(marks => marks.has(:tick(i)))
+    or tape.model.watches.any(it => it.is_reached and it.needs.has(i))
 }
 
 // What the moderator has to agree to before one session takes the place of another.
@@ -250,6 +261,7 @@ fn draw_round(edit dice: random.Rng) -> List<Step> {
   var groups: List<List<Step>> = [
     [:tick(slip), :untick(slip)],
     [:tick(late), :backdate(late)],
+    [:untick(late)],
     [:ask(first), :solve, :unsolve],
     [:solve, :turn_to(Place(dice.below(3)))],
     [:stop, :start],

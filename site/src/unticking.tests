@@ -1,11 +1,13 @@
 // What's asked before a tick is taken back.
-import test_tabs { BrowserTab, css }
-import ./pages { finish_test, look_away, open_sample, shown }
+import test_tabs { BrowserTab, css, open_tab, wait }
+import ./pages { finish_test, look_away, open_sample, shown, while_frozen }
 
 with test_tabs
 
 const cities = "The cities stand for airport codes"
+const trips = "The trips chain into one journey"
 const platforms = "Each platform picks a letter"
+const letters = "The letters read in journey order"
 const yes = "Yes, untick it"
 const no = "No, keep it"
 
@@ -43,4 +45,83 @@ test "a slip of the finger invents no skip, unless she says yes" {
   if not is_meant {
     expect shown(tab, ".verdict") == "Unsolved after 20:00 · 5:00 working · 15:00 stuck · 0 hints"
   }
+}
+
+type Interval = work(Duration) | earlier | stop | elsewhere
+
+test "an untick asks once the tick is a minute old on its own puzzle's clock, and no sooner" {
+  set_time_limit(120s)
+  var tab = tick_cities_at_1_00()
+  (interval, asked_about) = each<(Interval, Text?)>(
+    (:work(59s), none),
+    (:work(60s), "1:00"),
+    (:earlier, "0:30"),
+    (:stop, none),
+    (:elsewhere, none),
+  )
+
+  look_away(edit tab, if interval is :work(time) { time } else { 30s })
+  if interval == :earlier { tab.click("Earlier: {cities}") }
+  if interval == :stop { tab.click("Stop the clock") }
+  if interval == :elsewhere { tab.click("Move the team to Birds on the Wire") }
+  if interval is :stop | :elsewhere { look_away(edit tab, 10m) }
+  tab.click("Move the team to Departures")
+  if each(true, false) { tab.click(cities) } else { tab.press("1") }
+  expect question(tab)
+    == if asked_about is some(time) { "Untick “{cities}”? | It was ticked at {time}." } else { "" }
+  expect tab.is_checked(cities) == (asked_about is not none)
+}
+
+test "a fresh tick is asked about only if a ticked insight builds directly on it" {
+  set_time_limit(120s)
+  insights = [cities, trips, platforms, letters]
+  (first, second) = (each(0..4), each(0..4))
+  if first == second { return }
+  tab = open_sample()
+  for i in [first, second, first] {
+    wait(10s)
+    tab.click(insights[i])
+  }
+
+  asks = [(0, 2), (1, 3), (2, 3)].has((first, second))
+  expect question(tab)
+    == if asks { "Untick “{insights[first]}”? | It was ticked at 0:10." } else { "" }
+  expect tab.is_checked(insights[first]) == asks
+}
+
+test "the clock carries on under the question, a no changes nothing, and Undo and Redo don't ask" {
+  tab = open_sample()
+  tab.click(cities)
+  wait(1m)
+  before = tab.stored(:unsent, "playtests")
+  tab.click(cities)
+  wait(5s)
+  expect shown(tab, ".countdown") == "2:55"
+  if each(true, false) { tab.click(no) } else { tab.press(each("escape", "enter")) }
+  expect tab.stored(:unsent, "playtests") == before and tab.is_checked(cities)
+  for control in [cities, yes, "Undo untick"] { tab.click(control) }
+  expect shown(tab, ".is-reached .standing") == "Reached at 0:00"
+  for keys in ["ctrl+shift+z", "ctrl+z", "ctrl+z"] { tab.press(keys) }
+  expect question(tab) == "" and not tab.is_checked(cities)
+}
+
+test "a yes doesn't untick once another tab has made a change" {
+  tab = open_sample()
+  for control in [cities, platforms, cities] { tab.click(control) }
+  if each(true, false) {
+    open_tab("/").click(trips)
+  } else {
+    while_frozen(tab, other => other.click(trips))
+    tab.click(yes)
+  }
+
+  expect question(tab) == "" and tab.count(css(".is-reached")) == 3
+}
+
+test "a tab that missed a tick that builds on this one asks all the same" {
+  tab = open_sample()
+  tab.click(cities)
+  while_frozen(tab, other => other.click(platforms))
+  tab.click(cities)
+  expect tab.is_visible(yes) and tab.is_checked(cities)
 }
