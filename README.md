@@ -24,6 +24,7 @@ From the owner:
 
 - A solved puzzle's clock never runs, and your break ends only when you start the clock or undo the stop.
 - Undo and Redo never take back a given hint, or move a clock by a minute or more, without your yes.
+- An untick never discards a tick that's a minute old without your yes.
 - A failed save or a damaged test never costs you another test.
 - **Try again** never loses a test that you didn't delete.
 - No hint is offered or given during legwork, and no second of legwork counts toward a wait or as stuck.
@@ -77,12 +78,17 @@ Asking for a hint:
 Questions before a press:
 
 - **"Did you give this hint?"** comes first if you tick an insight, or press **They solved it**, while a hint that they asked for is on offer. A tick asks only if it's for that hint's insight. Yes is the same as **I've given this hint** and then your press, so it takes two Undos. No makes only your press, and Cancel changes nothing.
-- The clock carries on meanwhile, and a press counts from the time of your answer. Another tab's change withdraws the question. **Undo** and **Redo** put only their own.
-- **What still goes unnoticed:** a hint that you read out is missing from the report unless you say that you gave it. Nothing asks if they didn't ask for it, or if legwork has sealed it. Nor does anything ask if the request ends another way: by **Never mind**, another request, **Finish**, an untick, or a tick of another insight that leaves theirs skipped.
+- **Unticking** asks first if the tick is at least a minute old on its puzzle's clock, or if a ticked insight builds directly on it. The question names the insight and the tick's time, and a no changes nothing. Any other untick is immediate.
+- The clock carries on meanwhile, and a press counts from the time of your answer. Another tab's change withdraws either question. **Undo** and **Redo** put only their own.
+
+What still goes unnoticed:
+
+- A hint that you read out is missing from the report unless you say that you gave it. Nothing asks if they didn't ask for it, or if legwork has sealed it. Nor does anything ask if the request ends another way: by **Never mind**, another request, **Finish**, an untick, or a tick of another insight that leaves theirs skipped.
+- A stray tick isn't questioned, and nor is a stray untick of a tick that's under a minute old with nothing built on it. Ticking it again gives it the new time, where Undo brings back the old one. **Undo** and **Redo** take away a tick of any age without asking about it.
 
 ## What's proved
 
-The proofs cover the rules that decide what's offered, recorded and reported, for every input. Those are in `puzzle`, `progress`, `spells`, `attempt`, `playtest`, `upset`, `fork`, `review` and `stuck`, in site/src. They say nothing of a call that panics.
+The proofs cover the rules that decide what's offered, recorded and reported, for every input. Those are in `puzzle`, `progress`, `spells`, `attempt`, `playtest`, `doubt`, `upset`, `fork`, `review` and `stuck`, in site/src. They say nothing of a call that panics.
 
 The page around those rules is only tested: reading the device's clock, saving and loading, the buttons and keys, the chime, and all that's shown. So are **Undo**, **Redo** and **Try again**, except where they're named below. They swap in another version of a test, so they can take back anything, even a given hint.
 
@@ -116,6 +122,13 @@ The page around those rules is only tested: reading the device's clock, saving a
 - A tick gets the time on its puzzle's clock, and keeps it if it's ticked again. Ticking, unticking or moving one changes no other tick.
 - **Earlier** moves a tick back 30 seconds, and stops short only at a hint for that insight, a prerequisite's tick or the clock's start. It never adds a skip.
 - Whatever you record changes only its own part of the puzzle that the team is on, and any spell or request as above. Passing time, picking a puzzle, winding back and jumping ahead change no tick, hint, note, spell or request, and solve nothing.
+
+**Questions before a press**
+
+- A press calls for "Did you give this hint?" just if it's a solve, or a tick of the insight that they asked about, while that hint is on offer. The question is about that hint.
+- An untick calls for a question just if the tick is at least a minute old, or a ticked insight builds directly on it. The question has that insight and the tick's time.
+- No press that calls for no question discards a tick that's a minute old, or makes a skip of an insight that was reached in order. Nor does one reach the insight of an asked-for hint that's on offer, or solve its puzzle.
+- Holding the press until you answer, and what each answer does, are only tested.
 
 **Clocks**
 
@@ -151,6 +164,7 @@ The page around those rules is only tested: reading the device's clock, saving a
 
 - Which hint wins a tie, how long each insight was looked for, the outcome of one that wasn't reached, and the totals. site/src/model.tests and session.tests compare these with a second-by-second model, on generated tests with three puzzles, legwork, requests and every correction.
 - Undo, Redo, their questions, reloads and two tabs at once. site/src/moderator.tests compares the page with that model, on four fixed seeds, and desk.tests and plan.tests have a tab that missed another's save.
+- The two questions before a press, by key, click and tap, and in two tabs: unrecorded.tests, unticking.tests, moderator.tests and app.tests.
 - Legwork through the page, from the panel to the report: legwork.tests, legwork_editor.tests and chime.tests.
 - Asking through the page, from the button to the report, on a phone and in a tab that missed another's press: asking.tests and chime.tests.
 - That typing outlasts leaving the page, that a failed save is flagged, and that the device's clock can be set back: typing.tests, saving.tests and device.tests.

@@ -158,6 +158,33 @@ test "on a phone, the first insight shows below the sample's first hint" {
   expect not tab.overflows_horizontally(css("html"))
 }
 
+test "on a phone, a tap brings each question, which fits and leaves the tick as it was" {
+  set_time_limit(120s)
+  cities = "The cities stand for airport codes"
+  tab = open_blank_tab()
+  tab.resize(320, 568)
+  tab.add_touch_screen()
+  tab.visit("/")
+  begin_sample(tab)
+  is_ticked = each(false, true)
+  if is_ticked {
+    for insight in [cities, "Each platform picks a letter"] { tab.click(insight) }
+  } else {
+    tab.click("They asked: {cities}")
+  }
+
+  tab.tap(cities)
+  for part in ["dialog", "dialog button:first-child", "dialog button:last-child"] {
+    box = tab.bounding_box(css(part))
+    expect box.x >= 0.0 and box.x + box.width <= 320.0
+    expect box.y >= 0.0 and box.y + box.height <= 568.0
+  }
+
+  expect not tab.overflows_horizontally(css("dialog"))
+  tab.tap(if is_ticked { "No, keep it" } else { "Cancel" })
+  expect tab.is_checked(cities) == is_ticked
+}
+
 test "damaged storage is reported, and the page still works" {
   tab = begin_test()
   tab.store(:unsent, "playtests", `{"under_way":7}`)

@@ -52,7 +52,7 @@ test "unticking a prerequisite withdraws a hint, and none is repeated afterward"
   tab.click("I’ve given this hint")
   wait(1m)
   expect next_hint(tab) == "Hint 2 of 2 | Index | Index hint 2"
-  tab.click("Order")
+  for control in ["Order", "Yes, untick it"] { tab.click(control) }
   expect next_hint(tab) == "1:00 | Hint 1 of 1 | Order"
   tab.click("Order")
   expect next_hint(tab) == "1:00 | Hint 2 of 2 | Index"
