@@ -3,7 +3,7 @@ import json
 import random
 import test_tabs { BrowserTab, css, open_tab, wait }
 import ./fixtures { aviary }
-import ./pages { begin_sample, clocks, finish_test, shown }
+import ./pages { begin_sample, clocks, finish_test, look_away, next_hint, shown }
 import ./playtest { Booking, Playtest }
 
 with test_tabs
@@ -147,4 +147,28 @@ test "on a phone, the warning's buttons go under its words and don't squeeze the
   tab.store(:unsent, "hunt", "Mine")
   expect tab.bounding_box(css(".alert")).height < 150.0
   expect not tab.overflows_horizontally(css("html"))
+}
+
+fn change_first(text: Str, from: Str, to: Str) -> Text {
+  (before, some(after)) = text.cut_text(from) else panic("it's in the text")
+  "{before}{to}{after}"
+}
+
+test "a hunt with a misspelled field gives way to the sample, and its text is on offer" {
+  set_time_limit(120s)
+  var tab = open_tab("/?screen=hunt")
+  tab.type("Hunt title", "Mine")
+  tab.reload()
+  expect shown(tab, "h1, .alert") == "Mine"
+  (from, to) =
+    each((`"needs":[1]`, `"neebs":[1]`), (`"puzzles"`, `"puzzlez"`), (`"hints"`, `"hinks"`))
+  spoiled = change_first(saved(tab, "hunt"), from, to)
+  tab.store(:unsent, "hunt", spoiled, is_heard: false)
+  tab.reload()
+  expect shown(tab, "h1") == "The Night Train" and download(tab) == spoiled
+  begin_sample(tab)
+  look_away(edit tab, 3m)
+  tab.click("I’ve given this hint")
+  look_away(edit tab, 1m)
+  expect next_hint(tab) == "1:00 | Hint 1 of 2 | The trips chain into one journey"
 }
