@@ -36,10 +36,10 @@ test "a blank hint is left out of a test" {
   expect tested.hints_of(birds).map(it => it.text) == ["Look up"]
 }
 
-type Edit = move(Position, to: Position) | remove(Position) | blank(Position, step: Position)
+pub type Edit = move(Position, to: Position) | remove(Position) | blank(Position, step: Position)
 
-fn edited(sketches: [Sketch], edits: [Edit]) -> Puzzle {
-  var puzzle = from_sketches(1, sketches).0
+pub fn edited(sketches: [Sketch], edits: [Edit], id: Id = 1) -> Puzzle {
+  var puzzle = from_sketches(id, sketches).0
   for change in edits {
     match change {
       :move(i, to) => _ = puzzle.move_insight(i + 1, to)

@@ -73,3 +73,22 @@ test "a test that becomes a report has its legwork ended" {
   spells = Playtests.from_text(text).finished[0].attempt().spells
   expect spells.map(it => (it.from, it.to)) == [(230, some(250))]
 }
+
+test "a test with a misspelled field counts as damaged, and never opens without that field" {
+  set_time_limit(120s)
+  whole = three_tests()
+  (text, owls) = (json.encode(whole), json.encode(whole.finished[0]))
+  start = text.find_bytes(owls) else panic("the Owls are in it")
+  tail = each("", "Stray")
+  for at in start..start + owls.size {
+    if not text[at..].starts_with(`":`) or text[at - 1] == '\\' { continue }
+    found = Playtests.from_text(text[..at] + "x" + text[at..] + tail)
+    expect found.under_way == whole.under_way and found.finished == [whole.finished[1]]
+    expect found.unreadable.size == 1
+  }
+}
+
+test "a field that a later version has added doesn't cost a test" {
+  text = json.encode(three_tests()).replace(`"needs":`, `"color":"red","needs":`)
+  expect Playtests.from_text(text) == three_tests()
+}
