@@ -25,6 +25,7 @@ From the owner:
 - A solved puzzle's clock never runs, and your break ends only when you start the clock or undo the stop.
 - Undo and Redo never take back a given hint, or move a clock by a minute or more, without your yes.
 - An untick never discards a tick that's a minute old without your yes.
+- A saved hunt that the page could never have made always brings the warning.
 - A failed save or a damaged test never costs you another test.
 - **Try again** never loses a test that you didn't delete.
 - No hint is offered or given during legwork, and no second of legwork counts toward a wait or as stuck.
@@ -157,7 +158,8 @@ The page around those rules is only tested: reading the device's clock, saving a
 
 ## What's checked as it runs
 
-- A saved test counts as damaged if it has hints out of order, a tick or a hint later than its clock, a solved puzzle's clock running, spells that break a rule above, or insights in a circle. Damage that leaves a test that could have happened, such as a changed digit, isn't noticed.
+- A saved hunt counts as damaged if a field is missing, unknown or repeated, if an id is below 1 or is listed twice, or if a value breaks a rule above. The order of its fields and the space between them don't matter. Damage that leaves a hunt that the page could have made, such as a changed word, isn't noticed. A field that a later version adds to the hunt counts as unknown here.
+- A saved test counts as damaged if it has an unknown field and lacks a usual one, as when a name is misspelled. So does one with hints out of order, a tick or a hint later than its clock, a solved puzzle's clock running, spells that break a rule above, or insights in a circle. Damage that leaves a test that could have happened, such as a changed digit, isn't noticed. Nor is a field that's cut out whole, or a misspelled one that not every test has, such as a request.
 - Each move of an insight in the editor is checked, and refused if it would put one above its prerequisite.
 
 ## What's only tested
@@ -170,6 +172,7 @@ The page around those rules is only tested: reading the device's clock, saving a
 - That typing outlasts leaving the page, that a failed save is flagged, and that the device's clock can be set back: typing.tests, saving.tests and device.tests.
 - **Try again** after another tab's save. merge.tests compares it with a plain model on generated work in two tabs, and looks for every test that wasn't deleted. two_saves.tests tries the tests, the hunt, the note and the question's times through the page.
 - That a damaged test costs no other, and that its text stays on offer. playtests.tests changes each character of a report in turn, and cuts a save short at every length. damage.tests does it through the page.
+- That a damaged hunt brings the warning, and no other hunt does. saved_hunt.tests changes each character and cuts out each field in turn, and opens generated hunts.
 - That a save from an earlier version opens with the same hunt and report: older_saves.tests.
 - Hunt files, and that a test gets the hunt without its blank hints, on generated hunts. A refused file's message, on examples.
 - The rest of the page, on examples: the editor, the controls, and the diaries and timelines that it draws. The chime's timing is tested, but its sound isn't. Of printing, only the tables' widths and the list of spells are. That the first insight shows below the sample's first hint is tested on a phone of 390 by 800.

@@ -29,12 +29,12 @@ fn read_one_by_one(text: Str) -> Playtests {
   outline = json.decode_strict<Outline>(text) catch _ { return salvage(text) }
   var found = Playtests { begun: outline.begun, unreadable: outline.unreadable }
   if outline.under_way is some(raw) {
-    found.under_way = json.try_decode<Playtest>(raw.text())
+    found.under_way = read_test(raw.text())
     if found.under_way is none { found.unreadable.push(raw.text()) }
   }
 
   for raw in outline.finished {
-    if json.try_decode<Playtest>(raw.text()) is some(playtest) {
+    if read_test(raw.text()) is some(playtest) {
       found.finished.push(playtest)
     } else {
       found.unreadable.push(raw.text())
@@ -42,6 +42,27 @@ fn read_one_by_one(text: Str) -> Playtests {
   }
 
   found
+}
+
+// An unknown field may be a later version's, but that would have written all of this one's too. If
+// any of those is missing, it has been misspelled, and its default would falsify the test.
+fn read_test(text: Str) -> Playtest? {
+  json.decode_strict<Playtest>(text) catch _ {
+    playtest = try json.try_decode<Playtest>(text)
+    found = json.parse(text) catch _ { return none }
+    wanted = json.parse(json.encode(playtest)) catch _ { panic("it was just written") }
+    if has_every_field(found.root(), wanted.root()) { playtest } else { return none }
+  }
+}
+
+fn has_every_field(found: json.Node, wanted: json.Node) -> Bool {
+  if not found.has_value() { return false }
+  if wanted.as_object() is some(members) {
+    return members.list().all(it => has_every_field(found.at(it.name), it.value))
+  }
+
+  items = wanted.as_list()?.list() else return true
+  every i, item in items { has_every_field(found.item(i), item) }
 }
 
 // A test's text has these around it. Neither can be in a name or a note, whose quotes are escaped.
@@ -55,8 +76,7 @@ fn salvage(text: Str) -> Playtests {
   for i in 1..parts.size {
     (middle, some(rest)) = parts[i].cut_text(last_field) else continue
     (time, some(_)) = rest.cut('}') else continue
-    var playtest =
-      json.try_decode<Playtest>("{first_field}{middle}{last_field}{time}}") else continue
+    var playtest = read_test("{first_field}{middle}{last_field}{time}}") else continue
     if found.under_way is none and parts[i - 1].ends_with(`"under_way":`) {
       found.under_way = playtest
     } else {
