@@ -1,6 +1,7 @@
 import random
 import test_tabs { open_tab, wait }
-import ./pages { begin_test, shown }
+import ./pages { begin_test, open_sample, shown }
+import ./views/chime { SilentSpeaker, Speaker }
 import ./wording
 
 shared type SettableDevice { time: Moment = Moment.from_seconds(1_800_000_000) }
@@ -66,5 +67,21 @@ test "two tabs show the time that was worked, whenever the clock is set back and
     for open in tabs {
       expect shown(open, ".puzzle-time") == "{wording.clock(worked)} | 0:00"
     }
+  }
+}
+
+test "the chime keeps time with the hint when the device's clock is set forward"
+    with Speaker = SilentSpeaker {} {
+  set_time_limit(120s)
+  tab = open_sample()
+  tab.click("Chime when a hint is due")
+  pass_seconds(10)
+  (jump, quiet_for) = each((2m, 49), (5m, 0))
+  Device.time += jump
+  pass_seconds(quiet_for)
+  expect Speaker.ring.calls.size == 1
+  for seconds in [2, 180] {
+    pass_seconds(seconds)
+    expect Speaker.ring.calls.size == 2 and tab.is_visible("I’ve given this hint")
   }
 }

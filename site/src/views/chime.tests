@@ -1,9 +1,9 @@
 import test_tabs { wait }
 import ../pages { begin_birds, begin_test, file_with_legwork, shown }
 
-data SilentSpeaker {}
+pub data SilentSpeaker {}
 
-SilentSpeaker is Speaker {
+pub SilentSpeaker is Speaker {
   fn ring(self) {}
 }
 
