@@ -1,5 +1,5 @@
 import random
-import test_tabs { open_tab, wait }
+import test_tabs { css, open_tab, wait }
 import ./pages { begin_test, open_sample, shown }
 import ./views/chime { SilentSpeaker, Speaker }
 import ./wording
@@ -12,11 +12,13 @@ SettableDevice is Device {
 
 with test_tabs, Device = SettableDevice {}
 
+fn pass(time: Duration) {
+  Device.time += time
+  wait(time)
+}
+
 fn pass_seconds(count: Int) {
-  for _ in 0..count {
-    Device.time += 1s
-    wait(1s)
-  }
+  for _ in 0..count { pass(1s) }
 }
 
 test "the countdown carries on when the device's clock is set back" {
@@ -84,4 +86,57 @@ test "the chime keeps time with the hint when the device's clock is set forward"
     pass_seconds(seconds)
     expect Speaker.ring.calls.size == 2 and tab.is_visible("I’ve given this hint")
   }
+}
+
+test "the chime keeps time with the reminder too" with Speaker = SilentSpeaker {} {
+  set_time_limit(120s)
+  tab = open_sample()
+  for control in ["Chime when a hint is due", "They’re doing legwork"] { tab.click(control) }
+  pass_seconds(10)
+  Device.time += 2m
+  pass_seconds(469)
+  expect Speaker.ring.calls.size == 1
+  for seconds in [2, 125] {
+    pass_seconds(seconds)
+    expect Speaker.ring.calls.size == 2
+  }
+}
+
+test "however the device's clock is moved, the chime rings once, as the hint or the reminder shows"
+    with Speaker = SilentSpeaker {} {
+  set_time_limit(120s)
+  is_legwork = each(false, true)
+  tab = open_sample()
+  if is_legwork { tab.press("l") }
+
+  // Either one then has eight seconds to go.
+  Device.time += if is_legwork { 591s } else { 171s }
+  pass_seconds(1)
+  tab.click("Chime when a hint is due")
+  (jump, moved_at) = (each(-1h, -3s, 0s, 3.5s, 1h), each(3, 15))
+  if jump >= 0s and each(false, true) { tab.hide() }
+  for step in 0..24 {
+    if step == moved_at { Device.time += jump }
+    pass(500ms)
+    expect Speaker.ring.calls.size == 1 + tab.count(css("blockquote, .still"))
+  }
+
+  expect Speaker.ring.calls.size == 2
+}
+
+// A hidden tab's short timers may be held up for a minute. Here they run, but see no time pass.
+test "in a hidden tab, the chime doesn't wait for the page to read the clock again"
+    with Speaker = SilentSpeaker {} {
+  set_time_limit(120s)
+  tab = open_sample()
+  (is_legwork, skipped) = each((false, 170s), (true, 590s))
+  if is_legwork { tab.press("l") }
+  Device.time += skipped
+  tab.reload()
+  tab.click("Chime when a hint is due")
+  tab.hide()
+  wait(9s)
+  expect Speaker.ring.calls.size == 1
+  wait(1s)
+  expect Speaker.ring.calls.size == 2
 }
