@@ -46,6 +46,7 @@ In more detail:
 - **A skip** is reaching an insight before one that it builds on, or solving the puzzle with insights still to find. What builds on the new insight comes within reach at once. A skipped insight gets no more hints, unless something that the team still needs builds on it.
 - A first hint's wait starts at the last prerequisite, and a later one's when the hint before it was *given*. A hint that wasn't asked for comes at least a minute after any other on its puzzle, and can't be given early.
 - A team works on one puzzle at a time. A running clock follows the device's. If the device's clock is set back, only the time since the page last read it is lost: a second if it's in sight, or all since the last press if it's closed.
+- The chime sounds once as a countdown ends. While the page is in sight that's within two seconds, even if the device's clock jumps or the device sleeps past that moment. So is the reminder's. In a hidden tab a jump or a sleep can delay either until the browser next runs the page's timers, which may take a minute.
 - A solve, or picking a solved puzzle, only suspends a running clock. It runs again when you pick an unsolved puzzle or press **Not solved after all**. A clock that you stopped or haven't started stays stopped through solves and picks, and so does one stopped by **Finish** or found stopped in an older save. The button that starts the next puzzle always starts the clock. On a solved puzzle, the S key stops a suspended clock, and starts none.
 - Unticking an insight doesn't bring its hints back. Undoing "I've given this hint" does, since that says it wasn't given. Undo goes back 100 changes, and its history ends at a reload, at a change from another tab, or if the device's clock is set back.
 - **Undo** and **Redo** leave things as if the press had or hadn't been made. They ask first if that would move any puzzle's clock by a minute or more, or take back a given hint. A no changes nothing, and another tab's change withdraws the question.
@@ -170,6 +171,7 @@ The page around those rules is only tested: reading the device's clock, saving a
 - Legwork through the page, from the panel to the report: legwork.tests, legwork_editor.tests and chime.tests.
 - Asking through the page, from the button to the report, on a phone and in a tab that missed another's press: asking.tests and chime.tests.
 - That typing outlasts leaving the page, that a failed save is flagged, and that the device's clock can be set back: typing.tests, saving.tests and device.tests.
+- That the chime keeps time when the device's clock is set forward or back: device.tests. A real sleep, and a browser that slows a hidden tab, aren't tested.
 - **Try again** after another tab's save. merge.tests compares it with a plain model on generated work in two tabs, and looks for every test that wasn't deleted. two_saves.tests tries the tests, the hunt, the note and the question's times through the page.
 - That a damaged test costs no other, and that its text stays on offer. playtests.tests changes each character of a report in turn, and cuts a save short at every length. damage.tests does it through the page.
 - That a damaged hunt brings the warning, and no other hunt does. saved_hunt.tests changes each character and cuts out each field in turn, and opens generated hunts.

@@ -162,6 +162,9 @@ task keep_time {
   }
 }
 
+// Waits until the device's clock has been read at this time or later.
+pub fn reach(time: Int) { await until @now >= time }
+
 // Returns false if there are no puzzles, or if another tab has begun a test already.
 pub fn begin(hunt: Hunt, team: Str, is_rehearsal: Bool = false) -> ignorable Bool {
   read_clock()

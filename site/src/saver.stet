@@ -14,7 +14,9 @@ pub helper saver<T: Json + Copy + Owned>(
   var base: Text? = none
   var known_damage = List<Text>()
 
-  fn mark_base() { (@base, @known_damage) = (Storage.get(:unsent, key), set_aside.read_texts()) }
+  fn mark_base() {
+    (@base, @known_damage) = (Storage.get(:unsent, key), set_aside.read_texts())
+  }
 
   // Another tab's save moves damaged text out of the slot, which then looks whole.
   pub fn newly_set_aside() -> List<Text> { new_damage(@known_damage, set_aside.read_texts()) }

@@ -24,14 +24,25 @@ var audio: AudioContext? = none
 
 live due = desk.under_way?.next_hint_falls_due()
 
-// This takes one long sleep, since a hidden tab's repeating timers may run only once a minute.
+// The desk reads the device's clock each second, and so sees a jump or a sleep that a timer misses.
+// But a hidden tab's repeating timers may run only once a minute, so there one long sleep will do.
+fn wait_until(time: Int) {
+  _ = await race(
+    () => await desk.reach(time),
+    () => {
+      await sleep(Moment.from_seconds(time) - Device.now())
+      if Window.is_visible() { await desk.reach(time) }
+    },
+  )
+}
+
 task ring_when_due {
   run while @is_on
   restart on @due
 
-  time_left = Moment.from_seconds(@due else return) - Device.now()
-  if time_left <= 0s { return }
-  await sleep(time_left)
+  time = @due else return
+  if Moment.from_seconds(time) <= Device.now() { return }
+  await wait_until(time)
   Speaker.ring()
 }
 
@@ -57,7 +68,7 @@ task ring_for_reminder {
   id = @spell else return
   if not @needs_reminder {
     @awaited.add(id)
-    await sleep(Moment.from_seconds(@reminder_due else return) - Device.now())
+    await wait_until(@reminder_due else return)
   }
 
   if @awaited.swap_remove(id) and @is_on { Speaker.ring() }
