@@ -46,7 +46,7 @@ In more detail:
 - **A skip** is reaching an insight before one that it builds on, or solving the puzzle with insights still to find. What builds on the new insight comes within reach at once. A skipped insight gets no more hints, unless something that the team still needs builds on it.
 - A first hint's wait starts at the last prerequisite, and a later one's when the hint before it was *given*. A hint that wasn't asked for comes at least a minute after any other on its puzzle, and can't be given early.
 - A team works on one puzzle at a time. A running clock follows the device's. If the device's clock is set back, only the time since the page last read it is lost: a second if it's in sight, or all since the last press if it's closed.
-- The chime sounds once as a countdown ends. While the page is in sight that's within two seconds, even if the device's clock jumps or the device sleeps past that moment. So is the reminder's. In a hidden tab a jump or a sleep can delay either until the browser next runs the page's timers, which may take a minute.
+- The chime sounds once as a countdown ends. While the page is in sight, that and the reminder's chime come within two seconds, even if the device's clock jumps or the device sleeps past the moment. In a hidden tab, a jump or a sleep can delay either until the browser next runs the page's timers, which may take a minute.
 - A solve, or picking a solved puzzle, only suspends a running clock. It runs again when you pick an unsolved puzzle or press **Not solved after all**. A clock that you stopped or haven't started stays stopped through solves and picks, and so does one stopped by **Finish** or found stopped in an older save. The button that starts the next puzzle always starts the clock. On a solved puzzle, the S key stops a suspended clock, and starts none.
 - Unticking an insight doesn't bring its hints back. Undoing "I've given this hint" does, since that says it wasn't given. Undo goes back 100 changes, and its history ends at a reload, at a change from another tab, or if the device's clock is set back.
 - **Undo** and **Redo** leave things as if the press had or hadn't been made. They ask first if that would move any puzzle's clock by a minute or more, or take back a given hint. A no changes nothing, and another tab's change withdraws the question.
@@ -129,7 +129,7 @@ The page around those rules is only tested: reading the device's clock, saving a
 
 - A press calls for "Did you give this hint?" just if it's a solve, or a tick of the insight that they asked about, while that hint is on offer. The question is about that hint.
 - An untick calls for a question just if the tick is at least a minute old, or a ticked insight builds directly on it. The question has that insight and the tick's time.
-- No press that calls for no question discards a tick that's a minute old, or makes a skip of an insight that was reached in order. Nor does one reach the insight of an asked-for hint that's on offer, or solve its puzzle.
+- Unless it calls for a question, a press never discards a tick that's a minute old, or makes a skip of an insight that was reached in order. Nor does it tick the insight of an asked-for hint that's on offer, or solve its puzzle.
 - Holding the press until you answer, and what each answer does, are only tested.
 
 **Clocks**
