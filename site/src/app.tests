@@ -1,5 +1,5 @@
 import test_tabs { css, open_blank_tab, open_tab, wait }
-import ./pages { begin_sample, begin_test, next_hint, open_hunt, shown }
+import ./pages { next_hint, open_spring_hunt, shown, start_sample_clock_in, start_spring_clock }
 
 with test_tabs
 
@@ -11,7 +11,7 @@ test "a first visit has a hunt to try" {
 }
 
 test "no time is counted until the clock is started" {
-  tab = open_hunt()
+  tab = open_spring_hunt()
   tab.click("Begin the test")
   wait(10m)
   expect tab.is_visible("Team 1 · Spring Hunt")
@@ -19,7 +19,7 @@ test "no time is counted until the clock is started" {
 }
 
 test "hints are sealed until they're due, and come in order, each once" {
-  tab = begin_test()
+  tab = start_spring_clock()
   wait(45s)
   expect tab.attribute(css(".arc"), "stroke-dasharray") == "75.0 100"
   wait(134s)
@@ -41,7 +41,7 @@ test "hints are sealed until they're due, and come in order, each once" {
 }
 
 test "a break or another puzzle brings no hint nearer" {
-  tab = begin_test()
+  tab = start_spring_clock()
   wait(1m)
   tab.click("Stop the clock")
   wait(20m)
@@ -55,7 +55,7 @@ test "a break or another puzzle brings no hint nearer" {
 }
 
 test "a team that's close gets two more minutes, and isn't called stuck" {
-  tab = begin_test()
+  tab = start_spring_clock()
   wait(6m)
   expect shown(tab, ".mood") == "Stuck"
   tab.click("They’re close: wait 2 minutes")
@@ -64,7 +64,7 @@ test "a team that's close gets two more minutes, and isn't called stuck" {
 }
 
 test "solving a puzzle withdraws its hint and stops its clock" {
-  tab = begin_test()
+  tab = start_spring_clock()
   wait(200s)
   expect shown(tab, ".answer") == "NEST EGG"
   tab.click("They solved it")
@@ -79,7 +79,7 @@ test "solving a puzzle withdraws its hint and stops its clock" {
 }
 
 test "the clock carries on while the page is closed, and two tabs don't double it" {
-  first = begin_test()
+  first = start_spring_clock()
   first.close()
   wait(1m)
   (second, third) = (open_tab("/"), open_tab("/"))
@@ -91,7 +91,7 @@ test "the clock carries on while the page is closed, and two tabs don't double i
 }
 
 test "a rehearsal can jump to the next hint" {
-  tab = open_hunt()
+  tab = open_spring_hunt()
   tab.click("Rehearse")
   wait(5s)
   tab.click("Jump to the next hint")
@@ -100,7 +100,7 @@ test "a rehearsal can jump to the next hint" {
 }
 
 test "a real test can't jump to the next hint" {
-  expect not begin_test().is_visible("Jump to the next hint")
+  expect not start_spring_clock().is_visible("Jump to the next hint")
 }
 
 test "the sample report shows hints, stuck time and a skip" {
@@ -112,7 +112,7 @@ test "the sample report shows hints, stuck time and a skip" {
 }
 
 test "the countdown shows in the browser's tab, and on the other screens" {
-  tab = begin_test()
+  tab = start_spring_clock()
   wait(1m)
   expect tab.title() == "2:00 to the next hint · Hint Clock"
   tab.click("Edit the hunt")
@@ -148,7 +148,7 @@ test "on a phone, the first insight shows below the sample's first hint" {
     wait(5s)
     tab.click("Legwork’s done")
   } else {
-    begin_sample(tab)
+    start_sample_clock_in(tab)
     wait(3m)
   }
 
@@ -165,7 +165,7 @@ test "on a phone, a tap brings each question, which fits and leaves the tick as 
   tab.resize(320, 568)
   tab.add_touch_screen()
   tab.visit("/")
-  begin_sample(tab)
+  start_sample_clock_in(tab)
   is_ticked = each(false, true)
   if is_ticked {
     for insight in [cities, "Each platform picks a letter"] { tab.click(insight) }
@@ -186,7 +186,7 @@ test "on a phone, a tap brings each question, which fits and leaves the tick as 
 }
 
 test "damaged storage is reported, and the page still works" {
-  tab = begin_test()
+  tab = start_spring_clock()
   tab.store(:unsent, "playtests", `{"under_way":7}`)
   tab.reload()
   expect tab.has_text(css(".alert"), "can’t be read")
@@ -196,14 +196,14 @@ test "damaged storage is reported, and the page still works" {
 
 test "random clicking breaks nothing" {
   set_time_limit(180s)
-  tab = open_hunt()
+  tab = open_spring_hunt()
   tab.click("Rehearse")
   tab.click(each("Jump to the next hint", "Edit the hunt"))
   tab.run_random_steps(60)
 }
 
 test "looking at another puzzle during a break doesn't start its clock" {
-  tab = begin_test()
+  tab = start_spring_clock()
   tab.click("Stop the clock")
   tab.click("Move the team to Bells")
   wait(1m)

@@ -1,8 +1,8 @@
 // Asking for a hint, through the page and with the sample hunt.
 import test_tabs { BrowserTab, css, open_blank_tab, open_tab, wait }
 import ./pages {
-  begin_birds, begin_sample, clocks, finish_test, look_away, next_hint, open_sample, shown,
-  while_frozen,
+  clocks, finish_test, look_away, next_hint, shown, start_sample_clock, start_sample_clock_in,
+  start_sample_clock_on_birds, while_frozen,
 }
 
 with test_tabs
@@ -24,7 +24,7 @@ fn panel(tab: BrowserTab) -> Text {
 }
 
 test "a hint that they ask for comes at once, and later waits run from when it's given" {
-  var tab = open_sample()
+  var tab = start_sample_clock()
   look_away(edit tab, 1m)
   ask(tab, trips)
   expect panel(tab) == "They asked | {trips_hint}"
@@ -39,7 +39,7 @@ test "a hint that they ask for comes at once, and later waits run from when it's
 }
 
 test "asking doesn't wait for the minute between hints, and stops when they run out" {
-  var tab = open_sample()
+  var tab = start_sample_clock()
   look_away(edit tab, 3m)
   tab.click(given)
   wait(20s)
@@ -56,7 +56,7 @@ test "asking doesn't wait for the minute between hints, and stops when they run 
 
 test "a request takes another hint's place, and “Never mind” leaves no trace of it" {
   set_time_limit(120s)
-  var tab = open_sample()
+  var tab = start_sample_clock()
   look_away(edit tab, 210s)
   ask(tab, trips)
   tab.press("w")
@@ -72,7 +72,7 @@ test "a request takes another hint's place, and “Never mind” leaves no trace
 
 test "a second request replaces the first, and lasts through a break, a reload and another puzzle" {
   (times, seats) = ("Every witness mentions a time", "The witnesses can be seated in order")
-  var tab = open_sample()
+  var tab = start_sample_clock()
   tab.click("Move the team to The Conductor’s Watch")
   look_away(edit tab, 1m)
   for insight in [times, seats] { ask(tab, insight) }
@@ -89,7 +89,7 @@ test "a second request replaces the first, and lasts through a break, a reload a
 }
 
 test "Undo asks before it takes back a hint that they asked for, but not the request" {
-  var tab = open_sample()
+  var tab = start_sample_clock()
   look_away(edit tab, 1m)
   for _ in 0..2 { ask(tab, trips) }
   tab.click(given)
@@ -106,7 +106,7 @@ test "Undo asks before it takes back a hint that they asked for, but not the req
 }
 
 test "only an insight that could have a hint has the button" {
-  tab = open_sample()
+  tab = start_sample_clock()
   expect tab.count(css(".ask")) == 2 and not tab.is_visible("They asked: {platforms}")
   ask(tab, cities)
   for control in [cities, "No, I didn’t"] { tab.click(control) }
@@ -117,7 +117,7 @@ test "only an insight that could have a hint has the button" {
 }
 
 test "a request's hint stays sealed during legwork" {
-  tab = open_sample()
+  tab = start_sample_clock()
   tab.press("l")
   ask(tab, cities)
   tab.click("Never mind")
@@ -132,7 +132,7 @@ test "a request's hint stays sealed during legwork" {
 
 test "Finish ends every puzzle's request" {
   set_time_limit(120s)
-  tab = open_sample()
+  tab = start_sample_clock()
   ask(tab, trips)
   tab.click("Move the team to Birds on the Wire")
   finish_test(tab)
@@ -144,7 +144,7 @@ test "Finish ends every puzzle's request" {
 }
 
 test "a tab that missed a request doesn't give, hold or drop another hint in its place" {
-  var tab = open_sample()
+  var tab = start_sample_clock()
   look_away(edit tab, 3m)
   control = each(given, close, "Never mind")
   if control == "Never mind" { ask(tab, cities) }
@@ -156,7 +156,7 @@ test "a tab that missed a request doesn't give, hold or drop another hint in its
 }
 
 test "a tab that missed a tick can't ask about that insight" {
-  tab = open_sample()
+  tab = start_sample_clock()
   while_frozen(tab, other => other.click(trips))
   ask(tab, trips)
   tab.click(trips)
@@ -177,7 +177,7 @@ test "on a phone the button is big, a near miss ticks nothing, and the hint come
   tab.resize(360, 640)
   tab.add_touch_screen()
   tab.visit("/")
-  begin_sample(tab)
+  start_sample_clock_in(tab)
   tab.scroll_by(css("html"), 0, 2000)
   expect tab.bounding_box(css(".face")).y < 0.0
   box = tab.bounding_box("They asked: {trips}")
@@ -194,7 +194,7 @@ test "on a phone the button is big, a near miss ticks nothing, and the hint come
 
 test "asking doesn't wait after “They’re close”, whose two minutes go on" {
   set_time_limit(120s)
-  var tab = open_sample()
+  var tab = start_sample_clock()
   look_away(edit tab, 3m)
   tab.click(close)
   wait(30s)
@@ -212,7 +212,7 @@ test "asking doesn't wait after “They’re close”, whose two minutes go on" 
 test "the report marks the hint that they asked for, and not the other" {
   set_time_limit(120s)
   staff = "The five wires are a musical staff"
-  var tab = begin_birds()
+  var tab = start_sample_clock_on_birds()
   look_away(edit tab, 1m)
   ask(tab, staff)
   tab.click(given)
@@ -243,7 +243,7 @@ test "the report marks the hint that they asked for, and not the other" {
 
 test "a hint counts as asked for if it was due anyway, or if its clock never started" {
   set_time_limit(120s)
-  var tab = open_sample()
+  var tab = start_sample_clock()
   look_away(edit tab, 3m)
   ask(tab, cities)
   for control in [given, "Stop the clock", "Move the team to Birds on the Wire"] {

@@ -3,7 +3,7 @@ import json
 import random
 import test_tabs { BrowserTab, css, open_tab, wait }
 import ./fixtures { aviary }
-import ./pages { begin_sample, clocks, finish_test, look_away, next_hint, shown }
+import ./pages { clocks, finish_test, look_away, next_hint, shown, start_sample_clock_in }
 import ./playtest { Booking, Playtest }
 
 with test_tabs
@@ -23,12 +23,12 @@ test "a damaged report hides no other test, and its text can be downloaded" {
   set_time_limit(120s)
   tab = open_tab("/")
   for team in ["Owls", "Foxes"] {
-    begin_sample(tab, team: team)
+    start_sample_clock_in(tab, team: team)
     wait(1s)
     finish_test(tab)
   }
 
-  begin_sample(tab, team: "Hares")
+  start_sample_clock_in(tab, team: "Hares")
   tab.store(:unsent, "playtests", saved(tab, "playtests").replace(`"Owls"`, "7"), is_heard: false)
   tab.reload()
   tab.click("Reports")
@@ -166,7 +166,7 @@ test "a hunt with a misspelled field gives way to the sample, and its text is on
   tab.store(:unsent, "hunt", spoiled, is_heard: false)
   tab.reload()
   expect shown(tab, "h1") == "The Night Train" and download(tab) == spoiled
-  begin_sample(tab)
+  start_sample_clock_in(tab)
   look_away(edit tab, 3m)
   tab.click("I’ve given this hint")
   look_away(edit tab, 1m)

@@ -1,10 +1,12 @@
 import test_tabs { open_tab, wait }
-import ./pages { begin_test, clocks, finish_test, next_hint, open_hunt, shown, while_frozen }
+import ./pages {
+  clocks, finish_test, next_hint, open_spring_hunt, shown, start_spring_clock, while_frozen,
+}
 
 with test_tabs
 
 test "a tab that missed a hint doesn't erase it" {
-  tab = begin_test()
+  tab = start_spring_clock()
   wait(3m)
   while_frozen(tab, other => other.click("I’ve given this hint"))
   tab.click("Order")
@@ -12,7 +14,7 @@ test "a tab that missed a hint doesn't erase it" {
 }
 
 test "a tab that missed a hint can't undo or redo its way past it" {
-  tab = begin_test()
+  tab = start_spring_clock()
   tab.click("Order")
   tab.click("Undo tick")
   wait(3m)
@@ -23,14 +25,14 @@ test "a tab that missed a hint can't undo or redo its way past it" {
 }
 
 test "a tab that missed a move doesn't tick an insight of the wrong puzzle" {
-  tab = begin_test()
+  tab = start_spring_clock()
   while_frozen(tab, other => other.click("Move the team to Bells"))
   tab.click("Birds")
   expect shown(tab, "h1") == "Bells" and not tab.is_checked("Morse")
 }
 
 test "a tab that missed a stop doesn't end the break by picking a puzzle" {
-  tab = begin_test()
+  tab = start_spring_clock()
   while_frozen(tab, other => other.click("Stop the clock"))
   tab.click("Move the team to Bells")
   wait(10s)
@@ -38,7 +40,7 @@ test "a tab that missed a stop doesn't end the break by picking a puzzle" {
 }
 
 test "a note that's turned down for a missed move stays in its field" {
-  tab = begin_test()
+  tab = start_spring_clock()
   tab.type("Note for the author", "Loved the owl")
   while_frozen(tab, other => other.click("Move the team to Bells"))
   tab.click("Add note")
@@ -48,21 +50,21 @@ test "a note that's turned down for a missed move stays in its field" {
 
 test "a tab that missed the end of a test doesn't bring it back" {
   set_time_limit(120s)
-  tab = begin_test()
+  tab = start_spring_clock()
   while_frozen(tab, other => finish_test(other))
   tab.click("Order")
   expect tab.is_visible("Begin the test")
 }
 
 test "a tab that missed the start of a test doesn't replace it, or start its clock" {
-  tab = open_hunt()
+  tab = open_spring_hunt()
   while_frozen(tab, other => other.click("Begin the test"))
   tab.click(each("Begin the test", "Rehearse"))
   expect shown(tab, "h1, .mood") == "Departures | Not started"
 }
 
 test "a break isn't taken off a puzzle that another tab has moved the team to" {
-  tab = begin_test()
+  tab = start_spring_clock()
   tab.click("More")
   tab.click("Wind the clock back…")
   tab.type("Minutes to take off", "1")
@@ -74,7 +76,7 @@ test "a break isn't taken off a puzzle that another tab has moved the team to" {
 
 test "no press that was meant for one puzzle changes the test once the team is on another" {
   set_time_limit(120s)
-  tab = open_hunt()
+  tab = open_spring_hunt()
   for control in ["Rehearse", "Jump to the next hint", "Order"] { tab.click(control) }
   tab.type("Note for the author", "Hmm")
   control = each(

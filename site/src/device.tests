@@ -1,6 +1,6 @@
 import random
 import test_tabs { css, open_tab, wait }
-import ./pages { begin_test, open_sample, shown }
+import ./pages { shown, start_sample_clock, start_spring_clock }
 import ./views/chime { SilentSpeaker, Speaker }
 import ./wording
 
@@ -22,7 +22,7 @@ fn pass_seconds(count: Int) {
 }
 
 test "the countdown carries on when the device's clock is set back" {
-  tab = begin_test()
+  tab = start_spring_clock()
   pass_seconds(120)
   Device.time -= 1h
   pass_seconds(31)
@@ -30,7 +30,7 @@ test "the countdown carries on when the device's clock is set back" {
 }
 
 test "a clock that was set back while the page was closed carries on from the last press" {
-  first = begin_test()
+  first = start_spring_clock()
   pass_seconds(20)
   first.click("Order")
   first.close()
@@ -46,7 +46,7 @@ type Event = set_back | stop_or_start | tick | tick_and_undo | reload
 test "two tabs show the time that was worked, whenever the clock is set back and however far" {
   set_time_limit(120s)
   var dice = random.new(each(1, 2, 3)), worked = 0, is_running = true
-  tabs = [begin_test(), open_tab("/")]
+  tabs = [start_spring_clock(), open_tab("/")]
   for _ in 0..30 {
     tab = tabs[dice.below(2)]
     match Event.all[dice.below(Event.all.size)] {
@@ -75,7 +75,7 @@ test "two tabs show the time that was worked, whenever the clock is set back and
 test "the chime keeps time with the hint when the device's clock is set forward"
     with Speaker = SilentSpeaker {} {
   set_time_limit(120s)
-  tab = open_sample()
+  tab = start_sample_clock()
   tab.click("Chime when a hint is due")
   pass_seconds(10)
   (jump, quiet_for) = each((2m, 49), (5m, 0))
@@ -90,7 +90,7 @@ test "the chime keeps time with the hint when the device's clock is set forward"
 
 test "the chime keeps time with the reminder too" with Speaker = SilentSpeaker {} {
   set_time_limit(120s)
-  tab = open_sample()
+  tab = start_sample_clock()
   for control in ["Chime when a hint is due", "They’re doing legwork"] { tab.click(control) }
   pass_seconds(10)
   Device.time += 2m
@@ -106,7 +106,7 @@ test "however the device's clock is moved, the chime rings once, as the hint or 
     with Speaker = SilentSpeaker {} {
   set_time_limit(120s)
   is_legwork = each(false, true)
-  tab = open_sample()
+  tab = start_sample_clock()
   if is_legwork { tab.press("l") }
 
   // Either one then has eight seconds to go.
@@ -128,7 +128,7 @@ test "however the device's clock is moved, the chime rings once, as the hint or 
 test "in a hidden tab, the chime doesn't wait for the page to read the clock again"
     with Speaker = SilentSpeaker {} {
   set_time_limit(120s)
-  tab = open_sample()
+  tab = start_sample_clock()
   (is_legwork, skipped) = each((false, 170s), (true, 590s))
   if is_legwork { tab.press("l") }
   Device.time += skipped

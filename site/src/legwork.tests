@@ -1,8 +1,8 @@
 // Spells of legwork, through the page and with the sample hunt.
 import test_tabs { BrowserTab, css, open_tab, wait }
 import ./pages {
-  begin_birds, begin_sample, file_with_legwork, finish_test, look_away, next_hint, open_sample,
-  shown, while_frozen,
+  file_with_legwork, finish_test, look_away, next_hint, shown, start_sample_clock,
+  start_sample_clock_in, start_sample_clock_on_birds, while_frozen,
 }
 
 with test_tabs
@@ -25,7 +25,7 @@ fn do_legwork(edit tab: BrowserTab, time: Duration) {
 fn spell(tab: BrowserTab) -> Text { shown(tab, ".spell h2, .spell-length") }
 
 test "a hint on offer goes during legwork and returns, and a breather stands still" {
-  var tab = open_sample()
+  var tab = start_sample_clock()
   look_away(edit tab, 270s)
   offer = next_hint(tab)
   expect offer.starts_with("Hint 1 of 3 | {cities} | Why would")
@@ -44,7 +44,7 @@ test "a hint on offer goes during legwork and returns, and a breather stands sti
 }
 
 test "a spell stays open through another puzzle, a reload and ticks" {
-  var tab = open_sample()
+  var tab = start_sample_clock()
   wait(1m)
   tab.click(begin)
   wait(1m)
@@ -62,7 +62,7 @@ test "a spell stays open through another puzzle, a reload and ticks" {
 }
 
 test "the dial and the time within reach go on from where they stood, after the L key" {
-  tab = open_sample()
+  tab = start_sample_clock()
   wait(45s)
   tab.press("l")
   wait(30s)
@@ -84,14 +84,14 @@ test "a rehearsal can't jump during legwork, and afterwards jumps the rest of th
 }
 
 test "a solved puzzle has no legwork to begin" {
-  tab = open_sample()
+  tab = start_sample_clock()
   tab.click("They solved it")
   tab.press("l")
   expect not tab.is_visible(begin) and tab.is_visible("Undo solve")
 }
 
 test "Finish ends every puzzle's spell for good" {
-  tab = open_sample()
+  tab = start_sample_clock()
   for puzzle in ["Birds on the Wire", "The Conductor’s Watch"] {
     tab.click(begin)
     wait(20s)
@@ -112,7 +112,7 @@ test "Finish ends every puzzle's spell for good" {
 }
 
 test "a tab that missed the start of a spell neither gives a hint in it nor begins another" {
-  var tab = open_sample()
+  var tab = start_sample_clock()
   look_away(edit tab, 3m)
   while_frozen(tab, other => other.click(begin))
   wait(10s)
@@ -123,7 +123,7 @@ test "a tab that missed the start of a spell neither gives a hint in it nor begi
 fn edges(tab: BrowserTab) -> Text { shown(tab, ".edge small") }
 
 test "a spell's start moves back as far as a hint, and winding back stops at its end" {
-  var tab = open_sample()
+  var tab = start_sample_clock()
   look_away(edit tab, 3m)
   tab.click("I’ve given this hint")
   wait(50s)
@@ -145,7 +145,7 @@ test "a spell's start moves back as far as a hint, and winding back stops at its
 }
 
 test "a spell that a solve ended can be moved, as far as the spell before it and its own start" {
-  var tab = open_sample()
+  var tab = start_sample_clock()
   do_legwork(edit tab, 20s)
   wait(10s)
   tab.click(begin)
@@ -166,7 +166,7 @@ fn await_reminder(tab: BrowserTab) {
 
 test "twenty minutes of legwork bring a reminder, but no hint, and count as working" {
   set_time_limit(120s)
-  var tab = begin_birds()
+  var tab = start_sample_clock_on_birds()
   wait(1m)
   tab.click(staff)
   wait(1m)
@@ -190,7 +190,7 @@ test "twenty minutes of legwork bring a reminder, but no hint, and count as work
 
 test "the author's legwork brings a reminder after its own minutes, and a solve ends it for good" {
   set_time_limit(120s)
-  var tab = begin_birds(file: file_with_legwork())
+  var tab = start_sample_clock_on_birds(file: file_with_legwork())
   wait(1m)
   tab.click(staff)
   expect shown(tab, ".spell-name") == "Name the notes"
@@ -212,7 +212,7 @@ test "the author's legwork brings a reminder after its own minutes, and a solve 
 
 test "the two minutes after “They’re close” stand still, for hints and for being stuck" {
   set_time_limit(120s)
-  var tab = open_sample()
+  var tab = start_sample_clock()
   look_away(edit tab, 3m)
   tab.click("They’re close: wait 2 minutes")
   wait(1m)
@@ -228,7 +228,7 @@ test "a spell of no length leaves no trace in the report" {
   var screens = List<Text>()
   for presses in [0, 2] {
     tab = open_tab("/", browser: "{presses}")
-    begin_sample(tab)
+    start_sample_clock_in(tab)
     wait(10s)
     for _ in 0..presses { tab.press("l") }
     wait(10s)

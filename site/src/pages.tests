@@ -1,17 +1,56 @@
-// What the page tests share.
+// What the page tests share. They use the sample hunt, or the Spring Hunt, which has shorter names.
 import json
 import test_tabs { BrowserTab, css, open_tab, wait }
 import ./fixtures { add, aviary }
 import ./hunt { Hunt }
 import ./puzzle { Puzzle }
 
-// The hunt has the Aviary, and then Bells, whose one insight has a hint after 10 minutes.
-pub fn open_hunt(address: Str = "/") -> BrowserTab {
+// The Spring Hunt has the Aviary, and then Bells, whose one insight has a hint after 10 minutes.
+pub fn open_spring_hunt(address: Str = "/") -> BrowserTab {
   var bells = Puzzle(2)
   bells.title = "Bells"
   add(edit bells, "Morse", [], [10])
   tab = open_tab(address)
   tab.store(:unsent, "hunt", json.encode(Hunt { title: "Spring Hunt", puzzles: [aviary(), bells] }))
+  tab
+}
+
+// Begins a test of the Spring Hunt, and starts the clock on the Aviary.
+pub fn start_spring_clock() -> BrowserTab {
+  tab = open_spring_hunt()
+  tab.type("Who’s solving?", "Owls")
+  tab.click("Begin the test")
+  tab.click("Start the clock")
+  tab
+}
+
+// Begins a test of the sample hunt in a tab that's open, and starts the clock on Departures.
+pub fn start_sample_clock_in(tab: BrowserTab, team: Str = "Owls") {
+  tab.click("Moderate")
+  tab.type("Who’s solving?", team)
+  tab.click("Begin the test")
+  tab.click("Start the clock")
+}
+
+pub fn start_sample_clock() -> BrowserTab {
+  tab = open_tab("/")
+  start_sample_clock_in(tab)
+  tab
+}
+
+// Begins a test of the sample hunt, or of this file, and starts the clock on Birds on the Wire.
+pub fn start_sample_clock_on_birds(file: Str? = none) -> BrowserTab {
+  tab = open_tab("/?screen=hunt")
+  if file is some(text) { choose_file(tab, text) }
+  for control in [
+    "Moderate",
+    "Begin the test",
+    "Move the team to Birds on the Wire",
+    "Start the clock",
+  ] {
+    tab.click(control)
+  }
+
   tab
 }
 
@@ -31,44 +70,6 @@ pub fn file_with_legwork() -> Text {
   file = author.downloads()[0].body.utf8_lossy()
   author.close()
   file
-}
-
-// Begins a test of the sample hunt, or of this file, and starts the clock on Birds on the Wire.
-pub fn begin_birds(file: Str? = none) -> BrowserTab {
-  tab = open_tab("/?screen=hunt")
-  if file is some(text) { choose_file(tab, text) }
-  for control in [
-    "Moderate",
-    "Begin the test",
-    "Move the team to Birds on the Wire",
-    "Start the clock",
-  ] {
-    tab.click(control)
-  }
-
-  tab
-}
-
-pub fn begin_test() -> BrowserTab {
-  tab = open_hunt()
-  tab.type("Who’s solving?", "Owls")
-  tab.click("Begin the test")
-  tab.click("Start the clock")
-  tab
-}
-
-// Begins a test of the sample hunt, and starts the clock on Departures.
-pub fn begin_sample(tab: BrowserTab, team: Str = "Owls") {
-  tab.click("Moderate")
-  tab.type("Who’s solving?", team)
-  tab.click("Begin the test")
-  tab.click("Start the clock")
-}
-
-pub fn open_sample() -> BrowserTab {
-  tab = open_tab("/")
-  begin_sample(tab)
-  tab
 }
 
 // Each puzzle's clock, and whether one of them is running.
@@ -106,8 +107,8 @@ pub fn look_away(edit tab: BrowserTab, time: Duration) {
 
 // The Aviary takes 1,000 seconds. The team is stuck from 360, when Order is overdue too, until it
 // skips to Index at 500, and again from 800, when Phrase has had the usual five minutes.
-pub fn run_whole_test() -> BrowserTab {
-  var tab = begin_test()
+pub fn run_whole_spring_test() -> BrowserTab {
+  var tab = start_spring_clock()
   look_away(edit tab, 200s)
   tab.click("I’ve given this hint")
   look_away(edit tab, 50s)

@@ -1,5 +1,5 @@
 import test_tabs { BrowserTab, open_tab }
-import ./pages { open_hunt, shown, while_frozen }
+import ./pages { open_spring_hunt, shown, while_frozen }
 
 with test_tabs
 
@@ -16,7 +16,7 @@ test "a tab that missed the author's work asks before it replaces that" {
 }
 
 test "a yes to deleting a puzzle doesn't delete one from a hunt that has been opened since" {
-  tab = open_hunt("/?screen=hunt")
+  tab = open_spring_hunt("/?screen=hunt")
   tab.click("Delete puzzle")
   other = open_tab("/?screen=hunt")
   for control in ["New", "The sample hunt", "Replace"] { other.click(control) }
@@ -38,7 +38,7 @@ fn expect_turned_down(tab: BrowserTab, is_heard: Bool, make_edit: fn()) {
 
 test "no button edits a hunt that the author hadn't seen when she chose it" {
   set_time_limit(120s)
-  tab = open_hunt("/?screen=hunt")
+  tab = open_spring_hunt("/?screen=hunt")
   presses = each(
     "Add a puzzle",
     "Add an insight",
@@ -60,7 +60,7 @@ test "no button edits a hunt that the author hadn't seen when she chose it" {
 
 test "no field edits a hunt that the author hasn't seen" {
   set_time_limit(120s)
-  tab = open_hunt("/?screen=hunt")
+  tab = open_spring_hunt("/?screen=hunt")
   field = each(
     "Hunt title",
     "Puzzle title",
@@ -74,7 +74,7 @@ test "no field edits a hunt that the author hasn't seen" {
 }
 
 test "a wait that's turned down doesn't stay in its field" {
-  tab = open_hunt("/?screen=hunt")
+  tab = open_spring_hunt("/?screen=hunt")
   tab.store(:unsent, "hunt", other_hunt.replace(`"wait":7`, `"wait":3`), is_heard: false)
   tab.press_in("Minutes before hint 1.1", "1")
   expect tab.value("Minutes before hint 1.1") == "3"

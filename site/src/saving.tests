@@ -1,11 +1,14 @@
 // The page in a browser whose storage is full.
 import test_tabs { css, open_tab }
-import ./pages { begin_sample, begin_test, finish_test, open_hunt, open_sample, shown }
+import ./pages {
+  finish_test, open_spring_hunt, shown, start_sample_clock, start_sample_clock_in,
+  start_spring_clock,
+}
 
 with test_tabs
 
 test "a test that isn't being saved goes on saying so, and the browser asks before it's lost" {
-  tab = begin_test()
+  tab = start_spring_clock()
   tab.set_storage_full(true)
   tab.click("Birds")
   tab.click("Dismiss")
@@ -20,7 +23,7 @@ type Work = edit_hunt | begin | tick | write_note | finish
 test "any work that couldn't be saved is flagged on every screen, until it has been" {
   set_time_limit(120s)
   work = each(Work.edit_hunt, :begin, :tick, :write_note, :finish)
-  tab = if work is :edit_hunt | :begin { open_hunt() } else { begin_test() }
+  tab = if work is :edit_hunt | :begin { open_spring_hunt() } else { start_spring_clock() }
   tab.set_storage_full(true)
   match work {
     :edit_hunt => for control in ["Edit the hunt", "Add a puzzle", "Add an insight"] {
@@ -53,9 +56,9 @@ test "any work that couldn't be saved is flagged on every screen, until it has b
 test "trying again saves a tick, after a report has been deleted in another tab" {
   set_time_limit(120s)
   codes = "The cities stand for airport codes"
-  tab = open_sample()
+  tab = start_sample_clock()
   finish_test(tab)
-  begin_sample(tab, team: "Foxes")
+  start_sample_clock_in(tab, team: "Foxes")
   tab.set_storage_full(true)
   tab.click(codes)
   other = open_tab("/?screen=reports")

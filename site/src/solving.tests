@@ -1,11 +1,11 @@
 // What a solve, or a look at a solved puzzle, does to the clock.
 import test_tabs { css, open_tab, wait }
-import ./pages { clocks, finish_test, open_sample, shown }
+import ./pages { clocks, finish_test, shown, start_sample_clock }
 
 with test_tabs
 
 test "work on the puzzle that's picked after a solve is counted" {
-  first = open_sample()
+  first = start_sample_clock()
   wait(2m)
   first.click("They solved it")
   wait(30s)
@@ -16,7 +16,7 @@ test "work on the puzzle that's picked after a solve is counted" {
 }
 
 test "a look at a solved puzzle leaves the clock as it was, even after a reload" {
-  tab = open_sample()
+  tab = start_sample_clock()
   wait(2m)
   for control in ["They solved it", "Start Birds on the Wire"] { tab.click(control) }
   wait(1m)
@@ -35,7 +35,7 @@ test "a look at a solved puzzle leaves the clock as it was, even after a reload"
 }
 
 test "the clock runs again from the moment that a solve is taken back" {
-  tab = open_sample()
+  tab = start_sample_clock()
   wait(1m)
   tab.click("They solved it")
   wait(30s)

@@ -1,6 +1,8 @@
 // One tab's save fails, and another tab saves before it's tried again.
 import test_tabs { BrowserTab, css, open_tab, wait }
-import ./pages { begin_sample, begin_test, clocks, finish_test, open_hunt, shown }
+import ./pages {
+  clocks, finish_test, open_spring_hunt, shown, start_sample_clock_in, start_spring_clock,
+}
 
 with test_tabs
 
@@ -34,7 +36,7 @@ test "each tab's work is kept, unless it clashes and the moderator chooses the o
   set_time_limit(120s)
   (mine, theirs) = (Work.all[each(0..3)], Work.all[each(0..3)])
   is_under_way = mine == :note or theirs == :note or each(true, false)
-  tab = if is_under_way { begin_test() } else { open_hunt() }
+  tab = if is_under_way { start_spring_clock() } else { open_spring_hunt() }
   other = open_tab("/")
   tab.set_storage_full(true)
   sign(tab, mine, "Birds")
@@ -57,7 +59,7 @@ test "each tab's work is kept, unless it clashes and the moderator chooses the o
 
 test "a choice doesn't throw away what the other tab has done since the question" {
   work = each(Work.test, :hunt)
-  tab = begin_test()
+  tab = start_spring_clock()
   other = open_tab("/")
   tab.set_storage_full(true)
   sign(tab, work, "Birds")
@@ -79,7 +81,7 @@ test "a choice doesn't throw away what the other tab has done since the question
 }
 
 test "a choice that's made before there's room is kept, and Undo doesn't go back past it" {
-  tab = begin_test()
+  tab = start_spring_clock()
   other = open_tab("/")
   tab.set_storage_full(true)
   sign(tab, :test, "Birds")
@@ -97,7 +99,7 @@ test "a choice that's made before there's room is kept, and Undo doesn't go back
 }
 
 test "emptying the storage to make room doesn't count as deleting the test" {
-  tab = begin_test()
+  tab = start_spring_clock()
   tab.set_storage_full(true)
   tab.click("Birds")
   tab.set_storage_full(false)
@@ -108,7 +110,7 @@ test "emptying the storage to make room doesn't count as deleting the test" {
 
 test "trying again over a save that has been damaged keeps this tab's good copy, and the text" {
   (slot, work) = each(("playtests", Work.test), ("hunt", Work.hunt))
-  tab = begin_test()
+  tab = start_spring_clock()
   tab.set_storage_full(true)
   sign(tab, work, "Birds")
   tab.set_storage_full(false)
@@ -124,7 +126,7 @@ test "a long test that was never saved is asked about as it stands, and is kept 
   codes = "The cities stand for airport codes"
   tab = open_tab("/")
   tab.set_storage_full(true)
-  begin_sample(tab)
+  start_sample_clock_in(tab)
   wait(1m)
   tab.click(codes)
   wait(20m)
@@ -154,7 +156,7 @@ test "a long test that was never saved is asked about as it stands, and is kept 
 test "the question keeps up with whichever clocks are running, in one test or in two" {
   set_time_limit(120s)
   (is_mine_running, is_theirs_running) = (each(true, false), each(true, false))
-  tab = if each(true, false) { begin_test() } else { open_hunt() }
+  tab = if each(true, false) { start_spring_clock() } else { open_spring_hunt() }
   other = open_tab("/")
   for (open, is_running) in [(tab, is_mine_running), (other, is_theirs_running)] {
     tab.set_storage_full(open == tab)
@@ -181,9 +183,9 @@ test "the question keeps up with whichever clocks are running, in one test or in
 test "tests that the storage has lost don't count as deleted, though another tab has saved since" {
   set_time_limit(120s)
   tab = open_tab("/")
-  begin_sample(tab)
+  start_sample_clock_in(tab)
   finish_test(tab)
-  begin_sample(tab, team: "Foxes")
+  start_sample_clock_in(tab, team: "Foxes")
   tab.set_storage_full(true)
   tab.click("Stop the clock")
   tab.set_storage_full(false)

@@ -1,6 +1,6 @@
 // When Undo and Redo ask first.
 import test_tabs { BrowserTab, css, open_tab, wait }
-import ./pages { clocks, next_hint, open_sample, shown, while_frozen }
+import ./pages { clocks, next_hint, shown, start_sample_clock, while_frozen }
 
 with test_tabs
 
@@ -9,7 +9,7 @@ const chain = "The trips chain into one journey"
 fn question(tab: BrowserTab) -> Text { shown(tab, "dialog li") }
 
 test "undoing a break asks first, and declining keeps the history" {
-  tab = open_sample()
+  tab = start_sample_clock()
   wait(1m)
   tab.click(chain)
   wait(1m)
@@ -28,7 +28,7 @@ test "undoing a break asks first, and declining keeps the history" {
 }
 
 test "Undo asks about a minute, but not about 59 seconds" {
-  tab = open_sample()
+  tab = start_sample_clock()
   wait(1m)
   tab.click("Stop the clock")
   (pause, asked, after) = each(
@@ -42,7 +42,7 @@ test "Undo asks about a minute, but not about 59 seconds" {
 }
 
 test "undoing a given hint asks first" {
-  tab = open_sample()
+  tab = start_sample_clock()
   wait(3m)
   tab.click("I’ve given this hint")
   wait(1m)
@@ -56,7 +56,7 @@ test "undoing a given hint asks first" {
 }
 
 test "a question names both puzzles of a move, and keeps up with the time" {
-  tab = open_sample()
+  tab = start_sample_clock()
   tab.click("Move the team to Birds on the Wire")
   wait(1m)
   for control in ["Undo move", "Undo it"] { tab.click(control) }
@@ -69,7 +69,7 @@ test "a question names both puzzles of a move, and keeps up with the time" {
 }
 
 test "a question keeps up with a break too, and no key answers it by accident" {
-  tab = open_sample()
+  tab = start_sample_clock()
   tab.click("Stop the clock")
   wait(1m)
   for keys in ["ctrl+z", "ctrl+z", "1", "s"] { tab.press(keys) }
@@ -81,7 +81,7 @@ test "a question keeps up with a break too, and no key answers it by accident" {
 }
 
 test "a yes doesn't undo what another tab has done since the question" {
-  tab = open_sample()
+  tab = start_sample_clock()
   tab.click("Stop the clock")
   wait(1m)
   tab.click("Undo stop")

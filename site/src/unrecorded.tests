@@ -1,6 +1,6 @@
 // What's asked when a press would end a request whose hint may have been read out.
 import test_tabs { BrowserTab, css, open_tab, wait }
-import ./pages { finish_test, look_away, next_hint, open_sample, shown, while_frozen }
+import ./pages { finish_test, look_away, next_hint, shown, start_sample_clock, while_frozen }
 
 with test_tabs
 
@@ -12,7 +12,7 @@ const no = "No, I didn’t"
 
 // They asked at 1:00, and it's now 1:10.
 fn ask_about_trips() -> BrowserTab {
-  var tab = open_sample()
+  var tab = start_sample_clock()
   look_away(edit tab, 1m)
   tab.click("They asked: {trips}")
   wait(10s)
@@ -62,7 +62,7 @@ type Offer = asked_for | not_asked_for | sealed
 
 test "no other press asks, and nor does a hint that's sealed or that they didn't ask for" {
   set_time_limit(120s)
-  var tab = open_sample()
+  var tab = start_sample_clock()
   offer = each(Offer.asked_for, :not_asked_for, :sealed)
   look_away(edit tab, if offer == :not_asked_for { 190s } else { 1m })
   if offer == :sealed { tab.press("l") }
@@ -110,7 +110,7 @@ test "another tab's change withdraws the question, even in a tab that missed it"
 }
 
 test "a tab that missed the request asks all the same, and no key answers by accident" {
-  tab = open_sample()
+  tab = start_sample_clock()
   while_frozen(tab, other => other.click("They asked: {trips}"))
   for keys in ["2", "2", "h", "ctrl+z"] { tab.press(keys) }
   expect tab.is_visible("Did you give this hint?")

@@ -1,6 +1,6 @@
 // What's asked before a tick is taken back.
 import test_tabs { BrowserTab, css, open_tab, wait }
-import ./pages { finish_test, look_away, open_sample, shown, while_frozen }
+import ./pages { finish_test, look_away, shown, start_sample_clock, while_frozen }
 
 with test_tabs
 
@@ -14,7 +14,7 @@ const no = "No, keep it"
 fn question(tab: BrowserTab) -> Text { shown(tab, "dialog h2, dialog p") }
 
 fn tick_cities_at_1_00() -> BrowserTab {
-  var tab = open_sample()
+  var tab = start_sample_clock()
   look_away(edit tab, 1m)
   tab.click(cities)
   tab
@@ -77,7 +77,7 @@ test "a fresh tick is asked about only if a ticked insight builds directly on it
   insights = [cities, trips, platforms, letters]
   (first, second) = (each(0..4), each(0..4))
   if first == second { return }
-  tab = open_sample()
+  tab = start_sample_clock()
   for i in [first, second, first] {
     wait(10s)
     tab.click(insights[i])
@@ -90,7 +90,7 @@ test "a fresh tick is asked about only if a ticked insight builds directly on it
 }
 
 test "the clock carries on under the question, a no changes nothing, and Undo and Redo don't ask" {
-  tab = open_sample()
+  tab = start_sample_clock()
   tab.click(cities)
   wait(1m)
   before = tab.stored(:unsent, "playtests")
@@ -106,7 +106,7 @@ test "the clock carries on under the question, a no changes nothing, and Undo an
 }
 
 test "a yes doesn't untick once another tab has made a change" {
-  tab = open_sample()
+  tab = start_sample_clock()
   for control in [cities, platforms, cities] { tab.click(control) }
   if each(true, false) {
     open_tab("/").click(trips)
@@ -119,7 +119,7 @@ test "a yes doesn't untick once another tab has made a change" {
 }
 
 test "a tab that missed a tick that builds on this one asks all the same" {
-  tab = open_sample()
+  tab = start_sample_clock()
   tab.click(cities)
   while_frozen(tab, other => other.click(platforms))
   tab.click(cities)

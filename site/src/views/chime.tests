@@ -1,5 +1,5 @@
 import test_tabs { wait }
-import ../pages { begin_birds, begin_test, file_with_legwork, shown }
+import ../pages { file_with_legwork, shown, start_sample_clock_on_birds, start_spring_clock }
 
 pub data SilentSpeaker {}
 
@@ -9,7 +9,7 @@ pub SilentSpeaker is Speaker {
 
 test "the chime rings as it's turned on, and once when a hint falls due"
     with test_tabs, Speaker = SilentSpeaker {} {
-  tab = begin_test()
+  tab = start_spring_clock()
   tab.click("Chime when a hint is due")
   tab.click("Stop the clock")
   wait(5m)
@@ -28,7 +28,7 @@ test "the chime rings as it's turned on, and once when a hint falls due"
 test "the chime rings once for the reminder, and not for a hint that legwork has held up"
     with test_tabs, Speaker = SilentSpeaker {} {
   set_time_limit(120s)
-  tab = begin_birds(file: file_with_legwork())
+  tab = start_sample_clock_on_birds(file: file_with_legwork())
   tab.click("Chime when a hint is due")
   wait(10s)
   tab.click("The five wires are a musical staff")
@@ -56,7 +56,7 @@ test "the chime rings once for the reminder, and not for a hint that legwork has
 test "the chime rings if Earlier brings the reminder, but only if it's on"
     with test_tabs, Speaker = SilentSpeaker {} {
   set_time_limit(120s)
-  tab = begin_birds(file: file_with_legwork())
+  tab = start_sample_clock_on_birds(file: file_with_legwork())
   is_wanted = each(true, false)
   if is_wanted { tab.click("Chime when a hint is due") }
   wait(30s)
@@ -72,7 +72,7 @@ test "the chime rings if Earlier brings the reminder, but only if it's on"
 test "the chime doesn't ring while a request is on offer, but does for the next hint"
     with test_tabs, Speaker = SilentSpeaker {} {
   set_time_limit(120s)
-  tab = begin_test()
+  tab = start_spring_clock()
   tab.click("Chime when a hint is due")
   wait(170s)
   tab.click(each("They asked: Birds", "They asked: Order"))

@@ -1,5 +1,5 @@
 import test_tabs { BrowserTab, css, open_tab, role, wait }
-import ../pages { begin_test, next_hint, open_hunt, shown }
+import ../pages { next_hint, open_spring_hunt, shown, start_spring_clock }
 
 with test_tabs
 
@@ -15,7 +15,7 @@ fn rehearse(tab: BrowserTab) {
 }
 
 test "a puzzle that the author writes is saved, and timed as it was written" {
-  tab = open_hunt("/?screen=hunt")
+  tab = open_spring_hunt("/?screen=hunt")
   tab.click("Add a puzzle")
   expect tab.is_focused("Puzzle title")
   tab.type("Puzzle title", "Clocks")
@@ -39,21 +39,21 @@ test "a puzzle that the author writes is saved, and timed as it was written" {
 }
 
 test "a wait that isn't a whole number of minutes is turned down" {
-  tab = open_hunt("/?screen=hunt")
+  tab = open_spring_hunt("/?screen=hunt")
   tab.type("Minutes before hint 1.1", each("0", "soon", "", "1.5"))
   rehearse(tab)
   expect next_hint(tab) == "3:00 | Hint 1 of 2 | Birds"
 }
 
 test "only earlier insights are offered to build on" {
-  tab = open_hunt("/?screen=hunt")
+  tab = open_spring_hunt("/?screen=hunt")
   tab.press_in("Insight 2 builds on", "down")
   expect tab.texts(role(:option)) == ["Birds"]
 }
 
 test "things can be put in order, but no insight goes above its prerequisite" {
   set_time_limit(120s)
-  tab = open_hunt("/?screen=hunt")
+  tab = open_spring_hunt("/?screen=hunt")
   move_up(tab, "Index")
   expect tab.is_visible("An insight has to stay below those that it builds on.")
   move_up(tab, "Birds hint 2")
@@ -67,7 +67,7 @@ test "things can be put in order, but no insight goes above its prerequisite" {
 }
 
 test "deleting asks first" {
-  tab = open_hunt("/?screen=hunt")
+  tab = open_spring_hunt("/?screen=hunt")
   tab.click("Delete puzzle")
   tab.click("Cancel")
   for button in ["Delete insight 3", "Delete hint 1.1"] {
@@ -85,7 +85,7 @@ test "deleting asks first" {
 }
 
 test "editing the hunt doesn't disturb a test that's under way" {
-  tab = begin_test()
+  tab = start_spring_clock()
   tab.click("Edit the hunt")
   tab.click("Delete insight 1")
   tab.click("Delete")
@@ -95,7 +95,7 @@ test "editing the hunt doesn't disturb a test that's under way" {
 }
 
 test "a wait is kept even if the author goes back without leaving its field" {
-  tab = open_hunt()
+  tab = open_spring_hunt()
   tab.click("Edit the hunt")
   tab.type("Minutes before hint 1.1", "5")
   tab.back()
@@ -104,7 +104,7 @@ test "a wait is kept even if the author goes back without leaving its field" {
 }
 
 test "a wait's field follows another tab, and keeps a slip in sight until it's left" {
-  tab = open_hunt("/?screen=hunt")
+  tab = open_spring_hunt("/?screen=hunt")
   other = open_tab("/?screen=hunt")
   tab.type("Minutes before hint 1.1", "12")
   tab.type("Minutes before hint 1.2", "1000")

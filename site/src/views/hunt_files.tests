@@ -1,10 +1,10 @@
 import test_tabs { css, open_tab }
-import ../pages { choose_file, open_hunt, shown }
+import ../pages { choose_file, open_spring_hunt, shown }
 
 with test_tabs
 
 test "an author's download opens in the moderator's browser" {
-  author = open_hunt("/?screen=hunt")
+  author = open_spring_hunt("/?screen=hunt")
   author.click("Download")
   file = author.downloads()[0]
   expect file.name == "Spring Hunt.json"
@@ -16,7 +16,7 @@ test "an author's download opens in the moderator's browser" {
 }
 
 test "a bad file is explained, and the hunt is kept" {
-  tab = open_hunt("/?screen=hunt")
+  tab = open_spring_hunt("/?screen=hunt")
   choose_file(tab, `{"puzzles":[{"title":"P","insights":[{"name":"A","builds_on":[2]}]}]}`)
   expect tab.has_text(css(".toast"), "“A” can only build on insights that come before it")
   expect shown(tab, "h1") == "Spring Hunt"
@@ -45,13 +45,13 @@ test "a refusal counts from 1, in words, and ends in one full stop" {
     (file_with("["), "must be JSON, but has a syntax error at byte 79."),
   )
 
-  tab = open_hunt("/?screen=hunt")
+  tab = open_spring_hunt("/?screen=hunt")
   choose_file(tab, file)
   expect shown(tab, ".toast") == "That file can’t be opened as a hunt: {reason} ×"
 }
 
 test "the author's own hunt is replaced only on a yes, and an empty one can't be tested" {
-  tab = open_hunt("/?screen=hunt")
+  tab = open_spring_hunt("/?screen=hunt")
   for (answer, title) in [("Cancel", "Spring Hunt"), ("Replace", "Untitled hunt")] {
     tab.click("New")
     tab.click("An empty hunt")

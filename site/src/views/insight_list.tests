@@ -1,10 +1,10 @@
 import test_tabs { css, wait }
-import ../pages { begin_test, next_hint, shown }
+import ../pages { next_hint, shown, start_spring_clock }
 
 with test_tabs
 
 test "a tick withdraws its hint, and the last prerequisite starts the next clock" {
-  tab = begin_test()
+  tab = start_spring_clock()
   wait(200s)
   expect next_hint(tab) == "Hint 1 of 2 | Birds | Birds hint 1"
   tab.click("Birds")
@@ -24,14 +24,14 @@ test "a tick withdraws its hint, and the last prerequisite starts the next clock
 }
 
 test "an arc joins each insight to what builds on it, and fills in when that's reached" {
-  tab = begin_test()
+  tab = start_spring_clock()
   tab.click("Birds")
   expect tab.count(css(".links path")) == 3
   expect tab.attribute(css("path.is-met"), "d") == "M100 5 C25 5 25 25 100 25"
 }
 
 test "a team that skips ahead gets no hints for what's behind it" {
-  tab = begin_test()
+  tab = start_spring_clock()
   wait(30s)
   tab.click("Index")
   wait(7m)
@@ -45,7 +45,7 @@ test "a team that skips ahead gets no hints for what's behind it" {
 }
 
 test "unticking a prerequisite withdraws a hint, and none is repeated afterward" {
-  tab = begin_test()
+  tab = start_spring_clock()
   tab.click("Birds")
   tab.click("Order")
   wait(4m)
@@ -60,7 +60,7 @@ test "unticking a prerequisite withdraws a hint, and none is repeated afterward"
 }
 
 test "each puzzle has its own ticks" {
-  tab = begin_test()
+  tab = start_spring_clock()
   tab.click("Birds")
   tab.click("Move the team to Bells")
   expect not tab.is_checked("Morse")

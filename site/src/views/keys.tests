@@ -1,10 +1,10 @@
 import test_tabs { wait }
-import ../pages { begin_test, next_hint, shown }
+import ../pages { next_hint, shown, start_spring_clock }
 
 with test_tabs
 
 test "a test can be run from the keyboard, which gives no hint early or twice" {
-  tab = begin_test()
+  tab = start_spring_clock()
   tab.press("h")
   wait(3m)
   tab.press("w")
@@ -21,7 +21,7 @@ test "a test can be run from the keyboard, which gives no hint early or twice" {
 }
 
 test "a key that's held down ticks once" {
-  tab = begin_test()
+  tab = start_spring_clock()
   tab.key_down("1")
   tab.key_repeat("1")
   tab.key_up("1")
@@ -29,7 +29,7 @@ test "a key that's held down ticks once" {
 }
 
 test "keys tick nothing while a note is being written, or on another screen" {
-  tab = begin_test()
+  tab = start_spring_clock()
   tab.click("Edit the hunt")
   tab.press("1")
   tab.click("Moderate")

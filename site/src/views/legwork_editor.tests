@@ -1,6 +1,8 @@
-import test_tabs { BrowserTab, css, open_tab, wait }
+import test_tabs { BrowserTab, css, wait }
 import ../hunt { Hunt }
-import ../pages { begin_birds, choose_file, file_with_legwork, open_hunt, shown }
+import ../pages {
+  choose_file, file_with_legwork, open_spring_hunt, shown, start_sample_clock_on_birds,
+}
 
 with test_tabs
 
@@ -14,7 +16,7 @@ fn downloaded(tab: BrowserTab) -> Hunt {
 }
 
 test "legwork is saved as it's typed, unless its minutes aren't from 1 to 999" {
-  tab = open_hunt("/?screen=hunt")
+  tab = open_spring_hunt("/?screen=hunt")
   tab.click("Add legwork to insight 2")
   expect tab.is_focused(name_field)
   tab.type(minutes_field, "999")
@@ -26,7 +28,7 @@ test "legwork is saved as it's typed, unless its minutes aren't from 1 to 999" {
 }
 
 test "deleting legwork asks first" {
-  tab = open_hunt("/?screen=hunt")
+  tab = open_spring_hunt("/?screen=hunt")
   tab.click("Add legwork to insight 2")
   tab.type(name_field, "Sort them")
   for (answer, left) in [("Cancel", 1), ("Delete", 0)] {
@@ -36,7 +38,7 @@ test "deleting legwork asks first" {
 }
 
 test "a tick begins the author's legwork, an untick ends it, and Undo takes back both" {
-  tab = begin_birds(file: file_with_legwork())
+  tab = start_sample_clock_on_birds(file: file_with_legwork())
   wait(1m)
   tab.click(staff)
   wait(20s)
@@ -53,7 +55,7 @@ test "a tick begins the author's legwork, an untick ends it, and Undo takes back
 
 test "a file whose legwork takes no minutes is refused, and the hunt is kept" {
   file = file_with_legwork()
-  tab = open_hunt("/?screen=hunt")
+  tab = open_spring_hunt("/?screen=hunt")
   before = downloaded(tab)
   choose_file(tab, file.replace(`"minutes": 5`, `"minutes": 0`))
   expect shown(tab, ".toast")

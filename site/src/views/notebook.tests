@@ -1,8 +1,8 @@
 import test_tabs { css, wait }
-import ../pages { begin_test, finish_test }
+import ../pages { finish_test, start_spring_clock }
 
 test "the diary has hints, holds, ticks and notes, newest first" with test_tabs {
-  tab = begin_test()
+  tab = start_spring_clock()
   wait(3m)
   tab.click("I’ve given this hint")
   wait(5s)
@@ -24,7 +24,7 @@ test "the diary has hints, holds, ticks and notes, newest first" with test_tabs 
 }
 
 test "a half-written note outlasts a look at another screen" with test_tabs {
-  tab = begin_test()
+  tab = start_spring_clock()
   tab.type("Note for the author", "They seem")
   tab.click("Edit the hunt")
   tab.back()
@@ -32,7 +32,7 @@ test "a half-written note outlasts a look at another screen" with test_tabs {
 }
 
 test "a half-written note outlasts a reload" with test_tabs {
-  tab = begin_test()
+  tab = start_spring_clock()
   tab.type("Note for the author", "They seem")
   tab.reload()
   expect tab.value("Note for the author") == "They seem"
@@ -40,7 +40,7 @@ test "a half-written note outlasts a reload" with test_tabs {
 
 test "a half-written note goes in its team's report, and not to the next team" with test_tabs {
   set_time_limit(120s)
-  tab = begin_test()
+  tab = start_spring_clock()
   wait(10s)
   tab.type("Note for the author", "They loved it ")
   finish_test(tab)

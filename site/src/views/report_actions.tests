@@ -1,10 +1,10 @@
 import test_tabs { wait }
-import ../pages { begin_test, finish_test, shown }
+import ../pages { finish_test, shown, start_spring_clock }
 
 with test_tabs
 
 test "a report is copied as text" {
-  tab = begin_test()
+  tab = start_spring_clock()
   wait(12s)
   tab.click("Phrase")
   finish_test(tab)
@@ -23,7 +23,7 @@ test "a report is copied as text" {
 }
 
 test "a finished test carries on from where it stopped" {
-  tab = begin_test()
+  tab = start_spring_clock()
   wait(10s)
   finish_test(tab)
   wait(24h)
@@ -33,7 +33,7 @@ test "a finished test carries on from where it stopped" {
 }
 
 test "carrying on with an old test, or deleting it, leaves the one that's under way" {
-  tab = begin_test()
+  tab = start_spring_clock()
   finish_test(tab)
   tab.click("Moderate")
   tab.click("Begin the test")

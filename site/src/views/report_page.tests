@@ -1,11 +1,11 @@
 import test_tabs { BrowserTab, css, open_tab, wait }
-import ../pages { begin_test, finish_test, open_hunt, run_whole_test, shown }
+import ../pages { finish_test, open_spring_hunt, run_whole_spring_test, shown, start_spring_clock }
 
 with test_tabs
 
 test "the report tells working from stuck, and says where the team skipped" {
   set_time_limit(120s)
-  tab = run_whole_test()
+  tab = run_whole_spring_test()
   tab.reload()
   expect shown(tab, ".stats dd") == "1 of 2 | 12:30 69% | 5:40 31% | 1 | 2"
   expect tab.texts(css(".verdict")) == [
@@ -31,7 +31,7 @@ test "the report tells working from stuck, and says where the team skipped" {
 }
 
 test "a report can be read during its test, and finishing stops the clock" {
-  tab = begin_test()
+  tab = start_spring_clock()
   tab.click("Reports")
   expect tab.is_visible("Under way")
   tab.click("Owls")
@@ -46,7 +46,7 @@ test "a report can be read during its test, and finishing stops the clock" {
 }
 
 test "a test in which nothing happened still has a report" {
-  tab = open_hunt()
+  tab = open_spring_hunt()
   tab.click("Begin the test")
   finish_test(tab)
   expect shown(tab, ".stats dd") == "0 of 2 | 0:00 0% | 0:00 0% | 0 | 0"
@@ -54,7 +54,7 @@ test "a test in which nothing happened still has a report" {
 }
 
 test "a new test can't be undone into the one before it" {
-  tab = begin_test()
+  tab = start_spring_clock()
   finish_test(tab)
   tab.click("Moderate")
   tab.click("Begin the test")

@@ -1,5 +1,5 @@
 import test_tabs { BrowserTab, css, open_tab }
-import ../pages { begin_test, finish_test, look_away, run_whole_test, shown }
+import ../pages { finish_test, look_away, run_whole_spring_test, shown, start_spring_clock }
 
 // Where each of these is on the screen, from left to right, in hundredths of the Aviary's timeline.
 fn spans(tab: BrowserTab, selector: Str) -> List<(F64, F64)> {
@@ -19,7 +19,7 @@ fn centers(tab: BrowserTab, selector: Str) -> Text {
 
 test "each bar and mark is drawn at its time" with test_tabs {
   set_time_limit(120s)
-  tab = run_whole_test()
+  tab = run_whole_spring_test()
   expect bars(tab, ".stretch:not(.is-stuck)") == "0-36 50-80"
   expect bars(tab, ".stretch.is-stuck") == "36-50 80-100"
   expect bars(tab, ".search") == "0-25 0-50 50-100"
@@ -65,7 +65,7 @@ test "each of a timeline's tooltips can be read from the keyboard, by its lane's
 
 test "legwork is drawn at its time, and told in words" with test_tabs {
   set_time_limit(120s)
-  var tab = begin_test()
+  var tab = start_spring_clock()
   for time in [100s, 200s, 400s, 300s] {
     look_away(edit tab, time)
     tab.press("l")

@@ -1,5 +1,5 @@
 import test_tabs { BrowserTab, css, open_tab, wait }
-import ../pages { begin_test, next_hint, open_hunt, shown }
+import ../pages { next_hint, open_spring_hunt, shown, start_spring_clock }
 
 with test_tabs
 
@@ -11,7 +11,7 @@ fn wind_back(tab: BrowserTab, minutes: Str) {
 }
 
 test "undoing an untick brings back the tick's time, and loses none from the clock" {
-  tab = begin_test()
+  tab = start_spring_clock()
   wait(20s)
   tab.click("Birds")
   wait(20s)
@@ -22,7 +22,7 @@ test "undoing an untick brings back the tick's time, and loses none from the clo
 }
 
 test "undoing a move gives its time back to the puzzle that the team was on" {
-  tab = begin_test()
+  tab = start_spring_clock()
   wait(10s)
   tab.click("Move the team to Bells")
   wait(30s)
@@ -33,7 +33,7 @@ test "undoing a move gives its time back to the puzzle that the team was on" {
 }
 
 test "undoing a hint offers it again, but not after a reload" {
-  tab = begin_test()
+  tab = start_spring_clock()
   wait(3m)
   tab.click("I’ve given this hint")
   wait(10s)
@@ -45,14 +45,14 @@ test "undoing a hint offers it again, but not after a reload" {
 }
 
 test "undo can't erase what was recorded in another tab" {
-  tab = begin_test()
+  tab = start_spring_clock()
   tab.click("Birds")
   open_tab("/").click("Order")
   expect tab.is_checked("Order") and tab.is_disabled("Undo")
 }
 
 test "a late tick is moved back with the clock that it started, but not past its hint" {
-  tab = begin_test()
+  tab = start_spring_clock()
   tab.click("Order")
   wait(3m)
   tab.click("I’ve given this hint")
@@ -65,7 +65,7 @@ test "a late tick is moved back with the clock that it started, but not past its
 }
 
 test "moving back a tick that was made out of order mends the false skip" {
-  tab = begin_test()
+  tab = start_spring_clock()
   tab.click("Order")
   wait(1m)
   tab.click("Index")
@@ -77,7 +77,7 @@ test "moving back a tick that was made out of order mends the false skip" {
 }
 
 test "a forgotten break is taken off, as far back as the last thing recorded" {
-  tab = begin_test()
+  tab = start_spring_clock()
   wait(30s)
   tab.click("Order")
   wait(10m)
@@ -88,7 +88,7 @@ test "a forgotten break is taken off, as far back as the last thing recorded" {
 }
 
 test "the clock can't be wound forward, and a dialog that's left changes nothing" {
-  tab = begin_test()
+  tab = start_spring_clock()
   wait(2m)
   tab.click("More")
   tab.click("Wind the clock back…")
@@ -101,7 +101,7 @@ test "the clock can't be wound forward, and a dialog that's left changes nothing
 }
 
 test "a tick can't be moved back past its prerequisite" {
-  tab = begin_test()
+  tab = start_spring_clock()
   tab.click("Birds")
   wait(50s)
   tab.click("Order")
@@ -112,7 +112,7 @@ test "a tick can't be moved back past its prerequisite" {
 }
 
 test "winding back stops at a note or a hold too" {
-  tab = begin_test()
+  tab = start_spring_clock()
   wait(3m)
   tab.type("Note for the author", "Lunch")
   tab.click(each("Add note", "They’re close: wait 2 minutes"))
@@ -122,14 +122,14 @@ test "winding back stops at a note or a hold too" {
 }
 
 test "the moderator is told that winding back a solved puzzle moves its solve" {
-  tab = begin_test()
+  tab = start_spring_clock()
   wait(100s)
   for control in ["They solved it", "More", "Wind the clock back…"] { tab.click(control) }
   expect tab.has_text(css("dialog"), "The solve moves back with it.")
 }
 
 test "winding back moves nothing in the diary, unless its dialog says so" {
-  tab = open_hunt()
+  tab = open_spring_hunt()
   for control in ["Rehearse", "Jump to the next hint"] { tab.click(control) }
   tab.type("Note for the author", "Lunch")
   tab.click(
