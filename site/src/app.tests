@@ -1,5 +1,8 @@
 import test_tabs { css, open_blank_tab, open_tab, wait }
-import ./pages { next_hint, open_spring_hunt, shown, start_sample_clock_in, start_spring_clock }
+import ./pages {
+  ask, cities, next_hint, open_spring_hunt, platforms, shown, start_sample_clock_in,
+  start_spring_clock,
+}
 
 with test_tabs
 
@@ -160,7 +163,6 @@ test "on a phone, the first insight shows below the sample's first hint" {
 
 test "on a phone, a tap brings each question, which fits and leaves the tick as it was" {
   set_time_limit(120s)
-  cities = "The cities stand for airport codes"
   tab = open_blank_tab()
   tab.resize(320, 568)
   tab.add_touch_screen()
@@ -168,9 +170,9 @@ test "on a phone, a tap brings each question, which fits and leaves the tick as 
   start_sample_clock_in(tab)
   is_ticked = each(false, true)
   if is_ticked {
-    for insight in [cities, "Each platform picks a letter"] { tab.click(insight) }
+    for insight in [cities, platforms] { tab.click(insight) }
   } else {
-    tab.click("They asked: {cities}")
+    ask(tab, cities)
   }
 
   tab.tap(cities)

@@ -1,23 +1,15 @@
 // Asking for a hint, through the page and with the sample hunt.
 import test_tabs { BrowserTab, css, open_blank_tab, open_tab, wait }
 import ./pages {
-  clocks, finish_test, look_away, next_hint, shown, start_sample_clock, start_sample_clock_in,
-  start_sample_clock_on_birds, while_frozen,
+  ask, cities, cities_hint, clocks, finish_test, letters, look_away, next_hint, platforms, shown,
+  staff, start_sample_clock, start_sample_clock_in, start_sample_clock_on_birds, trips, trips_hint,
+  while_frozen,
 }
 
 with test_tabs
 
 const given = "I’ve given this hint"
 const close = "They’re close: wait 2 minutes"
-const cities = "The cities stand for airport codes"
-const trips = "The trips chain into one journey"
-const platforms = "Each platform picks a letter"
-const trips_hint = "Hint 1 of 2 | {trips} | Do any of the cities turn up twice?"
-
-const cities_hint =
-  "Hint 1 of 3 | {cities} | Why would a railway board list cities that no train could reach?"
-
-fn ask(tab: BrowserTab, insight: Str) { tab.click("They asked: {insight}") }
 
 fn panel(tab: BrowserTab) -> Text {
   shown(tab, ".asked, .countdown, .hint-number, .subject, blockquote")
@@ -112,7 +104,7 @@ test "only an insight that could have a hint has the button" {
   for control in [cities, "No, I didn’t"] { tab.click(control) }
   expect panel(tab) == "4:00 | Hint 1 of 3 | {platforms}"
   expect tab.count(css(".ask")) == 2 and tab.is_visible("They asked: {platforms}")
-  tab.click(each("The letters read in journey order", "They solved it"))
+  tab.click(each(letters, "They solved it"))
   expect tab.count(css(".ask")) == 0
 }
 
@@ -211,7 +203,6 @@ test "asking doesn't wait after “They’re close”, whose two minutes go on" 
 
 test "the report marks the hint that they asked for, and not the other" {
   set_time_limit(120s)
-  staff = "The five wires are a musical staff"
   var tab = start_sample_clock_on_birds()
   look_away(edit tab, 1m)
   ask(tab, staff)
@@ -250,7 +241,7 @@ test "a hint counts as asked for if it was due anyway, or if its clock never sta
     tab.click(control)
   }
 
-  ask(tab, "The five wires are a musical staff")
+  ask(tab, staff)
   tab.click(given)
   finish_test(tab)
   expect shown(tab, ".hints dd") == "2 | of which 2 were asked for"

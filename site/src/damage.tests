@@ -3,12 +3,12 @@ import json
 import random
 import test_tabs { BrowserTab, css, open_tab, wait }
 import ./fixtures { aviary }
-import ./pages { clocks, finish_test, look_away, next_hint, shown, start_sample_clock_in }
+import ./pages {
+  cities, clocks, finish_test, look_away, next_hint, shown, start_sample_clock_in, trips,
+}
 import ./playtest { Booking, Playtest }
 
 with test_tabs
-
-const codes = "The cities stand for airport codes"
 
 fn saved(tab: BrowserTab, slot: Str) -> Text {
   tab.stored(:unsent, slot) else panic("something is saved")
@@ -36,11 +36,11 @@ test "a damaged report hides no other test, and its text can be downloaded" {
   tab.click("Moderate")
   wait(5s)
   expect clocks(tab) == "0:05 | 0:00 | 0:00, running"
-  tab.click(codes)
+  tab.click(cities)
   tab.reload()
   text = download(tab)
   expect text.starts_with(`{"booking":{"id":1,"team":7,`) and not text.contains("Foxes")
-  expect tab.is_checked(codes)
+  expect tab.is_checked(cities)
 }
 
 fn text_of_test(id: Int, team: Str) -> Text {
@@ -134,7 +134,7 @@ test "damaged text outlasts a full storage, and every tab's warning goes when it
   expect download(tab) == "Owls" and saved(tab, "playtests") == "Owls"
   tab.set_storage_full(false)
   tab.click("Try again")
-  if each(false, true) { tab.click(codes) }
+  if each(false, true) { tab.click(cities) }
   expect download(other) == "Owls" and shown(other, "h1") == "Departures"
   for control in ["Discard the text…", "Discard"] { tab.click(control) }
   expect other.count(css(".alert")) == 0
@@ -170,5 +170,5 @@ test "a hunt with a misspelled field gives way to the sample, and its text is on
   look_away(edit tab, 3m)
   tab.click("I’ve given this hint")
   look_away(edit tab, 1m)
-  expect next_hint(tab) == "1:00 | Hint 1 of 2 | The trips chain into one journey"
+  expect next_hint(tab) == "1:00 | Hint 1 of 2 | {trips}"
 }

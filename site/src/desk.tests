@@ -1,6 +1,7 @@
 import test_tabs { open_tab, wait }
 import ./pages {
-  clocks, finish_test, next_hint, open_spring_hunt, shown, start_spring_clock, while_frozen,
+  clocks, finish_test, next_hint, open_spring_hunt, prepare_wind_back, shown, start_spring_clock,
+  while_frozen,
 }
 
 with test_tabs
@@ -65,9 +66,7 @@ test "a tab that missed the start of a test doesn't replace it, or start its clo
 
 test "a break isn't taken off a puzzle that another tab has moved the team to" {
   tab = start_spring_clock()
-  tab.click("More")
-  tab.click("Wind the clock back…")
-  tab.type("Minutes to take off", "1")
+  prepare_wind_back(tab, "1")
   open_tab("/").click("Move the team to Bells")
   wait(10s)
   tab.press("enter")
@@ -92,10 +91,7 @@ test "no press that was meant for one puzzle changes the test once the team is o
     "Wind back",
   )
 
-  if control == "Wind back" {
-    for opener in ["More", "Wind the clock back…"] { tab.click(opener) }
-    tab.type("Minutes to take off", "1")
-  }
+  if control == "Wind back" { prepare_wind_back(tab, "1") }
 
   // Behind a dialog, the moderator can miss a move that her tab has heard of.
   is_heard = tab.is_visible("Cancel") and each(true, false)

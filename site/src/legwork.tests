@@ -1,8 +1,9 @@
 // Spells of legwork, through the page and with the sample hunt.
 import test_tabs { BrowserTab, css, open_tab, wait }
 import ./pages {
-  file_with_legwork, finish_test, look_away, next_hint, shown, start_sample_clock,
-  start_sample_clock_in, start_sample_clock_on_birds, while_frozen,
+  cities, file_with_legwork, finish_test, look_away, next_hint, platforms, shown, staff,
+  start_sample_clock, start_sample_clock_in, start_sample_clock_on_birds, trips, while_frozen,
+  wind_back,
 }
 
 with test_tabs
@@ -11,9 +12,6 @@ const begin = "They’re doing legwork"
 const end = "Legwork’s done"
 const earlier_start = "Earlier: the start of the legwork"
 const earlier_end = "Earlier: the end of the legwork"
-const staff = "The five wires are a musical staff"
-const cities = "The cities stand for airport codes"
-const trips = "The trips chain into one journey"
 
 fn do_legwork(edit tab: BrowserTab, time: Duration) {
   tab.click(begin)
@@ -58,7 +56,7 @@ test "a spell stays open through another puzzle, a reload and ticks" {
   for insight in [cities, trips] { tab.click(insight) }
   wait(1m)
   tab.click(end)
-  expect next_hint(tab) == "4:00 | Hint 1 of 3 | Each platform picks a letter"
+  expect next_hint(tab) == "4:00 | Hint 1 of 3 | {platforms}"
 }
 
 test "the dial and the time within reach go on from where they stood, after the L key" {
@@ -138,9 +136,7 @@ test "a spell's start moves back as far as a hint, and winding back stops at its
   for control in [end, earlier_end] { tab.click(control) }
   expect edges(tab) == "Legwork began 3:00 | Ended 5:30"
   expect next_hint(tab) == "1:30 | Hint 1 of 2 | {trips}"
-  for control in ["More", "Wind the clock back…"] { tab.click(control) }
-  tab.type("Minutes to take off", "2")
-  tab.click("Wind back")
+  wind_back(tab, "2")
   expect shown(tab, ".puzzle-time, .countdown") == "5:30 | 0:00 | 0:00 | 2:00"
 }
 

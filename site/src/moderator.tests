@@ -5,7 +5,7 @@ import random
 import test_tabs { BrowserTab, css, open_tab, wait }
 import ./hunt { Hunt }
 import ./model { Position, Sketch, Wait }
-import ./pages { next_hint }
+import ./pages { next_hint, prepare_wind_back }
 import ./session { Break, Place, Sequel, Session, Step, Tape, sequel_steps }
 import ./wording { clock }
 
@@ -86,12 +86,7 @@ fn Desk.take_step(edit self, step: Step) {
   control = control_for(step, @session) else return
   tab = @tab()
   if step is :note { tab.type("Note for the author", "Hmm") }
-  if step is :wind_back(minutes) {
-    tab.click("More")
-    tab.click("Wind the clock back…")
-    tab.type("Minutes to take off", "{minutes}")
-  }
-
+  if step is :wind_back(minutes) { prepare_wind_back(tab, "{minutes}") }
   tab.click(control)
   asked = question_for(step, @session.tapes[@session.current])
   expect tab.texts(css("dialog h2")).first() == asked

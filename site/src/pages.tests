@@ -5,6 +5,21 @@ import ./fixtures { add, aviary }
 import ./hunt { Hunt }
 import ./puzzle { Puzzle }
 
+// The insights of Departures, which is the sample hunt's first puzzle.
+pub const cities = "The cities stand for airport codes"
+pub const trips = "The trips chain into one journey"
+pub const platforms = "Each platform picks a letter"
+pub const letters = "The letters read in journey order"
+
+// The first insight of Birds on the Wire, which is its second.
+pub const staff = "The five wires are a musical staff"
+
+// What `next_hint` reads while an insight's first hint is on offer.
+pub const cities_hint =
+  "Hint 1 of 3 | {cities} | Why would a railway board list cities that no train could reach?"
+
+pub const trips_hint = "Hint 1 of 2 | {trips} | Do any of the cities turn up twice?"
+
 // The Spring Hunt has the Aviary, and then Bells, whose one insight has a hint after 10 minutes.
 pub fn open_spring_hunt(address: Str = "/") -> BrowserTab {
   var bells = Puzzle(2)
@@ -82,6 +97,22 @@ pub fn shown(tab: BrowserTab, selector: Str) -> Text { tab.texts(css(selector)).
 
 pub fn next_hint(tab: BrowserTab) -> Text {
   shown(tab, ".countdown, .hint-number, .subject, blockquote")
+}
+
+// The heading and the words of the question that's open, if there is one.
+pub fn question(tab: BrowserTab) -> Text { shown(tab, "dialog h2, dialog p, dialog li") }
+
+pub fn ask(tab: BrowserTab, insight: Str) { tab.click("They asked: {insight}") }
+
+// Opens the dialog for winding the clock back, and fills it in.
+pub fn prepare_wind_back(tab: BrowserTab, minutes: Str) {
+  for control in ["More", "Wind the clock back…"] { tab.click(control) }
+  tab.type("Minutes to take off", minutes)
+}
+
+pub fn wind_back(tab: BrowserTab, minutes: Str) {
+  prepare_wind_back(tab, minutes)
+  tab.click("Wind back")
 }
 
 pub fn finish_test(tab: BrowserTab) {

@@ -1,7 +1,7 @@
 // The page in a browser whose storage is full.
 import test_tabs { css, open_tab }
 import ./pages {
-  finish_test, open_spring_hunt, shown, start_sample_clock, start_sample_clock_in,
+  cities, finish_test, open_spring_hunt, shown, start_sample_clock, start_sample_clock_in,
   start_spring_clock,
 }
 
@@ -55,12 +55,11 @@ test "any work that couldn't be saved is flagged on every screen, until it has b
 
 test "trying again saves a tick, after a report has been deleted in another tab" {
   set_time_limit(120s)
-  codes = "The cities stand for airport codes"
   tab = start_sample_clock()
   finish_test(tab)
   start_sample_clock_in(tab, team: "Foxes")
   tab.set_storage_full(true)
-  tab.click(codes)
+  tab.click(cities)
   other = open_tab("/?screen=reports")
   for control in ["Owls", "More", "Delete this report…"] { other.click(control) }
   tab.set_storage_full(false)
@@ -68,7 +67,7 @@ test "trying again saves a tick, after a report has been deleted in another tab"
   tab.click("Try again")
   expect tab.count(css("dialog, .alert")) == 0
   later = open_tab("/")
-  expect later.is_visible("Foxes · The Night Train") and later.is_checked(codes)
+  expect later.is_visible("Foxes · The Night Train") and later.is_checked(cities)
   later.click("Reports")
   expect shown(later, ".row-link") == "Foxes"
 }

@@ -1,7 +1,7 @@
 // One tab's save fails, and another tab saves before it's tried again.
 import test_tabs { BrowserTab, css, open_tab, wait }
 import ./pages {
-  clocks, finish_test, open_spring_hunt, shown, start_sample_clock_in, start_spring_clock,
+  cities, clocks, finish_test, open_spring_hunt, shown, start_sample_clock_in, start_spring_clock,
 }
 
 with test_tabs
@@ -123,12 +123,11 @@ test "trying again over a save that has been damaged keeps this tab's good copy,
 
 test "a long test that was never saved is asked about as it stands, and is kept either way" {
   set_time_limit(120s)
-  codes = "The cities stand for airport codes"
   tab = open_tab("/")
   tab.set_storage_full(true)
   start_sample_clock_in(tab)
   wait(1m)
-  tab.click(codes)
+  tab.click(cities)
   wait(20m)
   tab.set_storage_full(false)
   open_tab("/").click("Rehearse")
@@ -150,7 +149,7 @@ test "a long test that was never saved is asked about as it stands, and is kept 
   if keeps_mine { return }
   for control in ["Owls", "Everything that happened"] { tab.click(control) }
   expect shown(tab, ".verdict") == "Unsolved after 21:00 · 5:00 working · 16:00 stuck · 0 hints"
-  expect shown(tab, ".diary li") == "1:00 Reached: {codes}"
+  expect shown(tab, ".diary li") == "1:00 Reached: {cities}"
 }
 
 test "the question keeps up with whichever clocks are running, in one test or in two" {

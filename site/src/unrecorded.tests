@@ -1,12 +1,12 @@
 // What's asked when a press would end a request whose hint may have been read out.
 import test_tabs { BrowserTab, css, open_tab, wait }
-import ./pages { finish_test, look_away, next_hint, shown, start_sample_clock, while_frozen }
+import ./pages {
+  ask, cities, finish_test, letters, look_away, next_hint, question, shown, start_sample_clock,
+  trips, trips_hint, while_frozen,
+}
 
 with test_tabs
 
-const cities = "The cities stand for airport codes"
-const trips = "The trips chain into one journey"
-const trips_hint = "Hint 1 of 2 | {trips} | Do any of the cities turn up twice?"
 const yes = "Yes, I gave it"
 const no = "No, I didn’t"
 
@@ -14,7 +14,7 @@ const no = "No, I didn’t"
 fn ask_about_trips() -> BrowserTab {
   var tab = start_sample_clock()
   look_away(edit tab, 1m)
-  tab.click("They asked: {trips}")
+  ask(tab, trips)
   wait(10s)
   tab
 }
@@ -23,9 +23,8 @@ test "ticking the insight that they asked about asks whether its hint was given"
   set_time_limit(120s)
   tab = ask_about_trips()
   tab.click(trips)
-  expect shown(tab, "dialog h2") == "Did you give this hint?"
-  expect shown(tab, "dialog p")
-    == "Hint 1 of 2 for “{trips}”: “Do any of the cities turn up twice?”"
+  expect question(tab)
+    == "Did you give this hint? | Hint 1 of 2 for “{trips}”: “Do any of the cities turn up twice?”"
   tab.click("Cancel")
   expect not tab.is_checked(trips) and next_hint(tab) == trips_hint
   tab.press("2")
@@ -66,11 +65,11 @@ test "no other press asks, and nor does a hint that's sealed or that they didn't
   offer = each(Offer.asked_for, :not_asked_for, :sealed)
   look_away(edit tab, if offer == :not_asked_for { 190s } else { 1m })
   if offer == :sealed { tab.press("l") }
-  if offer != :not_asked_for { tab.click("They asked: {trips}") }
+  if offer != :not_asked_for { ask(tab, trips) }
   control = each(
     cities,
     trips,
-    "The letters read in journey order",
+    letters,
     "They solved it",
     "They asked: {cities}",
     if offer == :not_asked_for { "I’ve given this hint" } else { "Never mind" },
@@ -111,7 +110,7 @@ test "another tab's change withdraws the question, even in a tab that missed it"
 
 test "a tab that missed the request asks all the same, and no key answers by accident" {
   tab = start_sample_clock()
-  while_frozen(tab, other => other.click("They asked: {trips}"))
+  while_frozen(tab, other => ask(other, trips))
   for keys in ["2", "2", "h", "ctrl+z"] { tab.press(keys) }
   expect tab.is_visible("Did you give this hint?")
   tab.press("enter")

@@ -1,17 +1,14 @@
 // What's asked before a tick is taken back.
 import test_tabs { BrowserTab, css, open_tab, wait }
-import ./pages { finish_test, look_away, shown, start_sample_clock, while_frozen }
+import ./pages {
+  cities, finish_test, letters, look_away, platforms, question, shown, start_sample_clock, trips,
+  while_frozen,
+}
 
 with test_tabs
 
-const cities = "The cities stand for airport codes"
-const trips = "The trips chain into one journey"
-const platforms = "Each platform picks a letter"
-const letters = "The letters read in journey order"
 const yes = "Yes, untick it"
 const no = "No, keep it"
-
-fn question(tab: BrowserTab) -> Text { shown(tab, "dialog h2, dialog p") }
 
 fn tick_cities_at_1_00() -> BrowserTab {
   var tab = start_sample_clock()

@@ -1,5 +1,5 @@
 import test_tabs { wait }
-import ../pages { file_with_legwork, shown, start_sample_clock_on_birds, start_spring_clock }
+import ../pages { file_with_legwork, shown, staff, start_sample_clock_on_birds, start_spring_clock }
 
 pub data SilentSpeaker {}
 
@@ -31,7 +31,7 @@ test "the chime rings once for the reminder, and not for a hint that legwork has
   tab = start_sample_clock_on_birds(file: file_with_legwork())
   tab.click("Chime when a hint is due")
   wait(10s)
-  tab.click("The five wires are a musical staff")
+  tab.click(staff)
   wait(299s)
   expect Speaker.ring.calls.size == 1
   wait(1s)
@@ -60,7 +60,7 @@ test "the chime rings if Earlier brings the reminder, but only if it's on"
   is_wanted = each(true, false)
   if is_wanted { tab.click("Chime when a hint is due") }
   wait(30s)
-  tab.click("The five wires are a musical staff")
+  tab.click(staff)
   wait(280s)
   tab.click("Earlier: the start of the legwork")
   expect Speaker.ring.calls.size == if is_wanted { 2 } else { 0 }

@@ -1,14 +1,13 @@
 import test_tabs { BrowserTab, css, wait }
 import ../hunt { Hunt }
 import ../pages {
-  choose_file, file_with_legwork, open_spring_hunt, shown, start_sample_clock_on_birds,
+  choose_file, file_with_legwork, open_spring_hunt, shown, staff, start_sample_clock_on_birds,
 }
 
 with test_tabs
 
 const name_field = "Name of the legwork for insight 2"
 const minutes_field = "Minutes of legwork for insight 2"
-const staff = "The five wires are a musical staff"
 
 fn downloaded(tab: BrowserTab) -> Hunt {
   tab.click("Download")

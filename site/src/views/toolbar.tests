@@ -1,14 +1,9 @@
-import test_tabs { BrowserTab, css, open_tab, wait }
-import ../pages { next_hint, open_spring_hunt, shown, start_spring_clock }
+import test_tabs { css, open_tab, wait }
+import ../pages {
+  next_hint, open_spring_hunt, prepare_wind_back, shown, start_spring_clock, wind_back,
+}
 
 with test_tabs
-
-fn wind_back(tab: BrowserTab, minutes: Str) {
-  tab.click("More")
-  tab.click("Wind the clock back…")
-  tab.type("Minutes to take off", minutes)
-  tab.click("Wind back")
-}
 
 test "undoing an untick brings back the tick's time, and loses none from the clock" {
   tab = start_spring_clock()
@@ -90,10 +85,8 @@ test "a forgotten break is taken off, as far back as the last thing recorded" {
 test "the clock can't be wound forward, and a dialog that's left changes nothing" {
   tab = start_spring_clock()
   wait(2m)
-  tab.click("More")
-  tab.click("Wind the clock back…")
+  prepare_wind_back(tab, "-5")
   expect tab.has_text(css("dialog"), "which is 2:00 ago")
-  tab.type("Minutes to take off", "-5")
   expect tab.is_disabled("Wind back")
   tab.type("Minutes to take off", "1")
   tab.press("escape")
@@ -124,7 +117,8 @@ test "winding back stops at a note or a hold too" {
 test "the moderator is told that winding back a solved puzzle moves its solve" {
   tab = start_spring_clock()
   wait(100s)
-  for control in ["They solved it", "More", "Wind the clock back…"] { tab.click(control) }
+  tab.click("They solved it")
+  prepare_wind_back(tab, "1")
   expect tab.has_text(css("dialog"), "The solve moves back with it.")
 }
 
@@ -142,9 +136,8 @@ test "winding back moves nothing in the diary, unless its dialog says so" {
     )
   )
   diary = shown(tab, ".diary li")
-  for control in ["More", "Wind the clock back…"] { tab.click(control) }
+  prepare_wind_back(tab, "9")
   is_warned = tab.has_text(css("dialog"), "moves back")
-  tab.type("Minutes to take off", "9")
   tab.click("Wind back")
   expect is_warned == (shown(tab, ".diary li") != diary)
 }
