@@ -187,15 +187,6 @@ test "on a phone, a tap brings each question, which fits and leaves the tick as 
   expect tab.is_checked(cities) == is_ticked
 }
 
-test "damaged storage is reported, and the page still works" {
-  tab = start_spring_clock()
-  tab.store(:unsent, "playtests", `{"under_way":7}`)
-  tab.reload()
-  expect tab.has_text(css(".alert"), "can’t be read")
-  tab.click("Rehearse")
-  expect next_hint(tab) == "3:00 | Hint 1 of 2 | Birds"
-}
-
 test "random clicking breaks nothing" {
   set_time_limit(180s)
   tab = open_spring_hunt()

@@ -4,7 +4,8 @@ import random
 import test_tabs { BrowserTab, css, open_tab, wait }
 import ./fixtures { aviary }
 import ./pages {
-  cities, clocks, finish_test, look_away, next_hint, shown, start_sample_clock_in, trips,
+  cities, clocks, finish_test, look_away, next_hint, shown, start_sample_clock_in,
+  start_spring_clock, trips,
 }
 import ./playtest { Booking, Playtest }
 
@@ -107,7 +108,7 @@ test "damaged text stays on offer through saves, reloads and more damage, until 
   expect tab.count(css(".alert")) == 0 and shown(tab, "h1") == "Departures"
 }
 
-test "text that an earlier version of the page set aside is on offer too" {
+test "text that an earlier version of the page set aside is on offer" {
   tab = open_tab("/")
   tab.store(:unsent, each("hunt.unread", "playtests.unread"), "Owls")
   tab.reload()
@@ -171,4 +172,13 @@ test "a hunt with a misspelled field gives way to the sample, and its text is on
   tab.click("I’ve given this hint")
   look_away(edit tab, 1m)
   expect next_hint(tab) == "1:00 | Hint 1 of 2 | {trips}"
+}
+
+test "damaged storage is reported, and the page still works" {
+  tab = start_spring_clock()
+  tab.store(:unsent, "playtests", `{"under_way":7}`)
+  tab.reload()
+  expect tab.has_text(css(".alert"), "can’t be read")
+  tab.click("Rehearse")
+  expect next_hint(tab) == "3:00 | Hint 1 of 2 | Birds"
 }

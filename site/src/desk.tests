@@ -14,17 +14,6 @@ test "a tab that missed a hint doesn't erase it" {
   expect next_hint(tab) == "2:00 | Hint 2 of 2 | Birds" and tab.is_checked("Order")
 }
 
-test "a tab that missed a hint can't undo or redo its way past it" {
-  tab = start_spring_clock()
-  tab.click("Order")
-  tab.click("Undo tick")
-  wait(3m)
-  while_frozen(tab, other => other.click("I’ve given this hint"))
-  tab.click(each("Undo start", "Redo"))
-  expect next_hint(tab) == "2:00 | Hint 2 of 2 | Birds"
-  expect tab.is_disabled("Undo") and tab.is_disabled("Redo")
-}
-
 test "a tab that missed a move doesn't tick an insight of the wrong puzzle" {
   tab = start_spring_clock()
   while_frozen(tab, other => other.click("Move the team to Bells"))

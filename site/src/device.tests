@@ -1,23 +1,22 @@
 import random
-import test_tabs { css, open_tab, wait }
-import ./pages { shown, start_sample_clock, start_spring_clock }
-import ./views/chime { SilentSpeaker, Speaker }
+import test_tabs { open_tab, wait }
+import ./pages { shown, start_spring_clock }
 import ./wording
 
-shared type SettableDevice { time: Moment = Moment.from_seconds(1_800_000_000) }
+pub shared type SettableDevice { pub time: Moment = Moment.from_seconds(1_800_000_000) }
 
-SettableDevice is Device {
+pub SettableDevice is Device {
   fn now(self) -> Moment { @time }
 }
 
 with test_tabs, Device = SettableDevice {}
 
-fn pass(time: Duration) {
+pub fn pass(time: Duration) {
   Device.time += time
   wait(time)
 }
 
-fn pass_seconds(count: Int) {
+pub fn pass_seconds(count: Int) {
   for _ in 0..count { pass(1s) }
 }
 
@@ -70,73 +69,4 @@ test "two tabs show the time that was worked, whenever the clock is set back and
       expect shown(open, ".puzzle-time") == "{wording.clock(worked)} | 0:00"
     }
   }
-}
-
-test "the chime keeps time with the hint when the device's clock is set forward"
-    with Speaker = SilentSpeaker {} {
-  set_time_limit(120s)
-  tab = start_sample_clock()
-  tab.click("Chime when a hint is due")
-  pass_seconds(10)
-  (jump, quiet_for) = each((2m, 49), (5m, 0))
-  Device.time += jump
-  pass_seconds(quiet_for)
-  expect Speaker.ring.calls.size == 1
-  for seconds in [2, 180] {
-    pass_seconds(seconds)
-    expect Speaker.ring.calls.size == 2 and tab.is_visible("I’ve given this hint")
-  }
-}
-
-test "the chime keeps time with the reminder too" with Speaker = SilentSpeaker {} {
-  set_time_limit(120s)
-  tab = start_sample_clock()
-  for control in ["Chime when a hint is due", "They’re doing legwork"] { tab.click(control) }
-  pass_seconds(10)
-  Device.time += 2m
-  pass_seconds(469)
-  expect Speaker.ring.calls.size == 1
-  for seconds in [2, 125] {
-    pass_seconds(seconds)
-    expect Speaker.ring.calls.size == 2
-  }
-}
-
-test "however the device's clock is moved, the chime rings once, as the hint or the reminder shows"
-    with Speaker = SilentSpeaker {} {
-  set_time_limit(120s)
-  is_legwork = each(false, true)
-  tab = start_sample_clock()
-  if is_legwork { tab.press("l") }
-
-  // Either one then has eight seconds to go.
-  Device.time += if is_legwork { 591s } else { 171s }
-  pass_seconds(1)
-  tab.click("Chime when a hint is due")
-  (jump, moved_at) = (each(-1h, -3s, 0s, 3.5s, 1h), each(3, 15))
-  if jump >= 0s and each(false, true) { tab.hide() }
-  for step in 0..24 {
-    if step == moved_at { Device.time += jump }
-    pass(500ms)
-    expect Speaker.ring.calls.size == 1 + tab.count(css("blockquote, .still"))
-  }
-
-  expect Speaker.ring.calls.size == 2
-}
-
-// A hidden tab's short timers may be held up for a minute. Here they run, but see no time pass.
-test "in a hidden tab, the chime doesn't wait for the page to read the clock again"
-    with Speaker = SilentSpeaker {} {
-  set_time_limit(120s)
-  tab = start_sample_clock()
-  (is_legwork, skipped) = each((false, 170s), (true, 590s))
-  if is_legwork { tab.press("l") }
-  Device.time += skipped
-  tab.reload()
-  tab.click("Chime when a hint is due")
-  tab.hide()
-  wait(9s)
-  expect Speaker.ring.calls.size == 1
-  wait(1s)
-  expect Speaker.ring.calls.size == 2
 }

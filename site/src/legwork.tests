@@ -236,3 +236,19 @@ test "a spell of no length leaves no trace in the report" {
   expect screens[0] == screens[1] and screens[0].contains("Working from 0:00 to 0:20")
   expect not screens[0].lower_ascii().contains("legwork")
 }
+
+test "a tick begins the author's legwork, an untick ends it, and Undo takes back both" {
+  tab = start_sample_clock_on_birds(file: file_with_legwork())
+  wait(1m)
+  tab.click(staff)
+  wait(20s)
+  tab.click(staff)
+  expect shown(tab, ".spell, .countdown") == "3:00"
+  wait(10s)
+  tab.click("Undo untick")
+  expect tab.is_checked(staff)
+  expect shown(tab, ".mood, .spell-name, .spell-length") == "Legwork | Name the notes | 0:30"
+  tab.click("Undo tick")
+  expect tab.count(css("dialog")) == 0 and not tab.is_checked(staff)
+  expect shown(tab, ".spell, .edges, .countdown") == "2:30"
+}

@@ -42,7 +42,7 @@ test "a hunt with any one character changed brings the warning, unless the page 
 
 fn is_json(text: Str) -> Bool { json.try_decode<json.RawJson>(text) is not none }
 
-test "so does a hunt with any of its fields or items cut out, doubled or made null" {
+test "a hunt with a part cut out, doubled or null brings the warning, or is one the page could make" {
   set_time_limit(120s)
   text = saved_text()
   starts = List.filled_by(text.size, i => i).filter(i => text[i] is ',' | '{' | '[' | ':')

@@ -1,9 +1,6 @@
 // The page in a browser whose storage is full.
-import test_tabs { css, open_tab }
-import ./pages {
-  cities, finish_test, open_spring_hunt, shown, start_sample_clock, start_sample_clock_in,
-  start_spring_clock,
-}
+import test_tabs { css }
+import ./pages { finish_test, open_spring_hunt, shown, start_spring_clock }
 
 with test_tabs
 
@@ -51,23 +48,4 @@ test "any work that couldn't be saved is flagged on every screen, until it has b
   expect shown(tab, "h1, .lineup, .is-reached b") == before and tab.browser_messages().is_empty()
   if work is :edit_hunt { expect before.ends_with("1 insight, 0 hints") }
   if work is :write_note { expect tab.value("Note for the author") == "Hmm" }
-}
-
-test "trying again saves a tick, after a report has been deleted in another tab" {
-  set_time_limit(120s)
-  tab = start_sample_clock()
-  finish_test(tab)
-  start_sample_clock_in(tab, team: "Foxes")
-  tab.set_storage_full(true)
-  tab.click(cities)
-  other = open_tab("/?screen=reports")
-  for control in ["Owls", "More", "Delete this report…"] { other.click(control) }
-  tab.set_storage_full(false)
-  other.click("Delete")
-  tab.click("Try again")
-  expect tab.count(css("dialog, .alert")) == 0
-  later = open_tab("/")
-  expect later.is_visible("Foxes · The Night Train") and later.is_checked(cities)
-  later.click("Reports")
-  expect shown(later, ".row-link") == "Foxes"
 }

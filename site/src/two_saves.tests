@@ -1,7 +1,8 @@
 // One tab's save fails, and another tab saves before it's tried again.
 import test_tabs { BrowserTab, css, open_tab, wait }
 import ./pages {
-  cities, clocks, finish_test, open_spring_hunt, shown, start_sample_clock_in, start_spring_clock,
+  cities, clocks, finish_test, open_spring_hunt, shown, start_sample_clock, start_sample_clock_in,
+  start_spring_clock,
 }
 
 with test_tabs
@@ -152,7 +153,7 @@ test "a long test that was never saved is asked about as it stands, and is kept 
   expect shown(tab, ".diary li") == "1:00 Reached: {cities}"
 }
 
-test "the question keeps up with whichever clocks are running, in one test or in two" {
+test "Try again's question keeps up with whichever clocks are running, in one test or in two" {
   set_time_limit(120s)
   (is_mine_running, is_theirs_running) = (each(true, false), each(true, false))
   tab = if each(true, false) { start_spring_clock() } else { open_spring_hunt() }
@@ -200,4 +201,23 @@ test "tests that the storage has lost don't count as deleted, though another tab
 
   other.click("Reports")
   expect other.texts(css(".row-link")).sorted() == ["Foxes", "Owls", "Rehearsal"]
+}
+
+test "trying again saves a tick, after a report has been deleted in another tab" {
+  set_time_limit(120s)
+  tab = start_sample_clock()
+  finish_test(tab)
+  start_sample_clock_in(tab, team: "Foxes")
+  tab.set_storage_full(true)
+  tab.click(cities)
+  other = open_tab("/?screen=reports")
+  for control in ["Owls", "More", "Delete this report…"] { other.click(control) }
+  tab.set_storage_full(false)
+  other.click("Delete")
+  tab.click("Try again")
+  expect tab.count(css("dialog, .alert")) == 0
+  later = open_tab("/")
+  expect later.is_visible("Foxes · The Night Train") and later.is_checked(cities)
+  later.click("Reports")
+  expect shown(later, ".row-link") == "Foxes"
 }

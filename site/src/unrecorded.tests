@@ -46,7 +46,7 @@ test "ticking the insight that they asked about asks whether its hint was given"
   expect tab.texts(css("tbody td")).chunks(5).any(row => row[0] == trips and row[2] == outcome)
 }
 
-test "a solve asks too, and happens at the time of the answer" {
+test "a solve asks whether an asked-for hint was given, and happens at the time of the answer" {
   set_time_limit(120s)
   tab = ask_about_trips()
   tab.click("They solved it")
@@ -59,7 +59,7 @@ test "a solve asks too, and happens at the time of the answer" {
 
 type Offer = asked_for | not_asked_for | sealed
 
-test "no other press asks, and nor does a hint that's sealed or that they didn't ask for" {
+test "only its tick or a solve asks whether a hint was given, and only if it's asked for and on offer" {
   set_time_limit(120s)
   var tab = start_sample_clock()
   offer = each(Offer.asked_for, :not_asked_for, :sealed)
@@ -86,7 +86,7 @@ test "no other press asks, and nor does a hint that's sealed or that they didn't
   if offer == :asked_for and control == cities { expect next_hint(tab) == trips_hint }
 }
 
-test "a yes is two presses for Undo, which puts only its own question, as Redo does" {
+test "“Yes, I gave it” is two presses for Undo, which puts only its own question, as Redo does" {
   tab = ask_about_trips()
   for control in [trips, yes, "Undo tick"] { tab.click(control) }
   expect not tab.is_checked(trips) and tab.count(css(".is-given")) == 1
@@ -94,7 +94,7 @@ test "a yes is two presses for Undo, which puts only its own question, as Redo d
   expect tab.is_checked(trips) and tab.count(css("dialog, .is-given")) == 0
 }
 
-test "another tab's change withdraws the question, even in a tab that missed it" {
+test "another tab's change withdraws “Did you give this hint?”, even in a tab that missed it" {
   tab = ask_about_trips()
   tab.click(trips)
   if each(true, false) {
@@ -108,7 +108,7 @@ test "another tab's change withdraws the question, even in a tab that missed it"
   expect next_hint(tab) == trips_hint
 }
 
-test "a tab that missed the request asks all the same, and no key answers by accident" {
+test "a tab that missed a request still asks about its hint, and no key answers by accident" {
   tab = start_sample_clock()
   while_frozen(tab, other => ask(other, trips))
   for keys in ["2", "2", "h", "ctrl+z"] { tab.press(keys) }

@@ -86,7 +86,7 @@ test "a fresh tick is asked about only if a ticked insight builds directly on it
   expect tab.is_checked(insights[first]) == asks
 }
 
-test "the clock carries on under the question, a no changes nothing, and Undo and Redo don't ask" {
+test "an untick's question stops no clock, a no changes nothing, and Undo and Redo don't put it" {
   tab = start_sample_clock()
   tab.click(cities)
   wait(1m)
@@ -115,7 +115,7 @@ test "a yes doesn't untick once another tab has made a change" {
   expect question(tab) == "" and tab.count(css(".is-reached")) == 3
 }
 
-test "a tab that missed a tick that builds on this one asks all the same" {
+test "an untick asks even in a tab that missed the tick that builds on it" {
   tab = start_sample_clock()
   tab.click(cities)
   while_frozen(tab, other => other.click(platforms))

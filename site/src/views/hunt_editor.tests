@@ -66,7 +66,7 @@ test "things can be put in order, but no insight goes above its prerequisite" {
   expect shown(tab, "blockquote, .words b") == "Birds hint 2 | Order | Birds | Index | Phrase"
 }
 
-test "deleting asks first" {
+test "deleting a puzzle, an insight or a hint asks first" {
   tab = open_spring_hunt("/?screen=hunt")
   tab.click("Delete puzzle")
   tab.click("Cancel")

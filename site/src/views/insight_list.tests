@@ -67,3 +67,39 @@ test "each puzzle has its own ticks" {
   tab.click("Move the team to Aviary")
   expect tab.is_checked("Birds")
 }
+
+test "a late tick is moved back with the clock that it started, but not past its hint" {
+  tab = start_spring_clock()
+  tab.click("Order")
+  wait(3m)
+  tab.click("I’ve given this hint")
+  wait(50s)
+  tab.click("Birds")
+  tab.click("Earlier: Birds")
+  expect next_hint(tab) == "3:30 | Hint 1 of 2 | Index"
+  tab.click("Earlier: Birds")
+  expect tab.is_visible("Reached at 3:00") and not tab.is_visible("Earlier: Birds")
+}
+
+test "moving back a tick that was made out of order mends the false skip" {
+  tab = start_spring_clock()
+  tab.click("Order")
+  wait(1m)
+  tab.click("Index")
+  wait(2s)
+  tab.click("Birds")
+  expect tab.is_visible("Reached at 1:00, ahead of insight 1")
+  tab.click("Earlier: Birds")
+  expect tab.is_visible("Reached at 1:00")
+}
+
+test "a tick can't be moved back past its prerequisite" {
+  tab = start_spring_clock()
+  tab.click("Birds")
+  wait(50s)
+  tab.click("Order")
+  wait(10s)
+  tab.click("Index")
+  tab.click("Earlier: Index")
+  expect tab.texts(css(".standing"))[2] == "Reached at 0:50"
+}

@@ -1,8 +1,6 @@
-import test_tabs { BrowserTab, css, wait }
+import test_tabs { BrowserTab }
 import ../hunt { Hunt }
-import ../pages {
-  choose_file, file_with_legwork, open_spring_hunt, shown, staff, start_sample_clock_on_birds,
-}
+import ../pages { choose_file, file_with_legwork, open_spring_hunt, shown }
 
 with test_tabs
 
@@ -34,22 +32,6 @@ test "deleting legwork asks first" {
     for control in ["Delete the legwork for insight 2", answer] { tab.click(control) }
     expect downloaded(tab).puzzles[0].insights.count(it => it.legwork is not none) == left
   }
-}
-
-test "a tick begins the author's legwork, an untick ends it, and Undo takes back both" {
-  tab = start_sample_clock_on_birds(file: file_with_legwork())
-  wait(1m)
-  tab.click(staff)
-  wait(20s)
-  tab.click(staff)
-  expect shown(tab, ".spell, .countdown") == "3:00"
-  wait(10s)
-  tab.click("Undo untick")
-  expect tab.is_checked(staff)
-  expect shown(tab, ".mood, .spell-name, .spell-length") == "Legwork | Name the notes | 0:30"
-  tab.click("Undo tick")
-  expect tab.count(css("dialog")) == 0 and not tab.is_checked(staff)
-  expect shown(tab, ".spell, .edges, .countdown") == "2:30"
 }
 
 test "a file whose legwork takes no minutes is refused, and the hunt is kept" {

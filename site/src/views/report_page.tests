@@ -53,14 +53,6 @@ test "a test in which nothing happened still has a report" {
   expect tab.is_visible("Not tried: Aviary and Bells.")
 }
 
-test "a new test can't be undone into the one before it" {
-  tab = start_spring_clock()
-  finish_test(tab)
-  tab.click("Moderate")
-  tab.click("Begin the test")
-  expect tab.is_disabled("Undo")
-}
-
 // The table's tallest row, in lines of 20 pixels.
 fn most_lines(tab: BrowserTab) -> F64 {
   tallest = tab.bounding_boxes(css("tr")).max_by(it => it.height) else panic("there are rows")
