@@ -3,10 +3,7 @@ import json
 import random
 import test_tabs { BrowserTab, css, open_tab, wait }
 import ./fixtures { aviary }
-import ./pages {
-  cities, clocks, finish_test, look_away, next_hint, shown, start_sample_clock_in,
-  start_spring_clock, trips,
-}
+import ./pages { cities, clocks, finish_test, look_away, next_hint, shown, start_sample_clock_in, start_spring_clock, trips }
 import ./playtest { Booking, Playtest }
 
 with test_tabs
@@ -181,4 +178,15 @@ test "damaged storage is reported, and the page still works" {
   expect tab.has_text(css(".alert"), "can’t be read")
   tab.click("Rehearse")
   expect next_hint(tab) == "3:00 | Hint 1 of 2 | Birds"
+}
+
+test "a damaged hunt and damaged tests share one warning, one download and one discard" {
+  tab = open_tab("/")
+  tab.store(:unsent, "hunt", "First", is_heard: false)
+  tab.store(:unsent, "playtests", "Second", is_heard: false)
+  tab.reload()
+  expect tab.count(css(".alert")) == 1 and download(tab) == "First\n\nSecond"
+  for control in ["Discard the text…", "Discard"] { tab.click(control) }
+  tab.reload()
+  expect tab.count(css(".alert")) == 0 and tab.is_visible("The Night Train")
 }

@@ -1,6 +1,6 @@
 import random
 import test_tabs { open_tab, wait }
-import ./pages { shown, start_spring_clock }
+import ./pages { cities, clocks, question, shown, start_sample_clock, start_spring_clock }
 import ./wording
 
 pub shared type SettableDevice { pub time: Moment = Moment.from_seconds(1_800_000_000) }
@@ -69,4 +69,27 @@ test "two tabs show the time that was worked, whenever the clock is set back and
       expect shown(open, ".puzzle-time") == "{wording.clock(worked)} | 0:00"
     }
   }
+}
+
+test "setting the device's clock back withdraws Undo's question, but not an untick's" {
+  set_time_limit(120s)
+  tab = start_sample_clock()
+  for _ in 0..2 {
+    pass_seconds(60)
+    tab.click(cities)
+  }
+
+  Device.time -= 1h
+  pass_seconds(5)
+  expect question(tab) == "Untick “{cities}”? | It was ticked at 1:00."
+  tab.click("Yes, untick it")
+  expect not tab.is_checked(cities)
+  tab.click("Stop the clock")
+  pass_seconds(60)
+  tab.click("Undo stop")
+  expect question(tab) == "Undo this stop? | Departures gains 1:00."
+  Device.time -= 1h
+  pass_seconds(5)
+  expect question(tab) == "" and tab.is_disabled("Undo")
+  expect clocks(tab) == "2:04 | 0:00 | 0:00, stopped"
 }

@@ -2,7 +2,7 @@
 import test_tabs { BrowserTab, css, open_tab, wait }
 import ./pages {
   cities, clocks, finish_test, open_spring_hunt, shown, start_sample_clock, start_sample_clock_in,
-  start_spring_clock,
+  start_spring_clock, trips,
 }
 
 with test_tabs
@@ -220,4 +220,48 @@ test "trying again saves a tick, after a report has been deleted in another tab"
   expect later.is_visible("Foxes · The Night Train") and later.is_checked(cities)
   later.click("Reports")
   expect shown(later, ".row-link") == "Foxes"
+}
+
+test "Try again asks about the hunt and then the test, and each can go its own way" {
+  set_time_limit(120s)
+  tab = start_sample_clock()
+  other = open_tab("/")
+  for (open, title, insight) in [(tab, "Mine", cities), (other, "Theirs", trips)] {
+    tab.set_storage_full(open == tab)
+    sign(open, :hunt, title)
+    sign(open, :test, insight)
+  }
+
+  tab.click("Try again")
+  for (subject, answer) in [("hunt", "Keep this tab’s"), ("test", "Keep the other tab’s")] {
+    expect shown(tab, "dialog h2") == "Which {subject} do you want to keep?"
+    tab.click(answer)
+  }
+
+  tab.reload()
+  expect shown(tab, ".is-reached b") == trips and tab.count(css("dialog, .alert")) == 0
+  tab.click("Reports")
+  expect shown(tab, ".row-link") == "Owls" and is_signed(tab, :hunt, "Mine")
+}
+
+test "Undo's question outlasts a look at Try again's on another screen, but not an answer to it" {
+  tab = start_spring_clock()
+  other = open_tab("/")
+  for screen in ["Edit the hunt", "Moderate"] { tab.click(screen) }
+  tab.set_storage_full(true)
+  tab.click("Birds")
+  tab.click("Stop the clock")
+  tab.set_storage_full(false)
+  other.click("Order")
+  tab.set_storage_full(true)
+  wait(1m)
+  tab.click("Undo stop")
+  tab.back()
+  is_answered = each(false, true)
+  for control in ["Try again", if is_answered { "Keep this tab’s" } else { "Not now" }] {
+    tab.click(control)
+  }
+
+  tab.forward()
+  expect shown(tab, "dialog li") == if is_answered { "" } else { "Aviary gains 1:00." }
 }

@@ -2,7 +2,7 @@
 import test_tabs { BrowserTab, css, open_tab, wait }
 import ./pages {
   ask, cities, finish_test, letters, look_away, next_hint, question, shown, start_sample_clock,
-  trips, trips_hint, while_frozen,
+  start_sample_clock_in, trips, trips_hint, while_frozen,
 }
 
 with test_tabs
@@ -115,4 +115,25 @@ test "a tab that missed a request still asks about its hint, and no key answers 
   expect tab.is_visible("Did you give this hint?")
   tab.press("enter")
   expect tab.count(css("dialog, .is-given, .is-reached")) == 0 and next_hint(tab) == trips_hint
+}
+
+test "“Yes, I gave it” puts the hint, the tick and its legwork at the time of the answer" {
+  set_time_limit(120s)
+  var tab = open_tab("/?screen=hunt")
+  tab.click("Add legwork to insight 1")
+  start_sample_clock_in(tab)
+  look_away(edit tab, 1m)
+  ask(tab, cities)
+  wait(10s)
+  tab.click(cities)
+  wait(5s)
+  tab.click(yes)
+  expect shown(tab, ".edge small, .is-hint .when, .is-insight .when")
+    == "Legwork began 1:15 | 1:15 | 1:15"
+  look_away(edit tab, 2m)
+  tab.click("Legwork’s done")
+  expect next_hint(tab) == "3:45 | Hint 1 of 2 | {trips}"
+  finish_test(tab)
+  expect shown(tab, ".verdict")
+    == "Unsolved after 3:15 · 3:15 working, of which 2:00 is legwork · 0:00 stuck · 1 hint, of which 1 was asked for"
 }

@@ -1,9 +1,6 @@
 // What's asked before a tick is taken back.
 import test_tabs { BrowserTab, css, open_tab, wait }
-import ./pages {
-  cities, finish_test, letters, look_away, platforms, question, shown, start_sample_clock, trips,
-  while_frozen,
-}
+import ./pages { ask, cities, finish_test, letters, look_away, next_hint, platforms, question, shown, start_sample_clock, trips, while_frozen }
 
 with test_tabs
 
@@ -121,4 +118,20 @@ test "an untick asks even in a tab that missed the tick that builds on it" {
   while_frozen(tab, other => other.click(platforms))
   tab.click(cities)
   expect tab.is_visible(yes) and tab.is_checked(cities)
+}
+
+test "an untick that ends a request asks only about the tick, and Undo brings both back" {
+  var tab = tick_cities_at_1_00()
+  look_away(edit tab, 1m)
+  ask(tab, platforms)
+  wait(10s)
+  tab.click(cities)
+  expect question(tab) == "Untick “{cities}”? | It was ticked at 1:00."
+  tab.click(yes)
+  expect tab.count(css("dialog, .asked, .is-given")) == 0
+  expect next_hint(tab) == "0:50 | Hint 1 of 3 | {cities}"
+  tab.click("Undo untick")
+  expect question(tab) == ""
+  expect shown(tab, ".asked, .is-reached .standing") == "They asked | Reached at 1:00"
+  expect next_hint(tab) == "Hint 1 of 3 | {platforms} | Which column haven’t you used yet?"
 }

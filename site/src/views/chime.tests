@@ -1,9 +1,6 @@
 import test_tabs { css, wait }
 import ../device { SettableDevice, pass, pass_seconds }
-import ../pages {
-  file_with_legwork, shown, staff, start_sample_clock, start_sample_clock_on_birds,
-  start_spring_clock,
-}
+import ../pages { ask, file_with_legwork, next_hint, shown, staff, start_sample_clock, start_sample_clock_on_birds, start_spring_clock, trips, trips_hint }
 
 data SilentSpeaker {}
 
@@ -154,4 +151,19 @@ test "in a hidden tab, the chime doesn't wait for the page to read the clock aga
   expect Speaker.ring.calls.size == 1
   wait(1s)
   expect Speaker.ring.calls.size == 2
+}
+
+test "a reload turns the chime off and drops an unanswered tick, but keeps the request" {
+  tab = start_sample_clock()
+  tab.click("Chime when a hint is due")
+  wait(1m)
+  ask(tab, trips)
+  wait(10s)
+  tab.click(trips)
+  wait(5s)
+  expect tab.is_visible("Did you give this hint?") and Speaker.ring.calls.size == 1
+  tab.reload()
+  expect tab.count(css("dialog, .is-reached")) == 0
+  expect shown(tab, ".asked") == "They asked" and next_hint(tab) == trips_hint
+  expect tab.attribute("Chime when a hint is due", "aria-pressed") == "false"
 }

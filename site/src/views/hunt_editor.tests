@@ -1,5 +1,5 @@
 import test_tabs { BrowserTab, css, open_tab, role, wait }
-import ../pages { next_hint, open_spring_hunt, shown, start_spring_clock }
+import ../pages { cities, next_hint, open_spring_hunt, shown, start_sample_clock_in, start_spring_clock }
 
 with test_tabs
 
@@ -111,4 +111,13 @@ test "a wait's field follows another tab, and keeps a slip in sight until it's l
   expect tab.value("Minutes before hint 1.2") == "1000"
   expect other.value("Minutes before hint 1.1") == "12"
   expect other.value("Minutes before hint 1.2") == "2"
+}
+
+test "a blank hint is left out of a test, and its wait goes with it" {
+  tab = open_tab("/?screen=hunt")
+  for hint in ["1.1", "1.2"] { tab.type("Text of hint {hint}", "") }
+  start_sample_clock_in(tab)
+  expect next_hint(tab) == "2:00 | Hint 1 of 1 | {cities}"
+  wait(2m)
+  expect shown(tab, "blockquote") == "Swap each city for its three-letter airport code."
 }

@@ -1,5 +1,5 @@
 import test_tabs { BrowserTab, css, open_tab, wait }
-import ../pages { finish_test, open_spring_hunt, run_whole_spring_test, shown, start_spring_clock }
+import ../pages { cities, finish_test, look_away, open_spring_hunt, platforms, run_whole_spring_test, shown, start_sample_clock, start_spring_clock }
 
 with test_tabs
 
@@ -88,4 +88,21 @@ test "every table fits on A4 and on Letter, with each cell as wide as its longes
       }
     }
   }
+}
+
+test "a skipped insight that's ticked late counts as within reach until its tick" {
+  set_time_limit(120s)
+  var tab = start_sample_clock()
+  look_away(edit tab, 1m)
+  tab.click(platforms)
+  look_away(edit tab, 9m)
+  tab.click("Stop the clock")
+  is_ticked = each(false, true)
+  if is_ticked { tab.click(cities) }
+  for control in ["Reports", "Owls"] { tab.click(control) }
+  row = tab.texts(css("tbody td")).chunks(5).first_where(it => it[0] == cities)
+  expect row.map(it => it[2..4].join(", "))
+    == if is_ticked { "Reached unaided, 10:00" } else { "Skipped, 1:00" }
+  expect shown(tab, ".verdict") == "Unsolved after 10:00 · 5:00 working · 5:00 stuck · 0 hints"
+  expect shown(tab, "p.skip") == "At 1:00 they reached “{platforms}” without “{cities}”."
 }
