@@ -1,5 +1,8 @@
 import test_tabs { css, open_blank_tab, open_tab, wait }
-import ./pages { ask, cities, next_hint, open_spring_hunt, platforms, shown, start_sample_clock_in, start_spring_clock }
+import ./pages {
+  ask, cities, next_hint, open_spring_hunt, platforms, shown, start_sample_clock_in,
+  start_spring_clock,
+}
 
 with test_tabs
 

@@ -1,6 +1,10 @@
 // Asking for a hint, through the page and with the sample hunt.
 import test_tabs { BrowserTab, css, open_blank_tab, open_tab, wait }
-import ./pages { ask, cities, cities_hint, clocks, finish_test, letters, look_away, next_hint, platforms, shown, staff, start_sample_clock, start_sample_clock_in, start_sample_clock_on_birds, trips, trips_hint, while_frozen }
+import ./pages {
+  ask, cities, cities_hint, clocks, finish_test, letters, look_away, next_hint, platforms, shown,
+  staff, start_sample_clock, start_sample_clock_in, start_sample_clock_on_birds, trips, trips_hint,
+  while_frozen,
+}
 
 with test_tabs
 

@@ -3,7 +3,10 @@ import json
 import random
 import test_tabs { BrowserTab, css, open_tab, wait }
 import ./fixtures { aviary }
-import ./pages { cities, clocks, finish_test, look_away, next_hint, shown, start_sample_clock_in, start_spring_clock, trips }
+import ./pages {
+  cities, clocks, finish_test, look_away, next_hint, shown, start_sample_clock_in,
+  start_spring_clock, trips,
+}
 import ./playtest { Booking, Playtest }
 
 with test_tabs

@@ -11,6 +11,7 @@ import ./merge { Entry }
 import ./playtest { Act, Booking, Playtest, WallTime }
 import ./playtests { Playtests }
 import ./puzzle { Id, Minutes }
+import ./questions { HeldPress, HeldStep }
 import ./saver { saver }
 import ./set_aside
 import ./upset { Upset, upsets }
@@ -23,14 +24,6 @@ pub table Direction | label: Str {
   undo              | "Undo"
   redo              | "Redo"
 }
-
-// An Undo or a Redo that's waiting for a yes. Any other change withdraws it.
-data Request { direction: Direction, change: Text, leads_to: Playtest }
-
-pub data Question { direction: Direction, change: Text, upsets: List<Upset> }
-
-// A press that's waiting for an answer. Any other change withdraws it too.
-data HeldPress { act: Act, doubt: Doubt }
 
 const tests_key = "playtests"
 const draft_key = "draft"
@@ -45,9 +38,6 @@ live saved = storage.slot(
 
 live tests_saver = saver(tests_key, @saved, Playtests {}, text => some(Playtests.from_text(text)))
 
-// What the moderator is being asked to choose between.
-var open_clashes = List<Clash<Entry?>>()
-
 // The note that's being written. It's saved apart from the tests, since it changes at every key.
 live saved_draft = storage.slot<Text>(draft_key, "", area: :unsent)
 live draft_saver = saver<Text>(draft_key, @saved_draft, "", json.try_decode<Text>)
@@ -55,46 +45,28 @@ live draft_saver = saver<Text>(draft_key, @saved_draft, "", json.try_decode<Text
 pub live draft = @saved_draft.value
 
 var history = undo.History<Version>.new(max_steps: 100)
-var request: Request? = none
-var held_press: HeldPress? = none
 
 pub var last_change = ""
 pub live can_undo = @history.can_undo()
 pub live can_redo = @history.can_redo()
 
-var now = wall_time()
+pub var now = wall_time()
 
 pub live under_way = @saved.value.under_way.map(it => it.as_of(@now))
 pub live finished = @saved.value.finished
 pub live unreadable = @saved.value.unreadable
 pub live is_unsaved = @saved.has_failed or @saved_draft.has_failed
 
-pub live doubt = @held_press?.doubt
-
-pub live clashes = @open_clashes.map(clash => Clash {
-  mine: clash.mine.map(it => it.as_of(@now)),
-  theirs: clash.theirs.map(it => it.as_of(@now)),
-})
-
-pub live question = if @request is some(request) and @under_way is some(playtest) {
-  Question {
-    direction: request.direction,
-    change: request.change,
-    upsets: upsets(playtest, request.leads_to.as_of(@now)),
-  }
-} else {
-  none
-}
-
 // Returns false if the moderator has to be asked. An answer counts only for the clashes she saw.
 pub fn save_again(answer: Side? = none) -> ignorable Bool {
   if @draft_saver.try_again() is some(drafts) { @draft_saver.settle(merge_drafts(drafts)) }
-  asked = replace(edit @open_clashes, [])
+  asked = questions.test_clashes.subject
+  questions.test_clashes.withdraw()
   fork = @tests_saver.try_again() else return true
   damage = @tests_saver.newly_set_aside()
   found = merge.clashes(fork, set_aside: damage)
   if not found.is_empty() and (answer is none or found != asked) {
-    @open_clashes = found
+    questions.test_clashes.put(found)
     return false
   }
 
@@ -102,8 +74,6 @@ pub fn save_again(answer: Side? = none) -> ignorable Bool {
   @tests_saver.settle(merge.merge(fork, answer else :mine, @now, set_aside: damage))
   true
 }
-
-pub fn put_off() { @open_clashes.clear() }
 
 fn change_saved<R: Owned>(make_change: pure fn(edit Playtests) -> R) -> R {
   moved = set_aside.keep(@unreadable)
@@ -125,16 +95,15 @@ pub fn find(id: Id) -> Playtest? {
 
 fn wall_time() -> WallTime { WallTime(Device.now().seconds()) }
 
-fn forget_history() {
+fn end_history(cause: questions.Event) {
   @history.clear()
-  @request = none
+  questions.withdraw_after(cause)
 }
 
 // The other tab has counted the time up to its save, and Undo mustn't erase what it did.
 fn hear_other_tab() {
   @now = wall_time()
-  @held_press = none
-  forget_history()
+  end_history(:change_in_another_tab)
 }
 
 // If the device's clock has been set back, this saves the time that was counted before that, and
@@ -145,7 +114,7 @@ fn read_clock() {
   playtest = @saved.value.under_way else return
   (counted_to, time) = (max(before, playtest.counted_to), @now)
   if time >= counted_to { return }
-  forget_history()
+  end_history(:clock_set_back)
   change_saved(it => {
     // Another tab may have got there first.
     if it.under_way == playtest { it.under_way = playtest.as_of(counted_to).as_of(time) }
@@ -155,8 +124,8 @@ fn read_clock() {
 task keep_time {
   loop {
     await until (@saved.value.under_way?.is_running else false)
-      or @request is not none
-      or not @open_clashes.is_empty()
+      or questions.undo.subject is not none
+      or questions.test_clashes.subject is not none
     read_clock()
     await sleep(1s - Duration.from_ms(Device.now().ms() % 1000))
   }
@@ -184,7 +153,7 @@ pub fn finish(id: Id) {
   @saved_draft.read_again()
   read_clock()
   (time, note) = (@now, @draft)
-  forget_history()
+  end_history(:finish)
   is_finished = change_saved(it => {
     if it.under_way?.booking.id != id { return false }
     var playtest = it.under_way.take() else return false
@@ -223,7 +192,7 @@ fn current_version() -> Version? {
 
 fn save(version: Version) {
   @last_change = version.made_by
-  (@request, @held_press) = (none, none)
+  questions.withdraw_after(:change_in_this_tab)
   change_saved(it => it.under_way = copy version.playtest)
 }
 
@@ -253,19 +222,17 @@ pub fn go(direction: Direction) {
   if not step(direction, edit to) { return }
   if upsets(from.playtest.as_of(@now), to.playtest.as_of(@now)).is_empty() { return save(to) }
   name = if direction == :undo { from.made_by } else { to.made_by }
-  @request = Request { direction, change: name, leads_to: to.playtest }
+  questions.undo.put(HeldStep { direction, change: name, leads_to: to.playtest })
 
   // A history can only be looked into by taking a step, so that's taken back.
   step(if direction == :undo { :redo } else { :undo }, edit to)
 }
 
-pub fn agree() {
+pub fn confirm_step() {
   var version = current_version() else return
-  direction = @request?.direction else return
+  direction = questions.undo.subject?.direction else return
   if step(direction, edit version) { save(version) }
 }
-
-pub fn decline() { @request = none }
 
 fn name_of(act: Act) -> Text {
   match act {
@@ -294,7 +261,7 @@ fn with_act(before: Version, act: Act) -> Version {
 pub fn record(act: Act) -> ignorable Bool {
   before = current_version() else return false
   if doubt_about(act, before.playtest.as_of(@now).attempt()) is some(found) {
-    @held_press = HeldPress { act, doubt: found }
+    questions.press.put(HeldPress { act, doubt: found })
     return false
   }
 
@@ -305,12 +272,10 @@ pub fn record(act: Act) -> ignorable Bool {
 // Records the press that was held. `first` is recorded in the same second, as a press of its own.
 pub fn confirm_press(first: Act? = none) {
   var version = current_version() else return
-  held = @held_press?.act else return
+  held = questions.press.subject?.act else return
   if first is some(act) { version = with_act(version, act) }
   save(with_act(version, held))
 }
-
-pub fn drop_press() { @held_press = none }
 
 pub fn set_draft(text: Str) { @draft_saver.change(it => it = text) }
 

@@ -1,5 +1,8 @@
 import test_tabs { open_tab, wait }
-import ./pages { clocks, finish_test, next_hint, open_spring_hunt, prepare_wind_back, shown, start_spring_clock, while_frozen }
+import ./pages {
+  clocks, finish_test, next_hint, open_spring_hunt, prepare_wind_back, shown, start_spring_clock,
+  while_frozen,
+}
 
 with test_tabs
 

@@ -1,6 +1,10 @@
 // Spells of legwork, through the page and with the sample hunt.
 import test_tabs { BrowserTab, css, open_tab, wait }
-import ./pages { cities, file_with_legwork, finish_test, look_away, next_hint, platforms, shown, staff, start_sample_clock, start_sample_clock_in, start_sample_clock_on_birds, trips, while_frozen, wind_back }
+import ./pages {
+  cities, file_with_legwork, finish_test, look_away, next_hint, platforms, shown, staff,
+  start_sample_clock, start_sample_clock_in, start_sample_clock_on_birds, trips, while_frozen,
+  wind_back,
+}
 
 with test_tabs
 

@@ -19,10 +19,6 @@ fn entries_of(tests: Playtests) -> Entries {
   entries
 }
 
-pub fn Entry.as_of(self, now: WallTime) -> Entry {
-  Entry { ..self, playtest: @playtest.as_of(now) }
-}
-
 fn are_one_test(one: Entry, other: read Entry?) -> Bool {
   one.playtest.booking == other?.playtest.booking
     and one.playtest.started == other?.playtest.started

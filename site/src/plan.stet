@@ -5,6 +5,7 @@ import widgets/toasts
 import ./fork { Clash, Fork, Side, new_damage }
 import ./hunt { Hunt }
 import ./puzzle { Hint, Id, Puzzle }
+import ./questions
 import ./sample { sample_hunt }
 import ./saved_hunt { SavedHunt }
 import ./saver { saver }
@@ -22,16 +23,14 @@ live saved = storage.slot(
 live hunt_saver =
   saver(key, @saved, SavedHunt(sample_hunt()), text => some(SavedHunt.from_text(text)))
 
-// What the author is being asked to choose between.
-pub var clash: Clash<Hunt>? = none
-
 pub live hunt = @saved.value.hunt()
 pub live unreadable = @saved.value.unreadable
 pub live is_unsaved = @saved.has_failed
 
 // Returns false if the author has to be asked. An answer counts only for the clash that she saw.
 pub fn save_again(answer: Side? = none) -> ignorable Bool {
-  asked = @clash.take()
+  asked = questions.hunt_clash.subject
+  questions.hunt_clash.withdraw()
   Fork { base, mine, theirs } = @hunt_saver.try_again() else return true
   damage = new_damage(base.unreadable, theirs.unreadable)
 
@@ -45,7 +44,7 @@ pub fn save_again(answer: Side? = none) -> ignorable Bool {
 
   found = Clash { mine: hunts.mine, theirs: hunts.theirs }
   if hunts.clashes() and (answer is none or asked != found) {
-    @clash = found
+    questions.hunt_clash.put(found)
     return false
   }
 
@@ -53,8 +52,6 @@ pub fn save_again(answer: Side? = none) -> ignorable Bool {
   @hunt_saver.settle(SavedHunt(hunts.merged(answer else :mine), unreadable: texts))
   true
 }
-
-pub fn put_off() { @clash = none }
 
 fn change_saved<R: Owned>(make_change: pure fn(edit SavedHunt) -> R) -> R {
   moved = set_aside.keep(@unreadable)

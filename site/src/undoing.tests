@@ -1,6 +1,9 @@
 // What Undo and Redo bring back, when they ask first, and where their history ends.
 import test_tabs { css, open_tab, wait }
-import ./pages { cities, clocks, finish_test, next_hint, question, shown, start_sample_clock, start_spring_clock, trips, while_frozen }
+import ./pages {
+  cities, clocks, finish_test, next_hint, question, shown, start_sample_clock, start_spring_clock,
+  trips, while_frozen,
+}
 
 with test_tabs
 

@@ -1,6 +1,9 @@
 // What's asked before a tick is taken back.
 import test_tabs { BrowserTab, css, open_tab, wait }
-import ./pages { ask, cities, finish_test, letters, look_away, next_hint, platforms, question, shown, start_sample_clock, trips, while_frozen }
+import ./pages {
+  ask, cities, finish_test, letters, look_away, next_hint, platforms, question, shown,
+  start_sample_clock, trips, while_frozen,
+}
 
 with test_tabs
 

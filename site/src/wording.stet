@@ -1,4 +1,5 @@
 import ./progress { Seconds }
+import ./puzzle { Insight }
 
 pub fn clock(time: Seconds) -> Text {
   seconds = (time % 60).zero_pad(2)
@@ -15,3 +16,11 @@ pub fn listed(items: [Text]) -> Text {
 }
 
 expect listed(["a"]) == "a" and listed(["a", "b", "c"]) == "a, b and c"
+
+pub fn hint_number(insight: Insight, step: Size) -> Text {
+  "Hint {step + 1} of {insight.hints.size}"
+}
+
+pub fn hint_name(insight: Insight, step: Size) -> Text {
+  "{hint_number(insight, step)} for “{insight.label()}”"
+}

@@ -1,6 +1,9 @@
 import test_tabs { css, wait }
 import ../device { SettableDevice, pass, pass_seconds }
-import ../pages { ask, file_with_legwork, next_hint, shown, staff, start_sample_clock, start_sample_clock_on_birds, start_spring_clock, trips, trips_hint }
+import ../pages {
+  ask, file_with_legwork, next_hint, shown, staff, start_sample_clock, start_sample_clock_on_birds,
+  start_spring_clock, trips, trips_hint,
+}
 
 data SilentSpeaker {}
 

@@ -1,12 +1,14 @@
 // What's asked when this tab's unsaved work and another tab's can't both be kept.
-import widgets/dialog
 import widgets/toasts
 import ../desk
 import ../fork { Clash, Side }
 import ../hunt { Hunt }
 import ../merge { Entry }
 import ../plan
+import ../playtest { WallTime }
+import ../questions
 import ../wording { clock, listed }
+import ./question_dialog { QuestionDialog }
 
 // `stakes` says what becomes of the one that isn't chosen.
 data Pair { mine: Text, theirs: Text, stakes: Text = "These can’t both be kept." }
@@ -22,9 +24,9 @@ fn describe_hunt(hunt: Hunt) -> Text {
   "{hunt.label()}, with {listed(counts)}"
 }
 
-fn describe_test(found: Entry?) -> Text {
+fn describe_test(found: Entry?, now: WallTime) -> Text {
   entry = found else return "Deleted"
-  attempts = entry.playtest.attempts
+  attempts = entry.playtest.as_of(now).attempts
   counts = [
     attempts.count(it => it.is_solved).with_noun("solve", "solves"),
     attempts.sum(it => it.reached.size).with_noun("tick", "ticks"),
@@ -45,8 +47,8 @@ fn describe_test(found: Entry?) -> Text {
   "{entry.playtest.booking.team}, {state} at {time}, with {listed(counts)}"
 }
 
-fn describe_tests(clash: Clash<Entry?>) -> Pair {
-  var pair = Pair { mine: describe_test(clash.mine), theirs: describe_test(clash.theirs) }
+fn describe_tests(clash: Clash<Entry?>, now: WallTime) -> Pair {
+  var pair = Pair { mine: describe_test(clash.mine, now), theirs: describe_test(clash.theirs, now) }
   if clash.mine is some(mine)
       and clash.theirs is some(theirs)
       and mine.playtest.booking.id != theirs.playtest.booking.id {
@@ -57,19 +59,19 @@ fn describe_tests(clash: Clash<Entry?>) -> Pair {
 }
 
 pub view ClashQuestion() {
-  if plan.clash is some(clash) {
+  if questions.hunt_clash.subject is some(clash) {
     <Choice
       subject="hunt"
       pairs={[Pair { mine: describe_hunt(clash.mine), theirs: describe_hunt(clash.theirs) }]}
       on.keep={if not plan.save_again(answer: value) { ask_again() }}
-      on.close={plan.put_off()}
+      on.decline={questions.hunt_clash.withdraw()}
     />
-  } else if not desk.clashes.is_empty() {
+  } else if questions.test_clashes.subject is some(clashes) {
     <Choice
       subject="test"
-      pairs={desk.clashes.map(describe_tests)}
+      pairs={clashes.map(it => describe_tests(it, desk.now))}
       on.keep={if not desk.save_again(answer: value) { ask_again() }}
-      on.close={desk.put_off()}
+      on.decline={questions.test_clashes.withdraw()}
     />
   }
 }
@@ -78,27 +80,25 @@ fn ask_again() {
   toasts.show("The other tab has changed it again, so please choose again.", kind: :warning)
 }
 
-view Choice(subject: Str, pairs: [Pair], on.keep: Side, on.close) {
-  question = "Which {subject} do you want to keep?"
-
-  <dialog.AlertDialog aria-label={question} on.close={on.close()}>
-    <div class="stack">
-      <h2>{question}</h2>
-      <p class="muted">
-        "Another tab has saved since this one last could. Everything from both tabs will be kept, except as it says here."
-      </p>
-      for i, pair in pairs key i {
-        <p>{pair.stakes}</p>
-        <ul>
-          <li><b>"This tab: "</b>{pair.mine}</li>
-          <li><b>"The other tab: "</b>{pair.theirs}</li>
-        </ul>
-      }
-    </div>
-    <footer>
-      <button on.click={on.close()}>"Not now"</button>
+view Choice(subject: Str, pairs: [Pair], on.keep: Side, on.decline) {
+  <QuestionDialog
+    heading="Which {subject} do you want to keep?"
+    decline="Not now"
+    on.decline={on.decline()}
+  >
+    <p class="muted">
+      "Another tab has saved since this one last could. Everything from both tabs will be kept, except as it says here."
+    </p>
+    for i, pair in pairs key i {
+      <p>{pair.stakes}</p>
+      <ul>
+        <li><b>"This tab: "</b>{pair.mine}</li>
+        <li><b>"The other tab: "</b>{pair.theirs}</li>
+      </ul>
+    }
+    view answers() {
       <button on.click={on.keep(:theirs)}>"Keep the other tab’s"</button>
       <button on.click={on.keep(:mine)}>"Keep this tab’s"</button>
-    </footer>
-  </dialog.AlertDialog>
+    }
+  </QuestionDialog>
 }

@@ -7,7 +7,7 @@ import ../progress { Seconds }
 import ../puzzle { Id }
 import ../review
 import ../spells { Edge, Spell }
-import ../wording { clock }
+import ../wording { clock, hint_number }
 
 pub const panel_id = "hint-panel"
 
@@ -104,7 +104,7 @@ view ClockButton(playtest: Playtest) {
 view Subject(next: Countdown, is_asked_for: Bool = false) {
   <p class="eyebrow">
     if is_asked_for { <b class="asked">"They asked"</b> " · " }
-    <span class="hint-number">"Hint {next.step + 1} of {next.insight.hints.size}"</span>
+    <span class="hint-number">{hint_number(next.insight, next.step)}</span>
   </p>
   <h2 class="subject">{next.insight.label()}</h2>
 }

@@ -1,5 +1,7 @@
 import test_tabs { BrowserTab, css, open_tab, role, wait }
-import ../pages { cities, next_hint, open_spring_hunt, shown, start_sample_clock_in, start_spring_clock }
+import ../pages {
+  cities, next_hint, open_spring_hunt, shown, start_sample_clock_in, start_spring_clock,
+}
 
 with test_tabs
 

@@ -1,51 +1,45 @@
-// What's asked before a press is recorded. It isn't a `dialog.confirm`, since another tab's change
-// withdraws it.
-import widgets/dialog
+// What's asked before a press is recorded.
 import ../desk
 import ../progress { Seconds }
 import ../puzzle { Insight }
-import ../wording { clock }
+import ../questions
+import ../wording { clock, hint_name }
+import ./question_dialog { QuestionDialog }
 
 pub view PressQuestion() {
-  doubt = desk.doubt else return
+  held = questions.press.subject else return
 
-  match doubt {
+  match held.doubt {
     :unrecorded_hint(insight, step) => <HintQuestion insight={insight} step={step}/>
     :settled_tick(insight, at) => <UntickQuestion insight={insight} at={at}/>
   }
 }
 
 view HintQuestion(insight: Insight, step: Size) {
-  question = "Did you give this hint?"
-
-  <dialog.AlertDialog aria-label={question} on.close={desk.drop_press()}>
-    <div class="stack">
-      <h2>{question}</h2>
-      <p>
-        "Hint {step + 1} of {insight.hints.size} for “{insight.label()}”: “{insight.hints[step].text}”"
-      </p>
-    </div>
-    <footer>
-      <button on.click={desk.drop_press()}>"Cancel"</button>
+  <QuestionDialog
+    heading="Did you give this hint?"
+    decline="Cancel"
+    on.decline={questions.press.withdraw()}
+  >
+    <p>"{hint_name(insight, step)}: “{insight.hints[step].text}”"</p>
+    view answers() {
       <button on.click={desk.confirm_press()}>"No, I didn’t"</button>
       <button class="primary" on.click={desk.confirm_press(first: :give(insight.id, step))}>
         "Yes, I gave it"
       </button>
-    </footer>
-  </dialog.AlertDialog>
+    }
+  </QuestionDialog>
 }
 
 view UntickQuestion(insight: Insight, at: Seconds) {
-  question = "Untick “{insight.label()}”?"
-
-  <dialog.AlertDialog aria-label={question} on.close={desk.drop_press()}>
-    <div class="stack">
-      <h2>{question}</h2>
-      <p>"It was ticked at {clock(at)}."</p>
-    </div>
-    <footer>
-      <button on.click={desk.drop_press()}>"No, keep it"</button>
+  <QuestionDialog
+    heading="Untick “{insight.label()}”?"
+    decline="No, keep it"
+    on.decline={questions.press.withdraw()}
+  >
+    <p>"It was ticked at {clock(at)}."</p>
+    view answers() {
       <button class="primary" on.click={desk.confirm_press()}>"Yes, untick it"</button>
-    </footer>
-  </dialog.AlertDialog>
+    }
+  </QuestionDialog>
 }

@@ -1,5 +1,8 @@
 import test_tabs { BrowserTab, css, open_tab, wait }
-import ../pages { cities, finish_test, look_away, open_spring_hunt, platforms, run_whole_spring_test, shown, start_sample_clock, start_spring_clock }
+import ../pages {
+  cities, finish_test, look_away, open_spring_hunt, platforms, run_whole_spring_test, shown,
+  start_sample_clock, start_spring_clock,
+}
 
 with test_tabs
 

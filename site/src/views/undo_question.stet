@@ -1,9 +1,10 @@
-// What's asked before Undo or Redo. It isn't a `dialog.confirm`, since its times go on growing.
-import widgets/dialog
+// What's asked before Undo or Redo.
 import ../desk
 import ../playtest { Playtest }
-import ../upset { Upset }
-import ../wording { clock }
+import ../questions
+import ../upset { Upset, upsets }
+import ../wording { clock, hint_name }
+import ./question_dialog { QuestionDialog }
 
 fn describe(upset: Upset, playtest: Playtest) -> Text {
   match upset {
@@ -14,26 +15,28 @@ fn describe(upset: Upset, playtest: Playtest) -> Text {
     :takes_back(i, given) => {
       insights = playtest.attempts[i].puzzle.insights
       insight = insights.first_where(it => it.id == given.insight) else panic("it was just given")
-      hint = "Hint {given.step + 1} of {insight.hints.size} for “{insight.label()}”"
-      "{hint} is taken back: “{insight.hints[given.step].text}”"
+      "{hint_name(insight, given.step)} is taken back: “{insight.hints[given.step].text}”"
     }
   }
 }
 
 pub view UndoQuestion(playtest: Playtest) {
-  question = desk.question else return
-  verb = question.direction.label
+  step = questions.undo.subject else return
+  verb = step.direction.label
 
-  <dialog.AlertDialog aria-label="{verb} this?" on.close={desk.decline()}>
-    <div class="stack">
-      <h2>"{verb} this {question.change}?"</h2>
-      <ul>
-        for i, upset in question.upsets key i { <li>{describe(upset, playtest)}</li> }
-      </ul>
-    </div>
-    <footer>
-      <button on.click={desk.decline()}>"Cancel"</button>
-      <button class="primary" on.click={desk.agree()}>"{verb} it"</button>
-    </footer>
-  </dialog.AlertDialog>
+  <QuestionDialog
+    heading="{verb} this {step.change}?"
+    label="{verb} this?"
+    decline="Cancel"
+    on.decline={questions.undo.withdraw()}
+  >
+    <ul>
+      for i, upset in upsets(playtest, step.leads_to.as_of(desk.now)) key i {
+        <li>{describe(upset, playtest)}</li>
+      }
+    </ul>
+    view answers() {
+      <button class="primary" on.click={desk.confirm_step()}>"{verb} it"</button>
+    }
+  </QuestionDialog>
 }
