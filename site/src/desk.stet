@@ -1,7 +1,5 @@
 // The moderator's desk has the test that's under way. A change is saved with the time of day, so a
 // running clock carries on through a reload or a locked phone.
-import json
-import storage
 import extra/undo
 import ./device { Device }
 import ./doubt { Doubt, doubt_about }
@@ -9,11 +7,9 @@ import ./fork { Clash, Side, merge_drafts }
 import ./hunt { Hunt }
 import ./merge { Entry }
 import ./playtest { Act, Booking, Playtest, WallTime }
-import ./playtests { Playtests }
 import ./puzzle { Id, Minutes }
 import ./questions { HeldPress, HeldStep }
-import ./saver { saver }
-import ./set_aside
+import ./saves
 import ./upset { Upset, upsets }
 
 // An earlier version still knows when its clock was last read. So going back to it loses no time,
@@ -25,24 +21,7 @@ pub table Direction | label: Str {
   redo              | "Redo"
 }
 
-const tests_key = "playtests"
-const draft_key = "draft"
-
-live saved = storage.slot(
-  tests_key,
-  Playtests {},
-  from_text: text => some(Playtests.from_text(text)),
-  area: :unsent,
-  on.outside_change: hear_other_tab(),
-)
-
-live tests_saver = saver(tests_key, @saved, Playtests {}, text => some(Playtests.from_text(text)))
-
-// The note that's being written. It's saved apart from the tests, since it changes at every key.
-live saved_draft = storage.slot<Text>(draft_key, "", area: :unsent)
-live draft_saver = saver<Text>(draft_key, @saved_draft, "", json.try_decode<Text>)
-
-pub live draft = @saved_draft.value
+pub live draft = saves.draft.value
 
 var history = undo.History<Version>.new(max_steps: 100)
 
@@ -52,18 +31,16 @@ pub live can_redo = @history.can_redo()
 
 pub var now = wall_time()
 
-pub live under_way = @saved.value.under_way.map(it => it.as_of(@now))
-pub live finished = @saved.value.finished
-pub live unreadable = @saved.value.unreadable
-pub live is_unsaved = @saved.has_failed or @saved_draft.has_failed
+pub live under_way = saves.tests.value.under_way.map(it => it.as_of(@now))
+pub live finished = saves.tests.value.finished
 
 // Returns false if the moderator has to be asked. An answer counts only for the clashes she saw.
 pub fn save_again(answer: Side? = none) -> ignorable Bool {
-  if @draft_saver.try_again() is some(drafts) { @draft_saver.settle(merge_drafts(drafts)) }
+  if saves.draft.try_again() is some(drafts) { saves.draft.settle(merge_drafts(drafts)) }
   asked = questions.test_clashes.subject
   questions.test_clashes.withdraw()
-  fork = @tests_saver.try_again() else return true
-  damage = @tests_saver.newly_set_aside()
+  fork = saves.tests.try_again() else return true
+  damage = saves.tests.newly_set_aside()
   found = merge.clashes(fork, set_aside: damage)
   if not found.is_empty() and (answer is none or found != asked) {
     questions.test_clashes.put(found)
@@ -71,21 +48,8 @@ pub fn save_again(answer: Side? = none) -> ignorable Bool {
   }
 
   hear_other_tab()
-  @tests_saver.settle(merge.merge(fork, answer else :mine, @now, set_aside: damage))
+  saves.tests.settle(merge.merge(fork, answer else :mine, @now, set_aside: damage))
   true
-}
-
-fn change_saved<R: Owned>(make_change: pure fn(edit Playtests) -> R) -> R {
-  moved = set_aside.keep(@unreadable)
-  @tests_saver.change(it => {
-    it.unreadable.retain(text => not moved.has(text))
-    make_change(edit it)
-  })
-}
-
-pub fn discard(texts: [Text]) {
-  if @unreadable.is_empty() { return }
-  @tests_saver.change(it => it.unreadable.retain(text => not texts.has(text)))
 }
 
 pub fn find(id: Id) -> Playtest? {
@@ -101,7 +65,7 @@ fn end_history(cause: questions.Event) {
 }
 
 // The other tab has counted the time up to its save, and Undo mustn't erase what it did.
-fn hear_other_tab() {
+pub fn hear_other_tab() {
   @now = wall_time()
   end_history(:change_in_another_tab)
 }
@@ -111,11 +75,11 @@ fn hear_other_tab() {
 fn read_clock() {
   before = @now
   @now = wall_time()
-  playtest = @saved.value.under_way else return
+  playtest = saves.tests.value.under_way else return
   (counted_to, time) = (max(before, playtest.counted_to), @now)
   if time >= counted_to { return }
   end_history(:clock_set_back)
-  change_saved(it => {
+  saves.tests.change(it => {
     // Another tab may have got there first.
     if it.under_way == playtest { it.under_way = playtest.as_of(counted_to).as_of(time) }
   })
@@ -123,7 +87,7 @@ fn read_clock() {
 
 task keep_time {
   loop {
-    await until (@saved.value.under_way?.is_running else false)
+    await until (saves.tests.value.under_way?.is_running else false)
       or questions.undo.subject is not none
       or questions.test_clashes.subject is not none
     read_clock()
@@ -138,7 +102,7 @@ pub fn reach(time: Int) { await until @now >= time }
 pub fn begin(hunt: Hunt, team: Str, is_rehearsal: Bool = false) -> ignorable Bool {
   read_clock()
   started = @now
-  change_saved(it => {
+  saves.tests.change(it => {
     if it.under_way is not none { return false }
     it.begun += 1
     name: Text = if team.is_blank() { "Team {it.begun}" } else { team.trim() }
@@ -150,11 +114,11 @@ pub fn begin(hunt: Hunt, team: Str, is_rehearsal: Bool = false) -> ignorable Boo
 
 // A note that's still being written goes in the report.
 pub fn finish(id: Id) {
-  @saved_draft.read_again()
+  saves.draft.read_again()
   read_clock()
   (time, note) = (@now, @draft)
   end_history(:finish)
-  is_finished = change_saved(it => {
+  is_finished = saves.tests.change(it => {
     if it.under_way?.booking.id != id { return false }
     var playtest = it.under_way.take() else return false
     if not note.is_blank() { playtest.record(:note(note.trim()), time) }
@@ -168,7 +132,7 @@ pub fn finish(id: Id) {
 
 // Takes up a finished test again, unless another is under way.
 pub fn reopen(id: Id) {
-  change_saved(it => {
+  saves.tests.change(it => {
     if it.under_way is not none { return }
     at = it.finished.find_where(playtest => playtest.booking.id == id) else return
     it.under_way = it.finished.remove(at)
@@ -176,16 +140,16 @@ pub fn reopen(id: Id) {
 }
 
 pub fn delete(id: Id) {
-  change_saved(it => it.finished.retain(playtest => playtest.booking.id != id))
+  saves.tests.change(it => it.finished.retain(playtest => playtest.booking.id != id))
 }
 
 // This tab may not have heard of another's save yet, and mustn't write over it, so it reads again
 // first. It's none if the team has left the puzzle on the screen, which is the one that was meant.
 fn current_version() -> Version? {
-  shown = @saved.value.under_way.map(it => (it.booking.id, it.current))
-  @saved.read_again()
+  shown = saves.tests.value.under_way.map(it => (it.booking.id, it.current))
+  saves.tests.read_again()
   read_clock()
-  playtest = try @saved.value.under_way
+  playtest = try saves.tests.value.under_way
   if shown != (playtest.booking.id, playtest.current) { return none }
   Version { playtest, made_by: @last_change }
 }
@@ -193,7 +157,7 @@ fn current_version() -> Version? {
 fn save(version: Version) {
   @last_change = version.made_by
   questions.withdraw_after(:change_in_this_tab)
-  change_saved(it => it.under_way = copy version.playtest)
+  saves.tests.change(it => it.under_way = copy version.playtest)
 }
 
 // Makes the next version, from which Undo can go back to this one.
@@ -277,7 +241,7 @@ pub fn confirm_press(first: Act? = none) {
   save(with_act(version, held))
 }
 
-pub fn set_draft(text: Str) { @draft_saver.change(it => it = text) }
+pub fn set_draft(text: Str) { saves.draft.change(it => it = text) }
 
 pub fn pick(puzzle: Size) { change("move", (it, time) => it.pick(puzzle, time)) }
 

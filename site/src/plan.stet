@@ -1,5 +1,4 @@
 // The hunt that the author is writing, which is kept in the browser.
-import storage
 import widgets/dialog
 import widgets/toasts
 import ./fork { Clash, Fork, Side, new_damage }
@@ -8,30 +7,15 @@ import ./puzzle { Hint, Id, Puzzle }
 import ./questions
 import ./sample { sample_hunt }
 import ./saved_hunt { SavedHunt }
-import ./saver { saver }
-import ./set_aside
+import ./saves
 
-const key = "hunt"
-
-live saved = storage.slot(
-  key,
-  SavedHunt(sample_hunt()),
-  from_text: text => some(SavedHunt.from_text(text)),
-  area: :unsent,
-)
-
-live hunt_saver =
-  saver(key, @saved, SavedHunt(sample_hunt()), text => some(SavedHunt.from_text(text)))
-
-pub live hunt = @saved.value.hunt()
-pub live unreadable = @saved.value.unreadable
-pub live is_unsaved = @saved.has_failed
+pub live hunt = saves.hunt.value.hunt()
 
 // Returns false if the author has to be asked. An answer counts only for the clash that she saw.
 pub fn save_again(answer: Side? = none) -> ignorable Bool {
   asked = questions.hunt_clash.subject
   questions.hunt_clash.withdraw()
-  Fork { base, mine, theirs } = @hunt_saver.try_again() else return true
+  Fork { base, mine, theirs } = saves.hunt.try_again() else return true
   damage = new_damage(base.unreadable, theirs.unreadable)
 
   // The sample that stands in for a damaged hunt isn't another tab's work.
@@ -49,25 +33,9 @@ pub fn save_again(answer: Side? = none) -> ignorable Bool {
   }
 
   texts = mine.unreadable + damage
-  @hunt_saver.settle(SavedHunt(hunts.merged(answer else :mine), unreadable: texts))
+  saves.hunt.settle(SavedHunt(hunts.merged(answer else :mine), unreadable: texts))
   true
 }
-
-fn change_saved<R: Owned>(make_change: pure fn(edit SavedHunt) -> R) -> R {
-  moved = set_aside.keep(@unreadable)
-  @hunt_saver.change(it => {
-    it.unreadable.retain(text => not moved.has(text))
-    make_change(edit it)
-  })
-}
-
-pub fn discard(texts: [Text]) {
-  if @unreadable.is_empty() { return }
-  @hunt_saver.change(it => it.unreadable.retain(text => not texts.has(text)))
-}
-
-// A tab that has been asleep may not have heard of another's save.
-pub fn read_again() { @saved.read_again() }
 
 fn turn_down() {
   toasts.show("That wasn’t done, since another tab had changed the hunt.", kind: :warning)
@@ -76,7 +44,7 @@ fn turn_down() {
 // An edit is meant for the hunt on the screen. In any other, its ids may stand for something else.
 pub fn change(make_change: pure fn(edit Hunt)) {
   shown = @hunt
-  is_made = change_saved(it => {
+  is_made = saves.hunt.change(it => {
     var edited = it.hunt()
     if edited != shown { return false }
     make_change(edit edited)

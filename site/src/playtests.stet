@@ -2,6 +2,7 @@
 import json { Json }
 import ./playtest { Playtest, renumbered }
 import ./puzzle { Id }
+import ./savable { Savable }
 
 pub data Playtests is Json {
   under_way: Playtest? = none,
@@ -19,10 +20,17 @@ data Outline is Json {
   unreadable: List<Text> = [],
 }
 
-pub fn Playtests.from_text(text: Str) -> Playtests {
-  var found = json.decode_strict<Playtests>(text) catch _ { read_one_by_one(text) }
-  found.mend_ids()
-  found
+pub Playtests is Savable {
+  fn at_first() -> Playtests { Playtests {} }
+
+  fn from_text(text: Str) -> Playtests {
+    var found = json.decode_strict<Playtests>(text) catch _ { read_one_by_one(text) }
+    found.mend_ids()
+    found
+  }
+
+  fn damaged_texts(self) -> List<Text> { @unreadable }
+  fn drop_damaged(edit self, texts: [Text]) { @unreadable.retain(text => not texts.has(text)) }
 }
 
 fn read_one_by_one(text: Str) -> Playtests {

@@ -3,6 +3,7 @@ import json { Json }
 import ./hunt { Hunt }
 import ./puzzle { Id, Puzzle }
 import ./sample { sample_hunt }
+import ./savable { Savable }
 
 pub data SavedHunt is Json {
   title: Text = "",
@@ -17,14 +18,21 @@ pub fn SavedHunt.new(hunt: Hunt, take unreadable: List<Text> = []) -> SavedHunt 
 
 pub fn SavedHunt.hunt(self) -> Hunt { Hunt { title: @title, puzzles: @puzzles } }
 
-pub fn SavedHunt.from_text(text: Str) -> SavedHunt {
-  if json.try_decode<SavedHunt>(text) is some(found)
-      and found.is_saved_as(text)
-      and has_sound_ids(found.puzzles) {
-    return found
+pub SavedHunt is Savable {
+  fn at_first() -> SavedHunt { SavedHunt(sample_hunt()) }
+
+  fn from_text(text: Str) -> SavedHunt {
+    if json.try_decode<SavedHunt>(text) is some(found)
+        and found.is_saved_as(text)
+        and has_sound_ids(found.puzzles) {
+      return found
+    }
+
+    SavedHunt(sample_hunt(), unreadable: [text])
   }
 
-  SavedHunt(sample_hunt(), unreadable: [text])
+  fn damaged_texts(self) -> List<Text> { @unreadable }
+  fn drop_damaged(edit self, texts: [Text]) { @unreadable.retain(text => not texts.has(text)) }
 }
 
 // Reading skips an unknown field and fills in a missing one, so this writes the hunt out again.

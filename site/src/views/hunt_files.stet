@@ -7,6 +7,7 @@ import widgets/toasts
 import ../hunt { Hunt }
 import ../plan
 import ../sample { sample_hunt }
+import ../saves
 
 pub view HuntFiles() {
   <div class="row">
@@ -44,7 +45,7 @@ fn refuse(reason: Str) {
 action switch_to(hunt: Hunt) {
   skip if running
 
-  plan.read_again()
+  saves.hunt.read_again()
   has_own_work = plan.hunt != sample_hunt() and plan.hunt != Hunt {}
   if has_own_work {
     question = "Replace {plan.hunt.label()}?"

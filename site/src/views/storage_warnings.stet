@@ -4,37 +4,30 @@ import router
 import widgets/dialog
 import ../desk
 import ../plan
-import ../set_aside
+import ../saves
 import ./clash_question { ClashQuestion }
 
-live is_unsaved = plan.is_unsaved or desk.is_unsaved
-
-live unreadable =
-  set_aside.texts + (plan.unreadable + desk.unreadable).filter(it => not set_aside.texts.has(it))
-
 fn download() {
-  Files.download(File([@unreadable.join("\n\n")], "Unreadable text.txt"))
+  Files.download(File([saves.damaged_texts.join("\n\n")], "Unreadable text.txt"))
 }
 
 // A yes counts only for the text that was on offer when she was asked.
 action discard() {
   skip if running
 
-  texts = copy @unreadable
+  texts = copy saves.damaged_texts
   if await dialog.confirm(
     "Discard the text that can’t be read?",
     detail: "Download it first if you want to keep it. Everything that’s shown stays.",
     accept: "Discard",
     is_destructive: true,
   ) {
-    set_aside.discard(texts)
-    plan.discard(texts)
-    desk.discard(texts)
+    saves.discard(texts)
   }
 }
 
 pub view StorageWarnings() {
-  live leaving = router.hold_before_leaving(@is_unsaved, "Leave without saving?")
+  live leaving = router.hold_before_leaving(saves.has_failed, "Leave without saving?")
 
   // Only closing or reloading the tab loses anything, so a move to another screen goes ahead.
   task allow_other_screens {
@@ -48,17 +41,17 @@ pub view StorageWarnings() {
     desk.save_again()
   }
 
-  if not @unreadable.is_empty() {
+  if not saves.damaged_texts.is_empty() {
     <p class="alert warning" role="alert">
       "Some of what this browser had saved can’t be read, so it isn’t shown. "
       <button class="link" on.click={download()}>"Download the text"</button>
       <button class="link" on.click={discard()}>"Discard the text…"</button>
     </p>
   }
-  if @is_unsaved {
+  if saves.has_failed {
     <p class="alert warning" role="alert">
       "Your latest work isn’t saved, and will be lost if this tab is closed. This browser’s storage may be full, and deleting an old report would make room. "
-      if not @unreadable.is_empty() { "So would discarding the text that can’t be read. " }
+      if not saves.damaged_texts.is_empty() { "So would discarding the text that can’t be read. " }
       <button class="link" on.click={try_again()}>"Try again"</button>
     </p>
     <ClashQuestion/>
