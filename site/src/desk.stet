@@ -41,14 +41,14 @@ pub fn save_again(answer: Side? = none) -> ignorable Bool {
   questions.test_clashes.withdraw()
   fork = saves.tests.try_again() else return true
   damage = saves.tests.newly_set_aside()
-  found = merge.clashes(fork, set_aside: damage)
+  found = merge.clashes(fork, moved_damage: damage)
   if not found.is_empty() and (answer is none or found != asked) {
     questions.test_clashes.put(found)
     return false
   }
 
   hear_other_tab()
-  saves.tests.settle(merge.merge(fork, answer else :mine, @now, set_aside: damage))
+  saves.tests.settle(merge.merge(fork, answer else :mine, @now, moved_damage: damage))
   true
 }
 
