@@ -3,9 +3,7 @@
 import extra/undo
 import ./device { Device }
 import ./doubt { Doubt, doubt_about }
-import ./fork { Clash, Side, merge_drafts }
 import ./hunt { Hunt }
-import ./merge { Entry }
 import ./playtest { Act, Booking, Playtest, WallTime }
 import ./puzzle { Id, Minutes }
 import ./questions { HeldPress, HeldStep }
@@ -33,24 +31,6 @@ pub var now = wall_time()
 
 pub live under_way = saves.tests.value.under_way.map(it => it.as_of(@now))
 pub live finished = saves.tests.value.finished
-
-// Returns false if the moderator has to be asked. An answer counts only for the clashes she saw.
-pub fn save_again(answer: Side? = none) -> ignorable Bool {
-  if saves.draft.try_again() is some(drafts) { saves.draft.settle(merge_drafts(drafts)) }
-  asked = questions.test_clashes.subject
-  questions.test_clashes.withdraw()
-  fork = saves.tests.try_again() else return true
-  damage = saves.tests.newly_set_aside()
-  found = merge.clashes(fork, moved_damage: damage)
-  if not found.is_empty() and (answer is none or found != asked) {
-    questions.test_clashes.put(found)
-    return false
-  }
-
-  hear_other_tab()
-  saves.tests.settle(merge.merge(fork, answer else :mine, @now, moved_damage: damage))
-  true
-}
 
 pub fn find(id: Id) -> Playtest? {
   if @finished.first_where(it => it.booking.id == id) is some(found) { return found }

@@ -1,41 +1,12 @@
 // The hunt that the author is writing, which is kept in the browser.
 import widgets/dialog
 import widgets/toasts
-import ./fork { Clash, Fork, Side, new_damage }
 import ./hunt { Hunt }
 import ./puzzle { Hint, Id, Puzzle }
-import ./questions
-import ./sample { sample_hunt }
 import ./saved_hunt { SavedHunt }
 import ./saves
 
 pub live hunt = saves.hunt.value.hunt()
-
-// Returns false if the author has to be asked. An answer counts only for the clash that she saw.
-pub fn save_again(answer: Side? = none) -> ignorable Bool {
-  asked = questions.hunt_clash.subject
-  questions.hunt_clash.withdraw()
-  Fork { base, mine, theirs } = saves.hunt.try_again() else return true
-  damage = new_damage(base.unreadable, theirs.unreadable)
-
-  // The sample that stands in for a damaged hunt isn't another tab's work.
-  is_stand_in = not damage.is_empty() and theirs.hunt() == sample_hunt()
-  hunts = Fork {
-    base: base.hunt(),
-    mine: mine.hunt(),
-    theirs: if is_stand_in { base.hunt() } else { theirs.hunt() },
-  }
-
-  found = Clash { mine: hunts.mine, theirs: hunts.theirs }
-  if hunts.clashes() and (answer is none or asked != found) {
-    questions.hunt_clash.put(found)
-    return false
-  }
-
-  texts = mine.unreadable + damage
-  saves.hunt.settle(SavedHunt(hunts.merged(answer else :mine), unreadable: texts))
-  true
-}
 
 fn turn_down() {
   toasts.show("That wasn’t done, since another tab had changed the hunt.", kind: :warning)

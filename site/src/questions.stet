@@ -13,7 +13,8 @@ pub helper question<T: Copy + Owned>() {
 
   pub fn put(take subject: T) { @subject = subject }
 
-  pub fn withdraw() { @subject = none }
+  // Returns what was being asked about.
+  pub fn withdraw() -> ignorable T? { @subject.take() }
 }
 
 pub data HeldPress { act: Act, doubt: Doubt }

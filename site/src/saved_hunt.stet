@@ -1,5 +1,6 @@
-// The hunt as the browser keeps it.
+// The hunt as the browser keeps it, and how two tabs' hunts are brought together.
 import json { Json }
+import ./fork { Clash, Fork, Side, new_damage }
 import ./hunt { Hunt }
 import ./puzzle { Id, Puzzle }
 import ./sample { sample_hunt }
@@ -53,3 +54,24 @@ fn has_sound_ids(puzzles: [Puzzle]) -> Bool {
 
 // The page counts ids from 1, and never lists one twice.
 fn are_sound(ids: [Id]) -> Bool { ids.all(id => id >= 1) and Set.of(ids).size == ids.size }
+
+// The sample that stands in for a damaged hunt isn't another tab's work.
+fn hunts_in(fork: Fork<SavedHunt>) -> Fork<Hunt> {
+  is_damaged = not new_damage(fork.base.unreadable, fork.theirs.unreadable).is_empty()
+  is_stand_in = is_damaged and fork.theirs.hunt() == sample_hunt()
+  Fork {
+    base: fork.base.hunt(),
+    mine: fork.mine.hunt(),
+    theirs: if is_stand_in { fork.base.hunt() } else { fork.theirs.hunt() },
+  }
+}
+
+pub fn hunt_clash(fork: Fork<SavedHunt>) -> Clash<Hunt>? {
+  hunts = hunts_in(fork)
+  if hunts.clashes() { Clash { mine: hunts.mine, theirs: hunts.theirs } } else { none }
+}
+
+pub fn merge_hunts(fork: Fork<SavedHunt>, side: Side) -> SavedHunt {
+  damage = fork.mine.unreadable + new_damage(fork.base.unreadable, fork.theirs.unreadable)
+  SavedHunt(hunts_in(fork).merged(side), unreadable: damage)
+}

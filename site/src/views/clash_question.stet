@@ -4,9 +4,9 @@ import ../desk
 import ../fork { Clash, Side }
 import ../hunt { Hunt }
 import ../merge { Entry }
-import ../plan
 import ../playtest { WallTime }
 import ../questions
+import ../retry
 import ../wording { clock, listed }
 import ./question_dialog { QuestionDialog }
 
@@ -63,14 +63,14 @@ pub view ClashQuestion() {
     <Choice
       subject="hunt"
       pairs={[Pair { mine: describe_hunt(clash.mine), theirs: describe_hunt(clash.theirs) }]}
-      on.keep={if not plan.save_again(answer: value) { ask_again() }}
+      on.keep={if not retry.save_hunt(answer: value) { ask_again() }}
       on.decline={questions.hunt_clash.withdraw()}
     />
   } else if questions.test_clashes.subject is some(clashes) {
     <Choice
       subject="test"
       pairs={clashes.map(it => describe_tests(it, desk.now))}
-      on.keep={if not desk.save_again(answer: value) { ask_again() }}
+      on.keep={if not retry.save_tests(answer: value) { ask_again() }}
       on.decline={questions.test_clashes.withdraw()}
     />
   }

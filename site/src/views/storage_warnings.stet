@@ -2,8 +2,7 @@
 import browser
 import router
 import widgets/dialog
-import ../desk
-import ../plan
+import ../retry
 import ../saves
 import ./clash_question { ClashQuestion }
 
@@ -36,11 +35,6 @@ pub view StorageWarnings() {
     @leaving.go_on()
   }
 
-  fn try_again() {
-    plan.save_again()
-    desk.save_again()
-  }
-
   if not saves.damaged_texts.is_empty() {
     <p class="alert warning" role="alert">
       "Some of what this browser had saved can’t be read, so it isn’t shown. "
@@ -52,7 +46,7 @@ pub view StorageWarnings() {
     <p class="alert warning" role="alert">
       "Your latest work isn’t saved, and will be lost if this tab is closed. This browser’s storage may be full, and deleting an old report would make room. "
       if not saves.damaged_texts.is_empty() { "So would discarding the text that can’t be read. " }
-      <button class="link" on.click={try_again()}>"Try again"</button>
+      <button class="link" on.click={retry.save_all()}>"Try again"</button>
     </p>
     <ClashQuestion/>
   }
