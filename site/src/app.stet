@@ -8,6 +8,7 @@ import widgets/tooltips
 import ./desk
 import ./device { Device, ThisDevice }
 import ./sample { sample_playtest }
+import ./shelf
 import ./views/chime { BrowserSpeaker, Speaker }
 import ./views/hint_panel { headline }
 import ./views/hunt_editor { HuntEditor }
@@ -74,7 +75,7 @@ view NavLink(to: Screen, children: view()) {
 }
 
 view Reports() {
-  if router.query("test")?.to_int() is some(id) and desk.find(id) is some(playtest) {
+  if router.query("test")?.to_int() is some(id) and shelf.find(id) is some(playtest) {
     <ReportPage playtest={playtest} key={id}/>
   } else {
     <ReportList/>

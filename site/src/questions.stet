@@ -1,11 +1,11 @@
 // The questions that are waiting for an answer, and what withdraws them. More than one can wait,
 // since Back leaves a screen without answering, and Try again may ask about the hunt and the tests.
-import ./desk { Direction }
 import ./doubt { Doubt }
 import ./fork { Clash }
+import ./history { Step }
 import ./hunt { Hunt }
 import ./merge { Entry }
-import ./playtest { Act, Playtest }
+import ./playtest { Act }
 
 pub helper question<T: Copy + Owned>() {
   // What's being asked about, or none if nothing is.
@@ -19,11 +19,8 @@ pub helper question<T: Copy + Owned>() {
 
 pub data HeldPress { act: Act, doubt: Doubt }
 
-// An Undo or a Redo of the change with this name.
-pub data HeldStep { direction: Direction, change: Text, leads_to: Playtest }
-
 pub live press = question<HeldPress>()
-pub live undo = question<HeldStep>()
+pub live undo = question<Step>()
 pub live hunt_clash = question<Clash<Hunt>>()
 pub live test_clashes = question<List<Clash<Entry?>>>()
 

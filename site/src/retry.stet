@@ -5,6 +5,7 @@ import ./merge
 import ./questions
 import ./saved_hunt { hunt_clash, merge_hunts }
 import ./saves
+import ./timekeeper
 
 pub fn save_all() {
   save_hunt()
@@ -37,6 +38,8 @@ pub fn save_tests(answer: Side? = none) -> ignorable Bool {
   }
 
   desk.hear_other_tab()
-  saves.tests.settle(merge.merge(fork, answer else :mine, desk.now, moved_damage: moved_damage))
+  saves.tests.settle(
+    merge.merge(fork, answer else :mine, timekeeper.now, moved_damage: moved_damage)
+  )
   true
 }

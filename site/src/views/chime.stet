@@ -6,6 +6,7 @@ import ../desk
 import ../device { Device }
 import ../playtest { Playtest }
 import ../puzzle { Id }
+import ../timekeeper
 
 pub port Speaker {
   ring()
@@ -28,10 +29,10 @@ live due = desk.under_way?.next_hint_falls_due()
 // But a hidden tab's repeating timers may run only once a minute, so there one long sleep will do.
 fn wait_until(time: Int) {
   _ = await race(
-    () => await desk.reach(time),
+    () => await timekeeper.reach(time),
     () => {
       await sleep(Moment.from_seconds(time) - Device.now())
-      if Window.is_visible() { await desk.reach(time) }
+      if Window.is_visible() { await timekeeper.reach(time) }
     },
   )
 }

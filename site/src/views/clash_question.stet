@@ -1,12 +1,12 @@
 // What's asked when this tab's unsaved work and another tab's can't both be kept.
 import widgets/toasts
-import ../desk
 import ../fork { Clash, Side }
 import ../hunt { Hunt }
 import ../merge { Entry }
 import ../playtest { WallTime }
 import ../questions
 import ../retry
+import ../timekeeper
 import ../wording { clock, listed }
 import ./question_dialog { QuestionDialog }
 
@@ -69,7 +69,7 @@ pub view ClashQuestion() {
   } else if questions.test_clashes.subject is some(clashes) {
     <Choice
       subject="test"
-      pairs={clashes.map(it => describe_tests(it, desk.now))}
+      pairs={clashes.map(it => describe_tests(it, timekeeper.now))}
       on.keep={if not retry.save_tests(answer: value) { ask_again() }}
       on.decline={questions.test_clashes.withdraw()}
     />

@@ -1,17 +1,13 @@
 // What has happened on a puzzle, and a field for the moderator's notes.
 import ../attempt { Attempt }
-import ../desk
 import ../diary
+import ../draft
 import ../wording { clock }
 
 pub view Notebook(attempt: Attempt) {
   fn add_note() {
-    if desk.draft.is_blank() { return }
-    if not desk.record(:note(desk.draft.trim())) { return }
-    desk.set_draft("")
-
     // Leaving the field hands the keys back to the shortcuts.
-    Window.focus("notebook")
+    if draft.add_to_test() { Window.focus("notebook") }
   }
 
   <section id="notebook" tabindex="-1" class="leaf" aria-label="Notes">
@@ -21,10 +17,10 @@ pub view Notebook(attempt: Attempt) {
         aria-label="Note for the author"
         placeholder="A red herring, a groan, a good guess…"
         autocomplete="off"
-        value={desk.draft}
-        on.input={desk.set_draft(value)}
+        value={draft.text}
+        on.input={draft.set(value)}
       />
-      <button disabled={desk.draft.is_blank()}>"Add note"</button>
+      <button disabled={draft.text.is_blank()}>"Add note"</button>
     </form>
     <Diary entries={diary.entries(attempt).reversed()}/>
   </section>

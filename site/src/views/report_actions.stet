@@ -8,10 +8,11 @@ import ../desk
 import ../playtest { Booking, Playtest }
 import ../puzzle { Id }
 import ../report
+import ../shelf
 
 pub view ReportActions(playtest: Playtest) {
   <div class="row actions">
-    if desk.finished.any(it => it.booking == playtest.booking) {
+    if shelf.finished.any(it => it.booking == playtest.booking) {
       <menus.Menu class="ghost icon" aria-label="More">
         view label() { <Icon name={icons.ellipsis}/> }
         <menus.MenuItem on.click={reopen(playtest.booking.id)}>
@@ -42,7 +43,7 @@ fn reopen(id: Id) {
     return toasts.show("Finish the test with {other.booking.team} first.", kind: :warning)
   }
 
-  desk.reopen(id)
+  shelf.reopen(id)
   router.push("?screen=moderate")
 }
 
@@ -54,7 +55,7 @@ action delete(booking: Booking) {
     accept: "Delete",
     is_destructive: true,
   ) {
-    desk.delete(booking.id)
+    shelf.delete(booking.id)
     router.replace("?screen=reports")
   }
 }

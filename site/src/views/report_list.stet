@@ -5,6 +5,7 @@ import extra/data_table { column }
 import ../desk
 import ../playtest { Booking, Playtest }
 import ../report { Totals }
+import ../shelf
 import ../wording { clock }
 
 data Row { booking: Booking, started: Moment, puzzles: Int, totals: Totals }
@@ -31,7 +32,7 @@ pub view ReportList() {
     column("totals.skips", "Skips"),
   ]
 
-  live finished = desk.finished.map(row_for)
+  live finished = shelf.finished.map(row_for)
   live rows = if desk.under_way is some(playtest) {
     @finished + [row_for(playtest)]
   } else {

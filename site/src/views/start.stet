@@ -3,6 +3,7 @@ import icons { Icon }
 import ../desk
 import ../plan
 import ../puzzle { Puzzle }
+import ../shelf
 
 pub view Start() {
   <title>"Hint Clock"</title>
@@ -45,7 +46,7 @@ view Ticket() {
   var team = ""
   live puzzles = plan.hunt.puzzles_to_test()
 
-  <form class="ticket dark" on.submit={desk.begin(plan.hunt, @team)}>
+  <form class="ticket dark" on.submit={shelf.begin(plan.hunt, @team)}>
     <div><p class="eyebrow">"Ready to test"</p><h2>{plan.hunt.label()}</h2></div>
     if @puzzles.is_empty() {
       <p>"This hunt has no puzzles yet. " <a href="?screen=hunt">"Add one"</a>"."</p>
@@ -70,7 +71,7 @@ view Ticket() {
 }
 
 fn rehearse() {
-  if desk.begin(plan.hunt, "Rehearsal", is_rehearsal: true) { desk.set_running(true) }
+  if shelf.begin(plan.hunt, "Rehearsal", is_rehearsal: true) { desk.set_running(true) }
 }
 
 fn contents(puzzle: Puzzle) -> Text {

@@ -5,8 +5,11 @@ import widgets/dialog
 import widgets/menus
 import ../attempt { Attempt }
 import ../desk
+import ../draft
+import ../history
 import ../playtest { Playtest }
 import ../puzzle { Id, Minutes }
+import ../shelf
 import ../wording { clock }
 import ./chime { ChimeButton }
 import ./keys
@@ -16,13 +19,13 @@ action finish(id: Id) {
   skip if running
 
   var detail = "The clock stops, and the report is kept in this browser."
-  if not desk.draft.is_blank() { detail += " The note that you’re writing goes in it too." }
+  if not draft.text.is_blank() { detail += " The note that you’re writing goes in it too." }
   if await dialog.confirm(
     "Finish this test?",
     detail: detail,
     accept: "Finish and see the report",
   ) {
-    desk.finish(id)
+    shelf.finish(id)
     router.push("?screen=reports&test={id}")
   }
 }
@@ -49,17 +52,17 @@ pub view Toolbar(playtest: Playtest) {
         <Icon name={icons.fast_forward}/><span class="wide-only">"Jump to the next hint"</span>
       </button>
     }
-    <button class="ghost undo" disabled={not desk.can_undo} on.click={desk.go(:undo)}>
+    <button class="ghost undo" disabled={not history.can_undo} on.click={desk.go(:undo)}>
       <Icon name={icons.undo_2}/>
       <span>
-        if desk.can_undo { "Undo {desk.last_change}" } else { "Undo" }
+        if history.can_undo { "Undo {history.last_change}" } else { "Undo" }
       </span>
     </button>
     <button
       class="ghost icon"
       aria-label="Redo"
       data-tip="Redo"
-      disabled={not desk.can_redo}
+      disabled={not history.can_redo}
       on.click={desk.go(:redo)}
     >
       <Icon name={icons.redo_2}/>

@@ -2,6 +2,7 @@
 import ../desk
 import ../playtest { Playtest }
 import ../questions
+import ../timekeeper
 import ../upset { Upset, upsets }
 import ../wording { clock, hint_name }
 import ./question_dialog { QuestionDialog }
@@ -31,7 +32,7 @@ pub view UndoQuestion(playtest: Playtest) {
     on.decline={questions.undo.withdraw()}
   >
     <ul>
-      for i, upset in upsets(playtest, step.leads_to.as_of(desk.now)) key i {
+      for i, upset in upsets(playtest, step.leads_to.as_of(timekeeper.now)) key i {
         <li>{describe(upset, playtest)}</li>
       }
     </ul>
