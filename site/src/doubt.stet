@@ -35,10 +35,10 @@ pub fn doubt_about(act: Act, attempt: Attempt) -> Doubt? {
   }
 
   if act is :untick(id) { return doubt_about_untick(id, attempt) }
-  asked = try attempt.asked_about()
-  if act != :solve and act != :tick(asked.id) { return none }
+  asked = try attempt.request
+  if act != :solve and act != :tick(asked) { return none }
   offer = try attempt.offer()
-  :unrecorded_hint(offer.insight, offer.step)
+  if offer.is_asked_for { :unrecorded_hint(offer.insight, offer.step) } else { none }
 }
 
 fn doubt_about_untick(id: Id, attempt: Attempt) -> Doubt? {

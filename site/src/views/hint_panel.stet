@@ -1,10 +1,10 @@
 // The countdown, and the hint that it unseals.
 import icons { Icon }
-import ../attempt { Attempt, Countdown, backdate_step, hold_length, minute }
+import ../attempt { Attempt, Countdown, Offer, backdate_step, hold_length, minute }
 import ../desk
 import ../playtest { Playtest }
 import ../progress { Seconds }
-import ../puzzle { Id }
+import ../puzzle { Id, Insight }
 import ../review
 import ../spells { Edge, Spell }
 import ../wording { clock, hint_number }
@@ -70,7 +70,7 @@ pub view HintPanel(playtest: Playtest) {
       } else if @attempt.open_spell() is some(spell) {
         <InLegwork attempt={@attempt} spell={spell}/>
       } else if @offer is some(offer) {
-        <Offer offer={offer} is_asked_for={@attempt.asked_about() is not none}/>
+        <OnOffer offer={offer}/>
       } else if @attempt.next_hint() is some(next) {
         <Waiting attempt={@attempt} next={next}/>
       } else {
@@ -101,12 +101,12 @@ view ClockButton(playtest: Playtest) {
   </button>
 }
 
-view Subject(next: Countdown, is_asked_for: Bool = false) {
+view Subject(insight: Insight, step: Size, is_asked_for: Bool = false) {
   <p class="eyebrow">
     if is_asked_for { <b class="asked">"They asked"</b> " · " }
-    <span class="hint-number">{hint_number(next.insight, next.step)}</span>
+    <span class="hint-number">{hint_number(insight, step)}</span>
   </p>
-  <h2 class="subject">{next.insight.label()}</h2>
+  <h2 class="subject">{insight.label()}</h2>
 }
 
 view Waiting(attempt: Attempt, next: Countdown) {
@@ -130,18 +130,18 @@ view Waiting(attempt: Attempt, next: Countdown) {
       <span class="countdown" role="timer">{clock(@left)}</span><small>"to the next hint"</small>
     </div>
   </div>
-  <div class="caption"><Subject next={next}/></div>
+  <div class="caption"><Subject insight={next.insight} step={next.step}/></div>
 }
 
-view Offer(offer: Countdown, is_asked_for: Bool) {
+view OnOffer(offer: Offer) {
   <div class="message">
-    <div><Subject next={offer} is_asked_for={is_asked_for}/></div>
+    <div><Subject insight={offer.insight} step={offer.step} is_asked_for={offer.is_asked_for}/></div>
     <blockquote role="alert">{offer.insight.hints[offer.step].text}</blockquote>
     <div class="choices">
       <button class="lamp" on.click={desk.record(:give(offer.insight.id, offer.step))}>
         "I’ve given this hint"
       </button>
-      if is_asked_for {
+      if offer.is_asked_for {
         <NeverMind insight={offer.insight.id}/>
       } else {
         <button on.click={desk.record(:hold)}>

@@ -23,7 +23,7 @@ fn commands_for(playtest: Playtest) -> List<Command<Shortcut>> {
   if attempt.offer() is some(offer) {
     give = Act.give(offer.insight.id, offer.step)
     all.push(Command { id: :record(give), label: "I’ve given this hint", keys: "h" })
-    if attempt.asked_about() is none {
+    if not offer.is_asked_for {
       all.push(Command { id: :record(:hold), label: "They’re close", keys: "w" })
     }
   }
