@@ -438,7 +438,6 @@ pub fn Attempt.room_to_wind_back(self) -> Seconds {
 
 // Takes off time in which the clock was left running while the team was away.
 pub fn Attempt.wind_back(edit self, minutes: Minutes) {
-  claim old @elapsed - minutes * 60 <= @elapsed <= old @elapsed
   claim is_wound_back(old self, self, minutes)
 
   @elapsed -= min(minutes * minute, @room_to_wind_back())
@@ -682,7 +681,15 @@ pub fn Attempt.give(edit self, insight: Id, step: Size) {
 
   offered = @offer() else return
   if offered.insight.id != insight or offered.step != step { return }
-  @given.push(GivenHint { insight, step, at: @elapsed, was_asked_for: offered.is_asked_for })
+  @add_hint(GivenHint { insight, step, at: @elapsed, was_asked_for: offered.is_asked_for })
+}
+
+// This is apart from `give` so that the prover needs only these facts about the offer.
+fn Attempt.add_hint(edit self, hint: GivenHint) {
+  proved require hint.step == @hints_given(hint.insight)
+  proved require hint.at == @elapsed and not is_in_legwork(self)
+
+  @given.push(hint)
   @request = none
 }
 

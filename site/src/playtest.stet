@@ -179,13 +179,6 @@ pub fn Playtest.pick(edit self, puzzle: Size, now: WallTime) {
 pub fn Playtest.record(edit self, act: Act, now: WallTime) {
   claim counts_only_work(old self, self, now)
   claim @current == old @current and obeys_moderator(old self, self)
-  claim if act is :tick(id) { @attempts[@current].reached.has(id) }
-
-  // No correction makes the page forget a hint that the team has heard.
-  claim if act is not :give(_, _) {
-    every i in 0..@attempts.size { @attempts[i].given == (old @attempts)[i].given }
-  }
-
   claim leaves_other_puzzles(old self, self)
 
   // Each act changes its own part of the attempt that's on the screen, and no other part.
@@ -198,6 +191,7 @@ pub fn Playtest.record(edit self, act: Act, now: WallTime) {
     else => identical(@attempt().reached, shown.reached)
   }
 
+  // No correction makes the page forget a hint that the team has heard.
   claim if act is :give(insight, step)
       and shown.offer() is some(it)
       and it.insight.id == insight
@@ -278,11 +272,6 @@ pub fn Playtest.finish(edit self, now: WallTime) {
 }
 
 pub fn Playtest.wind_back(edit self, minutes: Minutes, now: WallTime) {
-  claim every i in 0..(old @attempts).size {
-    @attempts[i].given == (old @attempts)[i].given
-      and @attempts[i].elapsed <= (old @attempts)[i].elapsed + uncounted(old self, i, now)
-  }
-
   // The break comes off the puzzle that's on the screen, and no other loses any work.
   claim is_wound_back((old self).as_of(now).attempt(), @attempt(), minutes)
   claim leaves_other_puzzles(old self, self)

@@ -135,7 +135,9 @@ view Waiting(attempt: Attempt, next: Countdown) {
 
 view OnOffer(offer: Offer) {
   <div class="message">
-    <div><Subject insight={offer.insight} step={offer.step} is_asked_for={offer.is_asked_for}/></div>
+    <div>
+      <Subject insight={offer.insight} step={offer.step} is_asked_for={offer.is_asked_for}/>
+    </div>
     <blockquote role="alert">{offer.insight.hints[offer.step].text}</blockquote>
     <div class="choices">
       <button class="lamp" on.click={desk.record(:give(offer.insight.id, offer.step))}>
