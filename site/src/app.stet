@@ -7,10 +7,10 @@ import widgets/toasts
 import widgets/tooltips
 import ./desk
 import ./device { Device, ThisDevice }
+import ./headline { headline }
 import ./sample { sample_playtest }
 import ./shelf
 import ./views/chime { BrowserSpeaker, Speaker }
-import ./views/hint_panel { headline }
 import ./views/hunt_editor { HuntEditor }
 import ./views/keys
 import ./views/report_list { ReportList }

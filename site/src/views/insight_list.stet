@@ -6,7 +6,7 @@ import ../progress { skipped_for, within_reach_since }
 import ../puzzle { Id, Insight }
 import ../review { standing_of }
 import ../wording { clock, listed }
-import ./hint_panel { panel_id }
+import ./panel { panel_id }
 
 pub view InsightList(attempt: Attempt) {
   live insights = attempt.puzzle.insights

@@ -3,9 +3,9 @@ import icons { Icon }
 import ../desk
 import ../playtest { Playtest }
 import ../wording { clock }
-import ./hint_panel { HintPanel }
 import ./insight_list { InsightList }
 import ./notebook { Notebook }
+import ./panel { Panel }
 import ./press_question { PressQuestion }
 import ./toolbar { Toolbar }
 
@@ -21,7 +21,7 @@ pub view Testing(playtest: Playtest) {
   </header>
   <PuzzlePicker playtest={playtest}/>
   <div class="board">
-    <HintPanel playtest={playtest}/>
+    <Panel playtest={playtest}/>
     <div class="stack">
       <InsightList attempt={@attempt} key={playtest.current}/>
       <Notebook attempt={@attempt}/>
