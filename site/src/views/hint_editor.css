@@ -7,7 +7,6 @@
 .hint { display: flex; flex: 1; flex-wrap: wrap; align-items: center; gap: 0.3rem 0.6rem; min-width: 0 }
 textarea { flex: 1 1 14rem; min-width: 0; min-height: 0; resize: none }
 .wait { display: flex; align-items: center; gap: 0.5rem }
-.wait input { width: 3.4rem; text-align: center }
 .wait small { width: 5.4rem; line-height: 1.15 }
 
 @media (width < 52rem) {

@@ -3,6 +3,7 @@ import icons { Icon }
 import extra/sortable { Sortable }
 import ../plan
 import ../puzzle { Hint, Id, Insight, Minutes, unused_id }
+import ./minutes_field { MinutesField }
 
 pub view Hints(puzzle_id: Id, insight: Insight, number: Int) {
   fn add_hint() {
@@ -41,17 +42,8 @@ pub view Hints(puzzle_id: Id, insight: Insight, number: Int) {
 }
 
 view HintRow(puzzle_id: Id, insight: Insight, number: Int, hint: Hint) {
-  var wait = hint.wait
   live step = insight.hints.find_where(it => it.id == hint.id) else 0
   live name = "hint {number}.{@step + 1}"
-
-  // The wait is saved at each key. Its field is tied to a var, which goes back to the old wait if
-  // "1" turns into "1.5".
-  task follow_saved_wait {
-    restart on hint.wait, plan.hunt
-
-    @wait = hint.wait
-  }
 
   fn save_wait(minutes: Minutes) { change(it => it.wait = minutes) }
 
@@ -72,12 +64,7 @@ view HintRow(puzzle_id: Id, insight: Insight, number: Int, hint: Hint) {
       on.input={change(it => it.text = copy value)}
     ></textarea>
     <div class="wait">
-      <input
-        inputmode="numeric"
-        aria-label="Minutes before {@name}"
-        value={edit @wait}
-        on.input={save_wait(@wait)}
-      />
+      <MinutesField label="Minutes before {@name}" saved={hint.wait} on.save={save_wait(value)}/>
       <small>
         if @step == 0 { "min after it’s within reach" } else { "min after the hint before" }
       </small>

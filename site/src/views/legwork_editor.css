@@ -4,5 +4,4 @@
 .fields { display: flex; flex-wrap: wrap; align-items: center; gap: 0.3rem 0.6rem }
 .job { flex: 1 1 14rem; min-width: 0 }
 .expected { display: flex; align-items: center; gap: 0.5rem }
-.expected input { width: 3.4rem; text-align: center }
 .expected small { width: 5.4rem }

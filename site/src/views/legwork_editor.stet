@@ -2,6 +2,7 @@
 import icons { Icon }
 import ../plan
 import ../puzzle { Id, Insight, Legwork }
+import ./minutes_field { MinutesField }
 
 const first_guess = 5
 
@@ -28,15 +29,6 @@ pub view LegworkEditor(puzzle_id: Id, insight: Insight, number: Int) {
 }
 
 view Fields(puzzle_id: Id, insight_id: Id, number: Int, legwork: Legwork) {
-  var minutes = legwork.minutes
-
-  // As with a hint's wait, the field's var goes back to the old minutes if "1" turns into "1.5".
-  task follow_saved_minutes {
-    restart on legwork.minutes, plan.hunt
-
-    @minutes = legwork.minutes
-  }
-
   <div class="fields">
     <input
       id="legwork-{insight_id}"
@@ -47,11 +39,10 @@ view Fields(puzzle_id: Id, insight_id: Id, number: Int, legwork: Legwork) {
       on.input={save(puzzle_id, insight_id, Legwork { ..legwork, name: value })}
     />
     <div class="expected">
-      <input
-        inputmode="numeric"
-        aria-label="Minutes of legwork for insight {number}"
-        value={edit @minutes}
-        on.input={save(puzzle_id, insight_id, Legwork { ..legwork, minutes: @minutes })}
+      <MinutesField
+        label="Minutes of legwork for insight {number}"
+        saved={legwork.minutes}
+        on.save={save(puzzle_id, insight_id, Legwork { ..legwork, minutes: value })}
       />
       <small>"min expected"</small>
       <button

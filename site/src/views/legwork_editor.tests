@@ -4,8 +4,8 @@ import ../pages { choose_file, file_with_legwork, open_spring_hunt, shown }
 
 with test_tabs
 
-const name_field = "Name of the legwork for insight 2"
-const minutes_field = "Minutes of legwork for insight 2"
+const name_label = "Name of the legwork for insight 2"
+const minutes_label = "Minutes of legwork for insight 2"
 
 fn downloaded(tab: BrowserTab) -> Hunt {
   tab.click("Download")
@@ -15,10 +15,10 @@ fn downloaded(tab: BrowserTab) -> Hunt {
 test "legwork is saved as it's typed, unless its minutes aren't from 1 to 999" {
   tab = open_spring_hunt("/?screen=hunt")
   tab.click("Add legwork to insight 2")
-  expect tab.is_focused(name_field)
-  tab.type(minutes_field, "999")
-  tab.type(name_field, "Sort them")
-  tab.type(minutes_field, each("0", "1000", "", "1.5"))
+  expect tab.is_focused(name_label)
+  tab.type(minutes_label, "999")
+  tab.type(name_label, "Sort them")
+  tab.type(minutes_label, each("0", "1000", "", "1.5"))
   tab.reload()
   expect downloaded(tab).puzzles[0].insights.map(it => it.legwork)
     == [none, Legwork { name: "Sort them", minutes: 999 }, none, none]
@@ -27,7 +27,7 @@ test "legwork is saved as it's typed, unless its minutes aren't from 1 to 999" {
 test "deleting legwork asks first" {
   tab = open_spring_hunt("/?screen=hunt")
   tab.click("Add legwork to insight 2")
-  tab.type(name_field, "Sort them")
+  tab.type(name_label, "Sort them")
   for (answer, left) in [("Cancel", 1), ("Delete", 0)] {
     for control in ["Delete the legwork for insight 2", answer] { tab.click(control) }
     expect downloaded(tab).puzzles[0].insights.count(it => it.legwork is not none) == left

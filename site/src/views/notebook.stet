@@ -2,7 +2,7 @@
 import ../attempt { Attempt }
 import ../diary
 import ../draft
-import ../wording { clock }
+import ./diary_list { DiaryList }
 
 pub view Notebook(attempt: Attempt) {
   fn add_note() {
@@ -22,17 +22,6 @@ pub view Notebook(attempt: Attempt) {
       />
       <button disabled={draft.text.is_blank()}>"Add note"</button>
     </form>
-    <Diary entries={diary.entries(attempt).reversed()}/>
+    <DiaryList entries={diary.entries(attempt).reversed()}/>
   </section>
-}
-
-pub view Diary(entries: [diary.Entry]) {
-  if entries.is_empty() { return }
-  <ol class="diary">
-    for i, entry in entries key i {
-      <li class="is-{entry.kind.name}">
-        <span class="when">"{clock(entry.at)} "</span><span>{entry.text}</span>
-      </li>
-    }
-  </ol>
 }

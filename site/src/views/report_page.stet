@@ -8,7 +8,7 @@ import ../playtest { Playtest }
 import ../report
 import ../review
 import ../wording { clock, listed }
-import ./notebook { Diary }
+import ./diary_list { DiaryList }
 import ./report_actions { ReportActions }
 import ./timeline { Legend, Timeline, TimelineInWords }
 
@@ -86,12 +86,14 @@ view PuzzleReport(attempt: Attempt) {
     for i, skip in review.skips(attempt) key i {
       <p class="skip"><Icon name={icons.redo_dot}/><span>{report.describe_skip(skip)}</span></p>
     }
-    <Diary entries={@entries.filter(it => it.kind is :note | :legwork)}/>
+    <DiaryList entries={@entries.filter(it => it.kind is :note | :legwork)}/>
     <details>
       <summary>"The timeline in words"</summary><TimelineInWords attempt={attempt}/>
     </details>
     if not @entries.is_empty() {
-      <details><summary>"Everything that happened"</summary><Diary entries={@entries}/></details>
+      <details>
+        <summary>"Everything that happened"</summary><DiaryList entries={@entries}/>
+      </details>
     }
   </section>
 }

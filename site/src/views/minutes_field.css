@@ -1,0 +1,1 @@
+input { width: 3.4rem; text-align: center }
