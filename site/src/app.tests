@@ -1,7 +1,7 @@
 import test_tabs { css, open_blank_tab, open_tab, wait }
 import ./pages {
-  ask, cities, next_hint, open_spring_hunt, platforms, shown, start_sample_clock_in,
-  start_spring_clock,
+  ask, cities, cities_hint, clocks, finish_test, letters, next_hint, open_spring_hunt, platforms,
+  shown, start_sample_clock_in, start_spring_clock, trips,
 }
 
 with test_tabs
@@ -11,6 +11,47 @@ test "a first visit has a hunt to try" {
   expect shown(tab, ".lineup b") == "Departures | Birds on the Wire | The Conductor’s Watch"
   expect shown(tab, ".lineup small")
     == "4 insights, 10 hints | 3 insights, 7 hints | 4 insights, 9 hints"
+}
+
+test "README.md's example runs as shown, however slowly it's followed" {
+  set_time_limit(120s)
+  (jump, give) = ("Jump to the next hint", "I’ve given this hint")
+  tab = open_tab("/")
+  for control in ["Rehearse", "Stop the clock", jump] {
+    tab.click(control)
+    wait(20s)
+  }
+
+  expect clocks(tab).starts_with("3:00") and next_hint(tab) == cities_hint
+  for control in [give, cities] { tab.click(control) }
+  expect next_hint(tab) == "2:00 | Hint 1 of 2 | {trips}"
+  for (time, control) in [("5:00", give), ("7:00", platforms), ("8:00", "They solved it")] {
+    tab.click(jump)
+    wait(20s)
+    expect clocks(tab).starts_with(time)
+    tab.click(control)
+  }
+
+  finish_test(tab)
+  tab.click("Copy as text")
+  expect tab.copied() == """
+    The Night Train, tested by Rehearsal
+
+    Departures
+    Solved in 8:00 · 7:00 working · 1:00 stuck · 2 hints
+    At 8:00 they solved it without “{trips}” and “{letters}”.
+    - 3:00 Hint: “Why would a railway board list cities that no train could reach?”
+    - 3:00 Reached: {cities}
+    - 5:00 Hint: “Do any of the cities turn up twice?”
+    - 7:00 Reached: {platforms}
+    - 8:00 Solved
+
+    Birds on the Wire
+    Not tried
+
+    The Conductor’s Watch
+    Not tried
+    """
 }
 
 test "no time is counted until the clock is started" {
